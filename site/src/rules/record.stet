@@ -1,0 +1,85 @@
+// A tide gauge's readings. A gap has no readings at all, so nothing can mistake one for a level.
+import ./clock { Span }
+
+// Hourly readings may come a little late, but one that's missing leaves a gap.
+pub const longest_step = 90
+
+// A level is in whole centimetres, so the figures that the page shows add up exactly.
+pub data Reading { minute: Int, level: Int }
+
+pub spec fn is_in_order(readings: [Reading]) -> Bool {
+  every later in 0..readings.size {
+    every earlier in 0..later { readings[earlier].minute < readings[later].minute }
+  }
+}
+
+pub type Record { pub readonly readings: List<Reading> }
+  claim @readings.size > 0 and is_in_order(@readings)
+
+// Returns none unless there are readings, and each is later than the one before.
+pub fn Record.of(take readings: List<Reading>) -> Record? {
+  claim (result is not none) == (readings.size > 0 and is_in_order(readings))
+  claim if result is some(record) { record.readings == readings }
+
+  if readings.is_empty() { return none }
+  for i in 1..readings.size {
+    invariant is_in_order(readings[..i])
+
+    if readings[i - 1].minute >= readings[i].minute { return none }
+  }
+
+  Record { readings }
+}
+
+pub fn Record.span(self) -> Span {
+  Span { from: @readings[0].minute, to: @readings[@readings.size - 1].minute + 1 }
+}
+
+pub fn is_gap(before: Reading, after: Reading) -> Bool {
+  after.minute - before.minute > longest_step
+}
+
+// Each gap lies strictly between two readings.
+pub fn Record.gaps(self) -> List<Span> {
+  var gaps = List<Span>()
+  for i in 1..@readings.size {
+    (before, after) = (@readings[i - 1], @readings[i])
+    if is_gap(before, after) {
+      gaps.push(Span { from: before.minute + 1, to: after.minute })
+    }
+  }
+
+  gaps
+}
+
+// The position of the first reading that's at `minute` or later.
+pub fn position_from(readings: [Reading], minute: Int) -> Int {
+  proved require is_in_order(readings)
+  claim 0 <= result <= readings.size
+  claim every i in 0..readings.size { (i < result) == (readings[i].minute < minute) }
+
+  readings.partition_point(reading => reading.minute < minute)
+}
+
+// The readings that were taken during a span.
+pub fn during(readings: [Reading], span: Span) -> [Reading] {
+  proved require is_in_order(readings)
+  claim every reading in result { span.has(reading.minute) and readings.has(reading) }
+  claim every reading in readings {
+    if span.has(reading.minute) { result.has(reading) }
+  }
+
+  claim is_in_order(result)
+
+  readings[position_from(readings, span.from)..position_from(readings, span.to)]
+}
+
+// The highest of the readings, or the first of those that tie.
+pub fn highest(readings: [Reading]) -> Reading? {
+  claim (result is none) == readings.is_empty()
+  claim if result is some(top) {
+    readings.has(top) and readings.all(it => it.level <= top.level)
+  }
+
+  readings.min_by(reading => -reading.level)
+}
