@@ -4,6 +4,9 @@ import time
 pub const hour = 60
 pub const day = 24 * hour
 
+// This is some 1,900 years each way, which is far more than any gauge has seen.
+pub type Minute = Int where -1_000_000_000 <= it <= 1_000_000_000
+
 // The minutes from `from` up to, but not including, `to`.
 pub data Span { from: Int, to: Int } where from < to
 

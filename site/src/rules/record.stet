@@ -1,11 +1,13 @@
 // A tide gauge's readings. A gap has no readings at all, so nothing can mistake one for a level.
-import ./clock { Span }
+import ./clock { Minute, Span }
 
 // Hourly readings may come a little late, but one that's missing leaves a gap.
 pub const longest_step = 90
 
 // A level is in whole centimetres, so the figures that the page shows add up exactly.
-pub data Reading { minute: Int, level: Int }
+pub type Level = Int where -1_000_000 <= it <= 1_000_000
+
+pub data Reading { minute: Minute, level: Level }
 
 pub spec fn is_in_order(readings: [Reading]) -> Bool {
   every later in 0..readings.size {

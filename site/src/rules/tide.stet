@@ -2,7 +2,7 @@
 import math { tau }
 import ./least_squares { Solver, Sums }
 import ./periods { Period }
-import ./record { Reading }
+import ./record { Level, Reading }
 
 // A period is left out unless this much of it differs from the mean and the earlier periods. Two
 // near twins would otherwise grow huge and cancel, and go wild wherever there were no readings.
@@ -15,7 +15,7 @@ pub fn Wave.amplitude(self) -> F64 { @cosine.hypot(@sine) }
 pub data Tide { mean: F64, waves: List<Wave> }
 
 // The predicted level, to the nearest centimetre.
-pub fn Tide.level(self, minute: Int) -> Int {
+pub fn Tide.level(self, minute: Int) -> Level {
   var level = @mean
   for wave in @waves {
     angle = phase(wave.period, minute)

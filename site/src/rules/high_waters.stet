@@ -1,0 +1,117 @@
+// Finds the high waters in a run of levels, and pairs the observed ones with the predicted ones.
+import ./clock { hour }
+import ./record { Reading, is_gap, is_in_order, position_from }
+
+// A high water tops everything this near to it, which rules out ripples and double crests.
+const crest_width = 3 * hour
+
+// It also needs unbroken readings for this long on each side. The last reading before a gauge
+// fails isn't a high water.
+const least_cover = hour
+
+// Half a tide and a little, so that even a storm that peaks at low water has a partner.
+pub const reach = 6 * hour + 30
+
+pub fn find(readings: [Reading]) -> List<Reading> {
+  proved require is_in_order(readings)
+  claim is_in_order(result) and result.all(crest => readings.has(crest))
+
+  var crests = List<Reading>()
+  for i, reading in readings {
+    if tops_side(readings, i, -1) and tops_side(readings, i, 1) { crests.push(reading) }
+  }
+
+  crests
+}
+
+// Looks one way from a reading. Of a flat top, only the first reading counts.
+fn tops_side(readings: [Reading], at: Int, direction: Int) -> Bool {
+  crest = readings[at]
+  var last = at, is_covered = false
+  while readings.get(last + direction) is some(other) {
+    (near, far) = (min(last, last + direction), max(last, last + direction))
+    if not is_covered and is_gap(readings[near], readings[far]) { return false }
+    if distance(crest, other) > crest_width { break }
+    if other.level > crest.level or (other.level == crest.level and direction < 0) { return false }
+    is_covered = distance(crest, other) >= least_cover
+    last += direction
+  }
+
+  is_covered
+}
+
+pub fn distance(a: Reading, b: Reading) -> Int { (a.minute - b.minute).abs() }
+
+pub data Pair { observed: Reading, predicted: Reading }
+
+// The skew surge: how much higher the high water was than predicted, whenever each of them came.
+pub fn Pair.surge(self) -> Int { @observed.level - @predicted.level }
+
+// No high water, observed or predicted, is in two pairs, and no two pairs cross.
+pub spec fn is_one_to_one(pairs: [Pair]) -> Bool {
+  every later in 0..pairs.size {
+    every earlier in 0..later {
+      pairs[earlier].observed.minute < pairs[later].observed.minute
+        and pairs[earlier].predicted.minute < pairs[later].predicted.minute
+    }
+  }
+}
+
+// Each observed high water goes to the nearest predicted one within reach. If several go to the
+// same one, the highest gets it.
+pub fn pair_up(observed: [Reading], predicted: [Reading]) -> List<Pair> {
+  proved require is_in_order(observed) and is_in_order(predicted)
+  claim is_one_to_one(result)
+  claim every pair in result {
+    observed.has(pair.observed) and is_partner(pair.predicted, pair.observed, predicted)
+  }
+
+  // A storm's worst water is never passed over for a lower crest.
+  claim every crest in observed {
+    if predicted.any(it => distance(it, crest) <= reach) { is_answered(crest, result) }
+  }
+
+  var pairs = List<Pair>()
+  for i, crest in observed {
+    invariant is_one_to_one(pairs)
+    invariant every pair in pairs {
+      observed[..i].has(pair.observed) and is_partner(pair.predicted, pair.observed, predicted)
+    }
+
+    invariant every earlier in observed[..i] {
+      if predicted.any(it => distance(it, earlier) <= reach) { is_answered(earlier, pairs) }
+    }
+
+    partner = partner_for(crest, predicted) else continue
+    pair = Pair { observed: crest, predicted: partner }
+    if pairs.last() is some(last) and last.predicted == partner {
+      if crest.level > last.observed.level { pairs[pairs.size - 1] = pair }
+    } else {
+      pairs.push(pair)
+    }
+  }
+
+  pairs
+}
+
+// It's the nearest of the predicted high waters, or the earlier of two that tie, and is in reach.
+pub spec fn is_partner(partner: Reading, crest: Reading, predicted: [Reading]) -> Bool {
+  predicted.has(partner) and distance(partner, crest) <= reach and predicted.all(other => {
+    (distance(partner, crest), partner.minute) <= (distance(other, crest), other.minute)
+  })
+}
+
+pub spec fn is_answered(crest: Reading, pairs: [Pair]) -> Bool {
+  pairs.any(pair => distance(pair.predicted, crest) <= reach and pair.observed.level >= crest.level)
+}
+
+fn partner_for(crest: Reading, predicted: [Reading]) -> Reading? {
+  proved require is_in_order(predicted)
+  claim if result is some(partner) { is_partner(partner, crest, predicted) }
+  claim if result is none { predicted.all(it => distance(it, crest) > reach) }
+
+  next = position_from(predicted, crest.minute)
+  neighbors = predicted[max(next - 1, 0)..min(next + 1, predicted.size)]
+  nearest = try neighbors.min_by(it => distance(it, crest))
+  if distance(nearest, crest) <= reach { nearest } else { none }
+}
