@@ -1,10 +1,4 @@
-import ./helpers { at, hourly, hours }
-
-fn marked(spans: [Span]) -> Marks {
-  var marks = Marks()
-  for span in spans { marks.add(span) }
-  marks
-}
+import ./helpers { at, hourly, hours, marked }
 
 test "marks on two high waters in a row are one storm" {
   expect marked([hours(0, 1), hours(13, 14)]).spans == [hours(0, 14)]

@@ -1,0 +1,100 @@
+// A record split into its regular tide and what remains.
+import ./high_waters { Pair, is_one_to_one }
+import ./marks { Marks }
+import ./periods { Period }
+import ./record { Reading, Record, is_in_order }
+import ./tide { Tide }
+
+// Two days of hourly readings is the least from which even the main tide can be fitted.
+pub const least_calm_readings = 48
+
+pub data TooLittleCalm {}
+
+// Other files can't write these fields, so the fit can never fall out of step with the marks.
+pub type Separation {
+  pub readonly record: Record,
+  pub readonly periods: List<Period>,
+  pub readonly marks: Marks,
+  pub readonly calm_count: Int,
+  pub readonly tide: Tide,
+  pub readonly predicted: List<Reading>,
+  pub readonly observed_highs: List<Reading>,
+  pub readonly pairs: List<Pair>,
+}
+  // The tide is fitted to the readings outside the marks, and to nothing else.
+  claim @calm_count == @marks.calm_readings(@record.readings).size >= least_calm_readings
+  claim identical(@tide, tide.fit(@marks.calm_readings(@record.readings), @periods))
+
+  // There's one prediction for each reading.
+  claim @predicted == predict(@tide, @record)
+  claim @predicted.size == @record.readings.size
+
+  // A high water is in at most one pair, and its observed half is a real reading.
+  claim is_one_to_one(@pairs)
+  claim every pair in @pairs {
+    @record.readings.has(pair.observed) and @predicted.has(pair.predicted)
+  }
+
+pub fn Separation.new(
+  take record: Record,
+  take periods: List<Period>,
+  take marks: Marks,
+) -> Separation {
+  claim fails == (marks.calm_readings(record.readings).size < least_calm_readings)
+  claim if succeeds { result.record == record and result.marks == marks }
+
+  calm = marks.calm_readings(record.readings)
+  if calm.size < least_calm_readings { fail TooLittleCalm {} }
+
+  fitted = tide.fit(calm, periods)
+  predicted = predict(fitted, record)
+  observed_highs = high_waters.find(record.readings)
+  pairs = high_waters.pair_up(observed_highs, high_waters.find(predicted))
+  Separation {
+    record,
+    periods,
+    marks,
+    calm_count: calm.size,
+    tide: fitted,
+    predicted,
+    observed_highs,
+    pairs,
+  }
+}
+
+// The tide is read at the gauge's own times, so that a sea with no weather has no surge.
+fn predict(fitted: Tide, record: Record) -> List<Reading> {
+  claim result.size == record.readings.size and is_in_order(result)
+  claim every i, reading in record.readings {
+    result[i] == Reading { minute: reading.minute, level: fitted.level(reading.minute) }
+  }
+
+  record.readings.map(it => Reading { minute: it.minute, level: fitted.level(it.minute) })
+}
+
+// How far the reading at this position is above the tide.
+pub fn Separation.remainder(self, position: Int) -> Int {
+  @record.readings[position].level - @predicted[position].level
+}
+
+// The root mean square of what remains outside the marks, which says how good the fit is.
+pub fn Separation.calm_spread(self) -> F64 {
+  var squares = 0.0
+  for i, reading in @record.readings {
+    if not @marks.covers(reading.minute) { squares += F64(@remainder(i)).powi(2) }
+  }
+
+  (squares / F64(@calm_count)).sqrt()
+}
+
+// Whatever the sea did during the marked storms, the fitted tide is exactly the same.
+pub proof fn storms_cannot_bend_the_tide(one: Separation, other: Separation) {
+  require one.marks == other.marks and identical(one.periods, other.periods)
+  require one.record.readings.size == other.record.readings.size
+  require every i, reading in one.record.readings {
+    twin = other.record.readings[i]
+    twin.minute == reading.minute and (twin == reading or one.marks.covers(reading.minute))
+  }
+
+  claim identical(one.tide, other.tide)
+}

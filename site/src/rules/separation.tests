@@ -1,0 +1,29 @@
+import ./helpers { Weather, at, hours, plain_sea }
+
+test "a sea with no weather has no remainder and no surge" {
+  sea = plain_sea([], [])
+  expect sea.predicted == sea.record.readings and sea.calm_spread() == 0.0
+
+  // The high water at hour 0 is at the edge of the record.
+  expect sea.pairs.map(pair => pair.observed) == List.filled_by(39, i => at(12 * (i + 1), 100))
+  expect sea.pairs.all(pair => pair.predicted == pair.observed)
+}
+
+test "a storm lifts the tide until it's marked" {
+  storm = Weather { from: 96, extra: List.filled(24, some(200)) }
+  expect plain_sea([storm], []).tide.mean.is_near(10.0, 0.01)
+
+  sea = plain_sea([storm], [hours(96, 120)])
+  expect sea.tide.mean.is_near(0.0, 0.01) and sea.calm_count == 456
+  expect [95, 96, 119, 120].map(i => sea.remainder(i)) == [0, 200, 200, 0]
+}
+
+test "nothing that happens inside a mark reaches the fit" (extra: [i16?; 20]) {
+  storm = Weather { from: 100, extra: extra.map(it => it.map(level => Int(level))) }
+  expect plain_sea([storm], [hours(100, 120)]).tide == plain_sea([], [hours(100, 120)]).tide
+}
+
+test "marks have to leave two days to fit the tide to" {
+  expect plain_sea([], [hours(48, 480)]).calm_count == 48
+  expect plain_sea([], [hours(47, 480)]) fails TooLittleCalm {}
+}

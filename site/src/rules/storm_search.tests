@@ -1,0 +1,23 @@
+import ./helpers { Weather, hours, plain_sea }
+
+// From the first to the last of these hours, and six and a half more each way.
+fn around(first: Int, last: Int) -> Span { Span { from: first * 60 - 390, to: last * 60 + 391 } }
+
+test "a storm is marked from where it passes half the threshold, and a breeze isn't" {
+  storm = Weather { from: 100, extra: [20, 60, 150, 60, 20] }
+  breeze = Weather { from: 200, extra: [60, 80, 60] }
+  expect mark_storms(plain_sea([storm, breeze], []), 90).marks.spans == [around(101, 103)]
+}
+
+test "a storm that only stands out once a larger one has left the fit is found too" {
+  large = Weather { from: 96, extra: List.filled(24, some(300)) }
+  small = Weather { from: 300, extra: [95] }
+  found = mark_storms(plain_sea([large, small], []), 90)
+  expect found.marks.spans == [around(96, 119), around(300, 300)]
+  expect mark_storms(found, 90).marks == found.marks
+}
+
+test "a search keeps the marks that were made by hand" {
+  sea = plain_sea([Weather { from: 300, extra: [120] }], [hours(10, 20)])
+  expect mark_storms(sea, 90).marks.spans == [hours(10, 20), around(300, 300)]
+}
