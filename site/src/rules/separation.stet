@@ -1,8 +1,9 @@
 // A record split into its regular tide and what remains.
+import ./clock { Span }
 import ./high_waters { Pair, is_one_to_one }
 import ./marks { Marks }
 import ./periods { Period }
-import ./record { Reading, Record, is_in_order }
+import ./record { Reading, Record, is_in_order, position_from }
 import ./tide { Tide }
 
 // Two days of hourly readings is the least from which even the main tide can be fitted.
@@ -75,6 +76,16 @@ fn predict(fitted: Tide, record: Record) -> List<Reading> {
 // How far the reading at this position is above the tide.
 pub fn Separation.remainder(self, position: Int) -> Int {
   @record.readings[position].level - @predicted[position].level
+}
+
+// What remains of each reading in a span, once the tide is taken away.
+pub fn Separation.remainders(self, span: Span) -> List<Reading> {
+  first = position_from(@record.readings, span.from)
+  count = position_from(@record.readings, span.to) - first
+  List.filled_by(count, i => Reading {
+    minute: @predicted[first + i].minute,
+    level: @remainder(first + i),
+  })
 }
 
 // The root mean square of what remains outside the marks, which says how good the fit is.

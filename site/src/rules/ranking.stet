@@ -1,0 +1,118 @@
+// Ranks the marked storms by their surge. This file knows nothing of shifted storms.
+import ./clock { Span }
+import ./high_waters { Pair }
+import ./marks
+import ./record { Reading, during, highest }
+import ./separation { Separation }
+
+pub data Storm {
+  span: Span,
+
+  // Of the storm's high waters, the one with the largest surge. It's none if none was paired.
+  worst: Pair?,
+  tide_count: Int,
+
+  // These are none if the mark has no readings at all.
+  highest: Reading?,
+  peak_remainder: Reading?,
+
+  // The sea may have gone higher than the gauge saw.
+  has_gap: Bool,
+}
+
+// Storms that tie share a place. One that can't be measured has none.
+pub data Ranked { storm: Storm, by_surge: Int?, by_height: Int? }
+
+pub fn Storm.surge(self) -> Int? { @worst.map(pair => pair.surge()) }
+
+pub fn Storm.height(self) -> Int? { @highest.map(reading => reading.level) }
+
+// The time that a storm is known by.
+pub fn Storm.minute(self) -> Int {
+  if @worst is some(pair) { pair.observed.minute } else { @span.middle() }
+}
+
+// Lists each storm once, with the largest surge first, and those that have none last.
+pub fn rank(sea: Separation) -> List<Ranked> {
+  claim is_permutation(result.map(it => it.storm.span), sea.marks.spans)
+  claim every it in result { is_measured(it.storm, sea) }
+  claim every i in 1..result.size {
+    not exceeds(result[i].storm.surge(), result[i - 1].storm.surge())
+  }
+
+  claim every it in result {
+    larger = result.count(other => exceeds(other.storm.surge(), it.storm.surge()))
+    if it.storm.worst is none { it.by_surge is none } else { it.by_surge == larger + 1 }
+  }
+
+  gaps = sea.record.gaps()
+  var storms = sea.marks.spans.map(span => measure(sea, span, gaps))
+  spec unsorted = storms
+  prove unsorted.map(storm => storm.span) == sea.marks.spans
+
+  storms.sort_by(storm => (storm.worst is none, -(storm.surge() else 0)))
+  proof permutation_map(storms, unsorted, storm => storm.span)
+
+  ranking = storms.map(storm => placed(storm, storms))
+  prove ranking.map(it => it.storm.span) == storms.map(storm => storm.span)
+
+  ranking
+}
+
+fn placed(storm: Storm, storms: [Storm]) -> Ranked {
+  larger = storms.count(other => exceeds(other.surge(), storm.surge()))
+  higher = storms.count(other => exceeds(other.height(), storm.height()))
+  Ranked {
+    storm,
+    by_surge: if storm.worst is none { none } else { larger + 1 },
+    by_height: if storm.highest is none { none } else { higher + 1 },
+  }
+}
+
+// Any figure exceeds a missing one.
+fn exceeds(one: Int?, other: Int?) -> Bool {
+  figure = one else return false
+  figure > (other else return true)
+}
+
+// The storm's surge is the largest of its own tides', and its height is its own highest reading.
+pub spec fn is_measured(storm: Storm, sea: Separation) -> Bool {
+  tides = sea.pairs.filter(pair => storm.span.has(pair.observed.minute))
+  readings = sea.record.readings.filter(reading => storm.span.has(reading.minute))
+  has_its_surge = match storm.worst {
+    some(worst) => tides.has(worst) and tides.all(pair => pair.surge() <= worst.surge())
+    none => tides.is_empty()
+  }
+
+  has_its_height = match storm.highest {
+    some(top) => readings.has(top) and readings.all(reading => reading.level <= top.level)
+    none => readings.is_empty()
+  }
+
+  has_its_surge and has_its_height
+}
+
+fn measure(sea: Separation, span: Span, gaps: [Span]) -> Storm {
+  claim result.span == span and is_measured(result, sea)
+
+  tides = sea.pairs.filter(pair => span.has(pair.observed.minute))
+  Storm {
+    span,
+    worst: tides.min_by(pair => -pair.surge()),
+    tide_count: tides.size,
+    highest: highest(during(sea.record.readings, span)),
+    peak_remainder: highest(sea.remainders(span)),
+    has_gap: gaps.any(gap => gap.overlaps(span)),
+  }
+}
+
+// However many tides a storm spans, it can't come back lower down the list: any two storms there
+// are at least a lull apart, so they share no high water.
+pub proof fn no_storm_is_ranked_twice(sea: Separation, one: Int, other: Int) {
+  ranking = rank(sea)
+
+  require 0 <= one < other < ranking.size
+
+  claim marks.is_well_before(ranking[one].storm.span, ranking[other].storm.span)
+    or marks.is_well_before(ranking[other].storm.span, ranking[one].storm.span)
+}
