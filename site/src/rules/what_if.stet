@@ -1,0 +1,102 @@
+// Slides a storm's remainder along the tide. That's rough, since a real surge changes with the
+// depth of the water under it.
+import ./clock { Span, day, hour, length_text }
+import ./record { Reading, highest }
+import ./separation { Separation }
+
+pub const step = 10
+
+// Anything longer isn't one storm, and would take too long to try at every timing.
+pub const longest_storm = 10 * day
+
+// How far a storm may slide each way. The second is half the time from one spring tide to the next.
+pub table Range | label: Str            | minutes: Int {
+  one_tide      | "Within one tide"     | 6 * hour + 20
+  fortnight     | "Neap to spring tide" | 7 * day + 12 * hour
+}
+
+// The nearest shift to `minutes` that's a whole number of steps and is in range.
+pub fn Range.nearest(self, minutes: Int) -> Int {
+  claim -@minutes <= result <= @minutes and result % step == 0
+
+  (minutes.clamp(-@minutes, @minutes) + step / 2).floor_div(step) * step
+}
+
+// A storm that never happened. The ranking has no way to take one.
+pub type Hypothetical {
+  pub readonly shift: Int,
+  pub readonly remainders: List<Reading>,
+  pub readonly levels: List<Reading>,
+  pub readonly peak: Reading,
+}
+  claim @levels.has(@peak) and @levels.all(it => it.level <= @peak.level)
+
+// Moves the storm `shift` minutes later. Returns none if it has no readings.
+pub fn slide(sea: Separation, storm: Span, shift: Int) -> Hypothetical? {
+  claim (result is none) == sea.remainders(storm).is_empty()
+  claim if result is some(moved) {
+    moved.shift == shift and moved.levels.size == sea.remainders(storm).size
+  }
+
+  claim if result is some(moved) {
+    every i, real in sea.remainders(storm) {
+      moved.levels[i].minute == real.minute + shift
+        and moved.levels[i].level == real.level + sea.tide.level(real.minute + shift)
+    }
+  }
+
+  remainders = sea.remainders(storm).map(it => Reading { ..it, minute: it.minute + shift })
+  levels = remainders.map(it => Reading { ..it, level: it.level + sea.tide.level(it.minute) })
+  peak = try highest(levels)
+  Hypothetical { shift, remainders, levels, peak }
+}
+
+// The words for a shifted storm's height, wherever the page gives it.
+pub fn Hypothetical.label(self) -> Text {
+  claim result.starts_with("Hypothetical")
+
+  "Hypothetical: {@peak.level} cm"
+}
+
+pub fn shift_text(shift: Int) -> Text {
+  if shift == 0 { return "as it happened" }
+  "{length_text(shift.abs())} {if shift < 0 { "earlier" } else { "later" }}"
+}
+
+pub data Timing { shift: Int, peak: Int }
+
+// The height that the storm would reach at each step of the range, from earliest to latest.
+pub fn timings(sea: Separation, storm: Span, range: Range) -> List<Timing> {
+  remainders = sea.remainders(storm)
+
+  // Most shifts land on the same minutes, and the tide is slow to work out.
+  var tide_at = Map<Int, Int>(), found = List<Timing>()
+  for shift in -range.minutes..=range.minutes by step {
+    var peak: Int? = none
+    for real in remainders {
+      minute = real.minute + shift
+      if not tide_at.has(minute) { tide_at[minute] = sea.tide.level(minute) }
+      level = real.level + (tide_at.get(minute) else panic("the tide was just stored"))
+      peak = max(level, peak else level)
+    }
+
+    found.push(Timing { shift, peak: peak else break })
+  }
+
+  found
+}
+
+// The timing that gives the highest water. Of those that tie, it's the nearest to what happened.
+pub fn worst(tried: [Timing]) -> Timing? {
+  claim (result is none) == tried.is_empty()
+  claim if result is some(it) { tried.has(it) and tried.all(other => other.peak <= it.peak) }
+
+  tried.min_by(it => (-it.peak, it.shift.abs()))
+}
+
+pub fn mildest(tried: [Timing]) -> Timing? {
+  claim (result is none) == tried.is_empty()
+  claim if result is some(it) { tried.has(it) and tried.all(other => other.peak >= it.peak) }
+
+  tried.min_by(it => (it.peak, it.shift.abs()))
+}

@@ -1,0 +1,41 @@
+import ./helpers { Weather, at, hours, plain_sea }
+import ./record { during }
+
+// It peaks at hour 102, when the tide is at -100 cm.
+const at_low_water = Weather { from: 101, extra: [90, 180, 90] }
+const storm = Span { from: 95 * hour, to: 110 * hour }
+
+test "a storm that isn't shifted is what the gauge saw" {
+  sea = plain_sea([at_low_water], [storm])
+  expect slide(sea, storm, 0)?.levels == during(sea.record.readings, storm).map(it => it)
+}
+
+test "a storm at low water would have been two metres higher at high water" {
+  sea = plain_sea([at_low_water], [storm])
+  expect slide(sea, storm, 6 * hour)?.peak == at(108, 280)
+  expect slide(sea, storm, -4 * hour)?.label() == "Hypothetical: 230 cm"
+
+  // The tide rounds to 100 cm for ten minutes each side of high water.
+  tried = timings(sea, storm, :one_tide)
+  expect worst(tried) == Timing { shift: -350, peak: 280 }
+
+  // Half an hour either way, the hourly readings straddle high water, and see 100 cos 15°.
+  expect mildest(tried) == Timing { shift: -30, peak: 97 }
+}
+
+test "the timings agree with sliding the storm to each one" (extra: [i8?; 6]) {
+  sea = plain_sea([Weather { from: 100, extra: extra.map(it => it.map(cm => Int(cm))) }], [storm])
+  tried = timings(sea, storm, :one_tide)
+  expect tried.map(it => it.shift) == List.filled_by(77, i => i * 10 - 380)
+  for timing in tried {
+    expect slide(sea, storm, timing.shift)?.peak.level == timing.peak
+  }
+}
+
+test "a mark with no readings can't be slid" {
+  sea = plain_sea([Weather { from: 50, extra: [none, none] }], [hours(50, 52)])
+  expect slide(sea, hours(50, 52), 60) is none and timings(sea, hours(50, 52), :one_tide).is_empty()
+}
+
+expect [-999, -16, 4, 5, 999].map(it => Range.one_tide.nearest(it)) == [-380, -20, 0, 10, 380]
+expect [-70, 0, 1500].map(shift_text) == ["1 h 10 min earlier", "as it happened", "1 d 1 h later"]
