@@ -1,10 +1,11 @@
 // Invents years of readings for a North Sea gauge, with weather, winter storms and outages.
-import math { tau }
+import math
 import random { Rng }
 import time
 import ./clock { Span, day, hour, midnight }
 import ./periods
 import ./record { Reading, Record }
+import ./turns
 
 const first_year = 2015
 const years = 6
@@ -29,7 +30,7 @@ fn Gale.level(self, minute: Int) -> F64 {
 
 pub fn record(seed: Int) -> Record {
   var rng = random.new(seed)
-  phases = List.filled_by(amplitudes.size, _ => rng.float() * tau)
+  phases = List.filled_by(amplitudes.size, _ => rng.float())
   gales = invent_gales(edit rng)
   outages = invent_outages(edit rng, gales)
 
@@ -51,14 +52,14 @@ fn new_year(year: Int) -> Int { midnight(time.Date { year, month: 1, day: 1 }) }
 fn tide_level(phases: [F64], minute: Int) -> F64 {
   var level = 4.0
   for i, period in periods.standard {
-    level += amplitudes[i] * (tau * F64(minute) / 60.0 / period.hours + phases[i]).cos()
+    level += amplitudes[i] * turns.cos(period.turns_at(F64(minute)) + phases[i])
   }
 
   level
 }
 
 // The weather is twice as rough in January as in July.
-fn roughness(minute: Int) -> F64 { 0.75 + 0.25 * (tau * F64(minute) / F64(day) / 365.25).cos() }
+fn roughness(minute: Int) -> F64 { 0.75 + 0.25 * turns.cos(F64(minute) / F64(day) / 365.25) }
 
 // Each winter has one in November or early December, and may have two more after New Year.
 fn invent_gales(edit rng: Rng) -> List<Gale> {

@@ -11,7 +11,7 @@ test "the tide and the storms that were invented are the ones that are found" {
 
   // The weather blurs the yearly wave, which is the last.
   for i, wave in sea.tide.waves {
-    expect wave.amplitude().is_near(amplitudes[i], if wave.period.name == "SA" { 3.0 } else { 0.5 })
+    expect wave.amplitude.is_near(amplitudes[i], if wave.period.name == "SA" { 3.0 } else { 0.5 })
   }
 
   // This repeats the draws that `record` makes before its gales.

@@ -11,12 +11,11 @@ pub fn Sums.new(term_count: Size) -> Sums {
   }
 }
 
-// Adds one observation, with the value that each term has there.
-pub fn Sums.add(edit self, terms: [F64], observed: F64) {
-  for i, term in terms {
-    edit row = @products[i]
-    for j in 0..=i { row[j] += term * terms[j] }
-    @targets[i] += term * observed
+// Adds a batch of observations. Each term's column has its value at each of them.
+pub fn Sums.add(edit self, columns: [List<F64>], observed: [F64]) {
+  for i, column in columns {
+    for j in 0..=i { @products[i][j] += math.dot(column, columns[j]) }
+    @targets[i] += math.dot(column, observed)
   }
 }
 

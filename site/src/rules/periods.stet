@@ -5,6 +5,9 @@ pub type Hours = F64 where 2.0 <= it <= 200_000.0
 
 pub data Period { name: Text, hours: Hours }
 
+// How many times the period has gone round since minute 0.
+pub fn Period.turns_at(self, minute: F64) -> F64 { minute / (@hours * 60.0) }
+
 // The fit's work grows with the square of this.
 pub const max_periods = 120
 

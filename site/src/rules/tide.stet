@@ -3,36 +3,38 @@ import math { tau }
 import ./least_squares { Solver, Sums }
 import ./periods { Period }
 import ./record { Level, Reading }
+import ./turns
 
 // A period is left out unless this much of it differs from the mean and the earlier periods. Two
 // near twins would otherwise grow huge and cancel, and go wild wherever there were no readings.
 const least_distinct_share = 0.5
 
-pub data Wave { period: Period, cosine: F64, sine: F64 }
+// The sums are quickest when a batch's columns fit in the processor's cache.
+const batch_size = 512
 
-pub fn Wave.amplitude(self) -> F64 { @cosine.hypot(@sine) }
+// The amplitude is in centimetres, and the lag is in turns.
+pub data Wave { period: Period, amplitude: F64, lag: F64 }
+
+fn Wave.new(period: Period, cosine: F64, sine: F64) -> Wave {
+  Wave { period, amplitude: cosine.hypot(sine), lag: sine.atan2(cosine) / tau }
+}
 
 pub data Tide { mean: F64, waves: List<Wave> }
 
 // The predicted level, to the nearest centimetre.
 pub fn Tide.level(self, minute: Int) -> Level {
+  time = F64(minute)
   var level = @mean
   for wave in @waves {
-    angle = phase(wave.period, minute)
-    level += wave.cosine * angle.cos() + wave.sine * angle.sin()
+    level += wave.amplitude * turns.cos(wave.period.turns_at(time) - wave.lag)
   }
 
   level.round().to_int_clamped(-1_000_000, 1_000_000)
 }
 
-fn phase(period: Period, minute: Int) -> F64 {
-  turns = F64(minute) / (period.hours * 60.0)
-  tau * (turns - turns.floor())
-}
-
-// The tide that comes closest to the readings, by least squares.
-pub fn fit(readings: [Reading], periods: [Period]) -> Tide {
-  proved require readings.size > 0
+// The tide that comes closest to the readings, by least squares. The page runs this as Wasm.
+export fn fit(readings: [Reading], periods: [Period]) -> Tide {
+  require readings.size > 0
 
   sums = sums_over(readings, periods)
 
@@ -45,27 +47,22 @@ pub fn fit(readings: [Reading], periods: [Period]) -> Tide {
   }
 
   weights = solver.weights(sums)
-  waves = List.filled_by(kept.size, i => Wave {
-    period: kept[i],
-    cosine: weights[2 * i + 1],
-    sine: weights[2 * i + 2],
-  })
-
+  waves = List.filled_by(kept.size, i => Wave(kept[i], weights[2 * i + 1], weights[2 * i + 2]))
   Tide { mean: weights[0], waves }
 }
 
 // Term 0 is the mean, and each period then has a cosine and a sine.
 fn sums_over(readings: [Reading], periods: [Period]) -> Sums {
-  var terms = List.filled(2 * periods.size + 1, 1.0)
-  var sums = Sums(terms.size)
-  for reading in readings {
-    for i, period in periods {
-      angle = phase(period, reading.minute)
-      terms[2 * i + 1] = angle.cos()
-      terms[2 * i + 2] = angle.sin()
+  var sums = Sums(2 * periods.size + 1)
+  for batch in readings.chunks(batch_size) {
+    minutes = batch.map(reading => F64(reading.minute))
+    var columns: List<List<F64>> = [List.filled(batch.size, 1.0)]
+    for period in periods {
+      columns.push(minutes.map(minute => turns.cos(period.turns_at(minute))))
+      columns.push(minutes.map(minute => turns.sin(period.turns_at(minute))))
     }
 
-    sums.add(terms, F64(reading.level))
+    sums.add(columns, batch.map(reading => F64(reading.level)))
   }
 
   sums

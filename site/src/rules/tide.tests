@@ -19,7 +19,7 @@ fn known_readings(days: Int) -> List<Reading> {
 test "the fit finds a known tide, and predicts it years later" {
   tide = fit(known_readings(30), [moon, sun])
   expect tide.mean.is_near(20.0, 0.1)
-  expect tide.waves.map(wave => wave.amplitude().round()) == [100.0, 30.0]
+  expect tide.waves.map(wave => wave.amplitude.round()) == [100.0, 30.0]
   for minute in 900 * day..901 * day by 37 {
     expect (tide.level(minute) - known_level(minute)).abs() <= 1
   }
@@ -29,7 +29,7 @@ test "a long gap doesn't pull the tide toward zero" {
   readings = known_readings(60).filter(reading => not (10 * day <= reading.minute < 45 * day))
   tide = fit(readings, [moon, sun])
   expect tide.mean.is_near(20.0, 0.1)
-  expect tide.waves.map(wave => wave.amplitude().round()) == [100.0, 30.0]
+  expect tide.waves.map(wave => wave.amplitude.round()) == [100.0, 30.0]
 }
 
 test "periods that a record is too short to tell apart are left out" {
@@ -42,7 +42,7 @@ test "a repeated period, and one that the readings can't see, are left out" {
   twin = Period { name: "twin", hours: moon.hours }
   quick = Period { name: "quick", hours: 2.0 }
   tide = fit(known_readings(30), [moon, twin, quick, sun])
-  expect tide.waves.map(wave => (wave.period, wave.amplitude().round()))
+  expect tide.waves.map(wave => (wave.period, wave.amplitude.round()))
     == [(moon, 100.0), (sun, 30.0)]
 }
 

@@ -1,0 +1,119 @@
+// Reads pasted sea levels: a date, a time and a level on each line.
+import ./clock { length_text, moment_text }
+import ./record { Reading, Record, longest_step }
+import ./separation { least_calm_readings }
+import ./timestamp
+
+pub table Unit | label: Str    | in_centimetres: F64 {
+  centimetres  | "Centimetres" | 1.0
+  metres       | "Metres"      | 100.0
+  millimetres  | "Millimetres" | 0.1
+}
+
+// No sea is this many centimetres from its datum, so such a level is in some other unit.
+const farthest_level = 3000
+
+// A record that moves less than this is nearly always in metres.
+const least_range = 15
+
+pub type Problem =
+  | unreadable_time(line: Int)
+  | unreadable_level(line: Int)
+  | too_far(line: Int)
+  | conflict(minute: Int)
+  | too_few(count: Int)
+  | too_sparse(step: Int)
+  | too_flat
+
+pub fn Problem.explanation(self) -> Text {
+  match self {
+    :unreadable_time(line) =>
+      "Line {line} should begin with a date and a time, such as 2024-01-31 18:00."
+    :unreadable_level(line) => "Line {line} should have just one level after its time."
+    :too_far(line) =>
+      "The level on line {line} is more than 30 metres from zero. Is the unit right?"
+    :conflict(minute) => "There are two different levels for {moment_text(minute)}. Use a clock that has no summer time."
+    :too_few(count) =>
+      "The fit needs at least {least_calm_readings} readings, and this has {count}."
+    :too_sparse(step) => "Most readings are {length_text(step)} apart, so a high water could pass unseen. They have to be hourly or closer."
+    :too_flat => "These levels vary by less than {least_range} cm. Is the unit right?"
+  }
+}
+
+pub data Parsed { record: Record, missing_count: Int }
+
+// The lines may be in any order, and may follow a heading.
+pub fn parse(text: Str, unit: Unit) -> Parsed {
+  var readings = List<Reading>(), missing_count = 0
+  for index, raw in text.lines() {
+    line = raw.replace("\"", "").replace("\u{FEFF}", "").trim()
+    if line.is_empty() or line.starts_with("#") { continue }
+    if readings.is_empty() and missing_count == 0 and not line[0].is_digit() { continue }
+
+    (minute, rest) = timestamp.read(line) else fail Problem.unreadable_time(index + 1)
+    match read_level(rest, unit, index + 1) {
+      some(level) => readings.push(Reading { minute, level })
+      none => missing_count += 1
+    }
+  }
+
+  Parsed { record: checked(in_order(readings)), missing_count }
+}
+
+// Returns none for a reading that's missing.
+fn read_level(rest: Str, unit: Unit, line: Int) -> Int? {
+  written = (only_field(rest) else fail Problem.unreadable_level(line)).replace("−", "-")
+  if ["", "-", "na", "n/a", "nan", "null"].has(written.lower_ascii()) { return none }
+
+  number = written.replace(",", ".").to_float() else fail Problem.unreadable_level(line)
+  if is_missing_code(number, unit) { return none }
+
+  level = (number * unit.in_centimetres).round()
+  level.to_int(-farthest_level, farthest_level) else fail Problem.too_far(line)
+}
+
+// Where commas separate the fields, "1,5" is two of them, and is refused rather than guessed at.
+fn only_field(rest: Str) -> Text? {
+  separator = if rest.trim().starts_with(",") { "," } else { ";" }
+  match rest.replace(separator, " ").words().list() {
+    [] => ""
+    [field] => field
+    else => none
+  }
+}
+
+// Gauges write a row of nines, such as -999 or 99.99, where they have no reading. But 99 cm and
+// 999 mm are ordinary levels.
+fn is_missing_code(number: F64, unit: Unit) -> Bool {
+  if number.abs() * unit.in_centimetres < 999.0 { return false }
+  whole = number.abs().to_int() else return false
+  whole == 32_767 or whole == 32_768 or (whole >= 99 and "{whole}".bytes.all(digit => digit == '9'))
+}
+
+fn in_order(take readings: List<Reading>) -> List<Reading> {
+  readings.sort_by(reading => reading.minute)
+  var distinct = List<Reading>()
+  for reading in readings {
+    if distinct.last() is some(last) and last.minute == reading.minute {
+      if last != reading { fail Problem.conflict(reading.minute) }
+    } else {
+      distinct.push(reading)
+    }
+  }
+
+  distinct
+}
+
+fn checked(take readings: List<Reading>) -> Record {
+  if readings.size < least_calm_readings { fail Problem.too_few(readings.size) }
+
+  steps =
+    List.filled_by(readings.size - 1, i => readings[i + 1].minute - readings[i].minute).sorted()
+  usual_step = steps[steps.size / 2]
+  if usual_step > longest_step { fail Problem.too_sparse(usual_step) }
+
+  levels = readings.map(reading => reading.level).sorted()
+  if levels[levels.size - 1] - levels[0] < least_range { fail Problem.too_flat }
+
+  Record.of(readings) else panic("the readings were sorted, and repeats removed")
+}

@@ -1,0 +1,66 @@
+import ./clock { date, time_text }
+import ./helpers { at, plain_readings }
+
+fn lines_of(readings: [Reading]) -> Text {
+  readings.map(it => "{date(it.minute)} {time_text(it.minute)},{it.level}\n").join("")
+}
+
+// What's read for 1 January 1971, after enough other lines to make a record.
+fn level_in(field: Str, unit: Unit) -> Int? {
+  others = List.filled_by(48, i => at(i, if unit == :metres { i % 2 } else { i * 10 }))
+  parsed = parse(lines_of(others) + "1971-01-01 00:00{field}", unit)
+  expect parsed.record.readings.size + parsed.missing_count == 49
+  parsed.record.readings.get(48)?.level
+}
+
+test "lines are read after a heading, in any order, and a repeat counts once" {
+  readings = plain_readings([])
+  text = "\u{FEFF}Datum;Tijd;Waterstand\r\n\n"
+    + lines_of(readings.reversed())
+    + "# again\n"
+    + lines_of(readings[..5])
+  expect parse(text, :centimetres).record.readings == readings
+}
+
+test "levels are turned into whole centimetres" {
+  expect level_in(";3,85;", :metres) == 385
+  expect level_in("\t-0.126", :metres) == -13
+  expect level_in(", \"−999\"", :millimetres) == -100
+  expect level_in(" 99", :centimetres) == 99
+}
+
+test "a blank or a code is a missing reading, and not a level" {
+  expect level_in(
+    each("", ",", ";NaN", ",NA", " -999", ",9999", ";999999999", ",-32767"),
+    :centimetres,
+  ) is none
+  expect level_in(",-99.99", :metres) is none
+  expect level_in(",-9999", :millimetres) is none
+}
+
+test "a mistake is refused, with its line" {
+  expect level_in(each(",1,5", ";12;good", ",high"), :centimetres) fails Problem.unreadable_level(
+    49
+  )
+  expect level_in(",385", :metres) fails Problem.too_far(49)
+  expect parse("2024-01-01 00:00,1\noops", :metres) fails Problem.unreadable_time(2)
+}
+
+test "a record that can't be separated is refused" {
+  readings = plain_readings([])
+  expect parse("", :metres) fails Problem.too_few(0)
+  expect parse(lines_of(readings[..47]), :centimetres) fails Problem.too_few(47)
+  expect parse(lines_of(readings + [at(3, 7)]), :centimetres) fails Problem.conflict(180)
+  expect parse(
+    lines_of(readings.filter(it => it.minute % 180 == 0)),
+    :centimetres,
+  ) fails Problem.too_sparse(180)
+  expect parse(
+    lines_of(readings.map(it => Reading { ..it, level: it.level / 50 })),
+    :centimetres,
+  ) fails Problem.too_flat
+}
+
+test "whatever follows a date is read or refused, without a panic" (rest: Text, unit: Unit) {
+  expect parse(each("", "2024-01-", "2024-01-01 ", "2024-01-01 10:00") + rest, unit) fails _
+}
