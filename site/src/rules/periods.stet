@@ -1,9 +1,10 @@
 // The list of periods that the tide is fitted from, and its form as text.
+import json { Json }
 
 // Hourly readings can't follow anything quicker than two hours. The longest tide takes 18.6 years.
 pub type Hours = F64 where 2.0 <= it <= 200_000.0
 
-pub data Period { name: Text, hours: Hours }
+pub data Period is Json { name: Text, hours: Hours }
 
 // How many times the period has gone round since minute 0.
 pub fn Period.turns_at(self, minute: F64) -> F64 { minute / (@hours * 60.0) }

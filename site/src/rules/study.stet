@@ -1,0 +1,89 @@
+// A piece of work: where its readings came from, and how they're separated.
+import json { Json }
+import ./clock { Minute, Span }
+import ./invented
+import ./marks { Marks }
+import ./periods { Period }
+import ./record { Level, Reading, Record }
+import ./separation { Separation }
+import ./storm_search { mark_storms, usual_threshold }
+
+// Evenly spaced readings. Kept this way, a million of them fit in the browser's storage.
+pub data Run is Json { from: Minute, step: Minute, levels: List<Level> }
+
+pub data Pasted is Json { name: Text, runs: List<Run> }
+
+pub type Source = invented(seed: Int) | pasted(Frozen<Pasted>)
+pub Source is Json
+
+pub fn Source.of(name: Str, record: Record) -> Source {
+  var runs = List<Run>()
+  for reading in record.readings {
+    if runs.is_empty() or not runs[runs.size - 1].extend(reading) {
+      runs.push(Run { from: reading.minute, step: 0, levels: [reading.level] })
+    }
+  }
+
+  :pasted(Frozen.of(Pasted { name, runs }))
+}
+
+// Returns false if the reading doesn't come at the run's next step.
+fn Run.extend(edit self, reading: Reading) -> Bool {
+  if @levels.size == 1 { @step = reading.minute - @from }
+  if reading.minute != @from + @levels.size * @step { return false }
+  @levels.push(reading.level)
+  true
+}
+
+pub fn Source.title(self) -> Text {
+  match self {
+    :invented(seed) => "Invented coast no. {seed}"
+    :pasted(pasted) => pasted.name
+  }
+}
+
+// Returns none if what was saved has been damaged.
+fn Source.record(self) -> Record? {
+  match self {
+    :invented(seed) => invented.record(seed)
+    :pasted(pasted) => unpack(pasted.runs)
+  }
+}
+
+fn unpack(runs: [Run]) -> Record? {
+  var readings = List<Reading>()
+  for run in runs {
+    for i, level in run.levels {
+      readings.push(Reading { minute: try Minute.of(run.from + i * run.step), level })
+    }
+  }
+
+  Record.of(readings)
+}
+
+// All that's needed to make a study again. This is what's saved, and what Undo goes back to.
+pub data Setup is Json { source: Source, periods: List<Period>, marks: List<Mark> }
+
+pub data Mark is Json { from: Minute, to: Minute } where from < to
+
+pub data Study { source: Source, sea: Separation }
+
+pub fn Study.setup(self) -> Setup {
+  marks = @sea.marks.spans.map(span => Mark { from: span.from, to: span.to })
+  Setup { source: @source, periods: @sea.periods, marks }
+}
+
+pub fn Study.restore(setup: Setup) -> Study? {
+  var marks = Marks()
+  for mark in setup.marks { marks.add(Span { from: mark.from, to: mark.to }) }
+  sea = Separation(try setup.source.record(), setup.periods, marks) catch _ { return none }
+  Study { source: setup.source, sea }
+}
+
+// Starts on a new record, with its storms already marked. If they'd leave too little to fit the
+// tide to, none is marked.
+pub fn Study.begin(source: Source, periods: [Period]) -> Study {
+  record = source.record() else panic("a new source is never damaged")
+  unmarked = Separation(record, periods, Marks()) catch _ { panic("a new source is long enough") }
+  Study { source, sea: mark_storms(unmarked, usual_threshold) catch _ { unmarked } }
+}
