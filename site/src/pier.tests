@@ -1,0 +1,60 @@
+// A small record for the page tests, whose every figure can be worked out by hand.
+import json
+import test_tabs { BrowserTab, css, open_blank_tab }
+import ./rules/helpers { Weather, plain_readings, record_of }
+import ./rules/periods { Period }
+import ./rules/record { Reading }
+import ./rules/study { Mark, Setup, Source }
+
+// The tide is 100 cm, and is high at midnight and noon, from 1 to 20 January 1970.
+pub fn pier_readings() -> List<Reading> {
+  plain_readings([
+    // On 5 January this peaks at low water, at 06:00, and adds just 40 cm to noon's high water.
+    Weather { from: 99, extra: [60, 130, 175, 190, 170, 125, 70, 40, 40, 40, 10] },
+
+    // This adds 90, 110 and 70 cm to three high waters, from noon on 9 January.
+    Weather {
+      from: 204,
+      extra: List.filled_by(25, i => match i {
+        0 => 90
+        12 => 110
+        24 => 70
+        else => 50
+      }),
+    },
+
+    // On 14 January this brings noon's high water two hours early, and then the gauge fails.
+    Weather { from: 321, extra: [100, 155, 100, 60, 50, 40, none, none] },
+  ])
+}
+
+pub fn pier_setup() -> Setup {
+  marks = [(96, 114), (198, 234), (318, 330)].map(it => Mark { from: it.0 * 60, to: it.1 * 60 })
+  Setup {
+    source: Source.of("Pier", record_of(pier_readings())),
+    periods: [Period { name: "S2", hours: 12.0 }],
+    marks,
+  }
+}
+
+pub fn open_pier() -> BrowserTab {
+  tab = open_blank_tab()
+  tab.store(:local, "study", json.encode(pier_setup()))
+  tab.visit("/")
+  tab
+}
+
+// Each row of the table in a card, with a bar between its cells.
+pub fn rows_in(tab: BrowserTab, card: Str, column_count: Int) -> List<Text> {
+  tab.texts(css("{card} tbody tr[aria-rowindex] td"))
+    .chunks(column_count)
+    .map(row => row.join(" | "))
+}
+
+pub fn ranking_rows(tab: BrowserTab) -> List<Text> { rows_in(tab, ".ranking", 5) }
+
+pub const pier_ranking: List<Text> = [
+  "1 | 10 Jan 1970 | +110 | 210 1st | +110",
+  "2 | 14 Jan 1970 gap | +105 | 205 2nd | +155",
+  "3 | 5 Jan 1970 | +40 | 140 3rd | +190",
+]

@@ -1,0 +1,75 @@
+// The ranking. It shows only what was observed, and never imports the what-if.
+import fields
+import extra/data_table
+import ../rules/clock { date_text }
+import ../rules/ranking { Ranked }
+import ../state/desk
+import ./words { or_dash, ordinal, signed_or_dash }
+
+data Row is fields.Fields {
+  place: Int?,
+  minute: Int,
+  surge: Int?,
+  height: Int?,
+  place_by_height: Int?,
+  remainder: Int?,
+  has_gap: Bool,
+}
+
+fn row_for(ranked: Ranked) -> Row {
+  storm = ranked.storm
+  Row {
+    place: ranked.by_surge,
+    minute: storm.minute(),
+    surge: storm.surge(),
+    height: storm.height(),
+    place_by_height: ranked.by_height,
+    remainder: storm.peak_remainder?.level,
+    has_gap: storm.has_gap,
+  }
+}
+
+pub view RankingCard() {
+  live columns = [
+    data_table.column("place", "#"),
+    data_table.column("minute", "Storm", cell_class: "date"),
+    data_table.column("surge", "Surge"),
+    data_table.column("height", "Highest"),
+    data_table.column("remainder", "Remainder"),
+  ]
+  live table = data_table.table(
+    desk.ranked.map(row_for),
+    row => "{row.minute}",
+    @columns,
+    default_sort: "place",
+    is_paged: false,
+  )
+
+  <section class="card ranking" aria-labelledby="ranking-title">
+    <header>
+      <h2 id="ranking-title">"Storms, ranked by surge"</h2>
+    </header>
+    <p class="muted">
+      "Surge is the observed high water less the predicted one, on a storm’s worst tide. All figures are in centimetres, as observed."
+    </p>
+    <data_table.Table table={@table} label="Storms" cards={false} empty="No storms are marked.">
+      view cell(row, field) { <Cell row={row} field={field}/> }
+    </data_table.Table>
+  </section>
+}
+
+view Cell(row: Row, field: Str) {
+  match field {
+    "place" => "{or_dash(row.place)}"
+    "minute" => {
+      {date_text(row.minute)}
+      if row.has_gap { " " <span class="badge">"gap"</span> }
+    }
+    "surge" => <strong>{signed_or_dash(row.surge)}</strong>
+    "height" => {
+      {or_dash(row.height)}
+      if row.place_by_height is some(place) { " " <small class="place">{ordinal(place)}</small> }
+    }
+    else => "{signed_or_dash(row.remainder)}"
+  }
+}
