@@ -1,4 +1,5 @@
 @import "stet/look";
+@import "./charts.css";
 
 @palette { color: #14608c; gray: cool }
 
@@ -31,7 +32,11 @@ body { background: var(--paper) }
   p { margin: 0; font-size: 0.87rem; overflow-wrap: anywhere }
 }
 
-main { display: grid; gap: 1rem; padding: 0 }
+main { display: grid; grid-template-columns: minmax(0, 1fr); gap: 1rem; padding: 0 }
+
+@media (width >= 68rem) {
+  main { grid-template-columns: minmax(0, 1fr) 29rem }
+}
 
 .card {
   display: flex;

@@ -3,6 +3,7 @@ import site
 import ./rules/clock { date_text }
 import ./state/desk
 import ./views/ranking_table { RankingCard }
+import ./views/sea_chart { SeaCard }
 
 const config = site.Config { base: "./", wasm: ["site/src/rules/tide"] }
 
@@ -10,6 +11,7 @@ view Page() {
   <div class="page">
     <Masthead/>
     <main>
+      <SeaCard/>
       <RankingCard/>
     </main>
   </div>

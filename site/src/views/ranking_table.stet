@@ -4,6 +4,7 @@ import extra/data_table
 import ../rules/clock { date_text }
 import ../rules/ranking { Ranked }
 import ../state/desk
+import ../state/focus
 import ./words { or_dash, ordinal, signed_or_dash }
 
 data Row is fields.Fields {
@@ -27,6 +28,12 @@ fn row_for(ranked: Ranked) -> Row {
     remainder: storm.peak_remainder?.level,
     has_gap: storm.has_gap,
   }
+}
+
+fn is_chosen(row: Row) -> Bool { focus.chosen?.storm.minute() == row.minute }
+
+fn choose(row: Row) {
+  if desk.open.sea.marks.at(row.minute) is some(storm) { focus.choose(storm) }
 }
 
 pub view RankingCard() {
@@ -62,7 +69,13 @@ view Cell(row: Row, field: Str) {
   match field {
     "place" => "{or_dash(row.place)}"
     "minute" => {
-      {date_text(row.minute)}
+      <button
+        class="plain row-link"
+        aria-current={if is_chosen(row) { "true" } else { none }}
+        on.click={choose(row)}
+      >
+        {date_text(row.minute)}
+      </button>
       if row.has_gap { " " <span class="badge">"gap"</span> }
     }
     "surge" => <strong>{signed_or_dash(row.surge)}</strong>

@@ -1,0 +1,132 @@
+// The main chart: the sea and its tide, with what remains drawn beneath them.
+import ../drawing/axes { Scale }
+import ../drawing/paths { Frame }
+import ../rules/clock { date_text, day }
+import ../rules/high_waters { Pair }
+import ../rules/record { during, longest_step }
+import ../state/desk
+import ../state/focus
+import ./chart_parts { Band, LevelGrid, Stretched, TimeGrid, percent }
+import ./words { signed }
+
+// Over a longer stretch than these, the high waters' dots and figures would run together.
+const longest_with_dots = 20 * day
+const longest_with_figures = 7 * day
+
+live in_view = focus.shown.span()
+
+// The lines run a step past each edge, so that they don't stop short of it.
+live drawn = @in_view.widened(longest_step)
+live observed = during(desk.open.sea.record.readings, @drawn).map(it => it)
+live predicted = during(desk.open.sea.predicted, @drawn).map(it => it)
+live remainders = desk.open.sea.remainders(@drawn)
+
+// The scales always cover the whole tide and a fair surge, so they hold still in calm weather.
+live tide_levels = desk.open.sea.predicted.map(it => Int(it.level))
+live tide_limits = [@tide_levels.min() else 0, @tide_levels.max() else 0]
+
+live level_frame = Frame {
+  viewport: focus.shown,
+  scale: Scale.covering(@observed.map(it => Int(it.level)) + @tide_limits),
+}
+
+live remainder_frame = Frame {
+  viewport: focus.shown,
+  scale: Scale.covering(@remainders.map(it => Int(it.level)) + [-50, 100]),
+}
+
+pub view SeaChart() {
+  <div id="chart" class="chart" role="group" aria-label="Sea level chart">
+    <LevelPane/>
+    <RemainderPane/>
+  </div>
+}
+
+view LevelPane() {
+  <svg
+    id="levels"
+    class="pane"
+    role="img"
+    aria-label="The observed sea level and the predicted tide"
+  >
+    <Bands/>
+    <TimeGrid viewport={focus.shown} is_labeled={false}/>
+    <LevelGrid scale={@level_frame.scale} most={8}/>
+    <Stretched>
+      <path class="tide" d={@level_frame.line(@predicted)}/>
+      <path class="observed" d={@level_frame.line(@observed)}/>
+    </Stretched>
+    if @in_view.length() <= longest_with_dots {
+      for pair in desk.open.sea.pairs.filter(is_in_view) key pair.observed.minute {
+        <PairMark pair={pair}/>
+      }
+    }
+    <text class="title" x="8" y="16">"Sea level, cm"</text>
+  </svg>
+}
+
+fn is_in_view(pair: Pair) -> Bool {
+  @in_view.has(pair.observed.minute) and @in_view.has(pair.predicted.minute)
+}
+
+// Joins an observed high water to its predicted one.
+view PairMark(pair: Pair) {
+  (x, y) = (
+    percent(focus.shown.x(pair.observed.minute)),
+    percent(@level_frame.scale.y(pair.observed.level)),
+  )
+  tide_x = percent(focus.shown.x(pair.predicted.minute))
+  tide_y = percent(@level_frame.scale.y(pair.predicted.level))
+
+  <g class="pair" class.stormy={desk.open.sea.marks.covers(pair.observed.minute)}>
+    <line x1={x} y1={y} x2={tide_x} y2={tide_y}/>
+    <circle class="tide-crest" cx={tide_x} cy={tide_y} r="3"/>
+    <circle class="crest" cx={x} cy={y} r="3.5"/>
+    if @in_view.length() <= longest_with_figures {
+      <text x={x} y={if pair.surge() < 0 { tide_y } else { y }} dy="-9">
+        {signed(pair.surge())}
+      </text>
+    }
+  </g>
+}
+
+view RemainderPane() {
+  <svg
+    id="remainders"
+    class="pane"
+    role="img"
+    aria-label="What remains when the tide is taken away"
+  >
+    <Bands/>
+    <TimeGrid viewport={focus.shown} is_labeled={true}/>
+    <LevelGrid scale={@remainder_frame.scale} most={4}/>
+    <Stretched>
+      <path class="remainder-area" d={@remainder_frame.area(@remainders)}/>
+      <path class="remainder" d={@remainder_frame.line(@remainders)}/>
+    </Stretched>
+    <text class="title" x="8" y="16">"What remains, cm"</text>
+  </svg>
+}
+
+view Bands() {
+  for span in desk.open.sea.marks.spans.filter(it => it.overlaps(@in_view)) key span.from {
+    <Band
+      class="mark"
+      class.chosen={focus.chosen?.storm.span == span}
+      viewport={focus.shown}
+      span={span}
+    />
+  }
+  for gap in desk.gaps.filter(it => it.overlaps(@in_view)) key gap.from {
+    <Band class="gap" viewport={focus.shown} span={gap}/>
+  }
+}
+
+pub view SeaCard() {
+  <section class="card sea" aria-labelledby="sea-title">
+    <header>
+      <h2 id="sea-title">"{date_text(@in_view.from)} to {date_text(@in_view.to)}"</h2>
+    </header>
+    <SeaChart/>
+  </section>
+}
