@@ -1,4 +1,11 @@
-.chart { display: grid; gap: 0.5rem; margin: 0 0.25rem 1.4rem 2.2rem; user-select: none }
+.chart {
+  display: grid;
+  gap: 0.5rem;
+  margin: 0 0.25rem 1.2rem 2.2rem;
+  cursor: grab;
+  user-select: none;
+  touch-action: pan-y;
+}
 
 .pane { display: block; width: 100%; overflow: visible; font-size: 11.5px; font-variant-numeric: tabular-nums }
 #levels { height: clamp(12rem, 27vh, 20rem) }
@@ -21,6 +28,7 @@
   .remainder { stroke: var(--surge); stroke-width: 1.5 }
   .remainder-area { fill: var(--surge); opacity: 0.25 }
 
+  .crosshair { stroke: var(--foreground); opacity: 0.35 }
   .mark { fill: var(--surge); fill-opacity: 0.07 }
   .mark.chosen { fill-opacity: 0.11 }
   .gap { fill: var(--muted-foreground); fill-opacity: 0.22 }
@@ -32,4 +40,37 @@
   .crest { fill: var(--observed) }
   text { text-anchor: middle }
   &.stormy text { fill: var(--surge); font-size: 13px; font-weight: 700 }
+}
+
+.overview {
+  margin-inline-start: 0.25rem;
+  cursor: pointer;
+
+  .pane { height: 3.6rem }
+  .outline { stroke: var(--surge); stroke-width: 1; opacity: 0.6 }
+  .window { fill: var(--observed); fill-opacity: 0.15; stroke: var(--observed); stroke-width: 1.5 }
+  .storm { fill: var(--surge) }
+  .storm.chosen { stroke: var(--observed); stroke-width: 5; paint-order: stroke }
+  .place { fill: var(--surge); font-weight: 700 }
+}
+
+.key {
+  display: flex;
+  flex-wrap: wrap;
+  gap: 0.1rem 0.8rem;
+  margin: 0;
+  padding: 0;
+  list-style: none;
+  font-size: 0.82rem;
+  font-variant-numeric: tabular-nums;
+
+  li { display: flex; align-items: center; gap: 0.35rem; margin: 0; white-space: nowrap }
+  li::before { content: ""; width: 1rem; height: 0.7rem; border-radius: 2px }
+  b { min-width: 2.4em }
+  .observed::before { height: 3px; background: var(--observed) }
+  .tide::before { height: 2px; background: var(--tide) }
+  .remainder::before { height: 3px; background: var(--surge) }
+  .mark::before { background: var(--surge); opacity: 0.2 }
+  .gap::before { background: var(--muted-foreground); opacity: 0.3 }
+  .when::before { display: none }
 }

@@ -15,7 +15,7 @@
   --paper: light-dark(#edf2f5, #0a1118);
 }
 
-body { background: var(--paper) }
+:root, body { background: var(--paper) }
 
 .page { max-width: 100rem; margin-inline: auto; padding: 0 1.25rem 2rem }
 
@@ -46,12 +46,14 @@ main { display: grid; grid-template-columns: minmax(0, 1fr); gap: 1rem; padding:
   padding: 1rem;
 
   > header { display: flex; flex-wrap: wrap; align-items: center; gap: 0.5rem }
-  h2 { margin-inline-end: auto; font-size: 1.15rem }
-  > p { font-size: 0.87rem }
+  h2 { margin: 0; margin-inline-end: auto; font: 700 1.15rem / 1.3 var(--font-heading) }
+  > p { margin: 0; font-size: 0.87rem }
 }
 
 .ranking {
-  td.date { text-align: start }
+  th, td { padding-inline: 0.4rem }
   td strong { color: var(--surge) }
   .place { display: inline-block; min-width: 2.2em; color: var(--muted-foreground) }
 }
+
+.tools { display: flex; flex-wrap: wrap; align-items: center; gap: 0.25rem }

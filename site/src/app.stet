@@ -1,9 +1,10 @@
 import icons { Icon }
 import site
+import widgets/tooltips
 import ./rules/clock { date_text }
 import ./state/desk
 import ./views/ranking_table { RankingCard }
-import ./views/sea_chart { SeaCard }
+import ./views/sea_card { SeaCard }
 
 const config = site.Config { base: "./", wasm: ["site/src/rules/tide"] }
 
@@ -14,6 +15,7 @@ view Page() {
       <SeaCard/>
       <RankingCard/>
     </main>
+    <tooltips.Tooltips/>
   </div>
 }
 

@@ -58,3 +58,9 @@ pub const pier_ranking: List<Text> = [
   "2 | 14 Jan 1970 gap | +105 | 205 2nd | +155",
   "3 | 5 Jan 1970 | +40 | 140 3rd | +190",
 ]
+
+// Moves the pointer to an hour of the record, where that is on the chart as it opens.
+pub fn point_at_hour(tab: BrowserTab, hour: Int) {
+  width = tab.bounding_box(css("#chart")).width
+  tab.point_at(css("#chart"), width * F64(hour - 174) / 84.0, 60.0)
+}

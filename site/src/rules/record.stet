@@ -63,6 +63,16 @@ pub fn position_from(readings: [Reading], minute: Int) -> Int {
   readings.partition_point(reading => reading.minute < minute)
 }
 
+// The position of the reading that's nearest to `minute`, unless that's well inside a gap.
+pub fn nearest(readings: [Reading], minute: Int) -> Int? {
+  proved require is_in_order(readings)
+
+  next = position_from(readings, minute)
+  neighbors = [next - 1, next].filter(i => 0 <= i < readings.size)
+  position = try neighbors.min_by(i => (readings[i].minute - minute).abs())
+  if (readings[position].minute - minute).abs() <= longest_step / 2 { position } else { none }
+}
+
 // The readings that were taken during a span.
 pub fn during(readings: [Reading], span: Span) -> [Reading] {
   proved require is_in_order(readings)

@@ -16,3 +16,9 @@ test "a span has its start but not its end" {
 }
 
 expect highest(hourly([3, 9, 9, 1])) == at(1, 9)
+
+test "the nearest reading is found, but not from inside a gap" {
+  record = record_of(hourly([1, 2, none, 4]))
+  expect [-99, 29, 31, 120, 200].map(minute => nearest(record.readings, minute))
+    == [none, some(0), some(1), none, some(2)]
+}

@@ -24,7 +24,9 @@ fn framing(span: Span) -> Viewport {
 
 pub fn look_at(wanted: Viewport) { @shown = wanted.kept_on(desk.open.sea.record.span()) }
 
-pub fn choose(storm: Span) {
-  @chosen_minute = storm.middle()
+pub fn choose(storm: Span) { @chosen_minute = storm.middle() }
+
+pub fn show_storm(storm: Span) {
+  choose(storm)
   look_at(framing(storm))
 }

@@ -1,5 +1,6 @@
 // The ranking. It shows only what was observed, and never imports the what-if.
 import fields
+import time
 import extra/data_table
 import ../rules/clock { date_text }
 import ../rules/ranking { Ranked }
@@ -10,6 +11,7 @@ import ./words { or_dash, ordinal, signed_or_dash }
 data Row is fields.Fields {
   place: Int?,
   minute: Int,
+  date: time.Date,
   surge: Int?,
   height: Int?,
   place_by_height: Int?,
@@ -22,6 +24,7 @@ fn row_for(ranked: Ranked) -> Row {
   Row {
     place: ranked.by_surge,
     minute: storm.minute(),
+    date: clock.date(storm.minute()),
     surge: storm.surge(),
     height: storm.height(),
     place_by_height: ranked.by_height,
@@ -33,13 +36,13 @@ fn row_for(ranked: Ranked) -> Row {
 fn is_chosen(row: Row) -> Bool { focus.chosen?.storm.minute() == row.minute }
 
 fn choose(row: Row) {
-  if desk.open.sea.marks.at(row.minute) is some(storm) { focus.choose(storm) }
+  if desk.open.sea.marks.at(row.minute) is some(storm) { focus.show_storm(storm) }
 }
 
 pub view RankingCard() {
   live columns = [
     data_table.column("place", "#"),
-    data_table.column("minute", "Storm", cell_class: "date"),
+    data_table.column("date", "Storm"),
     data_table.column("surge", "Surge"),
     data_table.column("height", "Highest"),
     data_table.column("remainder", "Remainder"),
@@ -49,7 +52,6 @@ pub view RankingCard() {
     row => "{row.minute}",
     @columns,
     default_sort: "place",
-    is_paged: false,
   )
 
   <section class="card ranking" aria-labelledby="ranking-title">
@@ -62,13 +64,14 @@ pub view RankingCard() {
     <data_table.Table table={@table} label="Storms" cards={false} empty="No storms are marked.">
       view cell(row, field) { <Cell row={row} field={field}/> }
     </data_table.Table>
+    if @table.page_count > 1 { <data_table.Footer table={@table}/> }
   </section>
 }
 
 view Cell(row: Row, field: Str) {
   match field {
     "place" => "{or_dash(row.place)}"
-    "minute" => {
+    "date" => {
       <button
         class="plain row-link"
         aria-current={if is_chosen(row) { "true" } else { none }}

@@ -1,11 +1,12 @@
 // The main chart: the sea and its tide, with what remains drawn beneath them.
 import ../drawing/axes { Scale }
 import ../drawing/paths { Frame }
-import ../rules/clock { date_text, day }
+import ../rules/clock { day }
 import ../rules/high_waters { Pair }
-import ../rules/record { during, longest_step }
+import ../rules/record { during, longest_step, nearest }
 import ../state/desk
 import ../state/focus
+import ../state/pointer
 import ./chart_parts { Band, LevelGrid, Stretched, TimeGrid, percent }
 import ./words { signed }
 
@@ -35,8 +36,28 @@ live remainder_frame = Frame {
   scale: Scale.covering(@remainders.map(it => Int(it.level)) + [-50, 100]),
 }
 
+// The position in the record of the reading that's under the pointer.
+pub live hovered: Int? = if pointer.hover_x is some(x) {
+  nearest(desk.open.sea.record.readings, focus.shown.minute_at(x))
+} else {
+  none
+}
+
 pub view SeaChart() {
-  <div id="chart" class="chart" role="group" aria-label="Sea level chart">
+  <div
+    id="chart"
+    class="chart"
+    role="group"
+    aria-label="Sea level chart. The left and right arrows move it, and plus and minus zoom."
+    tabindex="0"
+    on.pointerdown={pointer.press(event)}
+    on.pointermove={pointer.move(event)}
+    on.pointerup={pointer.lift(event)}
+    on.pointercancel={pointer.cancel(event)}
+    on.pointerleave={pointer.leave(event)}
+    on.wheel={pointer.turn_wheel(event)}
+    on.keydown={pointer.press_key(event)}
+  >
     <LevelPane/>
     <RemainderPane/>
   </div>
@@ -61,6 +82,7 @@ view LevelPane() {
         <PairMark pair={pair}/>
       }
     }
+    <Crosshair/>
     <text class="title" x="8" y="16">"Sea level, cm"</text>
   </svg>
 }
@@ -104,6 +126,7 @@ view RemainderPane() {
       <path class="remainder-area" d={@remainder_frame.area(@remainders)}/>
       <path class="remainder" d={@remainder_frame.line(@remainders)}/>
     </Stretched>
+    <Crosshair/>
     <text class="title" x="8" y="16">"What remains, cm"</text>
   </svg>
 }
@@ -122,11 +145,9 @@ view Bands() {
   }
 }
 
-pub view SeaCard() {
-  <section class="card sea" aria-labelledby="sea-title">
-    <header>
-      <h2 id="sea-title">"{date_text(@in_view.from)} to {date_text(@in_view.to)}"</h2>
-    </header>
-    <SeaChart/>
-  </section>
+view Crosshair() {
+  position = @hovered else return
+  x = percent(focus.shown.x(desk.open.sea.record.readings[position].minute).clamp(0.0, 100.0))
+
+  <line class="crosshair" x1={x} x2={x} y1="0" y2="100%"/>
 }

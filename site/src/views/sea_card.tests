@@ -1,0 +1,51 @@
+import test_tabs { BrowserTab, css }
+import ../pier { open_pier, point_at_hour }
+
+with test_tabs
+
+fn title(tab: BrowserTab) -> Text { tab.texts(css("#sea-title")).join("") }
+
+test "the buttons and the keys move the chart" {
+  tab = open_pier()
+  tab.click("Later")
+  expect title(tab) == "10 Jan 1970 to 13 Jan 1970"
+  tab.click("Earlier")
+  tab.click("Zoom out")
+  expect title(tab) == "6 Jan 1970 to 13 Jan 1970"
+  tab.click("Zoom in")
+  tab.press_in(css("#chart"), "+")
+  for _ in 0..10 { tab.press_in(css("#chart"), "left") }
+  expect title(tab) == "7 Jan 1970 to 9 Jan 1970"
+}
+
+test "dragging moves the chart, and stops when the button is let go" {
+  tab = open_pier()
+  point_at_hour(tab, 240)
+  tab.pointer_down()
+  point_at_hour(tab, 192)
+  tab.pointer_up()
+  point_at_hour(tab, 216)
+  expect title(tab) == "10 Jan 1970 to 13 Jan 1970"
+}
+
+test "the key gives the reading under the pointer" {
+  tab = open_pier()
+  point_at_hour(tab, 210)
+  expect tab.texts(css("#key li"))
+    == ["Observed -50", "Tide -100", "Remainder +50", "9 Jan 1970, 18:00"]
+  tab.hover(css("h1"))
+  expect tab.texts(css("#key li")) == ["Observed", "Tide", "Remainder", "Marked storm", "Gap"]
+}
+
+test "a press on the overview goes there, or to a storm that's near" {
+  tab = open_pier()
+  box = tab.bounding_box(css("#overview"))
+  tab.point_at(css("#overview"), box.width * 420.0 / 479.0, 20.0)
+  tab.pointer_down()
+  expect title(tab) == "16 Jan 1970 to 20 Jan 1970"
+
+  tab.point_at(css("#overview"), box.width * 106.0 / 479.0, 20.0)
+  tab.pointer_up()
+  expect tab.texts(css(".ranking [aria-current]")) == ["5 Jan 1970"]
+  expect tab.texts(css("#overview .place")) == ["1", "2", "3"]
+}
