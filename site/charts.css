@@ -5,6 +5,8 @@
   cursor: grab;
   user-select: none;
   touch-action: pan-y;
+
+  &.marking { cursor: crosshair }
 }
 
 .pane { display: block; width: 100%; overflow: visible; font-size: 11.5px; font-variant-numeric: tabular-nums }
@@ -31,6 +33,7 @@
   .crosshair { stroke: var(--foreground); opacity: 0.35 }
   .mark { fill: var(--surge); fill-opacity: 0.07 }
   .mark.chosen { fill-opacity: 0.11 }
+  .draft { fill: var(--surge); fill-opacity: 0.2; stroke: var(--surge) }
   .gap { fill: var(--muted-foreground); fill-opacity: 0.22 }
 }
 
@@ -73,4 +76,10 @@
   .mark::before { background: var(--surge); opacity: 0.2 }
   .gap::before { background: var(--muted-foreground); opacity: 0.3 }
   .when::before { display: none }
+}
+
+.card > .key.hint {
+  color: var(--surge);
+  font-size: 0.82rem;
+  font-weight: 600;
 }

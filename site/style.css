@@ -36,6 +36,9 @@ main { display: grid; grid-template-columns: minmax(0, 1fr); gap: 1rem; padding:
 
 @media (width >= 68rem) {
   main { grid-template-columns: minmax(0, 1fr) 29rem }
+
+  /* The ranking is as tall as the two cards beside it, and scrolls if it needs more. */
+  .ranking { grid-area: 1 / 2 / span 2; contain: size }
 }
 
 .card {
@@ -57,3 +60,16 @@ main { display: grid; grid-template-columns: minmax(0, 1fr); gap: 1rem; padding:
 }
 
 .tools { display: flex; flex-wrap: wrap; align-items: center; gap: 0.25rem }
+
+.search {
+  display: flex;
+  flex-flow: row wrap;
+  align-items: center;
+  gap: 0.4rem;
+  margin-top: auto;
+  font-size: 0.87rem;
+
+  label { display: flex; align-items: center; gap: 0.35rem; margin-inline-end: auto; font-weight: 400 }
+  input { width: 3.2rem; min-height: 1.9rem; padding: 0.1rem 0.4rem; text-align: end }
+  input:invalid { border-color: var(--destructive) }
+}

@@ -1,37 +1,54 @@
-import icons { Icon }
 import site
+import widgets/shortcuts { Command }
+import widgets/toasts
 import widgets/tooltips
-import ./rules/clock { date_text }
 import ./state/desk
+import ./state/pointer
+import ./views/masthead { Masthead }
 import ./views/ranking_table { RankingCard }
 import ./views/sea_card { SeaCard }
+import ./views/storm_card { StormCard }
 
 const config = site.Config { base: "./", wasm: ["site/src/rules/tide"] }
 
-view Page() {
-  <div class="page">
-    <Masthead/>
-    <main>
-      <SeaCard/>
-      <RankingCard/>
-    </main>
-    <tooltips.Tooltips/>
-  </div>
+type Shortcut = undo | redo | abandon
+
+const commands = [
+  Command { id: Shortcut.undo, label: "Undo", keys: "mod+z" },
+  Command { id: Shortcut.redo, label: "Redo", keys: "mod+shift+z" },
+  Command { id: Shortcut.abandon, label: "Abandon a drag", keys: "escape" },
+]
+
+fn run(shortcut: Shortcut) {
+  match shortcut {
+    :undo => desk.step_back()
+    :redo => desk.step_forward()
+    :abandon => pointer.abandon()
+  }
 }
 
-view Masthead() {
-  live span = desk.open.sea.record.span()
-  live facts = [
-    "{date_text(@span.from)} to {date_text(@span.to - 1)}",
-    "{desk.open.sea.record.readings.size.with_commas()} readings",
-    desk.gaps.size.with_noun("gap", "gaps"),
-  ]
+view Page() {
+  var listener = shortcuts.Listener()
 
-  <header class="masthead">
-    <Icon name={icons.waves}/>
-    <hgroup>
-      <h1>"Tide and Surge Separator"</h1>
-      <p id="record"><strong>{desk.open.source.title()}</strong>" · {@facts.join(" · ")}"</p>
-    </hgroup>
-  </header>
+  // A field keeps its own Undo.
+  <div
+    class="page"
+    on.keydown={
+      if not event.in_text_field and @listener.press(event, commands) is some(id) { run(id) }
+    }
+  >
+    <Masthead/>
+    if desk.is_saved_unreadable {
+      <p class="alert warning" role="alert">
+        "Your saved work couldn’t be read, so this is an invented record."
+      </p>
+    }
+    <main>
+      <SeaCard/>
+      <StormCard/>
+      <RankingCard/>
+    </main>
+    <toasts.ToastList/>
+    <tooltips.Tooltips/>
+  </div>
 }

@@ -37,8 +37,9 @@ pub fn pier_setup() -> Setup {
   }
 }
 
-pub fn open_pier() -> BrowserTab {
+pub fn open_pier(has_touch: Bool = false) -> BrowserTab {
   tab = open_blank_tab()
+  if has_touch { tab.add_touch_screen() }
   tab.store(:local, "study", json.encode(pier_setup()))
   tab.visit("/")
   tab
@@ -63,4 +64,11 @@ pub const pier_ranking: List<Text> = [
 pub fn point_at_hour(tab: BrowserTab, hour: Int) {
   width = tab.bounding_box(css("#chart")).width
   tab.point_at(css("#chart"), width * F64(hour - 174) / 84.0, 60.0)
+}
+
+pub fn drag_hours(tab: BrowserTab, from: Int, to: Int) {
+  point_at_hour(tab, from)
+  tab.pointer_down()
+  point_at_hour(tab, to)
+  tab.pointer_up()
 }

@@ -18,6 +18,11 @@ pub fn Span.middle(self) -> Int { @from + @length() / 2 }
 
 pub fn Span.overlaps(self, other: Span) -> Bool { @from < other.to and other.from < @to }
 
+pub fn Span.shared_with(self, other: Span) -> Span? {
+  if not @overlaps(other) { return none }
+  Span { from: max(@from, other.from), to: min(@to, other.to) }
+}
+
 pub fn Span.widened(self, margin: Int) -> Span {
   require margin >= 0
 

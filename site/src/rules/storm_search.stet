@@ -11,7 +11,7 @@ pub type Threshold = Int where 20 <= it <= 500, "Give a height from 20 to 500 cm
 pub const usual_threshold: Threshold = 90
 
 // Leaving storms out of the fit lowers the tide a little, which can lift another one over the
-// threshold. So this fits again until no more turn up.
+// threshold, or show that one lasted longer. So this fits again until nothing more turns up.
 pub fn mark_storms(start: Separation, threshold: Threshold) -> Separation {
   claim if succeeds { result.record == start.record }
 
@@ -25,33 +25,38 @@ pub fn mark_storms(start: Separation, threshold: Threshold) -> Separation {
   }
 }
 
+// Half a tide is added at each end, so that a short storm at low water takes in a high water.
 fn with_storms(sea: Separation, threshold: Threshold) -> Marks {
   var marks = sea.marks
-  for i, reading in sea.record.readings {
-    if sea.remainder(i) >= threshold and not marks.covers(reading.minute) {
-      marks.add(storm_around(sea, i, threshold / 2))
-    }
+  for spell in high_spells(sea, threshold / 2) {
+    is_marked = marks.at(spell.span.from)?.has(spell.span.to - 1) else false
+    if spell.peak >= threshold and not is_marked { marks.add(spell.span.widened(reach)) }
   }
 
   marks
 }
 
-// A storm lasts while the remainder is at least `floor`. Half a tide is added at each end, so that
-// a short storm at low water still takes in a high water.
-fn storm_around(sea: Separation, position: Int, floor: Int) -> Span {
+data Spell { span: Span, peak: Int }
+
+// Each unbroken run of readings whose remainder is at least `floor`.
+fn high_spells(sea: Separation, floor: Int) -> List<Spell> {
   readings = sea.record.readings
-  var first = position, last = position
-  while first > 0
-      and not is_gap(readings[first - 1], readings[first])
-      and sea.remainder(first - 1) >= floor {
-    first -= 1
+  var spells = List<Spell>()
+  for i, reading in readings {
+    remainder = sea.remainder(i)
+    if remainder < floor { continue }
+
+    if i > 0 and sea.remainder(i - 1) >= floor and not is_gap(readings[i - 1], reading) {
+      edit spell = spells[spells.size - 1]
+      spell.span.to = reading.minute + 1
+      spell.peak = max(spell.peak, remainder)
+    } else {
+      spells.push(Spell {
+        span: Span { from: reading.minute, to: reading.minute + 1 },
+        peak: remainder,
+      })
+    }
   }
 
-  while last + 1 < readings.size
-      and not is_gap(readings[last], readings[last + 1])
-      and sea.remainder(last + 1) >= floor {
-    last += 1
-  }
-
-  Span { from: readings[first].minute, to: readings[last].minute + 1 }.widened(reach)
+  spells
 }

@@ -21,3 +21,9 @@ test "a search keeps the marks that were made by hand" {
   sea = plain_sea([Weather { from: 300, extra: [120] }], [hours(10, 20)])
   expect mark_storms(sea, 90).marks.spans == [hours(10, 20), around(300, 300)]
 }
+
+// The peak lifts the first fit by enough to put the tail under half the threshold.
+test "a storm's long tail is marked too, though the first fit hid it" {
+  storm = Weather { from: 100, extra: [600] + List.filled(40, some(50)) }
+  expect mark_storms(plain_sea([storm], []), 90).marks.spans == [around(100, 140)]
+}

@@ -1,19 +1,109 @@
-// The study that's open, and every change that can be made to it.
+// The study that's open, and every change that can be made to it. Each is saved and can be undone.
 import storage
+import extra/undo
+import widgets/toasts
+import ../rules/clock { Span }
+import ../rules/marks { Marks }
 import ../rules/periods
 import ../rules/ranking
+import ../rules/separation { Separation, least_calm_readings }
+import ../rules/storm_search { Threshold }
 import ../rules/study { Setup, Study }
 
 const first_setup = Setup { source: :invented(1), periods: periods.standard, marks: [] }
 
-live saved = storage.slot("study", first_setup)
+live saved = storage.slot("study", first_setup, on.outside_change: take_up_saved())
 
 pub var open: Study = restored(@saved.found)
+var history = undo.History<Setup>.new(max_steps: 100)
 
 pub live ranked = ranking.rank(@open.sea)
 pub live gaps = @open.sea.record.gaps()
+pub live can_undo = @history.can_undo()
+pub live can_redo = @history.can_redo()
+pub live is_saved_unreadable = @saved.is_unreadable
 
 fn restored(setup: Setup?) -> Study {
   if setup is some(found) and Study.restore(found) is some(study) { return study }
   Study.begin(first_setup.source, first_setup.periods)
+}
+
+// Another tab has changed the study, and an Undo here would erase its work.
+fn take_up_saved() {
+  @open = restored(@saved.found)
+  @history.clear()
+}
+
+fn change_to(take next: Study) {
+  (before, after) = (@open.setup(), next.setup())
+  if before == after { return }
+  @history.record(before)
+  @saved.set(after)
+  @open = next
+}
+
+pub fn step_back() {
+  var setup = @open.setup()
+  if @history.undo(edit setup) { return_to(setup) }
+}
+
+pub fn step_forward() {
+  var setup = @open.setup()
+  if @history.redo(edit setup) { return_to(setup) }
+}
+
+fn return_to(setup: Setup) {
+  @open = Study.restore(setup) else panic("a study that was open can be made again")
+  @saved.set(setup)
+}
+
+fn refuse_marks() {
+  toasts.show(
+    "That would leave fewer than {least_calm_readings} readings to fit the tide to.",
+    kind: :error,
+  )
+}
+
+// Returns false if the marks were refused.
+fn set_marks(marks: Marks) -> ignorable Bool {
+  sea = Separation(@open.sea.record, @open.sea.periods, marks) catch _ {
+    refuse_marks()
+    return false
+  }
+
+  change_to(Study { source: @open.source, sea })
+  true
+}
+
+// Marks the part of a span that's on the record, and returns that part.
+pub fn mark(span: Span) -> Span? {
+  part = span.shared_with(@open.sea.record.span()) else {
+    toasts.show("That’s outside the record.", kind: :error)
+    return none
+  }
+
+  var marks = copy @open.sea.marks
+  marks.add(part)
+  if set_marks(marks) { part } else { none }
+}
+
+pub fn unmark(span: Span) {
+  var marks = copy @open.sea.marks
+  marks.remove(span)
+  set_marks(marks)
+}
+
+pub fn unmark_all() { set_marks(Marks()) }
+
+pub fn find_storms(threshold: Threshold) {
+  sea = storm_search.mark_storms(@open.sea, threshold) catch _ { return refuse_marks() }
+  if sea.marks == @open.sea.marks {
+    return toasts.show("Nothing outside the marks rises {threshold} cm above the tide.")
+  }
+
+  change_to(Study { source: @open.source, sea })
+  toasts.show(
+    "The ranking now has {sea.marks.spans.size.with_noun("storm", "storms")}.",
+    kind: :success,
+  )
 }

@@ -1,37 +1,77 @@
 // What the pointer and the keys are doing to the main chart.
 import extra/gestures { Motion, Pointers }
+import ../rules/clock { Span }
 import ./desk
 import ./focus
 
+type Drag = idle | moving | marking(start: Int, end: Int)
+
 var pointers = Pointers.new()
+var drag = Drag.idle
+
+// Whether the next drag marks a storm, rather than moving the chart.
+pub var is_marking = false
+
+// The span that would be marked if the pointer were lifted now.
+pub live draft: Span? = match @drag {
+  :marking(start, end) if start != end => Span { from: min(start, end), to: max(start, end) }
+  else => none
+}
 
 // Where the pointer is resting, as a percentage of the chart's width.
 pub var hover_x: F64? = none
 
 fn x_of(event: PointerEvent) -> F64 { (event.x / max(event.width, 1.0) * 100.0).clamp(0.0, 100.0) }
 
+fn minute_of(event: PointerEvent) -> Int { focus.shown.minute_at(x_of(event)) }
+
 pub fn press(event: PointerEvent) {
   if event.button != 0 { return }
   @pointers.press(event)
   @hover_x = x_of(event)
+
+  // A second finger turns any drag into a pinch.
+  @drag = if @is_marking and @pointers.count() == 1 {
+    :marking(minute_of(event), minute_of(event))
+  } else {
+    :moving
+  }
 }
 
 pub fn move(event: PointerEvent) {
   @hover_x = x_of(event)
-  if @pointers.move(event) is some(motion) { follow(motion, event.width) }
+  motion = @pointers.move(event) else return
+  match @drag {
+    :idle => {}
+    :moving => follow(motion, event.width)
+    :marking(start, _) => @drag = :marking(start, minute_of(event))
+  }
 }
 
 // A tap on a storm chooses it, and leaves the chart where it is.
 pub fn lift(event: PointerEvent) {
-  if @pointers.lift(event)
-      and desk.open.sea.marks.at(focus.shown.minute_at(x_of(event))) is some(storm) {
+  is_tap = @pointers.lift(event)
+  if @draft is some(span) {
+    mark(span)
+  } else if is_tap and desk.open.sea.marks.at(minute_of(event)) is some(storm) {
     focus.choose(storm)
   }
+
+  if @pointers.count() == 0 { @drag = :idle }
 }
 
 pub fn cancel(event: PointerEvent) {
   @pointers.cancel(event)
-  @hover_x = none
+  (@drag, @hover_x) = (:idle, none)
+}
+
+pub fn toggle_marking() { @is_marking = not @is_marking }
+
+pub fn abandon() { (@drag, @is_marking) = (:idle, false) }
+
+pub fn mark(span: Span) {
+  abandon()
+  if desk.mark(span) is some(marked) { focus.choose(marked) }
 }
 
 // A finger leaves as soon as it's lifted, but its reading should stay to be read.

@@ -4,6 +4,7 @@ import time
 import extra/data_table
 import ../rules/clock { date_text }
 import ../rules/ranking { Ranked }
+import ../rules/storm_search { Threshold, usual_threshold }
 import ../state/desk
 import ../state/focus
 import ./words { or_dash, ordinal, signed_or_dash }
@@ -65,7 +66,29 @@ pub view RankingCard() {
       view cell(row, field) { <Cell row={row} field={field}/> }
     </data_table.Table>
     if @table.page_count > 1 { <data_table.Footer table={@table}/> }
+    <SearchForm/>
   </section>
+}
+
+view SearchForm() {
+  var threshold: Threshold? = usual_threshold
+
+  <form class="search" on.submit={if @threshold is some(height) { desk.find_storms(height) }}>
+    <label>
+      "Remainder of at least"
+      <input aria-label="Threshold in cm" inputmode="numeric" required value={edit @threshold}/>
+      "cm"
+    </label>
+    <button class="small">"Find storms"</button>
+    <button
+      type="button"
+      class="ghost small"
+      disabled={desk.ranked.is_empty()}
+      on.click={desk.unmark_all()}
+    >
+      "Unmark all"
+    </button>
+  </form>
 }
 
 view Cell(row: Row, field: Str) {

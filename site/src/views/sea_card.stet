@@ -3,6 +3,7 @@ import icons { Icon }
 import ../rules/clock { date_text, moment_text }
 import ../state/desk
 import ../state/focus
+import ../state/pointer
 import ./overview { Overview }
 import ./sea_chart { SeaChart }
 import ./words { signed }
@@ -14,9 +15,19 @@ pub view SeaCard() {
     <Overview/>
     <header>
       <h2 id="sea-title">"{date_text(@in_view.from)} to {date_text(@in_view.to)}"</h2>
+      <button class="small" aria-pressed={pointer.is_marking} on.click={pointer.toggle_marking()}>
+        <Icon name={icons.highlighter}/>"Mark a storm"
+      </button>
       <MoveButtons/>
     </header>
-    <Key/>
+    if pointer.is_marking {
+      <p class="key hint" role="status">
+        "Drag across the storm on the chart."
+        <button class="link" on.click={pointer.mark(@in_view)}>"Mark all that’s in view"</button>
+      </p>
+    } else {
+      <Key/>
+    }
     <SeaChart/>
   </section>
 }

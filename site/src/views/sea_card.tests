@@ -1,5 +1,5 @@
 import test_tabs { BrowserTab, css }
-import ../pier { open_pier, point_at_hour }
+import ../pier { drag_hours, open_pier, point_at_hour }
 
 with test_tabs
 
@@ -20,10 +20,7 @@ test "the buttons and the keys move the chart" {
 
 test "dragging moves the chart, and stops when the button is let go" {
   tab = open_pier()
-  point_at_hour(tab, 240)
-  tab.pointer_down()
-  point_at_hour(tab, 192)
-  tab.pointer_up()
+  drag_hours(tab, 240, 192)
   point_at_hour(tab, 216)
   expect title(tab) == "10 Jan 1970 to 13 Jan 1970"
 }

@@ -47,6 +47,7 @@ pub view SeaChart() {
   <div
     id="chart"
     class="chart"
+    class.marking={pointer.is_marking}
     role="group"
     aria-label="Sea level chart. The left and right arrows move it, and plus and minus zoom."
     tabindex="0"
@@ -140,6 +141,7 @@ view Bands() {
       span={span}
     />
   }
+  if pointer.draft is some(span) { <Band class="draft" viewport={focus.shown} span={span}/> }
   for gap in desk.gaps.filter(it => it.overlaps(@in_view)) key gap.from {
     <Band class="gap" viewport={focus.shown} span={gap}/>
   }

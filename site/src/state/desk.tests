@@ -1,0 +1,120 @@
+import test_tabs { BrowserTab, css, open_blank_tab, open_tab }
+import ../pier { drag_hours, open_pier, pier_ranking, point_at_hour, ranking_rows }
+
+with test_tabs
+
+fn storm_count(tab: BrowserTab) -> Int { ranking_rows(tab).size }
+
+// Unmarked, this storm lifts the mean by 1,370 / 450 cm and the wave by 0.8, so other surges
+// lose 4.
+test "an unmarked storm leaves the ranking and feeds the fit, until that's undone" {
+  tab = open_pier()
+  expect tab.is_disabled("Undo")
+  tab.click("Unmark")
+  expect ranking_rows(tab).map(row => row.first_bytes(26))
+    == ["1 | 14 Jan 1970 gap | +101", "2 | 5 Jan 1970 | +36 | 140"]
+  expect tab.is_visible("No storm is chosen")
+  tab.click("Undo")
+  expect ranking_rows(tab) == pier_ranking
+  tab.click("Redo")
+  expect storm_count(tab) == 2 and tab.is_disabled("Redo")
+}
+
+test "dragging marks a storm, in either direction, and then goes back to moving the chart" {
+  tab = open_pier()
+  tab.click("Unmark")
+  tab.click("Mark a storm")
+  drag_hours(tab, 234, 198)
+  expect ranking_rows(tab) == pier_ranking and tab.is_visible("Unmark")
+  drag_hours(tab, 250, 240)
+  expect ranking_rows(tab) == pier_ranking
+}
+
+test "marking a storm's tides one by one still ranks it once" {
+  tab = open_pier()
+  tab.click("Unmark")
+  for high_water in [204, 228, 216] {
+    tab.click("Mark a storm")
+    drag_hours(tab, high_water - 1, high_water + 1)
+  }
+
+  expect ranking_rows(tab) == pier_ranking
+}
+
+test "Escape abandons a mark that's being dragged" {
+  tab = open_pier()
+  tab.click("Mark a storm")
+  point_at_hour(tab, 176)
+  tab.pointer_down()
+  point_at_hour(tab, 179)
+  expect tab.count(css("#levels .draft")) == 1
+  tab.press("escape")
+  point_at_hour(tab, 190)
+  tab.pointer_up()
+  expect tab.count(css("#levels .draft")) == 0 and tab.is_disabled("Undo")
+}
+
+test "a touch that the browser takes over marks nothing" {
+  tab = open_pier(has_touch: true)
+  tab.click("Mark a storm")
+  tab.finger_down(css("#chart"), 20.0, 50.0)
+  tab.finger_move(css("#chart"), 70.0, 50.0)
+  expect tab.count(css("#levels .draft")) == 1
+  tab.cancel_touch()
+  expect tab.count(css("#levels .draft")) == 0 and tab.is_disabled("Undo")
+}
+
+test "a mark at low water is listed, but has no place" {
+  tab = open_pier()
+  tab.click("Earlier")
+  tab.click("Mark a storm")
+  drag_hours(tab, 202, 206)
+  expect ranking_rows(tab).last()?.starts_with("– | 7 Jan 1970 | – |") == true
+  expect tab.has_text(css("#account"), "it isn’t ranked")
+}
+
+test "marking the whole record is refused" {
+  tab = open_pier()
+  for _ in 0..3 { tab.click("Zoom out") }
+  tab.click("Mark a storm")
+  tab.click("Mark all that’s in view")
+  expect tab.is_visible("That would leave fewer than 48 readings to fit the tide to.")
+  expect ranking_rows(tab) == pier_ranking
+}
+
+test "a search finds the storms over its threshold, and a second one changes nothing" {
+  tab = open_pier()
+  tab.click("Unmark all")
+  expect tab.is_visible("No storms are marked.")
+  tab.type("Threshold in cm", "170")
+  tab.click("Find storms")
+  expect storm_count(tab) == 1
+  tab.type("Threshold in cm", "90")
+  tab.click("Find storms")
+  expect ranking_rows(tab) == pier_ranking
+  tab.click("Find storms")
+  expect tab.is_visible("Nothing outside the marks rises 90 cm above the tide.")
+  tab.press("ctrl+z")
+  expect storm_count(tab) == 1
+}
+
+test "changes outlast a reload, and reach another tab, whose Undo can't erase them" {
+  first = open_pier()
+  second = open_tab("/")
+  first.click("Unmark")
+  expect storm_count(second) == 2
+  second.click("Unmark all")
+  expect storm_count(first) == 0 and first.is_disabled("Undo")
+  second.click("Undo")
+  first.reload()
+  expect storm_count(first) == 2
+}
+
+test "saved work that can't be read gives way to the invented coast, and the page says so" {
+  set_time_limit(120s)
+  tab = open_blank_tab()
+  tab.store(:local, "study", "\{oops")
+  tab.visit("/")
+  expect tab.has_text(css("#record"), "Invented coast no. 1")
+  expect tab.has_text(css("[role=alert].alert"), "couldn’t be read")
+}

@@ -1,0 +1,52 @@
+// What happened in the chosen storm.
+import ../rules/clock { date_text, time_text }
+import ../rules/ranking { Ranked, Storm }
+import ../state/desk
+import ../state/focus
+import ./words { ordinal }
+
+pub view StormCard() {
+  <section class="card storm-card" aria-labelledby="storm-title" tabindex="-1">
+    if focus.chosen is some(ranked) {
+      <Heading ranked={ranked}/>
+      <p id="account">{account(ranked.storm)}</p>
+    } else {
+      <h2 id="storm-title">"No storm is chosen"</h2>
+      <p class="muted">
+        "Choose one in the ranking, or mark one on the chart, to see what it would have reached at another tide."
+      </p>
+    }
+  </section>
+}
+
+view Heading(ranked: Ranked) {
+  <header>
+    <h2 id="storm-title">
+      "Storm of {date_text(ranked.storm.minute())}"
+      if ranked.by_surge is some(place) {
+        " " <span class="badge">"{ordinal(place)} by surge"</span>
+      }
+    </h2>
+    <button class="ghost small" on.click={desk.unmark(ranked.storm.span)}>"Unmark"</button>
+  </header>
+}
+
+fn account(storm: Storm) -> Text {
+  warning = if storm.has_gap {
+    " The gauge missed part of it, so it may have been worse."
+  } else {
+    ""
+  }
+
+  worst = storm.worst
+    else return "No high water in this mark could be paired with a predicted one, so it isn’t ranked.{warning}"
+
+  which = if storm.tide_count == 1 {
+    "Its one high water"
+  } else {
+    "The worst of its {storm.tide_count} high waters"
+  }
+
+  what = "reached {worst.observed.level} cm at {time_text(worst.observed.minute)}"
+  "{which} {what}, where {worst.predicted.level} cm was predicted: a surge of {worst.surge()} cm.{warning}"
+}
