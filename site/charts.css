@@ -15,7 +15,7 @@
 
 .pane {
   text { fill: var(--muted-foreground) }
-  .title, .pair text { paint-order: stroke; stroke: var(--card); stroke-width: 3px; stroke-linejoin: round }
+  .title, .pair text, text.hypothetical { paint-order: stroke; stroke: var(--card); stroke-width: 3px; stroke-linejoin: round }
   .title { font-weight: 600 }
 
   .grid line { stroke: var(--border); opacity: 0.7 }
@@ -29,6 +29,14 @@
   .observed { stroke: var(--observed); stroke-width: 2 }
   .remainder { stroke: var(--surge); stroke-width: 1.5 }
   .remainder-area { fill: var(--surge); opacity: 0.25 }
+
+  path.hypothetical { stroke: var(--hypothetical); stroke-width: 2; stroke-dasharray: 5 4 }
+  circle.hypothetical { fill: var(--hypothetical) }
+  text.hypothetical { fill: var(--hypothetical); font-size: 13px; font-weight: 700 }
+  .reach { stroke: var(--hypothetical); stroke-width: 1.5 }
+  .reach-area { fill: var(--hypothetical); opacity: 0.12 }
+  .actual { fill: var(--observed) }
+  .handle { fill: transparent; cursor: ew-resize }
 
   .crosshair { stroke: var(--foreground); opacity: 0.35 }
   .mark { fill: var(--surge); fill-opacity: 0.07 }

@@ -44,11 +44,12 @@ main { display: grid; grid-template-columns: minmax(0, 1fr); gap: 1rem; padding:
 .card {
   display: flex;
   flex-direction: column;
-  gap: 0.6rem;
+  gap: 0.5rem;
   min-width: 0;
-  padding: 1rem;
+  padding: 0.85rem 1rem;
 
-  > header { display: flex; flex-wrap: wrap; align-items: center; gap: 0.5rem }
+  > header { display: flex; flex-wrap: wrap; align-items: center; gap: 0.5rem; margin: 0 }
+  .badge { font-family: var(--font-sans); vertical-align: 0.1em }
   h2 { margin: 0; margin-inline-end: auto; font: 700 1.15rem / 1.3 var(--font-heading) }
   > p { margin: 0; font-size: 0.87rem }
 }
@@ -56,7 +57,7 @@ main { display: grid; grid-template-columns: minmax(0, 1fr); gap: 1rem; padding:
 .ranking {
   th, td { padding-inline: 0.4rem }
   td strong { color: var(--surge) }
-  .place { display: inline-block; min-width: 2.2em; color: var(--muted-foreground) }
+  .place { display: inline-block; min-width: 2.3em; text-align: start; color: var(--muted-foreground) }
 }
 
 .tools { display: flex; flex-wrap: wrap; align-items: center; gap: 0.25rem }
@@ -72,4 +73,39 @@ main { display: grid; grid-template-columns: minmax(0, 1fr); gap: 1rem; padding:
   label { display: flex; align-items: center; gap: 0.35rem; margin-inline-end: auto; font-weight: 400 }
   input { width: 3.2rem; min-height: 1.9rem; padding: 0.1rem 0.4rem; text-align: end }
   input:invalid { border-color: var(--destructive) }
+}
+
+.what-if {
+  display: flex;
+  flex-wrap: wrap;
+  gap: 0.75rem 1.25rem;
+  padding-top: 0.75rem;
+  border-top: 1px solid var(--border);
+
+  .answer { display: grid; flex: 1 1 16rem; align-content: space-between; gap: 0.5rem }
+  #answer { min-height: 5.8rem }
+  #answer strong { font: 700 1.5rem / 1.3 var(--font-heading); color: var(--observed) }
+  #answer strong.hypothetical { color: var(--hypothetical) }
+  #answer p { margin: 0.2rem 0 0; font-size: 0.87rem; color: var(--muted-foreground) }
+
+  .timing { display: grid; flex: 100 1 24rem; min-width: 0; padding: 1rem 0.5rem 0 2.2rem }
+  #curve { height: 4.6rem }
+
+  /* The slider overhangs the curve by half its thumb, so that the thumb lines up with the dot. */
+  input {
+    --primary: var(--hypothetical);
+    --primary-text: var(--hypothetical);
+    width: calc(100% + 16px);
+    max-width: none;
+    margin-inline: -8px;
+    accent-color: var(--hypothetical);
+  }
+}
+
+.range-choice {
+  display: flex;
+  align-items: center;
+  justify-content: space-between;
+  gap: 0.5rem;
+  color: var(--muted-foreground);
 }

@@ -12,6 +12,14 @@ pub fn Scale.covering(levels: [Int]) -> Scale {
   Scale { low: lowest.floor_div(25) * 25, high: (highest + headroom).ceil_div(25) * 25 }
 }
 
+// Covers just the levels, for a chart in which zero doesn't matter.
+pub fn Scale.fitting(levels: [Int]) -> Scale {
+  Scale {
+    low: ((levels.min() else 0) - 1).floor_div(25) * 25,
+    high: ((levels.max() else 0) + 1).ceil_div(25) * 25,
+  }
+}
+
 // A percentage of the chart's height, from its top.
 pub fn Scale.y(self, level: Int) -> F64 { F64(@high - level) / F64(@high - @low) * 100.0 }
 

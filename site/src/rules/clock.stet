@@ -23,6 +23,8 @@ pub fn Span.shared_with(self, other: Span) -> Span? {
   Span { from: max(@from, other.from), to: min(@to, other.to) }
 }
 
+pub fn Span.moved(self, minutes: Int) -> Span { Span { from: @from + minutes, to: @to + minutes } }
+
 pub fn Span.widened(self, margin: Int) -> Span {
   require margin >= 0
 

@@ -18,7 +18,7 @@ fn opening_view() -> Viewport {
 }
 
 // Leaves a tide or two in view on each side.
-fn framing(span: Span) -> Viewport {
+pub fn framing(span: Span) -> Viewport {
   Viewport.around(span.middle(), min(F64(span.length() + 2 * day), viewport.longest))
 }
 

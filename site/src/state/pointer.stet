@@ -3,11 +3,13 @@ import extra/gestures { Motion, Pointers }
 import ../rules/clock { Span }
 import ./desk
 import ./focus
+import ./slide
 
-type Drag = idle | moving | marking(start: Int, end: Int)
+type Drag = idle | moving | marking(start: Int, end: Int) | sliding(start: Int, shift_before: Int)
 
 var pointers = Pointers.new()
 var drag = Drag.idle
+var is_on_storm = false
 
 // Whether the next drag marks a storm, rather than moving the chart.
 pub var is_marking = false
@@ -25,17 +27,26 @@ fn x_of(event: PointerEvent) -> F64 { (event.x / max(event.width, 1.0) * 100.0).
 
 fn minute_of(event: PointerEvent) -> Int { focus.shown.minute_at(x_of(event)) }
 
+// The storm's handle hears a press first, and then `press` does.
+pub fn grab_storm(event: PointerEvent) { @is_on_storm = event.button == 0 }
+
 pub fn press(event: PointerEvent) {
   if event.button != 0 { return }
   @pointers.press(event)
   @hover_x = x_of(event)
 
   // A second finger turns any drag into a pinch.
-  @drag = if @is_marking and @pointers.count() == 1 {
+  @drag = if @pointers.count() > 1 {
+    :moving
+  } else if @is_marking {
     :marking(minute_of(event), minute_of(event))
+  } else if @is_on_storm {
+    :sliding(minute_of(event), slide.shift)
   } else {
     :moving
   }
+
+  @is_on_storm = false
 }
 
 pub fn move(event: PointerEvent) {
@@ -45,6 +56,7 @@ pub fn move(event: PointerEvent) {
     :idle => {}
     :moving => follow(motion, event.width)
     :marking(start, _) => @drag = :marking(start, minute_of(event))
+    :sliding(start, before) => slide.drag_to(before + minute_of(event) - start)
   }
 }
 
@@ -62,12 +74,21 @@ pub fn lift(event: PointerEvent) {
 
 pub fn cancel(event: PointerEvent) {
   @pointers.cancel(event)
-  (@drag, @hover_x) = (:idle, none)
+  @hover_x = none
+  take_back_drag()
 }
 
 pub fn toggle_marking() { @is_marking = not @is_marking }
 
-pub fn abandon() { (@drag, @is_marking) = (:idle, false) }
+pub fn abandon() {
+  @is_marking = false
+  take_back_drag()
+}
+
+fn take_back_drag() {
+  if @drag is :sliding(_, before) { slide.drag_to(before) }
+  @drag = :idle
+}
 
 pub fn mark(span: Span) {
   abandon()

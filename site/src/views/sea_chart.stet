@@ -4,10 +4,13 @@ import ../drawing/paths { Frame }
 import ../rules/clock { day }
 import ../rules/high_waters { Pair }
 import ../rules/record { during, longest_step, nearest }
+import ../rules/what_if { worst }
 import ../state/desk
 import ../state/focus
 import ../state/pointer
+import ../state/slide
 import ./chart_parts { Band, LevelGrid, Stretched, TimeGrid, percent }
+import ./hypothetical_line { HypotheticalLine }
 import ./words { signed }
 
 // Over a longer stretch than these, the high waters' dots and figures would run together.
@@ -26,14 +29,18 @@ live remainders = desk.open.sea.remainders(@drawn)
 live tide_levels = desk.open.sea.predicted.map(it => Int(it.level))
 live tide_limits = [@tide_levels.min() else 0, @tide_levels.max() else 0]
 
+// They also have room for the chosen storm at its worst, so they hold still while it's slid.
+live highest_reach = worst(slide.timings)?.peak else 0
+live chosen_remainder: Int = focus.chosen?.storm.peak_remainder?.level else 0
+
 live level_frame = Frame {
   viewport: focus.shown,
-  scale: Scale.covering(@observed.map(it => Int(it.level)) + @tide_limits),
+  scale: Scale.covering(@observed.map(it => Int(it.level)) + @tide_limits + [@highest_reach]),
 }
 
 live remainder_frame = Frame {
   viewport: focus.shown,
-  scale: Scale.covering(@remainders.map(it => Int(it.level)) + [-50, 100]),
+  scale: Scale.covering(@remainders.map(it => Int(it.level)) + [-50, 100, @chosen_remainder]),
 }
 
 // The position in the record of the reading that's under the pointer.
@@ -78,6 +85,9 @@ view LevelPane() {
       <path class="tide" d={@level_frame.line(@predicted)}/>
       <path class="observed" d={@level_frame.line(@observed)}/>
     </Stretched>
+    if slide.hypothetical is some(moved) {
+      <HypotheticalLine frame={@level_frame} readings={moved.levels} label={moved.label()}/>
+    }
     if @in_view.length() <= longest_with_dots {
       for pair in desk.open.sea.pairs.filter(is_in_view) key pair.observed.minute {
         <PairMark pair={pair}/>
@@ -127,8 +137,19 @@ view RemainderPane() {
       <path class="remainder-area" d={@remainder_frame.area(@remainders)}/>
       <path class="remainder" d={@remainder_frame.line(@remainders)}/>
     </Stretched>
+    if slide.hypothetical is some(moved) {
+      <HypotheticalLine frame={@remainder_frame} readings={moved.remainders} label="Hypothetical"/>
+    }
     <Crosshair/>
     <text class="title" x="8" y="16">"What remains, cm"</text>
+    if slide.storm is some(span) and not pointer.is_marking {
+      <Band
+        class="handle"
+        viewport={focus.shown}
+        span={span.moved(slide.shift)}
+        on.pointerdown={pointer.grab_storm(event)}
+      />
+    }
   </svg>
 }
 

@@ -1,8 +1,11 @@
 // What happened in the chosen storm.
-import ../rules/clock { date_text, time_text }
+import ../rules/clock { date_text, day, time_text }
 import ../rules/ranking { Ranked, Storm }
+import ../rules/what_if { longest_storm }
 import ../state/desk
 import ../state/focus
+import ../state/slide
+import ./what_if_panel { WhatIfPanel }
 import ./words { ordinal }
 
 pub view StormCard() {
@@ -10,6 +13,15 @@ pub view StormCard() {
     if focus.chosen is some(ranked) {
       <Heading ranked={ranked}/>
       <p id="account">{account(ranked.storm)}</p>
+      if ranked.storm.height() is some(height) {
+        if slide.storm is none {
+          <p class="muted">
+            "Only a storm of up to {longest_storm / day} days can be slid along the tide."
+          </p>
+        } else {
+          <WhatIfPanel actual={height}/>
+        }
+      }
     } else {
       <h2 id="storm-title">"No storm is chosen"</h2>
       <p class="muted">
