@@ -109,3 +109,17 @@ main { display: grid; grid-template-columns: minmax(0, 1fr); gap: 1rem; padding:
   gap: 0.5rem;
   color: var(--muted-foreground);
 }
+
+dialog {
+  width: 38rem;
+
+  textarea { width: 100%; height: 11rem; field-sizing: fixed; font: 0.87rem / 1.4 ui-monospace, monospace }
+  small { display: block; color: var(--muted-foreground) }
+  footer > .ghost:first-child { margin-inline-end: auto }
+}
+
+.load {
+  .drop-zone { display: grid; justify-items: start; gap: 0.5rem }
+  .chosen-file { display: flex; gap: 1rem; margin: 0; overflow-wrap: anywhere }
+  .row > label { flex: 1 1 10rem }
+}

@@ -6,7 +6,7 @@ with test_tabs
 test "the first visit shows an invented coast with its storms ranked" {
   set_time_limit(120s)
   tab = open_tab("/")
-  expect tab.has_text(css("#record"), "Invented coast no. 1 · 1 Jan 2015 to 31 Dec 2020")
+  expect tab.has_text(css("#record"), "Invented coast no. 29 · 1 Jan 2015 to 31 Dec 2020")
   expect ranking_rows(tab).size > 10
 }
 

@@ -8,15 +8,18 @@ import ../rules/periods
 import ../rules/ranking
 import ../rules/separation { Separation, least_calm_readings }
 import ../rules/storm_search { Threshold }
-import ../rules/study { Setup, Study }
+import ../rules/study { Setup, Source, Study }
 
-const first_setup = Setup { source: :invented(1), periods: periods.standard, marks: [] }
+// This record's worst storm struck near low water, so it shows what the page is for.
+const first_seed = 29
+const first_setup = Setup { source: :invented(first_seed), periods: periods.standard, marks: [] }
 
 live saved = storage.slot("study", first_setup, on.outside_change: take_up_saved())
 
 pub var open: Study = restored(@saved.found)
 var history = undo.History<Setup>.new(max_steps: 100)
 
+pub live source = @open.source
 pub live ranked = ranking.rank(@open.sea)
 pub live gaps = @open.sea.record.gaps()
 pub live can_undo = @history.can_undo()
@@ -55,6 +58,12 @@ pub fn step_forward() {
 fn return_to(setup: Setup) {
   @open = Study.restore(setup) else panic("a study that was open can be made again")
   @saved.set(setup)
+}
+
+pub fn load(next: Source) { change_to(Study.begin(next, @open.sea.periods)) }
+
+pub fn invent_another() {
+  load(:invented(if @source is :invented(seed) { seed + 1 } else { first_seed }))
 }
 
 fn refuse_marks() {

@@ -115,6 +115,6 @@ test "saved work that can't be read gives way to the invented coast, and the pag
   tab = open_blank_tab()
   tab.store(:local, "study", "\{oops")
   tab.visit("/")
-  expect tab.has_text(css("#record"), "Invented coast no. 1")
+  expect tab.has_text(css("#record"), "Invented coast no. 29")
   expect tab.has_text(css("[role=alert].alert"), "couldn’t be read")
 }

@@ -5,12 +5,19 @@ import ../rules/ranking { Ranked }
 import ./desk
 
 // A storm is chosen by a time inside it, so it stays chosen when its mark grows or joins another.
-var chosen_minute: Int? = desk.ranked.first()?.storm.span.middle()
+var chosen_minute: Int? = none
 
 pub var shown: Viewport = opening_view()
 
 pub live chosen: Ranked? =
   desk.ranked.first_where(it => it.storm.span.has(@chosen_minute else return false))
+
+task open_each_record_on_its_worst_storm {
+  restart on desk.source
+
+  @chosen_minute = desk.ranked.first()?.storm.span.middle()
+  @shown = opening_view()
+}
 
 fn opening_view() -> Viewport {
   start = desk.open.sea.record.span().from

@@ -27,7 +27,7 @@ pub live hypothetical: Hypothetical? = match @storm {
 }
 
 task start_each_storm_as_it_happened {
-  restart on @storm, desk.open.source
+  restart on @storm, desk.source
 
   @shift = 0
 }

@@ -2,8 +2,10 @@
 import icons { Icon }
 import ../rules/clock { date_text }
 import ../state/desk
+import ./load_dialog { LoadDialog }
 
 pub view Masthead() {
+  var is_loading = false
   live span = desk.open.sea.record.span()
   live facts = [
     "{date_text(@span.from)} to {date_text(@span.to - 1)}",
@@ -15,7 +17,7 @@ pub view Masthead() {
     <Icon name={icons.waves}/>
     <hgroup>
       <h1>"Tide and Surge Separator"</h1>
-      <p id="record"><strong>{desk.open.source.title()}</strong>" · {@facts.join(" · ")}"</p>
+      <p id="record"><strong>{desk.source.title()}</strong>" · {@facts.join(" · ")}"</p>
     </hgroup>
     <div class="tools">
       <button
@@ -36,6 +38,10 @@ pub view Masthead() {
       >
         <Icon name={icons.redo_2}/>
       </button>
+      <button class="primary" on.click={@is_loading = true}>
+        <Icon name={icons.clipboard_paste}/>"Load readings"
+      </button>
     </div>
   </header>
+  if @is_loading { <LoadDialog on.close={@is_loading = false}/> }
 }
