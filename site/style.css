@@ -60,6 +60,13 @@ main { display: grid; grid-template-columns: minmax(0, 1fr); gap: 1rem; padding:
   .place { display: inline-block; min-width: 2.3em; text-align: start; color: var(--muted-foreground) }
 }
 
+.card .short { max-height: 24rem }
+
+.fit {
+  .bar { display: inline-block; height: 0.55rem; border-radius: 2px; background: var(--tide) }
+  .amplitude { display: inline-block; min-width: 3.2em }
+}
+
 .tools { display: flex; flex-wrap: wrap; align-items: center; gap: 0.25rem }
 
 .search {

@@ -8,6 +8,7 @@ import ./views/masthead { Masthead }
 import ./views/ranking_table { RankingCard }
 import ./views/sea_card { SeaCard }
 import ./views/storm_card { StormCard }
+import ./views/tide_card { TideCard }
 
 const config = site.Config { base: "./", wasm: ["site/src/rules/tide"] }
 
@@ -47,6 +48,7 @@ view Page() {
       <SeaCard/>
       <StormCard/>
       <RankingCard/>
+      <TideCard/>
     </main>
     <toasts.ToastList/>
     <tooltips.Tooltips/>

@@ -4,7 +4,7 @@ import extra/undo
 import widgets/toasts
 import ../rules/clock { Span }
 import ../rules/marks { Marks }
-import ../rules/periods
+import ../rules/periods { Period }
 import ../rules/ranking
 import ../rules/separation { Separation, least_calm_readings }
 import ../rules/storm_search { Threshold }
@@ -64,6 +64,14 @@ pub fn load(next: Source) { change_to(Study.begin(next, @open.sea.periods)) }
 
 pub fn invent_another() {
   load(:invented(if @source is :invented(seed) { seed + 1 } else { first_seed }))
+}
+
+pub fn set_periods(wanted: [Period]) {
+  sea = Separation(@open.sea.record, wanted, @open.sea.marks) catch _ {
+    panic("these marks were accepted before")
+  }
+
+  change_to(Study { source: @source, sea })
 }
 
 fn refuse_marks() {

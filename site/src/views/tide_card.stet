@@ -1,0 +1,111 @@
+// What the fit found for each period, and the dialog in which the list of periods is changed.
+import fields
+import extra/data_table
+import widgets/dialog
+import ../rules/periods { Period }
+import ../state/desk
+
+data Row is fields.Fields { name: Text, hours: F64, amplitude: F64? }
+
+fn row_for(period: Period) -> Row {
+  wave = desk.open.sea.tide.waves.first_where(it => it.period == period)
+  Row { name: period.name, hours: period.hours, amplitude: wave?.amplitude }
+}
+
+pub view TideCard() {
+  var is_editing = false
+  live rows = desk.open.sea.periods.map(row_for)
+  live largest = max(@rows.filter_map(row => row.amplitude).max() else 0.0, 1.0)
+  live columns = [
+    data_table.column("name", "Period"),
+    data_table.column("hours", "Hours"),
+    data_table.column("amplitude", "Amplitude, cm"),
+  ]
+  live table = data_table.table(@rows, row => row.name, @columns)
+
+  <section class="card fit" aria-labelledby="fit-title">
+    <header>
+      <h2 id="fit-title">"The fitted tide"</h2>
+      <button class="small" on.click={@is_editing = true}>"Edit periods"</button>
+    </header>
+    <Summary/>
+    <data_table.Table table={@table} label="Periods" cards={false} class="short">
+      view cell(row, field) {
+        match field {
+          "name" => <strong>{row.name}</strong>
+          "hours" => "{row.hours.to_fixed(4)}"
+          else => <Amplitude amplitude={row.amplitude} largest={@largest}/>
+        }
+      }
+    </data_table.Table>
+    if @table.page_count > 1 { <data_table.Footer table={@table}/> }
+  </section>
+  if @is_editing { <PeriodsDialog on.close={@is_editing = false}/> }
+}
+
+view Summary() {
+  live sea = desk.open.sea
+  live stormy_count = @sea.record.readings.size - @sea.calm_count
+  live left_out_count = @sea.periods.size - @sea.tide.waves.size
+
+  <p id="fit-summary" class="muted">
+    "Fitted to {@sea.calm_count.with_commas()} readings, without the {@stormy_count.with_commas()} in marked storms. "
+    "The mean is {@sea.tide.mean.round().to_int_clamped()} cm, and the calm remainder is typically {@sea.calm_spread().to_fixed(0)} cm."
+    if @left_out_count > 0 {
+      " Left out: {@left_out_count.with_noun("period", "periods")} that these readings can’t tell from the mean or an earlier period."
+    }
+  </p>
+}
+
+view Amplitude(amplitude: F64?, largest: F64) {
+  if amplitude is some(known) {
+    <span class="bar" style.width="{(known / largest * 7.0).round_to(2)}rem"></span>
+    <span class="amplitude">{known.to_fixed(1)}</span>
+  } else {
+    <span class="badge">"left out"</span>
+  }
+}
+
+view PeriodsDialog(on.close) {
+  var text = periods.write(desk.open.sea.periods)
+  var problem: Text? = none
+
+  fn submit() {
+    wanted = periods.parse(@text) catch e {
+      @problem = e.explanation()
+      return
+    }
+
+    desk.set_periods(wanted)
+    on.close()
+  }
+
+  <dialog.AlertDialog aria-labelledby="periods-title" on.close={on.close()}>
+    <h2 id="periods-title">"The tide’s periods"</h2>
+    <form on.submit={submit()}>
+      <div>
+        <textarea
+          aria-label="List of periods"
+          spellcheck="false"
+          value={edit @text}
+          on.input={@problem = none}
+        ></textarea>
+        <small>
+          "Each line has a name and a period in hours. Put the largest tides first: of two that the record can’t tell apart, the fit keeps the earlier."
+        </small>
+      </div>
+      if @problem is some(sentence) { <p class="alert danger" role="alert">{sentence}</p> }
+      <footer>
+        <button
+          type="button"
+          class="ghost"
+          on.click={(@text, @problem) = (periods.write(periods.standard), none)}
+        >
+          "North Sea list"
+        </button>
+        <button type="button" on.click={on.close()}>"Cancel"</button>
+        <button class="primary">"Fit the tide"</button>
+      </footer>
+    </form>
+  </dialog.AlertDialog>
+}
