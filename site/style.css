@@ -62,6 +62,12 @@ main { display: grid; grid-template-columns: minmax(0, 1fr); gap: 1rem; padding:
 
 .card .short { max-height: 24rem }
 
+.high-waters {
+  td:first-child { text-align: start }
+  th:first-child, th:first-child * { flex-direction: row; justify-content: start; text-align: start }
+  .stormy { color: var(--surge); font-weight: 700 }
+}
+
 .fit {
   .bar { display: inline-block; height: 0.55rem; border-radius: 2px; background: var(--tide) }
   .amplitude { display: inline-block; min-width: 3.2em }

@@ -4,6 +4,7 @@ import widgets/toasts
 import widgets/tooltips
 import ./state/desk
 import ./state/pointer
+import ./views/high_waters_card { HighWatersCard }
 import ./views/masthead { Masthead }
 import ./views/ranking_table { RankingCard }
 import ./views/sea_card { SeaCard }
@@ -48,6 +49,7 @@ view Page() {
       <SeaCard/>
       <StormCard/>
       <RankingCard/>
+      <HighWatersCard/>
       <TideCard/>
     </main>
     <toasts.ToastList/>

@@ -21,3 +21,16 @@ test "sorting by another column doesn't change the places" {
   tab.click("Storm")
   expect ranking_rows(tab) == [2, 0, 1].map(i => pier_ranking[i])
 }
+
+test "the download has the ranking, and nothing of a storm that's been shifted" {
+  tab = open_pier()
+  tab.click("5 Jan 1970")
+  tab.click("Worst timing")
+  tab.click("Download the ranking as CSV")
+  expect tab.downloads().map(file => file.text()).join("").lines() == [
+    "place,surge_cm,high_water_time,observed_cm,predicted_cm,highest_cm,place_by_height,peak_remainder_cm,marked_from,marked_to,has_gap",
+    "1,110,1970-01-10 00:00,210,100,210,1,110,1970-01-09 06:00,1970-01-10 18:00,no",
+    "2,105,1970-01-14 10:00,205,100,205,2,155,1970-01-14 06:00,1970-01-14 18:00,yes",
+    "3,40,1970-01-05 12:00,140,100,140,3,190,1970-01-05 00:00,1970-01-05 18:00,no",
+  ]
+}

@@ -30,6 +30,8 @@ pub type Separation {
   claim @predicted == predict(@tide, @record)
   claim @predicted.size == @record.readings.size
 
+  claim is_in_order(@observed_highs)
+
   // A high water is in at most one pair, and its observed half is a real reading.
   claim is_one_to_one(@pairs)
   claim every pair in @pairs {
@@ -71,6 +73,14 @@ fn predict(fitted: Tide, record: Record) -> List<Reading> {
   }
 
   record.readings.map(it => Reading { minute: it.minute, level: fitted.level(it.minute) })
+}
+
+pub fn Separation.pair_of(self, crest: Reading) -> Pair? {
+  claim if result is some(pair) { pair.observed == crest and @pairs.has(pair) }
+  claim if result is none { @pairs.all(pair => pair.observed != crest) }
+
+  pair = try @pairs.get(@pairs.partition_point(it => it.observed.minute < crest.minute))
+  if pair.observed == crest { pair } else { none }
 }
 
 // How far the reading at this position is above the tide.

@@ -1,9 +1,11 @@
 // The ranking. It shows only what was observed, and never imports the what-if.
 import fields
+import icons { Icon }
 import time
 import extra/data_table
 import ../rules/clock { date_text }
 import ../rules/ranking { Ranked }
+import ../rules/ranking_csv
 import ../rules/storm_search { Threshold, usual_threshold }
 import ../state/desk
 import ../state/focus
@@ -40,6 +42,10 @@ fn choose(row: Row) {
   if desk.open.sea.marks.at(row.minute) is some(storm) { focus.show_storm(storm) }
 }
 
+fn download() {
+  Files.download(Files.from_bytes("storms.csv", "text/csv", ranking_csv.write(desk.ranked).bytes))
+}
+
 pub view RankingCard() {
   live columns = [
     data_table.column("place", "#"),
@@ -58,6 +64,14 @@ pub view RankingCard() {
   <section class="card ranking" aria-labelledby="ranking-title">
     <header>
       <h2 id="ranking-title">"Storms, ranked by surge"</h2>
+      <button
+        class="ghost small"
+        aria-label="Download the ranking as CSV"
+        disabled={desk.ranked.is_empty()}
+        on.click={download()}
+      >
+        <Icon name={icons.download}/>"CSV"
+      </button>
     </header>
     <p class="muted">
       "Surge is the observed high water less the predicted one, on a storm’s worst tide. All figures are in centimetres, as observed."
