@@ -10,8 +10,10 @@
 }
 
 .pane { display: block; width: 100%; overflow: visible; font-size: 11.5px; font-variant-numeric: tabular-nums }
-#levels { height: clamp(12rem, 27vh, 20rem) }
-#remainders { height: clamp(6rem, 13vh, 10rem) }
+
+/* The two panes share what's left of the window once the slider below them is in view. */
+#levels { height: clamp(11rem, (100vh - 32rem) * 0.66, 24rem) }
+#remainders { height: clamp(5.5rem, (100vh - 32rem) * 0.32, 11rem) }
 
 .pane {
   text { fill: var(--muted-foreground) }

@@ -55,12 +55,15 @@ main { display: grid; grid-template-columns: minmax(0, 1fr); gap: 1rem; padding:
 }
 
 .ranking {
-  th, td { padding-inline: 0.4rem }
+  .row-link { white-space: nowrap }
   td strong { color: var(--surge) }
   .place { display: inline-block; min-width: 2.3em; text-align: start; color: var(--muted-foreground) }
 }
 
-.card .short { max-height: 24rem }
+.card :is(th, td) { height: 2.3rem; padding: 0.2rem 0.4rem }
+
+/* This height cuts a row in half, which shows that there are more below. */
+.card .short { max-height: 24.2rem }
 
 .high-waters {
   td:first-child { text-align: start }
@@ -70,7 +73,7 @@ main { display: grid; grid-template-columns: minmax(0, 1fr); gap: 1rem; padding:
 
 .fit {
   .bar { display: inline-block; height: 0.55rem; border-radius: 2px; background: var(--tide) }
-  .amplitude { display: inline-block; min-width: 3.2em }
+  .amplitude { display: inline-block; min-width: 4.6em }
 }
 
 .tools { display: flex; flex-wrap: wrap; align-items: center; gap: 0.25rem }
@@ -101,26 +104,36 @@ main { display: grid; grid-template-columns: minmax(0, 1fr); gap: 1rem; padding:
   #answer strong.hypothetical { color: var(--hypothetical) }
   #answer p { margin: 0.2rem 0 0; font-size: 0.87rem; color: var(--muted-foreground) }
 
-  .timing { display: grid; flex: 100 1 24rem; min-width: 0; padding: 1rem 0.5rem 0 2.2rem }
+  .timing { container-type: inline-size; flex: 100 1 24rem; min-width: 0; padding: 1rem 0.5rem 0 2.2rem }
   #curve { height: 4.6rem }
 
   /* The slider overhangs the curve by half its thumb, so that the thumb lines up with the dot. */
   input {
-    --primary: var(--hypothetical);
-    --primary-text: var(--hypothetical);
+    display: block;
     width: calc(100% + 16px);
     max-width: none;
     margin-inline: -8px;
-    accent-color: var(--hypothetical);
   }
 }
+
+.what-if input { @palette { color: #8a2fc2 } }
 
 .range-choice {
   display: flex;
   align-items: center;
   justify-content: space-between;
-  gap: 0.5rem;
+  gap: 0 0.5rem;
   color: var(--muted-foreground);
+
+  small { font-size: 11.5px; white-space: nowrap }
+
+  @container (width < 30rem) {
+    flex-wrap: wrap;
+
+    .segmented { order: 1; margin: 0.4rem auto 0 }
+    small { flex: 40% }
+    small:last-child { text-align: end }
+  }
 }
 
 dialog {
@@ -135,4 +148,28 @@ dialog {
   .drop-zone { display: grid; justify-items: start; gap: 0.5rem }
   .chosen-file { display: flex; gap: 1rem; margin: 0; overflow-wrap: anywhere }
   .row > label { flex: 1 1 10rem }
+}
+
+.notes {
+  display: grid;
+  grid-template-columns: repeat(auto-fit, minmax(16rem, 1fr));
+  gap: 1rem 2rem;
+  padding: 1.5rem 1rem 0;
+
+  h2 { margin: 0 0 0.25rem; font: 700 1rem var(--font-heading) }
+  p { margin: 0; font-size: 0.87rem; color: var(--muted-foreground) }
+}
+
+.page > .alert { margin-bottom: 1rem }
+
+@media (width < 34rem) {
+  .page { padding-inline: 0.5rem }
+  .masthead { padding-inline: 0.5rem }
+  .masthead .primary { order: -1 }
+  .card { padding-inline: 0.75rem }
+  .card :is(th, td) { padding-inline: 0.2rem; font-size: 0.82rem }
+  .ranking td .badge { display: flex; width: fit-content }
+  .storm-card h2 { flex: 1 }
+  .what-if .timing { padding-inline-start: 1.8rem }
+  .range-choice .segmented button { padding-inline: 0.5rem; font-size: 0.82rem }
 }

@@ -6,6 +6,7 @@ import ./state/desk
 import ./state/pointer
 import ./views/high_waters_card { HighWatersCard }
 import ./views/masthead { Masthead }
+import ./views/notes { Notes }
 import ./views/ranking_table { RankingCard }
 import ./views/sea_card { SeaCard }
 import ./views/storm_card { StormCard }
@@ -52,6 +53,7 @@ view Page() {
       <HighWatersCard/>
       <TideCard/>
     </main>
+    <Notes/>
     <toasts.ToastList/>
     <tooltips.Tooltips/>
   </div>

@@ -1,4 +1,4 @@
-import test_tabs { css, open_tab }
+import test_tabs { css, open_tab, wait }
 import ./pier { open_pier, pier_ranking, ranking_rows }
 
 with test_tabs
@@ -33,4 +33,15 @@ test "the download has the ranking, and nothing of a storm that's been shifted" 
     "2,105,1970-01-14 10:00,205,100,205,2,155,1970-01-14 06:00,1970-01-14 18:00,yes",
     "3,40,1970-01-05 12:00,140,100,140,3,190,1970-01-05 00:00,1970-01-05 18:00,no",
   ]
+}
+
+test "the page fits a phone, and choosing a storm there brings the chart into view" {
+  tab = open_pier()
+  tab.resize(390, 700)
+  tab.click("5 Jan 1970")
+  wait(1s)
+  expect 0.0 <= tab.bounding_box(css("#levels")).y < 500.0
+  tab.click("Worst timing")
+  expect not tab.overflows_horizontally(css("html"))
+  for table in tab.bounding_boxes(css(".card table")) { expect table.x + table.width <= 375.0 }
 }

@@ -15,7 +15,7 @@ pub view HypotheticalLine(frame: Frame, readings: [Reading], label: Str) {
 
   // The label stands beside the peak, clear of the real surge's figure. It stays on the chart even
   // when the peak has left it.
-  is_on_left = x > 60.0
+  is_on_left = x > 50.0
 
   <text
     class="hypothetical"

@@ -39,7 +39,10 @@ fn row_for(ranked: Ranked) -> Row {
 fn is_chosen(row: Row) -> Bool { focus.chosen?.storm.minute() == row.minute }
 
 fn choose(row: Row) {
-  if desk.open.sea.marks.at(row.minute) is some(storm) { focus.show_storm(storm) }
+  focus.show_storm(desk.open.sea.marks.at(row.minute) else return)
+
+  // On a narrow screen the chart is far above the ranking.
+  Window.scroll_into_view("chart")
 }
 
 fn download() {
@@ -74,7 +77,7 @@ pub view RankingCard() {
       </button>
     </header>
     <p class="muted">
-      "Surge is the observed high water less the predicted one, on a storm’s worst tide. All figures are in centimetres, as observed."
+      "Surge is the observed high water less the predicted one, on a storm’s worst tide. Beside it are the highest water, with its own place, and the peak remainder. All are in cm."
     </p>
     <data_table.Table table={@table} label="Storms" cards={false} empty="No storms are marked.">
       view cell(row, field) { <Cell row={row} field={field}/> }

@@ -81,6 +81,7 @@ view LevelPane() {
     <Bands/>
     <TimeGrid viewport={focus.shown} is_labeled={false}/>
     <LevelGrid scale={@level_frame.scale} most={8}/>
+    <text class="title" x="8" y="16">"Sea level, cm"</text>
     <Stretched>
       <path class="tide" d={@level_frame.line(@predicted)}/>
       <path class="observed" d={@level_frame.line(@observed)}/>
@@ -94,7 +95,6 @@ view LevelPane() {
       }
     }
     <Crosshair/>
-    <text class="title" x="8" y="16">"Sea level, cm"</text>
   </svg>
 }
 
@@ -133,6 +133,7 @@ view RemainderPane() {
     <Bands/>
     <TimeGrid viewport={focus.shown} is_labeled={true}/>
     <LevelGrid scale={@remainder_frame.scale} most={4}/>
+    <text class="title" x="8" y="16">"What remains, cm"</text>
     <Stretched>
       <path class="remainder-area" d={@remainder_frame.area(@remainders)}/>
       <path class="remainder" d={@remainder_frame.line(@remainders)}/>
@@ -141,7 +142,6 @@ view RemainderPane() {
       <HypotheticalLine frame={@remainder_frame} readings={moved.remainders} label="Hypothetical"/>
     }
     <Crosshair/>
-    <text class="title" x="8" y="16">"What remains, cm"</text>
     if slide.storm is some(span) and not pointer.is_marking {
       <Band
         class="handle"

@@ -19,7 +19,7 @@ pub view TideCard() {
   live columns = [
     data_table.column("name", "Period"),
     data_table.column("hours", "Hours"),
-    data_table.column("amplitude", "Amplitude, cm"),
+    data_table.column("amplitude", "Amplitude"),
   ]
   live table = data_table.table(@rows, row => row.name, @columns)
 
@@ -59,8 +59,8 @@ view Summary() {
 
 view Amplitude(amplitude: F64?, largest: F64) {
   if amplitude is some(known) {
-    <span class="bar" style.width="{(known / largest * 7.0).round_to(2)}rem"></span>
-    <span class="amplitude">{known.to_fixed(1)}</span>
+    <span class="bar" style.width="{(known / largest * 5.0).round_to(2)}rem"></span>
+    <span class="amplitude">"{known.to_fixed(1)} cm"</span>
   } else {
     <span class="badge">"left out"</span>
   }

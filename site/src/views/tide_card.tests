@@ -13,7 +13,7 @@ fn fit_with(tab: BrowserTab, list: Str) {
 // readings.
 test "the card says what the tide was fitted to, and what was found" {
   tab = open_pier()
-  expect rows_in(tab, ".fit", 3) == ["S2 | 12.0000 | 100.2"]
+  expect rows_in(tab, ".fit", 3) == ["S2 | 12.0000 | 100.2 cm"]
   expect tab.texts(css("#fit-summary")) == [
     "Fitted to 414 readings, without the 64 in marked storms. The mean is 0 cm, and the calm remainder is typically 0 cm.",
   ]
@@ -23,7 +23,7 @@ test "a period that twenty days can't resolve is left out, and the page says so"
   tab = open_pier()
   fit_with(tab, "S2 12\nK2 11.9672\nS4 6")
   expect rows_in(tab, ".fit", 3)
-    == ["S2 | 12.0000 | 100.2", "K2 | 11.9672 | left out", "S4 | 6.0000 | 0.0"]
+    == ["S2 | 12.0000 | 100.2 cm", "K2 | 11.9672 | left out", "S4 | 6.0000 | 0.0 cm"]
   expect tab.has_text(css("#fit-summary"), "Left out: 1 period that")
   expect ranking_rows(tab) == pier_ranking
 }
