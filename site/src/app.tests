@@ -1,5 +1,7 @@
 import test_tabs { css, open_tab, wait }
 import ./pier { open_pier, pier_ranking, ranking_rows }
+import ./rules/clock { date, time_text }
+import ./rules/invented
 
 with test_tabs
 
@@ -44,4 +46,27 @@ test "the page fits a phone, and choosing a storm there brings the chart into vi
   tab.click("Worst timing")
   expect not tab.overflows_horizontally(css("html"))
   for table in tab.bounding_boxes(css(".card table")) { expect table.x + table.width <= 375.0 }
+}
+
+test "six years of readings from a file give the same ranking as when they were invented" {
+  set_time_limit(5m)
+  tab = open_tab("/")
+  expected = ranking_rows(tab)
+  lines =
+    invented.record(29).readings.map(it => "{date(it.minute)} {time_text(it.minute)},{it.level}")
+  tab.add_file("years.csv", "text/csv", lines.join("\n").bytes)
+  tab.click("Load readings")
+  tab.drop_files("Readings", ["years.csv"])
+  tab.click("Separate")
+  wait(1s)
+  tab.reload()
+  expect tab.has_text(css("#record"), "years.csv") and ranking_rows(tab) == expected
+}
+
+test "random use never makes the page panic" {
+  set_time_limit(5m)
+  tab = open_pier()
+  tab.run_random_steps(120)
+  tab.visit("/")
+  expect tab.is_visible("Storms, ranked by surge")
 }

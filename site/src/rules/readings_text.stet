@@ -33,6 +33,7 @@ pub fn Problem.explanation(self) -> Text {
     :too_far(line) =>
       "The level on line {line} is more than 30 metres from zero. Is the unit right?"
     :conflict(minute) => "There are two different levels for {moment_text(minute)}. Use a clock that has no summer time."
+    :too_few(0) => "No readings were found. Each line should be like 2024-01-31 18:00, 112."
     :too_few(count) =>
       "The fit needs at least {least_calm_readings} readings, and this has {count}."
     :too_sparse(step) => "Most readings are {length_text(step)} apart, so a high water could pass unseen. They have to be hourly or closer."

@@ -24,7 +24,10 @@ pub live ranked = ranking.rank(@open.sea)
 pub live gaps = @open.sea.record.gaps()
 pub live can_undo = @history.can_undo()
 pub live can_redo = @history.can_redo()
-pub live is_saved_unreadable = @saved.is_unreadable
+
+// Saved work can also be readable and yet make no record, and the invented one then stands in.
+pub live is_saved_unreadable =
+  @saved.is_unreadable or (@saved.value.source != @source and not @saved.has_failed)
 
 fn restored(setup: Setup?) -> Study {
   if setup is some(found) and Study.restore(found) is some(study) { return study }

@@ -113,8 +113,33 @@ test "changes outlast a reload, and reach another tab, whose Undo can't erase th
 test "saved work that can't be read gives way to the invented coast, and the page says so" {
   set_time_limit(120s)
   tab = open_blank_tab()
-  tab.store(:local, "study", "\{oops")
+  too_short = `{"source":{"pasted":{"name":"","runs":[]}},"periods":[],"marks":[]}`
+  tab.store(:local, "study", each("\{oops", too_short))
   tab.visit("/")
   expect tab.has_text(css("#record"), "Invented coast no. 29")
   expect tab.has_text(css("[role=alert].alert"), "couldn’t be read")
+}
+
+test "work goes on when it can't be saved, and the page says so" {
+  tab = open_pier()
+  expect not tab.screen().contains("save")
+  tab.set_storage_full(true)
+  tab.click("Unmark")
+  expect storm_count(tab) == 2 and tab.screen().contains("save")
+  expect not tab.screen().contains("couldn’t be read")
+  tab.click("Undo")
+  expect ranking_rows(tab) == pier_ranking
+}
+
+test "a second finger turns a mark into a pinch" {
+  tab = open_pier(has_touch: true)
+  tab.click("Mark a storm")
+  tab.finger_down(css("#chart"), 20.0, 50.0)
+  tab.finger_move(css("#chart"), 100.0, 50.0)
+  tab.finger_down(css("#chart"), 200.0, 50.0, finger: 2)
+  tab.finger_move(css("#chart"), 300.0, 50.0, finger: 2)
+  tab.finger_up(finger: 2)
+  tab.finger_up()
+  expect tab.is_disabled("Undo")
+  expect tab.texts(css("#sea-title")) == ["8 Jan 1970 to 10 Jan 1970"]
 }

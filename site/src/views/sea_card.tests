@@ -46,3 +46,15 @@ test "a press on the overview goes there, or to a storm that's near" {
   expect tab.texts(css(".ranking [aria-current]")) == ["5 Jan 1970"]
   expect tab.texts(css("#overview .place")) == ["1", "2", "3"]
 }
+
+test "a click on a marked storm chooses it, and leaves the chart where it is" {
+  tab = open_pier()
+  for _ in 0..2 { tab.click("Zoom out") }
+
+  // The chart now has hours 48 to 384.
+  tab.point_at(css("#chart"), tab.bounding_box(css("#chart")).width * (105.0 - 48.0) / 336.0, 60.0)
+  tab.pointer_down()
+  tab.pointer_up()
+  expect tab.texts(css("#storm-title")) == ["Storm of 5 Jan 1970 3rd by surge"]
+  expect title(tab) == "3 Jan 1970 to 17 Jan 1970"
+}
