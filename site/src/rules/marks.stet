@@ -35,6 +35,12 @@ pub fn Marks.add(edit self, span: Span) {
     if is_well_before(earlier, span) or is_well_before(span, earlier) { @spans.has(earlier) }
   }
 
+  // Joining adds no margin: each mark begins and ends where someone put a mark's edge.
+  claim every mark in @spans {
+    (mark.from == span.from or (old @spans).any(it => it.from == mark.from))
+      and (mark.to == span.to or (old @spans).any(it => it.to == mark.to))
+  }
+
   first = @spans.partition_point(mark => is_well_before(mark, span))
   end = @spans.partition_point(mark => not is_well_before(span, mark))
   joined = if first == end {

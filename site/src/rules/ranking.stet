@@ -71,6 +71,12 @@ fn placed(storm: Storm, storms: [Storm]) -> Ranked {
 
 // Any figure exceeds a missing one.
 fn exceeds(one: Int?, other: Int?) -> Bool {
+  claim result == match (one, other) {
+    (some(a), some(b)) => a > b
+    (some(_), none) => true
+    (none, _) => false
+  }
+
   figure = one else return false
   figure > (other else return true)
 }

@@ -3,7 +3,7 @@ import ./clock { Span }
 import ./high_waters { Pair, is_one_to_one }
 import ./marks { Marks }
 import ./periods { Period }
-import ./record { Reading, Record, is_in_order, position_from }
+import ./record { Reading, Record, during, is_in_order, position_from }
 import ./tide { Tide }
 
 // Two days of hourly readings is the least from which even the main tide can be fitted.
@@ -30,7 +30,9 @@ pub type Separation {
   claim @predicted == predict(@tide, @record)
   claim @predicted.size == @record.readings.size
 
-  claim is_in_order(@observed_highs)
+  // The pairs are made from all of the high waters, so none is left out on the way.
+  claim @observed_highs == high_waters.find(@record.readings)
+  claim @pairs == high_waters.pair_up(@observed_highs, high_waters.find(@predicted))
 
   // A high water is in at most one pair, and its observed half is a real reading.
   claim is_one_to_one(@pairs)
@@ -45,6 +47,7 @@ pub fn Separation.new(
 ) -> Separation {
   claim fails == (marks.calm_readings(record.readings).size < least_calm_readings)
   claim if succeeds { result.record == record and result.marks == marks }
+  claim if succeeds { identical(result.periods, periods) }
 
   calm = marks.calm_readings(record.readings)
   if calm.size < least_calm_readings { fail TooLittleCalm {} }
@@ -90,6 +93,11 @@ pub fn Separation.remainder(self, position: Int) -> Int {
 
 // What remains of each reading in a span, once the tide is taken away.
 pub fn Separation.remainders(self, span: Span) -> List<Reading> {
+  claim result.size == during(@record.readings, span).size
+  claim every i, real in during(@record.readings, span) {
+    result[i].minute == real.minute and result[i].level == real.level - @tide.level(real.minute)
+  }
+
   first = position_from(@record.readings, span.from)
   count = position_from(@record.readings, span.to) - first
   List.filled_by(count, i => Reading {

@@ -1,7 +1,7 @@
 // Slides a storm's remainder along the tide. That's rough, since a real surge changes with the
 // depth of the water under it.
 import ./clock { Span, day, hour, length_text }
-import ./record { Reading, highest }
+import ./record { Reading, during, highest }
 import ./separation { Separation }
 
 pub const step = 10
@@ -49,6 +49,13 @@ pub fn slide(sea: Separation, storm: Span, shift: Int) -> Hypothetical? {
   levels = remainders.map(it => Reading { ..it, level: it.level + sea.tide.level(it.minute) })
   peak = try highest(levels)
   Hypothetical { shift, remainders, levels, peak }
+}
+
+// With no shift, the sums give back exactly what the gauge saw.
+pub proof fn no_shift_is_what_happened(sea: Separation, storm: Span) {
+  claim if slide(sea, storm, 0) is some(moved) {
+    moved.levels == during(sea.record.readings, storm)
+  }
 }
 
 // The words for a shifted storm's height, wherever the page gives it.
