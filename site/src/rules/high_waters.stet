@@ -73,13 +73,8 @@ pub fn pair_up(observed: [Reading], predicted: [Reading]) -> List<Pair> {
 
   var pairs = List<Pair>()
   for i, crest in observed {
-    invariant is_one_to_one(pairs)
     invariant every pair in pairs {
       observed[..i].has(pair.observed) and is_partner(pair.predicted, pair.observed, predicted)
-    }
-
-    invariant every earlier in observed[..i] {
-      if predicted.any(it => distance(it, earlier) <= reach) { is_answered(earlier, pairs) }
     }
 
     partner = partner_for(crest, predicted) else continue

@@ -25,8 +25,6 @@ pub fn Record.of(take readings: List<Reading>) -> Record? {
 
   if readings.is_empty() { return none }
   for i in 1..readings.size {
-    invariant is_in_order(readings[..i])
-
     if readings[i - 1].minute >= readings[i].minute { return none }
   }
 

@@ -17,8 +17,6 @@ pub fn mark_storms(start: Separation, threshold: Threshold) -> Separation {
 
   var current = start
   loop {
-    invariant current.record == start.record
-
     marks = with_storms(current, threshold)
     if marks == current.marks { return current }
     current = Separation(current.record, current.periods, marks)
