@@ -25,8 +25,8 @@ server. It's written in Stet, whose pages are experimental and have been tried m
 
 **Each observed high water pairs with at most one predicted high water.**
 - Proved: no high water of either kind is in two pairs. An observed one only pairs with the nearest
-  predicted one, within 6½ hours. If it has one that near and is left out, a crest at least as high
-  was paired within 6½ hours of it.
+  predicted one, within 6½ hours. If it has one that near and is left out, then a predicted one that
+  near is paired with a crest that's at least as high.
 - Only tested: finding the high waters.
 
 **A storm that spans several tides is ranked once.**

@@ -76,6 +76,8 @@ main { display: grid; grid-template-columns: minmax(0, 1fr); gap: 1rem; padding:
   .amplitude { display: inline-block; min-width: 4.6em }
 }
 
+.sea button[aria-pressed="true"] { background: var(--surge); color: var(--card) }
+
 .tools { display: flex; flex-wrap: wrap; align-items: center; gap: 0.25rem }
 
 .search {
@@ -88,6 +90,7 @@ main { display: grid; grid-template-columns: minmax(0, 1fr); gap: 1rem; padding:
 
   label { display: flex; align-items: center; gap: 0.35rem; margin-inline-end: auto; font-weight: 400 }
   input { width: 3.2rem; min-height: 1.9rem; padding: 0.1rem 0.4rem; text-align: end }
+  button { align-self: center }
   input:invalid { border-color: var(--destructive) }
 }
 

@@ -58,3 +58,9 @@ test "a click on a marked storm chooses it, and leaves the chart where it is" {
   expect tab.texts(css("#storm-title")) == ["Storm of 5 Jan 1970 3rd by surge"]
   expect title(tab) == "3 Jan 1970 to 17 Jan 1970"
 }
+
+// The overview has 479 hours, and runs from 0 to 225 cm. The largest remainder is 190, at hour 102.
+test "the overview draws the remainder" {
+  tab = open_pier()
+  expect (tab.attribute(css("path.outline"), "d") else "").contains(" 21.29,15.6 ")
+}

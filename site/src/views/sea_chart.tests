@@ -15,6 +15,8 @@ test "the chart opens on the worst storm, and draws the sea, the tide and the re
   expect points(tab, "path.observed").has("50,11.4")
   expect points(tab, "path.tide").has("50,42.9")
   expect points(tab, "path.remainder").has("50,20")
+    and points(tab, "path.remainder-area").has("50,20")
+  expect tab.attribute(css("#levels text.level", text: "100"), "y") == "42.86%"
   expect tab.attribute(css("#levels .mark"), "x") == "28.57%"
   expect tab.attribute(css("#levels .mark"), "width") == "42.86%"
   expect tab.texts(css(".pair text")) == ["0", "0", "+90", "+110", "+70", "0", "0"]
@@ -27,4 +29,12 @@ test "choosing a storm in the ranking shows it, with its gap" {
   expect tab.texts(css(".pair.stormy text")) == ["+105"]
   expect tab.count(css("#levels .gap")) == 1
   expect (tab.attribute(css("path.observed"), "d") else "").bytes.count(it => it == 'M') == 2
+}
+
+// This chart has hours 294 to 354, and levels from -100 to 300 cm.
+test "a high water that came two hours early is joined to its predicted one" {
+  tab = open_pier()
+  tab.click("14 Jan 1970")
+  ends = ["x1", "y1", "x2", "y2"].map(name => tab.attribute(css(".pair.stormy line"), name) else "")
+  expect ends == ["46.67%", "23.75%", "50%", "50%"]
 }

@@ -49,8 +49,11 @@ view Summary() {
   live left_out_count = @sea.periods.size - @sea.tide.waves.size
 
   <p id="fit-summary" class="muted">
-    "Fitted to {@sea.calm_count.with_commas()} readings, without the {@stormy_count.with_commas()} in marked storms. "
-    "The mean is {@sea.tide.mean.round().to_int_clamped()} cm, and the calm remainder is typically {@sea.calm_spread().to_fixed(0)} cm."
+    "Fitted to {@sea.calm_count.with_commas()} readings"
+    if @stormy_count > 0 {
+      ", without the {@stormy_count.with_commas()} in marked storms"
+    }
+    ". The mean is {@sea.tide.mean.round().to_int_clamped()} cm, and the calm remainder is typically {@sea.calm_spread().to_fixed(0)} cm."
     if @left_out_count > 0 {
       " Left out: {@left_out_count.with_noun("period", "periods")} that these readings can’t tell from the mean or an earlier period."
     }

@@ -32,7 +32,12 @@ test "a period that twenty days can't resolve is left out, and the page says so"
 test "with no tide to pair with, no storm has a place" {
   tab = open_pier()
   fit_with(tab, "SA 8766")
-  expect ranking_rows(tab).map(row => row.starts_with("– |")) == [true, true, true]
+  expect ranking_rows(tab) == [
+    "– | 5 Jan 1970 | – | 140 3rd | +140",
+    "– | 10 Jan 1970 | – | 210 1st | +210",
+    "– | 14 Jan 1970 gap | – | 205 2nd | +205",
+  ]
+
   expect tab.has_text(css("#fit-summary"), "typically 71 cm")
   tab.click("Undo")
   expect ranking_rows(tab) == pier_ranking

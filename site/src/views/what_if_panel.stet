@@ -48,6 +48,7 @@ view Answer(actual: Int) {
     } else {
       <strong>"Observed: {actual} cm"</strong>
       <p>
+        if worst(slide.timings)?.shift == 0 { "No other timing in this range is worse. " }
         "What if it had come at another tide? Move the slider, or drag the storm’s remainder in the chart."
       </p>
     }

@@ -27,6 +27,10 @@ test "sliding the lucky storm onto high water is labeled, and changes no ranking
   // The chart has hours 72 to 138, and levels from -100 to 350 cm. The new peak is at hour 108.
   expect (tab.attribute(css("#levels path.hypothetical"), "d") else "").contains(" 54.55,13.3 ")
   expect tab.attribute(css("#curve circle.hypothetical"), "cx") == "97.37%"
+  expect tab.attribute(css("#curve circle.hypothetical"), "cy") == "5.71%"
+
+  // The remainders run from -50 to 225 cm.
+  expect (tab.attribute(css("#remainders path.hypothetical"), "d") else "").contains(" 54.55,12.7 ")
 
   tab.click("Reset")
   expect answer(tab) == "Observed: 140 cm" and tab.count(css("path.hypothetical")) == 0
@@ -101,4 +105,11 @@ test "a mark that's too long to be one storm can't be slid" {
   tab.click("Mark all that’s in view")
   expect tab.is_visible("Only a storm of up to 10 days can be slid along the tide.")
   expect tab.count(css("input[type=range]")) == 0
+}
+
+test "a storm that struck at high water is said to have come at its worst" {
+  tab = open_pier()
+  expect tab.has_text(css("#answer"), "No other timing in this range is worse.")
+  tab.click("5 Jan 1970")
+  expect not tab.has_text(css("#answer"), "No other timing in this range is worse.")
 }
