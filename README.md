@@ -48,8 +48,10 @@ server. It's written in Stet, whose pages are experimental and have been tried m
 - Only tested: that the page draws those words, that sliding changes neither the table, the download
   nor what's saved, and the curve from which the worst timing is picked.
 
-The proofs are about calls that return. Reading text, saving, Undo and all that's drawn are only
-tested, mostly on a small record whose figures were worked out by hand (site/src/pier.tests).
+The proofs are about calls that return. They share a few one-line definitions with the code, such as
+a pair's surge and whether a mark has a minute, and those are only tested. So are reading text,
+saving, Undo and all that's drawn, mostly on a small record whose figures were worked out by hand
+(site/src/pier.tests).
 
 ## What the brief left open
 
