@@ -1,6 +1,6 @@
 // Finds the high waters in a run of levels, and pairs the observed ones with the predicted ones.
 import ./clock { hour }
-import ./record { Reading, is_gap, is_in_order, position_from }
+import ./record { Reading, is_gap, is_in_order, is_unbroken, position_from }
 
 // A high water tops everything this near to it, which rules out ripples and double crests.
 const crest_width = 3 * hour
@@ -12,9 +12,44 @@ const least_cover = hour
 // Half a tide and a little, so that even a storm that peaks at low water has a partner.
 pub const reach = 6 * hour + 30
 
+// No reading within three hours is higher, and none that's as high comes earlier. The specs spell
+// out README.md's figures, so that a slip in a constant breaks a proof.
+pub spec fn tops_its_neighbors(crest: Reading, readings: [Reading]) -> Bool {
+  tops_earlier(crest, readings) and tops_later(crest, readings)
+}
+
+spec fn tops_earlier(crest: Reading, readings: [Reading]) -> Bool {
+  every other in readings {
+    if crest.minute - 180 <= other.minute < crest.minute { other.level < crest.level }
+  }
+}
+
+spec fn tops_later(crest: Reading, readings: [Reading]) -> Bool {
+  every other in readings {
+    if crest.minute < other.minute <= crest.minute + 180 { other.level <= crest.level }
+  }
+}
+
+// The gauge was running, with no gap, from an hour before until an hour after.
+pub spec fn is_well_seen(crest: Reading, readings: [Reading]) -> Bool {
+  is_unbroken(readings, crest.minute - 60, crest.minute + 60)
+}
+
 pub fn find(readings: [Reading]) -> List<Reading> {
   proved require is_in_order(readings)
   claim is_in_order(result) and result.all(crest => readings.has(crest))
+  claim every crest in result {
+    tops_its_neighbors(crest, readings) and is_well_seen(crest, readings)
+  }
+
+  claim every reading in readings {
+    if tops_its_neighbors(reading, readings) and is_well_seen(reading, readings) {
+      result.has(reading)
+    }
+  }
+
+  // A flat or a double top is never counted as two high waters.
+  claim every i in 1..result.size { result[i].minute - result[i - 1].minute > 180 }
 
   var crests = List<Reading>()
   for i, reading in readings {
@@ -26,9 +61,27 @@ pub fn find(readings: [Reading]) -> List<Reading> {
 
 // Looks one way from a reading. Of a flat top, only the first reading counts.
 fn tops_side(readings: [Reading], at: Int, direction: Int) -> Bool {
+  proved require is_in_order(readings) and 0 <= at < readings.size and direction.abs() == 1
+  spec minute = readings[at].minute
+  claim if direction < 0 {
+    result == (tops_earlier(readings[at], readings) and is_unbroken(readings, minute - 60, minute))
+  } else {
+    result == (tops_later(readings[at], readings) and is_unbroken(readings, minute, minute + 60))
+  }
+
   crest = readings[at]
   var last = at, is_covered = false
   while readings.get(last + direction) is some(other) {
+    invariant 0 <= last < readings.size and if direction < 0 { last <= at } else { at <= last }
+    invariant is_covered == (distance(crest, readings[last]) >= least_cover)
+    invariant every i in last..at { readings[i].level < crest.level }
+    invariant every i in at..=last { readings[i].level <= crest.level }
+    invariant if direction < 0 {
+      is_unbroken(readings, max(readings[last].minute, minute - 60), minute)
+    } else {
+      is_unbroken(readings, minute, min(readings[last].minute, minute + 60))
+    }
+
     (near, far) = (min(last, last + direction), max(last, last + direction))
     if not is_covered and is_gap(readings[near], readings[far]) { return false }
     if distance(crest, other) > crest_width { break }

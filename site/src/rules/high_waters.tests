@@ -19,6 +19,16 @@ test "a ripple just before a gauge fails isn't a high water" {
   expect find(rising + [Reading { minute: 120, level: 54 }, at(9, 0)]).is_empty()
 }
 
+test "a crest hides a lower one that's three hours away, but no further" {
+  first = hourly([0, 90, 50, 50])
+  expect find(first + [at(4, 80), at(5, 0)]) == [at(1, 90)]
+
+  later = Reading { minute: 241, level: 80 }
+  expect find(first + [later, Reading { minute: 301, level: 0 }]) == [at(1, 90), later]
+}
+
+expect find([]).is_empty() and find(hourly(List.filled(12, some(7)))).is_empty()
+
 test "the surge compares the two high waters, though they come at different times" {
   pairs = pair_up([at(10, 250)], [at(0, 90), at(12, 110), at(25, 100)])
   expect pairs == [Pair { observed: at(10, 250), predicted: at(12, 110) }]

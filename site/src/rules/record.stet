@@ -15,6 +15,18 @@ pub spec fn is_in_order(readings: [Reading]) -> Bool {
   }
 }
 
+// The readings reach from one minute to another, and never pause for over 90 minutes on the way.
+pub spec fn is_unbroken(readings: [Reading], from: Int, to: Int) -> Bool {
+  readings.size > 0
+    and readings[0].minute <= from
+    and to <= readings[readings.size - 1].minute
+    and every i in 1..readings.size {
+      if from < readings[i].minute and readings[i - 1].minute < to {
+        readings[i].minute - readings[i - 1].minute <= 90
+      }
+    }
+}
+
 pub type Record { pub readonly readings: List<Reading> }
   claim @readings.size > 0 and is_in_order(@readings)
 
