@@ -10,15 +10,32 @@ pub type Minute = Int where -1_000_000_000 <= it <= 1_000_000_000
 // The minutes from `from` up to, but not including, `to`.
 pub data Span { from: Int, to: Int } where from < to
 
-pub fn Span.has(self, minute: Int) -> Bool { @from <= minute < @to }
+pub fn Span.has(self, minute: Int) -> Bool {
+  claim result == any own in @from..@to { own == minute }
+
+  @from <= minute < @to
+}
 
 pub fn Span.length(self) -> Int { @to - @from }
 
-pub fn Span.middle(self) -> Int { @from + @length() / 2 }
+pub fn Span.middle(self) -> Int {
+  // The page finds a storm again by this minute.
+  claim @has(result)
 
-pub fn Span.overlaps(self, other: Span) -> Bool { @from < other.to and other.from < @to }
+  @from + @length() / 2
+}
+
+pub fn Span.overlaps(self, other: Span) -> Bool {
+  claim result == (max(@from, other.from) < min(@to, other.to))
+
+  @from < other.to and other.from < @to
+}
 
 pub fn Span.shared_with(self, other: Span) -> Span? {
+  claim every minute: Int {
+    (result is some(part) and part.has(minute)) == (@has(minute) and other.has(minute))
+  }
+
   if not @overlaps(other) { return none }
   Span { from: max(@from, other.from), to: min(@to, other.to) }
 }

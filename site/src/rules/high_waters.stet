@@ -93,12 +93,20 @@ fn tops_side(readings: [Reading], at: Int, direction: Int) -> Bool {
   is_covered
 }
 
-pub fn distance(a: Reading, b: Reading) -> Int { (a.minute - b.minute).abs() }
+pub fn distance(a: Reading, b: Reading) -> Int {
+  claim result == max(a.minute, b.minute) - min(a.minute, b.minute)
+
+  (a.minute - b.minute).abs()
+}
 
 pub data Pair { observed: Reading, predicted: Reading }
 
 // The skew surge: how much higher the high water was than predicted, whenever each of them came.
-pub fn Pair.surge(self) -> Int { @observed.level - @predicted.level }
+pub fn Pair.surge(self) -> Int {
+  claim @predicted.level + result == @observed.level
+
+  @observed.level - @predicted.level
+}
 
 // No high water, observed or predicted, is in two pairs, and no two pairs cross.
 pub spec fn is_one_to_one(pairs: [Pair]) -> Bool {
@@ -121,7 +129,16 @@ pub fn pair_up(observed: [Reading], predicted: [Reading]) -> List<Pair> {
 
   // A storm's worst water is never passed over for a lower crest.
   claim every crest in observed {
-    if predicted.any(it => distance(it, crest) <= reach) { is_answered(crest, result) }
+    if predicted.any(it => distance(it, crest) <= 390) { is_answered(crest, result) }
+  }
+
+  // Nor is a crest ever dropped for one that belongs to another tide.
+  claim every crest in observed {
+    every partner in predicted {
+      if is_partner(partner, crest, predicted) {
+        result.any(pair => pair.predicted == partner and pair.observed.level >= crest.level)
+      }
+    }
   }
 
   var pairs = List<Pair>()
@@ -144,13 +161,13 @@ pub fn pair_up(observed: [Reading], predicted: [Reading]) -> List<Pair> {
 
 // It's the nearest of the predicted high waters, or the earlier of two that tie, and is in reach.
 pub spec fn is_partner(partner: Reading, crest: Reading, predicted: [Reading]) -> Bool {
-  predicted.has(partner) and distance(partner, crest) <= reach and predicted.all(other => {
+  predicted.has(partner) and distance(partner, crest) <= 390 and predicted.all(other => {
     (distance(partner, crest), partner.minute) <= (distance(other, crest), other.minute)
   })
 }
 
 pub spec fn is_answered(crest: Reading, pairs: [Pair]) -> Bool {
-  pairs.any(pair => distance(pair.predicted, crest) <= reach and pair.observed.level >= crest.level)
+  pairs.any(pair => distance(pair.predicted, crest) <= 390 and pair.observed.level >= crest.level)
 }
 
 fn partner_for(crest: Reading, predicted: [Reading]) -> Reading? {

@@ -5,7 +5,11 @@ import ./record { Reading }
 // This is about a tide and a half, so marks on two high waters in a row always become one storm.
 pub const least_lull = 18 * hour
 
-pub fn is_well_before(first: Span, second: Span) -> Bool { first.to + least_lull <= second.from }
+pub fn is_well_before(first: Span, second: Span) -> Bool {
+  claim result == (second.from - first.to >= 18 * 60)
+
+  first.to + least_lull <= second.from
+}
 
 pub spec fn are_apart(spans: [Span]) -> Bool {
   every later in 0..spans.size {
@@ -20,9 +24,18 @@ pub spec fn is_within(inner: Span, outer: Span) -> Bool {
 pub type Marks { pub readonly spans: List<Span> }
   claim are_apart(@spans)
 
-pub fn Marks.new() -> Marks { Marks { spans: [] } }
+pub fn Marks.new() -> Marks {
+  claim result.spans.is_empty()
 
-pub fn Marks.at(self, minute: Int) -> Span? { @spans.first_where(span => span.has(minute)) }
+  Marks { spans: [] }
+}
+
+pub fn Marks.at(self, minute: Int) -> Span? {
+  claim every mark in @spans { (result == mark) == mark.has(minute) }
+  claim if result is some(mark) { @spans.has(mark) }
+
+  @spans.first_where(span => span.has(minute))
+}
 
 // Marks a span, and joins it to any marks that are less than `least_lull` away.
 pub fn Marks.add(edit self, span: Span) {
