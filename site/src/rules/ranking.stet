@@ -23,9 +23,17 @@ pub data Storm {
 // Storms that tie share a place. One that can't be measured has none.
 pub data Ranked { storm: Storm, by_surge: Int?, by_height: Int? }
 
-pub fn Storm.surge(self) -> Int? { @worst.map(pair => pair.surge()) }
+pub fn Storm.surge(self) -> Int? {
+  claim if @worst is some(pair) { result == pair.surge() } else { result is none }
 
-pub fn Storm.height(self) -> Int? { @highest.map(reading => reading.level) }
+  @worst.map(pair => pair.surge())
+}
+
+pub fn Storm.height(self) -> Int? {
+  claim if @highest is some(top) { result == top.level } else { result is none }
+
+  @highest.map(reading => reading.level)
+}
 
 // The time that a storm is known by.
 pub fn Storm.minute(self) -> Int {
@@ -36,6 +44,11 @@ pub fn Storm.minute(self) -> Int {
 pub fn rank(sea: Separation) -> List<Ranked> {
   claim is_permutation(result.map(it => it.storm.span), sea.marks.spans)
   claim every it in result { is_measured(it.storm, sea) }
+  claim every it in result { has_its_peak_remainder(it.storm, sea) }
+  claim every it in result { has_its_gap_flag(it.storm, sea.record.readings) }
+
+  // The table finds a storm's mark by its time, so no row can lead to another storm.
+  claim every it in result { it.storm.span.has(it.storm.minute()) }
   claim every i in 1..result.size {
     not exceeds(result[i].storm.surge(), result[i - 1].storm.surge())
   }
@@ -43,6 +56,11 @@ pub fn rank(sea: Separation) -> List<Ranked> {
   claim every it in result {
     larger = result.count(other => exceeds(other.storm.surge(), it.storm.surge()))
     if it.storm.worst is none { it.by_surge is none } else { it.by_surge == larger + 1 }
+  }
+
+  claim every it in result {
+    higher = result.count(other => exceeds(other.storm.height(), it.storm.height()))
+    if it.storm.highest is none { it.by_height is none } else { it.by_height == higher + 1 }
   }
 
   gaps = sea.record.gaps()
@@ -95,11 +113,30 @@ pub spec fn is_measured(storm: Storm, sea: Separation) -> Bool {
     none => readings.is_empty()
   }
 
-  has_its_surge and has_its_height
+  has_its_surge and has_its_height and storm.tide_count == tides.size
+}
+
+// It's the furthest that any of the storm's own readings stood above the tide.
+pub spec fn has_its_peak_remainder(storm: Storm, sea: Separation) -> Bool {
+  readings = during(sea.record.readings, storm.span)
+  peak = storm.peak_remainder else return readings.is_empty()
+  readings.any(
+    it => it.minute == peak.minute and it.level - sea.tide.level(it.minute) == peak.level
+  ) and readings.all(it => it.level - sea.tide.level(it.minute) <= peak.level)
+}
+
+pub spec fn has_its_gap_flag(storm: Storm, readings: [Reading]) -> Bool {
+  storm.has_gap == any i in 1..readings.size {
+    readings[i].minute - readings[i - 1].minute > 90
+      and storm.span.from < readings[i].minute
+      and readings[i - 1].minute < storm.span.to - 1
+  }
 }
 
 fn measure(sea: Separation, span: Span, gaps: [Span]) -> Storm {
+  proved require gaps == sea.record.gaps()
   claim result.span == span and is_measured(result, sea)
+  claim has_its_peak_remainder(result, sea) and has_its_gap_flag(result, sea.record.readings)
 
   tides = sea.pairs.filter(pair => span.has(pair.observed.minute))
   Storm {

@@ -44,6 +44,8 @@ pub fn Record.of(take readings: List<Reading>) -> Record? {
 }
 
 pub fn Record.span(self) -> Span {
+  claim result.from == @readings[0].minute and result.to == @readings[@readings.size - 1].minute + 1
+
   Span { from: @readings[0].minute, to: @readings[@readings.size - 1].minute + 1 }
 }
 
@@ -51,8 +53,26 @@ pub fn is_gap(before: Reading, after: Reading) -> Bool {
   after.minute - before.minute > longest_step
 }
 
-// Each gap lies strictly between two readings.
+// A gap lies strictly between two readings that are over 90 minutes apart.
+pub spec fn is_gap_between(gap: Span, before: Reading, after: Reading) -> Bool {
+  after.minute - before.minute > 90 and gap.from == before.minute + 1 and gap.to == after.minute
+}
+
 pub fn Record.gaps(self) -> List<Span> {
+  claim every gap in result {
+    any i in 1..@readings.size { is_gap_between(gap, @readings[i - 1], @readings[i]) }
+  }
+
+  claim every i in 1..@readings.size {
+    if @readings[i].minute - @readings[i - 1].minute > 90 {
+      any gap in result { is_gap_between(gap, @readings[i - 1], @readings[i]) }
+    }
+  }
+
+  // No gap is counted twice, and none hides a reading.
+  claim every i in 1..result.size { result[i - 1].to < result[i].from }
+  claim every gap in result { not @readings.any(reading => gap.has(reading.minute)) }
+
   var gaps = List<Span>()
   for i in 1..@readings.size {
     (before, after) = (@readings[i - 1], @readings[i])
