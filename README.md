@@ -62,7 +62,8 @@ saving, Undo and all that's drawn, mostly on a small record whose figures were w
   which the remainder stays over half the threshold and reaches all of it, plus 6½ hours at each
   end. It never removes a mark. A mark with no paired high water is listed, but has no place.
 - **A gap** is more than 90 minutes without a reading. A record whose readings are mostly further
-  apart than that is refused, as is one with fewer than 48 readings outside its marks.
+  apart than that is refused, as is one with fewer than 48 readings outside its marks. A
+  storm is flagged "gap" if its mark overlaps one, or runs past either end of the record.
 - **A period** that the readings can't tell from the mean or an earlier period is left out.
 - **Times** with an offset are turned into UTC, and others are taken as they're written.
 - The fit has no trend for a rising sea and no nodal correction. A what-if ignores the effect of

@@ -2,7 +2,7 @@
 import ./clock { Span }
 import ./high_waters { Pair }
 import ./marks
-import ./record { Reading, during, highest }
+import ./record { Reading, during, highest, is_unbroken }
 import ./separation { Separation }
 
 pub data Storm {
@@ -16,7 +16,7 @@ pub data Storm {
   highest: Reading?,
   peak_remainder: Reading?,
 
-  // The sea may have gone higher than the gauge saw.
+  // The sea may have gone higher than the gauge saw, in a gap or beyond an end of the record.
   has_gap: Bool,
 }
 
@@ -125,12 +125,9 @@ pub spec fn has_its_peak_remainder(storm: Storm, sea: Separation) -> Bool {
   ) and readings.all(it => it.level - sea.tide.level(it.minute) <= peak.level)
 }
 
+// A storm is flagged unless the gauge ran from its first minute to its last.
 pub spec fn has_its_gap_flag(storm: Storm, readings: [Reading]) -> Bool {
-  storm.has_gap == any i in 1..readings.size {
-    readings[i].minute - readings[i - 1].minute > 90
-      and storm.span.from < readings[i].minute
-      and readings[i - 1].minute < storm.span.to - 1
-  }
+  storm.has_gap == not is_unbroken(readings, storm.span.from, storm.span.to - 1)
 }
 
 fn measure(sea: Separation, span: Span, gaps: [Span]) -> Storm {
@@ -139,13 +136,14 @@ fn measure(sea: Separation, span: Span, gaps: [Span]) -> Storm {
   claim has_its_peak_remainder(result, sea) and has_its_gap_flag(result, sea.record.readings)
 
   tides = sea.pairs.filter(pair => span.has(pair.observed.minute))
+  is_cut_off = span.from < sea.record.span().from or sea.record.span().to < span.to
   Storm {
     span,
     worst: tides.min_by(pair => -pair.surge()),
     tide_count: tides.size,
     highest: highest(during(sea.record.readings, span)),
     peak_remainder: highest(sea.remainders(span)),
-    has_gap: gaps.any(gap => gap.overlaps(span)),
+    has_gap: is_cut_off or gaps.any(gap => gap.overlaps(span)),
   }
 }
 

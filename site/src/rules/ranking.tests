@@ -55,4 +55,14 @@ test "a mark with no readings has no figures" {
   expect ranking.map(it => (it.by_surge, it.by_height)) == [(none, none)]
 }
 
+test "a storm that the record begins or ends in is flagged, like one with a gap" {
+  weather = [Weather { from: 0, extra: [200, 150] }, Weather { from: 478, extra: [150, 200] }]
+  flags = rank(plain_sea(weather, [hours(-6, 8), hours(472, 486)])).map(it => it.storm.has_gap)
+  expect flags == [true, true]
+
+  // The last reading is at hour 479.
+  inside = [hours(0, 8), Span { from: 472 * 60, to: 479 * 60 + 1 }]
+  expect rank(plain_sea(weather, inside)).map(it => it.storm.has_gap) == [false, false]
+}
+
 expect rank(plain_sea([long], [])).is_empty()
