@@ -60,7 +60,7 @@ saving, Undo and all that's drawn, mostly on a small record whose figures were w
   can miss a crest by about 3% of the tide's amplitude. So can a what-if.
 - **A storm** is a mark, and marks less than 18 hours apart join. The search marks each spell in
   which the remainder stays over half the threshold and reaches all of it, plus 6½ hours at each
-  end. It never removes a mark. A mark with no paired high water is listed, but has no place.
+  end, unless the spell is already inside a mark. It never removes a mark. A mark with no paired high water is listed, but has no place.
 - **A gap** is more than 90 minutes without a reading. A record whose readings are mostly further
   apart than that is refused, as is one with fewer than 48 readings outside its marks. A
   storm is flagged "gap" if its mark overlaps one, or runs past either end of the record.

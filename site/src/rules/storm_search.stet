@@ -27,7 +27,7 @@ pub fn mark_storms(start: Separation, threshold: Threshold) -> Separation {
 fn with_storms(sea: Separation, threshold: Threshold) -> Marks {
   var marks = sea.marks
   for spell in high_spells(sea, threshold / 2) {
-    is_marked = marks.at(spell.span.from)?.has(spell.span.to - 1) else false
+    is_marked = sea.marks.at(spell.span.from)?.has(spell.span.to - 1) else false
     if spell.peak >= threshold and not is_marked { marks.add(spell.span.widened(reach)) }
   }
 

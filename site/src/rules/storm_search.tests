@@ -27,3 +27,17 @@ test "a storm's long tail is marked too, though the first fit hid it" {
   storm = Weather { from: 100, extra: [600] + List.filled(40, some(50)) }
   expect mark_storms(plain_sea([storm], []), 90).marks.spans == [around(100, 140)]
 }
+
+// The second peak is at low water, within the first one's margin. Its high water is at hour 108.
+test "a storm's second peak gets its own margin, so that its high water is in the mark" {
+  storm = Weather { from: 97, extra: [120, 20, 20, 20, 20, 20, 150, 40, 40, 40, 40, 40] }
+  expect mark_storms(plain_sea([storm], []), 90).marks.spans == [around(97, 103)]
+}
+
+test "a spell that's wholly inside a mark is left alone, and one that sticks out isn't" {
+  storm = Weather { from: 100, extra: [60, 150, 60] }
+  expect mark_storms(plain_sea([storm], [hours(100, 103)]), 90).marks.spans == [hours(100, 103)]
+  for part in [hours(100, 102), hours(101, 103)] {
+    expect mark_storms(plain_sea([storm], [part]), 90).marks.spans == [around(100, 102)]
+  }
+}
