@@ -54,6 +54,13 @@ pub fn Marks.add(edit self, span: Span) {
       and (mark.to == span.to or (old @spans).any(it => it.to == mark.to))
   }
 
+  // All that it adds besides the span is a short lull, so storms that are far apart never join.
+  claim every minute: Int {
+    if @covers(minute) and not (old self).covers(minute) {
+      span.from - least_lull < minute < span.to + least_lull
+    }
+  }
+
   first = @spans.partition_point(mark => is_well_before(mark, span))
   end = @spans.partition_point(mark => not is_well_before(span, mark))
   joined = if first == end {

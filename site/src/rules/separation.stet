@@ -88,6 +88,10 @@ pub fn Separation.pair_of(self, crest: Reading) -> Pair? {
 
 // How far the reading at this position is above the tide.
 pub fn Separation.remainder(self, position: Int) -> Int {
+  claim if 0 <= position < @record.readings.size {
+    result == @record.readings[position].level - @tide.level(@record.readings[position].minute)
+  }
+
   @record.readings[position].level - @predicted[position].level
 }
 

@@ -1,58 +1,215 @@
 // Finds the storms in a record, so that they don't all have to be marked by hand.
 import ./clock { Span }
 import ./high_waters { reach }
-import ./marks { Marks }
-import ./record { is_gap }
+import ./marks { Marks, is_within }
+import ./record { Reading, is_gap }
 import ./separation { Separation }
+
+part proofs/storm_search
 
 // How far above the tide the sea has to rise, in centimetres, for that to be a storm.
 pub type Threshold = Int where 20 <= it <= 500, "Give a height from 20 to 500 cm."
 
 pub const usual_threshold: Threshold = 90
 
+// The readings from `first` to `last` have no gap, and each stands at least `floor` above the tide.
+pub spec fn is_spell(sea: Separation, first: Int, last: Int, floor: Int) -> Bool {
+  readings = sea.record.readings
+  0 <= first <= last < readings.size
+    and every i in first..=last { sea.remainder(i) >= floor }
+    and every i in first..last { readings[i + 1].minute - readings[i].minute <= 90 }
+}
+
+// The reading is in a spell over half the threshold, which somewhere reaches all of it.
+pub spec fn is_stormy(sea: Separation, at: Int, threshold: Int) -> Bool {
+  any peak in 0..sea.record.readings.size {
+    sea.remainder(peak) >= threshold and is_spell(sea, min(at, peak), max(at, peak), threshold / 2)
+  }
+}
+
+pub spec fn has_every_storm(marks: Marks, sea: Separation, threshold: Int) -> Bool {
+  every i, reading in sea.record.readings {
+    if is_stormy(sea, i, threshold) { marks.covers(reading.minute) }
+  }
+}
+
+pub spec fn keeps(later: Marks, earlier: Marks) -> Bool {
+  every kept in earlier.spans {
+    any mark in later.spans { is_within(kept, mark) }
+  }
+}
+
 // Leaving storms out of the fit lowers the tide a little, which can lift another one over the
 // threshold, or show that one lasted longer. So this fits again until nothing more turns up.
 pub fn mark_storms(start: Separation, threshold: Threshold) -> Separation {
-  claim if succeeds { result.record == start.record }
+  claim terminates
+  claim if succeeds {
+    result.record == start.record and identical(result.periods, start.periods)
+  }
+
+  claim if succeeds { keeps(result.marks, start.marks) }
+
+  // No storm is left unmarked, by the tide that it began with or the one that it ends with.
+  claim if succeeds { has_every_storm(result.marks, start, threshold) }
+  claim if succeeds { has_every_storm(result.marks, result, threshold) }
+
+  // With nothing to find it changes nothing, so a second search never does.
+  claim if has_every_storm(start.marks, start, threshold) { succeeds and identical(result, start) }
+
+  // No water as high as the threshold is left to feed the fit.
+  claim if succeeds {
+    every calm in result.marks.calm_readings(result.record.readings) {
+      calm.level - result.tide.level(calm.minute) < threshold
+    }
+  }
 
   var current = start
   loop {
+    decreases current.calm_count
+    invariant current.record == start.record and identical(current.periods, start.periods)
+    invariant keeps(current.marks, start.marks)
+    invariant identical(current, start) or has_every_storm(current.marks, start, threshold)
+    invariant identical(current, start) or not has_every_storm(start.marks, start, threshold)
+
     marks = with_storms(current, threshold)
-    if marks == current.marks { return current }
+    if marks == current.marks {
+      proof calm_water_is_under_the_threshold(current, threshold)
+      return current
+    }
+
+    proof marking_a_storm_leaves_less_calm(marks, current, threshold)
     current = Separation(current.record, current.periods, marks)
   }
 }
 
 // Half a tide is added at each end, so that a short storm at low water takes in a high water.
 fn with_storms(sea: Separation, threshold: Threshold) -> Marks {
+  claim keeps(result, sea.marks) and has_every_storm(result, sea, threshold)
+  claim if has_every_storm(sea.marks, sea, threshold) { identical(result, sea.marks) }
+  claim has_every_margin(result, sea, threshold)
+  claim every mark in result.spans { has_fair_edges(mark, sea, threshold) }
+  claim spares_calm_weather(result, sea, threshold)
+
   var marks = sea.marks
-  for spell in high_spells(sea, threshold / 2) {
-    is_marked = sea.marks.at(spell.span.from)?.has(spell.span.to - 1) else false
-    if spell.peak >= threshold and not is_marked { marks.add(spell.span.widened(reach)) }
+  spells = high_spells(sea, threshold / 2)
+  for at, spell in spells {
+    invariant keeps(marks, sea.marks)
+    invariant if has_every_storm(sea.marks, sea, threshold) { identical(marks, sea.marks) }
+    invariant every mark in marks.spans { has_fair_edges(mark, sea, threshold) }
+    invariant spares_calm_weather(marks, sea, threshold)
+    invariant every done in spells[..at] { is_dealt_with(done, marks, sea, threshold) }
+
+    if spell.peak >= threshold and not spell.is_marked {
+      proof all_of_a_high_spell_is_stormy(spell, sea, threshold)
+      proof a_spell_has_a_reading_near_each_minute(spell, sea, threshold)
+      marks.add(spell.span(sea).widened(reach))
+    }
   }
+
+  proof high_spells_hold_every_storm(spells, marks, sea, threshold)
 
   marks
 }
 
-data Spell { span: Span, peak: Int }
+// Each of a storm's readings that was unmarked now has 6½ hours of mark on both sides.
+spec fn has_every_margin(marks: Marks, sea: Separation, threshold: Int) -> Bool {
+  every i, reading in sea.record.readings {
+    if is_stormy(sea, i, threshold) and not sea.marks.covers(reading.minute) {
+      marks.spans.any(mark => mark.from <= reading.minute - 390 and reading.minute + 390 < mark.to)
+    }
+  }
+}
+
+// Each edge of the mark was there before, or is just 6½ hours from one of a storm's readings.
+spec fn has_fair_edges(mark: Span, sea: Separation, threshold: Int) -> Bool {
+  begins_fairly = sea.marks.spans.any(it => it.from == mark.from)
+    or any i, reading in sea.record.readings {
+      is_stormy(sea, i, threshold) and mark.from == reading.minute - 390
+    }
+
+  ends_fairly = sea.marks.spans.any(it => it.to == mark.to)
+    or any i, reading in sea.record.readings {
+      is_stormy(sea, i, threshold) and mark.to - 1 == reading.minute + 390
+    }
+
+  begins_fairly and ends_fairly
+}
+
+// What's newly marked is within a margin and a lull of one of a storm's readings.
+spec fn spares_calm_weather(marks: Marks, sea: Separation, threshold: Int) -> Bool {
+  every minute: Int {
+    if marks.covers(minute) and not sea.marks.covers(minute) {
+      any i, reading in sea.record.readings {
+        is_stormy(sea, i, threshold) and (minute - reading.minute).abs() <= 390 + 18 * 60
+      }
+    }
+  }
+}
+
+// `first` and `last` are positions in the record. It's marked if all of its readings are.
+data Spell { first: Int, last: Int, peak: Int, is_marked: Bool }
+
+fn Spell.span(self, sea: Separation) -> Span {
+  Span { from: sea.record.readings[@first].minute, to: sea.record.readings[@last].minute + 1 }
+}
+
+// Whether the reading at this position carries on a spell that has the one before it.
+fn carries_on(sea: Separation, at: Int, floor: Int) -> Bool {
+  readings = sea.record.readings
+  0 < at < readings.size
+    and sea.remainder(at - 1) >= floor
+    and sea.remainder(at) >= floor
+    and not is_gap(readings[at - 1], readings[at])
+}
+
+spec fn is_summed_up(spell: Spell, sea: Separation, floor: Int) -> Bool {
+  is_spell(sea, spell.first, spell.last, floor)
+    and not carries_on(sea, spell.first, floor)
+    and every i in spell.first..=spell.last { sea.remainder(i) <= spell.peak }
+    and any i in spell.first..=spell.last { sea.remainder(i) == spell.peak }
+    and spell.is_marked
+      == every i in spell.first..=spell.last { sea.marks.covers(sea.record.readings[i].minute) }
+}
+
+spec fn are_all_the_spells(spells: [Spell], sea: Separation, floor: Int) -> Bool {
+  spells.all(it => is_summed_up(it, sea, floor) and not carries_on(sea, it.last + 1, floor))
+    and every i in 0..sea.record.readings.size {
+      if sea.remainder(i) >= floor { spells.any(spell => spell.first <= i <= spell.last) }
+    }
+}
 
 // Each unbroken run of readings whose remainder is at least `floor`.
 fn high_spells(sea: Separation, floor: Int) -> List<Spell> {
-  readings = sea.record.readings
+  claim are_all_the_spells(result, sea, floor)
+
   var spells = List<Spell>()
-  for i, reading in readings {
+  for i, reading in sea.record.readings {
+    invariant every k, spell in spells {
+      is_summed_up(spell, sea, floor)
+        and spell.last < i
+        and ((k == spells.size - 1 and spell.last == i - 1)
+          or not carries_on(sea, spell.last + 1, floor))
+    }
+
+    invariant if i > 0 and sea.remainder(i - 1) >= floor {
+      spells.size > 0 and spells[spells.size - 1].last == i - 1
+    }
+
+    invariant every k in 0..i {
+      if sea.remainder(k) >= floor { spells.any(spell => spell.first <= k <= spell.last) }
+    }
+
     remainder = sea.remainder(i)
     if remainder < floor { continue }
 
-    if i > 0 and sea.remainder(i - 1) >= floor and not is_gap(readings[i - 1], reading) {
+    is_marked = sea.marks.covers(reading.minute)
+    if carries_on(sea, i, floor) {
       edit spell = spells[spells.size - 1]
-      spell.span.to = reading.minute + 1
+      spell.last = i
       spell.peak = max(spell.peak, remainder)
+      spell.is_marked = spell.is_marked and is_marked
     } else {
-      spells.push(Spell {
-        span: Span { from: reading.minute, to: reading.minute + 1 },
-        peak: remainder,
-      })
+      spells.push(Spell { first: i, last: i, peak: remainder, is_marked })
     }
   }
 

@@ -41,3 +41,21 @@ test "a spell that's wholly inside a mark is left alone, and one that sticks out
     expect mark_storms(plain_sea([storm], [part]), 90).marks.spans == [around(100, 102)]
   }
 }
+
+test "a gap ends a spell, so the breeze beyond it isn't part of the storm" {
+  weather = Weather { from: 100, extra: [some(150), none] + List.filled(30, some(55)) }
+  expect mark_storms(plain_sea([weather], []), 90).marks.spans == [around(100, 100)]
+}
+
+// The claims are about searches that succeed, and would also hold if one gave up too soon.
+test "a search goes through, whatever a day's weather was" (extra: [i8?; 24]) {
+  set_time_limit(120s)
+  weather = Weather { from: 100, extra: extra.map(it => it.map(cm => 2 * Int(cm))) }
+  found = mark_storms(plain_sea([weather], []), 90)
+  expect found.marks.spans.all(mark => mark.shared_with(around(100, 123)) == mark)
+}
+
+test "a search that would leave too little to fit the tide to is refused" {
+  gusts = List.filled_by(48, i => Weather { from: i * 10, extra: [300] })
+  expect mark_storms(plain_sea(gusts, []), 90) fails separation.TooLittleCalm {}
+}
