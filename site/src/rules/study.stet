@@ -16,9 +16,23 @@ pub data Pasted is Json { name: Text, runs: List<Run> }
 pub type Source = invented(seed: Int) | pasted(Frozen<Pasted>)
 pub Source is Json
 
+// The minute and the level of each reading that a run stands for.
+spec fn Run.points(self) -> [(Int, Int)] {
+  range_list(0, @levels.size).map(i => (@from + i * @step, Int(@levels[i])))
+}
+
+spec fn are_packed(readings: [Reading], runs: [Run]) -> Bool {
+  runs.flat_map(run => run.points()) == readings.map(it => (Int(it.minute), Int(it.level)))
+}
+
 pub fn Source.of(name: Str, record: Record) -> Source {
+  claim result is :pasted(pasted) and pasted.name == name and unpack(pasted.runs) == record
+  claim if result.record() returns unpacked { unpacked == record }
+
   var runs = List<Run>()
-  for reading in record.readings {
+  for at, reading in record.readings {
+    invariant are_packed(record.readings[..at], runs)
+
     if runs.is_empty() or not runs[runs.size - 1].extend(reading) {
       runs.push(Run { from: reading.minute, step: 0, levels: [reading.level] })
     }
@@ -29,6 +43,12 @@ pub fn Source.of(name: Str, record: Record) -> Source {
 
 // Returns false if the reading doesn't come at the run's next step.
 fn Run.extend(edit self, reading: Reading) -> Bool {
+  claim if result {
+    @points() == (old self).points() + [(Int(reading.minute), Int(reading.level))]
+  } else {
+    identical(self, old self)
+  }
+
   if @levels.size == 1 { @step = reading.minute - @from }
   if reading.minute != @from + @levels.size * @step { return false }
   @levels.push(reading.level)
@@ -43,7 +63,7 @@ pub fn Source.title(self) -> Text {
 }
 
 // Returns none if what was saved has been damaged.
-fn Source.record(self) -> Record? {
+pub fn Source.record(self) -> Record? {
   match self {
     :invented(seed) => invented.record(seed)
     :pasted(pasted) => unpack(pasted.runs)
@@ -51,9 +71,19 @@ fn Source.record(self) -> Record? {
 }
 
 fn unpack(runs: [Run]) -> Record? {
+  claim if result is some(record) { are_packed(record.readings, runs) }
+  claim every record: Record {
+    if are_packed(record.readings, runs) { result == record }
+  }
+
   var readings = List<Reading>()
-  for run in runs {
+  for at, run in runs {
+    invariant are_packed(readings, runs[..at])
+
     for i, level in run.levels {
+      invariant readings.map(it => (Int(it.minute), Int(it.level)))
+        == runs[..at].flat_map(it => it.points()) + run.points()[..i]
+
       readings.push(Reading { minute: try Minute.of(run.from + i * run.step), level })
     }
   }
