@@ -2,11 +2,11 @@
 import json { Json }
 import ./clock { Minute, Span }
 import ./invented
-import ./marks { Marks }
+import ./marks { Marks, are_apart }
 import ./periods { Period }
 import ./record { Level, Reading, Record }
 import ./separation { Separation }
-import ./storm_search { mark_storms, usual_threshold }
+import ./storm_search { Threshold, mark_storms, usual_threshold }
 
 // Evenly spaced readings. Kept this way, a million of them fit in the browser's storage.
 pub data Run is Json { from: Minute, step: Minute, levels: List<Level> }
@@ -96,24 +96,100 @@ pub data Setup is Json { source: Source, periods: List<Period>, marks: List<Mark
 
 pub data Mark is Json { from: Minute, to: Minute } where from < to
 
-pub data Study { source: Source, sea: Separation }
+// Only the source is saved, so other files can't write these fields and put the two out of step.
+pub type Study { pub readonly source: Source, pub readonly sea: Separation }
+  claim @source.record() == @sea.record
+
+spec fn Setup.spans(self) -> [Span] { @marks.map(mark => Span { from: mark.from, to: mark.to }) }
 
 pub fn Study.setup(self) -> Setup {
+  claim result.source == @source and identical(result.periods, @sea.periods)
+  claim result.spans() == @sea.marks.spans
+
   marks = @sea.marks.spans.map(span => Mark { from: span.from, to: span.to })
   Setup { source: @source, periods: @sea.periods, marks }
 }
 
 pub fn Study.restore(setup: Setup) -> Study? {
+  claim if result is some(study) {
+    study.source == setup.source and identical(study.sea.periods, setup.periods)
+  }
+
+  claim if result is some(study) and are_apart(setup.spans()) {
+    study.sea.marks.spans == setup.spans()
+  }
+
+  // It's only refused if the readings are damaged, or if its marks leave too few of them.
+  claim if are_apart(setup.spans()) and setup.source.record() returns some(record) {
+    calm = record.readings.filter(reading => not setup.spans().any(it => it.has(reading.minute)))
+    (result is none) == (calm.size < 48)
+  }
+
   var marks = Marks()
-  for mark in setup.marks { marks.add(Span { from: mark.from, to: mark.to }) }
+  for at, mark in setup.marks {
+    invariant if are_apart(setup.spans()) { marks.spans == setup.spans()[..at] }
+
+    marks.add(Span { from: mark.from, to: mark.to })
+  }
+
   sea = Separation(try setup.source.record(), setup.periods, marks) catch _ { return none }
   Study { source: setup.source, sea }
+}
+
+// Undo and a reload give back the very study that was left, down to its tide and its pairs.
+pub proof fn a_study_is_restored_exactly(study: Study) {
+  claim if Study.restore(study.setup()) returns restored {
+    restored is some(again) and identical(again, study)
+  }
+
+  prove if Study.restore(study.setup()) returns restored { restored is not none }
+
+  if Study.restore(study.setup()) returns some(again) {
+    prove identical(again.source, study.source)
+    prove identical(again.sea.record, study.sea.record)
+    prove identical(again.sea.marks, study.sea.marks)
+    prove identical(again.sea.periods, study.sea.periods)
+    prove identical(again.sea.tide, study.sea.tide)
+    prove identical(again.sea, study.sea)
+  }
 }
 
 // Starts on a new record, with its storms already marked. If they'd leave too little to fit the
 // tide to, none is marked.
 pub fn Study.begin(source: Source, periods: [Period]) -> Study {
+  claim result.source == source and identical(result.sea.periods[..], periods)
+  claim if Separation(result.sea.record, periods, Marks()) returns fresh {
+    if mark_storms(fresh, 90) returns searched { identical(result.sea, searched) }
+  }
+
   record = source.record() else panic("a new source is never damaged")
   unmarked = Separation(record, periods, Marks()) catch _ { panic("a new source is long enough") }
   Study { source, sea: mark_storms(unmarked, usual_threshold) catch _ { unmarked } }
+}
+
+pub fn Study.with_periods(self, periods: [Period]) -> Study {
+  claim result.source == @source and result.sea.marks == @sea.marks
+  claim identical(result.sea.periods[..], periods)
+
+  sea = Separation(@sea.record, periods, @sea.marks) catch _ {
+    panic("these marks were accepted before")
+  }
+
+  Study { source: @source, sea }
+}
+
+pub fn Study.with_marks(self, marks: Marks) -> Study {
+  claim fails == (marks.calm_readings(@sea.record.readings).size < 48)
+  claim if succeeds { result.source == @source and result.sea.marks == marks }
+  claim if succeeds { identical(result.sea.periods, @sea.periods) }
+
+  Study { source: @source, sea: Separation(@sea.record, @sea.periods, marks) }
+}
+
+pub fn Study.with_storms_marked(self, threshold: Threshold) -> Study {
+  claim if succeeds {
+    result.source == @source and identical(result.sea, mark_storms(@sea, threshold))
+  }
+
+  Study { source: @source, sea: mark_storms(@sea, threshold) }
 }

@@ -29,3 +29,19 @@ test "a damaged setup isn't restored" {
   source = Source.pasted(Frozen.of(Pasted { name: "", runs: [run] }))
   expect Study.restore(Setup { source, periods: [sun], marks: [] }) is none
 }
+
+// The proofs stop at the Setup, and the browser keeps it as JSON.
+test "any setup is the same after it's written as JSON" (setup: Setup) {
+  expect json.decode<Setup>(json.encode(setup)) == setup
+}
+
+test "a setup whose marks leave too little to fit the tide to isn't restored" {
+  source = Source.of("Pier", record_of(plain_readings([])))
+  setups = [47, 48].map(hours => Setup {
+    source,
+    periods: [sun],
+    marks: [Mark { from: hours * 60, to: 480 * 60 }],
+  })
+
+  expect setups.map(setup => Study.restore(setup)?.sea.calm_count) == [none, some(48)]
+}

@@ -6,7 +6,7 @@ import ../rules/clock { Span }
 import ../rules/marks { Marks }
 import ../rules/periods { Period }
 import ../rules/ranking
-import ../rules/separation { Separation, least_calm_readings }
+import ../rules/separation { least_calm_readings }
 import ../rules/storm_search { Threshold }
 import ../rules/study { Setup, Source, Study }
 
@@ -69,13 +69,7 @@ pub fn invent_another() {
   load(:invented(if @source is :invented(seed) { seed + 1 } else { first_seed }))
 }
 
-pub fn set_periods(wanted: [Period]) {
-  sea = Separation(@open.sea.record, wanted, @open.sea.marks) catch _ {
-    panic("these marks were accepted before")
-  }
-
-  change_to(Study { source: @source, sea })
-}
+pub fn set_periods(wanted: [Period]) { change_to(@open.with_periods(wanted)) }
 
 fn refuse_marks() {
   toasts.show(
@@ -86,12 +80,12 @@ fn refuse_marks() {
 
 // Returns false if the marks were refused.
 fn set_marks(marks: Marks) -> ignorable Bool {
-  sea = Separation(@open.sea.record, @open.sea.periods, marks) catch _ {
+  next = @open.with_marks(marks) catch _ {
     refuse_marks()
     return false
   }
 
-  change_to(Study { source: @open.source, sea })
+  change_to(next)
   true
 }
 
@@ -116,14 +110,14 @@ pub fn unmark(span: Span) {
 pub fn unmark_all() { set_marks(Marks()) }
 
 pub fn find_storms(threshold: Threshold) {
-  sea = storm_search.mark_storms(@open.sea, threshold) catch _ { return refuse_marks() }
-  if sea.marks == @open.sea.marks {
+  next = @open.with_storms_marked(threshold) catch _ { return refuse_marks() }
+  if next.sea.marks == @open.sea.marks {
     return toasts.show("Nothing outside the marks rises {threshold} cm above the tide.")
   }
 
-  change_to(Study { source: @open.source, sea })
+  change_to(next)
   toasts.show(
-    "The ranking now has {sea.marks.spans.size.with_noun("storm", "storms")}.",
+    "The ranking now has {@open.sea.marks.spans.size.with_noun("storm", "storms")}.",
     kind: :success,
   )
 }
