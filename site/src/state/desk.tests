@@ -1,3 +1,4 @@
+import random { Rng }
 import test_tabs { BrowserTab, css, open_blank_tab, open_tab }
 import ../pier { drag_hours, open_pier, pier_ranking, point_at_hour, ranking_rows }
 
@@ -142,4 +143,83 @@ test "a second finger turns a mark into a pinch" {
   tab.finger_up()
   expect tab.is_disabled("Undo")
   expect tab.texts(css("#sea-title")) == ["8 Jan 1970 to 10 Jan 1970"]
+}
+
+type Step =
+  | unmark
+  | unmark_all
+  | search_low
+  | search_high
+  | mark_view
+  | add_period
+  | slide
+  | undo
+  | redo
+  | reload
+
+// Undo comes up most, so that a walk goes back several steps at a time.
+fn any_step(edit rng: Rng) -> Step {
+  steps = Step.all.map(it => it) + [Step.undo, :undo, :redo]
+  steps[rng.below(steps.size)]
+}
+
+// What's saved, and the figures that follow from it.
+data Work { saved: Text?, ranking: List<Text>, fit: List<Text> }
+
+fn work_in(tab: BrowserTab) -> Work {
+  Work {
+    saved: tab.stored(:local, "study"),
+    ranking: ranking_rows(tab),
+    fit: tab.texts(css("#fit-summary")),
+  }
+}
+
+fn take_step(tab: BrowserTab, step: Step) {
+  match step {
+    :unmark => if not tab.is_visible("No storm is chosen") { tab.click("Unmark") }
+    :unmark_all => if storm_count(tab) > 0 { tab.click("Unmark all") }
+    :search_low | :search_high => {
+      tab.type("Threshold in cm", if step == :search_low { "30" } else { "170" })
+      tab.click("Find storms")
+    }
+    :mark_view => {
+      tab.click("Earlier")
+      tab.click("Mark a storm")
+      tab.click("Mark all that’s in view")
+    }
+    :add_period => {
+      tab.click("Edit periods")
+      tab.type("List of periods", "S2 12\nK1 23.93446961")
+      tab.click("Fit the tide")
+    }
+    :slide => if tab.count(css("input[type=range]")) == 1 { tab.type("Shift the storm", "200") }
+    :undo => tab.press("ctrl+z")
+    :redo => tab.press("ctrl+shift+z")
+    :reload => tab.reload()
+  }
+}
+
+test "Undo, Redo and a reload show just what was there, and sliding changes nothing" {
+  set_time_limit(5m)
+  tab = open_pier()
+  var past = List<Work>(), now = work_in(tab), future = List<Work>()
+  var rng = random.new(each(0..4))
+  for _ in 0..60 {
+    step = any_step(edit rng)
+    take_step(tab, step)
+    match step {
+      :slide => {}
+      :reload => (past, future) = ([], [])
+      :undo => if past.pop() is some(earlier) { future.push(replace(edit now, earlier)) }
+      :redo => if future.pop() is some(later) { past.push(replace(edit now, later)) }
+      else => if work_in(tab).saved != now.saved {
+        past.push(replace(edit now, work_in(tab)))
+        future.clear()
+      }
+    }
+
+    expect work_in(tab) == now
+    expect tab.is_disabled("Undo") == past.is_empty()
+      and tab.is_disabled("Redo") == future.is_empty()
+  }
 }
