@@ -3,6 +3,7 @@
 import ./clock { Span, day, hour, length_text }
 import ./record { Reading, during, highest }
 import ./separation { Separation }
+import ./tide { Tide }
 
 pub const step = 10
 
@@ -18,6 +19,7 @@ pub table Range | label: Str            | minutes: Int {
 // The nearest shift to `minutes` that's a whole number of steps and is in range.
 pub fn Range.nearest(self, minutes: Int) -> Int {
   claim -@minutes <= result <= @minutes and result % step == 0
+  claim (result - minutes.clamp(-@minutes, @minutes)).abs() <= 5
 
   (minutes.clamp(-@minutes, @minutes) + step / 2).floor_div(step) * step
 }
@@ -45,6 +47,17 @@ pub fn slide(sea: Separation, storm: Span, shift: Int) -> Hypothetical? {
     }
   }
 
+  claim if result is some(moved) {
+    has_its_peak(Timing { shift, peak: moved.peak.level }, sea.remainders(storm), sea.tide)
+  }
+
+  // The remainder is drawn at its new time, and is otherwise just as it was.
+  claim if result is some(moved) {
+    moved.remainders.size == moved.levels.size and every i, real in sea.remainders(storm) {
+      moved.remainders[i].minute == real.minute + shift and moved.remainders[i].level == real.level
+    }
+  }
+
   remainders = sea.remainders(storm).map(it => Reading { ..it, minute: it.minute + shift })
   levels = remainders.map(it => Reading { ..it, level: it.level + sea.tide.level(it.minute) })
   peak = try highest(levels)
@@ -61,6 +74,7 @@ pub proof fn no_shift_is_what_happened(sea: Separation, storm: Span) {
 // The words for a shifted storm's height, wherever the page gives it.
 pub fn Hypothetical.label(self) -> Text {
   claim result.starts_with("Hypothetical")
+  claim result.ends_with(" {@peak.level} cm")
 
   "Hypothetical: {@peak.level} cm"
 }
@@ -72,15 +86,37 @@ pub fn shift_text(shift: Int) -> Text {
 
 pub data Timing { shift: Int, peak: Int }
 
+// It's the highest that these remainders reach on the tide, when they're moved by its shift.
+pub spec fn has_its_peak(timing: Timing, remainders: [Reading], tide: Tide) -> Bool {
+  remainders.any(it => it.level + tide.level(it.minute + timing.shift) == timing.peak)
+    and remainders.all(it => it.level + tide.level(it.minute + timing.shift) <= timing.peak)
+}
+
 // The height that the storm would reach at each step of the range, from earliest to latest.
 pub fn timings(sea: Separation, storm: Span, range: Range) -> List<Timing> {
+  claim result.size == if sea.remainders(storm).is_empty() { 0 } else { 2 * range.minutes / 10 + 1 }
+  claim every i, timing in result { timing.shift == 10 * i - range.minutes }
+  claim every timing in result { has_its_peak(timing, sea.remainders(storm), sea.tide) }
+
   remainders = sea.remainders(storm)
 
   // Most shifts land on the same minutes, and the tide is slow to work out.
   var tide_at = Map<Int, Int>(), found = List<Timing>()
   for shift in -range.minutes..=range.minutes by step {
+    invariant every minute, level in tide_at { level == sea.tide.level(minute) }
+    invariant 10 * found.size == shift + range.minutes and (found.is_empty() or remainders.size > 0)
+    invariant every i, timing in found { timing.shift == 10 * i - range.minutes }
+    invariant every timing in found { has_its_peak(timing, remainders, sea.tide) }
+
     var peak: Int? = none
-    for real in remainders {
+    for at, real in remainders {
+      invariant every minute, level in tide_at { level == sea.tide.level(minute) }
+      invariant if peak is some(so_far) {
+        has_its_peak(Timing { shift, peak: so_far }, remainders[..at], sea.tide)
+      } else {
+        at == 0
+      }
+
       minute = real.minute + shift
       if not tide_at.has(minute) { tide_at[minute] = sea.tide.level(minute) }
       level = real.level + (tide_at.get(minute) else panic("the tide was just stored"))
@@ -93,10 +129,15 @@ pub fn timings(sea: Separation, storm: Span, range: Range) -> List<Timing> {
   found
 }
 
+pub spec fn is_nearest_of_its_height(timing: Timing, tried: [Timing]) -> Bool {
+  tried.all(other => other.peak != timing.peak or timing.shift.abs() <= other.shift.abs())
+}
+
 // The timing that gives the highest water. Of those that tie, it's the nearest to what happened.
 pub fn worst(tried: [Timing]) -> Timing? {
   claim (result is none) == tried.is_empty()
   claim if result is some(it) { tried.has(it) and tried.all(other => other.peak <= it.peak) }
+  claim if result is some(it) { is_nearest_of_its_height(it, tried) }
 
   tried.min_by(it => (-it.peak, it.shift.abs()))
 }
@@ -104,6 +145,42 @@ pub fn worst(tried: [Timing]) -> Timing? {
 pub fn mildest(tried: [Timing]) -> Timing? {
   claim (result is none) == tried.is_empty()
   claim if result is some(it) { tried.has(it) and tried.all(other => other.peak >= it.peak) }
+  claim if result is some(it) { is_nearest_of_its_height(it, tried) }
 
   tried.min_by(it => (it.peak, it.shift.abs()))
+}
+
+// Wherever the slider is put, the curve has that timing, with the height that sliding there gives.
+// So no slide in the range is higher than the worst timing, or lower than the mildest.
+pub proof fn the_curve_agrees_with_the_slider(
+  sea: Separation,
+  storm: Span,
+  range: Range,
+  minutes: Int,
+) {
+  shift = range.nearest(minutes)
+  claim if timings(sea, storm, range) returns tried
+      and slide(sea, storm, shift) returns some(moved) {
+    tried.any(it => it.shift == shift and it.peak == moved.peak.level)
+  }
+
+  if timings(sea, storm, range) returns tried and slide(sea, storm, shift) returns some(_) {
+    at = (shift + range.minutes) / 10
+    prove 0 <= at < tried.size and tried[at].shift == shift
+    each_timing_can_be_slid_to(sea, storm, range, tried[at])
+  }
+}
+
+// The buttons lead to the very height that they found.
+pub proof fn each_timing_can_be_slid_to(
+  sea: Separation,
+  storm: Span,
+  range: Range,
+  timing: Timing,
+) {
+  require timings(sea, storm, range).has(timing)
+  claim range.nearest(timing.shift) == timing.shift
+  claim if slide(sea, storm, timing.shift) returns slid {
+    slid is some(moved) and moved.peak.level == timing.peak
+  }
 }

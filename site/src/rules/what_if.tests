@@ -32,6 +32,12 @@ test "the timings agree with sliding the storm to each one" (extra: [i8?; 6]) {
   }
 }
 
+test "the wide range has every ten minutes of seven and a half days each way" {
+  tried = timings(plain_sea([at_low_water], [storm]), storm, :fortnight)
+  expect tried.map(it => it.shift) == List.filled_by(2161, i => i * 10 - 10_800)
+  expect worst(tried) == Timing { shift: -350, peak: 280 }
+}
+
 test "a mark with no readings can't be slid" {
   sea = plain_sea([Weather { from: 50, extra: [none, none] }], [hours(50, 52)])
   expect slide(sea, hours(50, 52), 60) is none and timings(sea, hours(50, 52), :one_tide).is_empty()
