@@ -2,9 +2,11 @@ import site
 import widgets/shortcuts { Command }
 import widgets/toasts
 import widgets/tooltips
+import ./rules/study { Study }
 import ./state/desk
 import ./state/pointer
 import ./views/high_waters_card { HighWatersCard }
+import ./views/load_dialog
 import ./views/masthead { Masthead }
 import ./views/notes { Notes }
 import ./views/ranking_table { RankingCard }
@@ -13,6 +15,12 @@ import ./views/storm_card { StormCard }
 import ./views/tide_card { TideCard }
 
 const config = site.Config { base: "./", wasm: ["site/src/rules/tide"] }
+
+// A record only comes from the load dialog's text, from a seed, or from what was open before. So no
+// handler can pass off a shifted storm as one, and have it ranked.
+claim never uses desk.load except [load_dialog.load_readings, desk.invent_another]
+claim never uses Study.begin except [desk.load, desk.restored]
+claim never uses Study.restore except [desk.restored, desk.return_to]
 
 type Shortcut = undo | redo | abandon
 

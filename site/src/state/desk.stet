@@ -66,6 +66,8 @@ fn return_to(setup: Setup) {
 pub fn load(next: Source) { change_to(Study.begin(next, @open.sea.periods)) }
 
 pub fn invent_another() {
+  claim before load(next) { next is :invented(_) }
+
   load(:invented(if @source is :invented(seed) { seed + 1 } else { first_seed }))
 }
 

@@ -32,16 +32,24 @@ task start_each_storm_as_it_happened {
   @shift = 0
 }
 
-pub fn drag_to(minutes: Int) { @shift = @range.nearest(minutes) }
+pub fn drag_to(minutes: Int) {
+  claim never uses desk.change_to
+
+  @shift = @range.nearest(minutes)
+}
 
 // Also brings the storm back into the chart, if it would land outside it.
 pub fn move_to(minutes: Int) {
+  claim never uses desk.change_to
+
   drag_to(minutes)
   peak = @hypothetical?.peak else return
   if not focus.shown.span().has(peak.minute) { show_range() }
 }
 
 pub fn set_range(wanted: Range) {
+  claim never uses desk.change_to
+
   @range = wanted
   drag_to(@shift)
   show_range()

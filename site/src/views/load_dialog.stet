@@ -21,6 +21,11 @@ var file: ChosenFile? = none
 
 // Fails, and changes nothing, if the readings can't be used.
 fn load_readings() {
+  claim before desk.load(source) { Source.of returned source }
+  claim before Source.of(_, record) {
+    any readings_text.parse(_, _) returned found { found.record == record }
+  }
+
   parsed = readings_text.parse(@file?.text else @pasted, @unit)
   title = if @name.is_blank() { @file?.name else "Pasted readings" } else { @name.trim() }
   desk.load(Source.of(title, parsed.record))
