@@ -1,6 +1,6 @@
 // Reads pasted sea levels: a date, a time and a level on each line.
 import ./clock { length_text, moment_text }
-import ./record { Reading, Record, longest_step }
+import ./record { Reading, Record, is_in_order, longest_step }
 import ./separation { least_calm_readings }
 import ./timestamp
 
@@ -45,6 +45,12 @@ pub data Parsed { record: Record, missing_count: Int }
 
 // The lines may be in any order, and may follow a heading.
 pub fn parse(text: Str, unit: Unit) -> Parsed {
+  // A new study relies on this, to have enough readings for its first fit.
+  claim if succeeds { result.record.readings.size >= 48 }
+
+  // Nothing that's over 30 metres from zero, as many codes for a missing reading are, is a level.
+  claim if succeeds { result.record.readings.all(it => -3000 <= it.level <= 3000) }
+
   var readings = List<Reading>(), missing_count = 0
   for index, raw in text.lines() {
     line = raw.replace("\"", "").replace("\u{FEFF}", "").trim()
@@ -63,6 +69,8 @@ pub fn parse(text: Str, unit: Unit) -> Parsed {
 
 // Returns none for a reading that's missing.
 fn read_level(rest: Str, unit: Unit, line: Int) -> Int? {
+  claim if succeeds and result is some(level) { -3000 <= level <= 3000 }
+
   written = (only_field(rest) else fail Problem.unreadable_level(line)).replace("−", "-")
   if ["", "-", "na", "n/a", "nan", "null"].has(written.lower_ascii()) { return none }
 
@@ -92,6 +100,14 @@ fn is_missing_code(number: F64, unit: Unit) -> Bool {
 }
 
 fn in_order(take readings: List<Reading>) -> List<Reading> {
+  // No reading is lost, and none is made up to fill a gap.
+  claim if succeeds { is_in_order(result) }
+  claim if succeeds { (old readings).all(it => result.has(it)) }
+  claim if succeeds { result.all(it => (old readings).has(it)) }
+  claim fails == any one in old readings {
+    (old readings).any(other => other.minute == one.minute and other.level != one.level)
+  }
+
   readings.sort_by(reading => reading.minute)
   var distinct = List<Reading>()
   for reading in readings {
@@ -106,6 +122,9 @@ fn in_order(take readings: List<Reading>) -> List<Reading> {
 }
 
 fn checked(take readings: List<Reading>) -> Record {
+  proved require is_in_order(readings)
+  claim if succeeds { result.readings == old readings }
+
   if readings.size < least_calm_readings { fail Problem.too_few(readings.size) }
 
   steps =

@@ -22,6 +22,20 @@ test "lines are read after a heading, in any order, and a repeat counts once" {
   expect parse(text, :centimetres).record.readings == readings
 }
 
+test "any missing readings leave gaps, and the rest are read as they were" (lost: List<u8>) {
+  codes = ["", "NaN", "-999", "9999", "-32768"]
+  var text = "", kept = List<Reading>()
+  for i, reading in plain_readings([])[..120] {
+    is_lost = i % 3 == 0 and lost.any(it => it % 25 == i / 3)
+    level = if is_lost { "{codes[i % codes.size]}" } else { "{reading.level}" }
+    text.add("{date(reading.minute)} {time_text(reading.minute)};{level}\n")
+    if not is_lost { kept.push(reading) }
+  }
+
+  parsed = parse(text, :centimetres)
+  expect parsed.record.readings == kept and parsed.missing_count == 120 - kept.size
+}
+
 test "levels are turned into whole centimetres" {
   expect level_in(";3,85;", :metres) == 385
   expect level_in("\t-0.126", :metres) == -13
