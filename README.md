@@ -64,7 +64,8 @@ saving, Undo and all that's drawn, mostly on a small record whose figures were w
 - **A gap** is more than 90 minutes without a reading. A record whose readings are mostly further
   apart than that is refused, as is one with fewer than 48 readings outside its marks. A
   storm is flagged "gap" if its mark overlaps one, or runs past either end of the record.
-- **A period** that the readings can't tell from the mean or an earlier period is left out.
+- **A period** that the readings can't tell from the mean or an earlier period is left out. So is
+  one that would leave an earlier period nearly the same as a mix of the rest.
 - **Times** with an offset are turned into UTC, and others are taken as they're written.
 - The fit has no trend for a rising sea and no nodal correction. A what-if ignores the effect of
   the tide on the surge, and is offered for marks of up to 10 days.

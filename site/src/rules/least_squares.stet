@@ -19,41 +19,50 @@ pub fn Sums.add(edit self, columns: [List<F64>], observed: [F64]) {
   }
 }
 
-// The terms that have been accepted, and the Cholesky factor of their products.
-pub type Solver { accepted: List<Int>, factor: List<List<F64>> }
+// The terms that have been accepted, and the Cholesky factor of their products. Each one's spread
+// is 1 over the sum of squares of the part of it that all the others together can't imitate.
+pub type Solver { accepted: List<Int>, factor: List<List<F64>>, spreads: List<F64> }
 
-pub fn Solver.new() -> Solver { Solver { accepted: [], factor: [] } }
+pub fn Solver.new() -> Solver { Solver { accepted: [], factor: [], spreads: [] } }
 
 // Accepts all of `terms` or none. Each has to come after those that were offered before, and the
-// part of it that they can't imitate has to have a sum of squares of at least `least_own`.
-pub fn Solver.accept(edit self, sums: Sums, terms: [Int], least_own: F64) -> Bool {
+// part of it that they can't imitate has to have a sum of squares of at least `least_own`. It also
+// has to leave each of them at least `least_left` of its own.
+pub fn Solver.accept(edit self, sums: Sums, terms: [Int], least_own: F64, least_left: F64) -> Bool {
   size_before = @accepted.size
+  var spreads = copy @spreads
   for term in terms {
     var row = @solve_lower(@accepted.map(other => sums.products[term][other]))
     own = sums.products[term][term] - math.dot(row, row)
-    if own < least_own {
+    for i, share in @solve_upper(row) { spreads[i] += share * share / own }
+    if own < least_own or spreads.any(spread => spread * least_left > 1.0) {
       @accepted.truncate(size_before)
       @factor.truncate(size_before)
       return false
     }
 
     row.push(own.sqrt())
+    spreads.push(1.0 / own)
     @accepted.push(term)
     @factor.push(row)
   }
 
+  @spreads = spreads
   true
 }
 
 // The best weight for each accepted term, in the order that they were accepted.
 pub fn Solver.weights(self, sums: Sums) -> List<F64> {
-  var weights = @solve_lower(@accepted.map(term => sums.targets[term]))
-  for i in reverse 0..weights.size {
-    weights[i] /= @factor[i][i]
-    for j in 0..i { weights[j] -= @factor[i][j] * weights[i] }
+  @solve_upper(@solve_lower(@accepted.map(term => sums.targets[term])))
+}
+
+fn Solver.solve_upper(self, take right: List<F64>) -> List<F64> {
+  for i in reverse 0..right.size {
+    right[i] /= @factor[i][i]
+    for j in 0..i { right[j] -= @factor[i][j] * right[i] }
   }
 
-  weights
+  right
 }
 
 fn Solver.solve_lower(self, right: [F64]) -> List<F64> {

@@ -9,6 +9,10 @@ import ./turns
 // near twins would otherwise grow huge and cancel, and go wild wherever there were no readings.
 const least_distinct_share = 0.5
 
+// A crowd of periods can cancel in the same way, though each passes that test. So a period is also
+// left out if an earlier one would then differ from all the rest by less than this.
+const least_remaining_share = 0.1
+
 // The sums are quickest when a batch's columns fit in the processor's cache.
 const batch_size = 512
 
@@ -40,10 +44,11 @@ export fn fit(readings: [Reading], periods: [Period]) -> Tide {
 
   // A cosine or a sine that's like no other term has squares that average a half.
   least_own = least_distinct_share * F64(readings.size) / 2.0
+  least_left = least_remaining_share * F64(readings.size) / 2.0
   var solver = Solver(), kept = List<Period>()
-  _ = solver.accept(sums, [0], least_own)
+  _ = solver.accept(sums, [0], least_own, least_left)
   for i, period in periods {
-    if solver.accept(sums, [2 * i + 1, 2 * i + 2], least_own) { kept.push(period) }
+    if solver.accept(sums, [2 * i + 1, 2 * i + 2], least_own, least_left) { kept.push(period) }
   }
 
   weights = solver.weights(sums)

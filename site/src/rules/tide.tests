@@ -46,6 +46,16 @@ test "a repeated period, and one that the readings can't see, are left out" {
     == [(moon, 100.0), (sun, 30.0)]
 }
 
+// Each of these is distinct enough from those before it, and yet together they can cancel.
+test "a crowded list of periods doesn't send the tide wild where there were no readings" {
+  crowd = List.filled_by(120, i => Period { name: "P{i}", hours: 2.0 + 0.02 * F64(i) })
+  days = each(2, 4, 10)
+  tide = fit(known_readings(days), crowd)
+
+  // The sea itself stays within 150 cm of zero.
+  for hours in days * 24..(days + 2) * 24 { expect tide.level(hours * hour).abs() <= 300 }
+}
+
 expect fit([at(5, 42)], standard) == Tide { mean: 42.0, waves: [] }
 
 // This is what makes a fit the least squares one, however it was worked out.
