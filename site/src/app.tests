@@ -1,6 +1,7 @@
 import test_tabs { css, open_tab, wait }
-import ./pier { open_pier, pier_ranking, ranking_rows }
+import ./pier { open_pier, open_record, pier_ranking, ranking_rows }
 import ./rules/clock { date, time_text }
+import ./rules/helpers { Weather, plain_readings }
 import ./rules/invented
 
 with test_tabs
@@ -34,6 +35,39 @@ test "the download has the ranking, and nothing of a storm that's been shifted" 
     "1,110,1970-01-10 00:00,210,100,210,1,110,1970-01-09 06:00,1970-01-10 18:00,no",
     "2,105,1970-01-14 10:00,205,100,205,2,155,1970-01-14 06:00,1970-01-14 18:00,yes",
     "3,40,1970-01-05 12:00,140,100,140,3,190,1970-01-05 00:00,1970-01-05 18:00,no",
+  ]
+}
+
+// On the pier, each storm has the same place by height as by surge, and its highest water is its
+// worst high water. Here they differ, so a figure in the wrong column would show.
+test "the table, the card and the download keep a storm's figures apart, and may lack some" {
+  readings = plain_readings([
+    // The gauge fails just after 260 cm, so only the next high water is paired.
+    Weather { from: 48, extra: [some(160), none] + List.filled(10, some(0)) + [some(45)] },
+    Weather { from: 120, extra: [80] },
+    Weather { from: 240, extra: [30, none] },
+    Weather { from: 300, extra: [none, none] },
+  ])
+
+  tab = open_record(readings, [(45, 64), (118, 122), (238, 243), (300, 302)])
+  expect ranking_rows(tab) == [
+    "1 | 6 Jan 1970 | +80 | 180 2nd | +80",
+    "2 | 3 Jan 1970 gap | +45 | 260 1st | +160",
+    "– | 11 Jan 1970 gap | – | 130 3rd | +30",
+    "– | 13 Jan 1970 gap | – | – | –",
+  ]
+
+  tab.click("3 Jan 1970")
+  expect tab.has_text(css("#storm-title"), "2nd by surge")
+  expect tab.has_text(css("#account"), "reached 145 cm at 12:00, where 100 cm was predicted")
+  expect tab.texts(css("#answer strong")) == ["Observed: 260 cm"]
+
+  tab.click("Download the ranking as CSV")
+  expect tab.downloads().map(file => file.text()).join("").lines()[1..] == [
+    "1,80,1970-01-06 00:00,180,100,180,2,80,1970-01-05 22:00,1970-01-06 02:00,no",
+    "2,45,1970-01-03 12:00,145,100,260,1,160,1970-01-02 21:00,1970-01-03 16:00,yes",
+    ",,,,,130,3,30,1970-01-10 22:00,1970-01-11 03:00,yes",
+    ",,,,,,,,1970-01-13 12:00,1970-01-13 14:00,yes",
   ]
 }
 

@@ -28,21 +28,27 @@ pub fn pier_readings() -> List<Reading> {
   ])
 }
 
-pub fn pier_setup() -> Setup {
-  marks = [(96, 114), (198, 234), (318, 330)].map(it => Mark { from: it.0 * 60, to: it.1 * 60 })
-  Setup {
-    source: Source.of("Pier", record_of(pier_readings())),
+// Opens the page on saved readings, with marks from one hour to another.
+pub fn open_record(
+  readings: [Reading],
+  marked: [(Int, Int)],
+  has_touch: Bool = false,
+) -> BrowserTab {
+  setup = Setup {
+    source: Source.of("Pier", record_of(readings)),
     periods: [Period { name: "S2", hours: 12.0 }],
-    marks,
+    marks: marked.map(it => Mark { from: it.0 * 60, to: it.1 * 60 }),
   }
+
+  tab = open_blank_tab()
+  if has_touch { tab.add_touch_screen() }
+  tab.store(:local, "study", json.encode(setup))
+  tab.visit("/")
+  tab
 }
 
 pub fn open_pier(has_touch: Bool = false) -> BrowserTab {
-  tab = open_blank_tab()
-  if has_touch { tab.add_touch_screen() }
-  tab.store(:local, "study", json.encode(pier_setup()))
-  tab.visit("/")
-  tab
+  open_record(pier_readings(), [(96, 114), (198, 234), (318, 330)], has_touch: has_touch)
 }
 
 // Each row of the table in a card, with a bar between its cells.

@@ -1,6 +1,7 @@
 import random { Rng }
 import test_tabs { BrowserTab, css, open_blank_tab, open_tab }
-import ../pier { drag_hours, open_pier, pier_ranking, point_at_hour, ranking_rows }
+import ../pier { drag_hours, open_pier, open_record, pier_ranking, point_at_hour, ranking_rows }
+import ../rules/helpers { Weather, plain_readings }
 
 with test_tabs
 
@@ -97,6 +98,14 @@ test "a search finds the storms over its threshold, and a second one changes not
   expect tab.is_visible("Nothing outside the marks rises 90 cm above the tide.")
   tab.press("ctrl+z")
   expect storm_count(tab) == 1
+}
+
+test "a search that would mark the whole record is refused, and keeps the marks" {
+  gusts = List.filled_by(48, i => Weather { from: i * 10, extra: [300] })
+  tab = open_record(plain_readings(gusts), [(96, 114)])
+  tab.click("Find storms")
+  expect tab.is_visible("That would leave fewer than 48 readings to fit the tide to.")
+  expect storm_count(tab) == 1 and tab.is_disabled("Undo")
 }
 
 test "changes outlast a reload, and reach another tab, whose Undo can't erase them" {
