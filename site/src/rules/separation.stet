@@ -130,4 +130,25 @@ pub proof fn storms_cannot_bend_the_tide(one: Separation, other: Separation) {
   }
 
   claim identical(one.tide, other.tide)
+
+  // The fit is given the same readings, so this proof needn't look inside it.
+  same_calm_readings(one.marks, one.record.readings, other.record.readings)
+  prove identical(
+    one.marks.calm_readings(one.record.readings),
+    other.marks.calm_readings(other.record.readings),
+  )
+}
+
+proof fn same_calm_readings(marks: Marks, one: [Reading], other: [Reading]) {
+  require one.size == other.size
+  require every i, reading in one {
+    other[i].minute == reading.minute and (other[i] == reading or marks.covers(reading.minute))
+  }
+
+  claim one.filter(it => not marks.spans.any(mark => mark.has(it.minute)))
+    == other.filter(it => not marks.spans.any(mark => mark.has(it.minute)))
+
+  if one.size > 0 {
+    same_calm_readings(marks, one[..one.size - 1], other[..other.size - 1])
+  }
 }
