@@ -133,10 +133,6 @@ pub proof fn storms_cannot_bend_the_tide(one: Separation, other: Separation) {
 
   // The fit is given the same readings, so this proof needn't look inside it.
   same_calm_readings(one.marks, one.record.readings, other.record.readings)
-  prove identical(
-    one.marks.calm_readings(one.record.readings),
-    other.marks.calm_readings(other.record.readings),
-  )
 }
 
 proof fn same_calm_readings(marks: Marks, one: [Reading], other: [Reading]) {

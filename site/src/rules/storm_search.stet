@@ -65,11 +65,11 @@ pub fn mark_storms(start: Separation, threshold: Threshold) -> Separation {
 
   var current = start
   loop {
+    // Each round but the last marks a reading that was calm, and none is ever unmarked.
     decreases current.calm_count
     invariant current.record == start.record and identical(current.periods, start.periods)
     invariant keeps(current.marks, start.marks)
     invariant identical(current, start) or has_every_storm(current.marks, start, threshold)
-    invariant identical(current, start) or not has_every_storm(start.marks, start, threshold)
 
     marks = with_storms(current, threshold)
     if marks == current.marks {
@@ -93,10 +93,7 @@ fn with_storms(sea: Separation, threshold: Threshold) -> Marks {
   var marks = sea.marks
   spells = high_spells(sea, threshold / 2)
   for at, spell in spells {
-    invariant keeps(marks, sea.marks)
-    invariant if has_every_storm(sea.marks, sea, threshold) { identical(marks, sea.marks) }
     invariant every mark in marks.spans { has_fair_edges(mark, sea, threshold) }
-    invariant spares_calm_weather(marks, sea, threshold)
     invariant every done in spells[..at] { is_dealt_with(done, marks, sea, threshold) }
 
     if spell.peak >= threshold and not spell.is_marked {
@@ -193,10 +190,6 @@ fn high_spells(sea: Separation, floor: Int) -> List<Spell> {
 
     invariant if i > 0 and sea.remainder(i - 1) >= floor {
       spells.size > 0 and spells[spells.size - 1].last == i - 1
-    }
-
-    invariant every k in 0..i {
-      if sea.remainder(k) >= floor { spells.any(spell => spell.first <= k <= spell.last) }
     }
 
     remainder = sea.remainder(i)

@@ -78,6 +78,7 @@ fn unpack(runs: [Run]) -> Record? {
 
   var readings = List<Reading>()
   for at, run in runs {
+    // The readings so far are those of the earlier runs.
     invariant are_packed(readings, runs[..at])
 
     for i, level in run.levels {

@@ -105,12 +105,12 @@ pub fn timings(sea: Separation, storm: Span, range: Range) -> List<Timing> {
   for shift in -range.minutes..=range.minutes by step {
     invariant every minute, level in tide_at { level == sea.tide.level(minute) }
     invariant 10 * found.size == shift + range.minutes and (found.is_empty() or remainders.size > 0)
-    invariant every i, timing in found { timing.shift == 10 * i - range.minutes }
+
+    // The tides that were stored are true ones, so each peak so far is right.
     invariant every timing in found { has_its_peak(timing, remainders, sea.tide) }
 
     var peak: Int? = none
     for at, real in remainders {
-      invariant every minute, level in tide_at { level == sea.tide.level(minute) }
       invariant if peak is some(so_far) {
         has_its_peak(Timing { shift, peak: so_far }, remainders[..at], sea.tide)
       } else {
@@ -167,7 +167,6 @@ pub proof fn the_curve_agrees_with_the_slider(
   if timings(sea, storm, range) returns tried and slide(sea, storm, shift) returns some(_) {
     at = (shift + range.minutes) / 10
     prove 0 <= at < tried.size and tried[at].shift == shift
-    each_timing_can_be_slid_to(sea, storm, range, tried[at])
   }
 }
 

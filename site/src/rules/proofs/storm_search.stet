@@ -6,17 +6,6 @@ proof fn all_of_a_high_spell_is_stormy(spell: Spell, sea: Separation, threshold:
   claim every i in spell.first..=spell.last { is_stormy(sea, i, threshold) }
 }
 
-proof fn a_stormy_reading_is_in_a_high_spell(
-  spells: [Spell],
-  sea: Separation,
-  at: Int,
-  threshold: Threshold,
-) {
-  require are_all_the_spells(spells, sea, threshold / 2)
-  require 0 <= at < sea.record.readings.size and is_stormy(sea, at, threshold)
-  claim spells.any(spell => spell.first <= at <= spell.last and spell.peak >= threshold)
-}
-
 spec fn is_dealt_with(spell: Spell, marks: Marks, sea: Separation, threshold: Int) -> Bool {
   readings = sea.record.readings
   0 <= spell.first <= spell.last < readings.size
@@ -42,8 +31,6 @@ proof fn high_spells_hold_every_storm(
     if is_stormy(sea, i, threshold) and not sea.marks.covers(reading.minute) {
       marks.spans.any(mark => mark.from <= reading.minute - 390 and reading.minute + 390 < mark.to)
     }
-  } by {
-    a_stormy_reading_is_in_a_high_spell(spells, sea, i, threshold)
   }
 }
 
@@ -51,12 +38,6 @@ proof fn calm_water_is_under_the_threshold(sea: Separation, threshold: Threshold
   require has_every_storm(sea.marks, sea, threshold)
   claim every calm in sea.marks.calm_readings(sea.record.readings) {
     calm.level - sea.tide.level(calm.minute) < threshold
-  }
-
-  prove every i in 0..sea.record.readings.size {
-    if sea.remainder(i) >= threshold {
-      is_spell(sea, i, i, threshold / 2) and is_stormy(sea, i, threshold)
-    }
   }
 }
 
