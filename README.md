@@ -24,34 +24,62 @@ server. It's written in Stet, whose pages are experimental and have been tried m
 ## The rules, and how they're checked
 
 **Each observed high water pairs with at most one predicted high water.**
+- Proved: the high waters that are found are exactly the readings that top all others within 3
+  hours, and have an hour of unbroken readings on each side. A flat top counts once.
 - Proved: no high water of either kind is in two pairs. An observed one only pairs with the nearest
-  predicted one, within 6½ hours. If it has one that near and is left out, then a predicted one that
-  near is paired with a crest that's at least as high.
-- Only tested: finding the high waters.
+  predicted one, within 6½ hours. If it has one that near and is left out, then that one is paired
+  with a crest that's at least as high.
 
 **A storm that spans several tides is ranked once.**
 - Proved: the ranking has each mark exactly once, and any two of its storms are at least 18 hours
-  apart. A storm's surge is the largest among the pairs in its mark. The largest surge comes first,
-  and a storm's place is one more than the number of storms with a larger one.
-- Only tested: where the search begins and ends a storm, and the places by height.
+  apart. A storm's surge is the largest among the pairs in its mark, and its height and its peak
+  remainder are the largest among its own readings. The largest surge comes first. A storm's place,
+  by surge or by height, is one more than the number of storms with a larger figure.
+- Proved: a storm is flagged "gap" unless the gauge ran from its first minute to its last. The gaps
+  that are counted and drawn are just the pauses of over 90 minutes.
+- Only tested: that the table, the storm's card and the download put each figure in its place.
+
+**The search marks every storm, and keeps the earlier marks.**
+- Proved: it ends. Unless it's refused, all that was marked still is, and so is every storm, by the
+  tide that it began with and by the one that it ends with. No reading that's left in the fit is as
+  far above the tide as the threshold. With nothing to find, it changes nothing.
+- Proved of each round, between one fit and the next: a storm's unmarked readings get 6½ hours of
+  mark on each side, each new edge is just that far from a storm's reading, and nothing is newly
+  marked that's further from one than that margin and an 18-hour lull.
+- Only tested: that it's refused only when it would leave too few readings to fit.
 
 **Marked storms and gaps never feed the tide fit.**
 - Proved: the tide is always the fit of just the readings outside the current marks. Two records
   whose levels differ only inside the marks have exactly the same tide.
-- Only tested: that a blank or a code such as -999 becomes no reading at all, which is all that a
-  gap is, and that the fit is the least squares one.
+- Proved: once the lines are read, putting them in order loses no reading and makes none up, and no
+  level is over 30 metres from zero.
+- Only tested: reading each line, including that a blank or a code such as -999 becomes no reading
+  at all, which is all that a gap is. So is the fit itself: that it's the least squares one, and
+  which periods it leaves out.
 
 **A shifted storm is always labeled hypothetical, and never enters the rankings.**
 - Proved: each ranked surge and height comes from the record's own readings. A shifted level is the
   real remainder plus the tide at the new time, and no shift gives back what was observed. The words
-  for a shifted storm's height begin with "Hypothetical".
-- Only tested: that the page draws those words, that sliding changes neither the table, the download
-  nor what's saved, and the curve from which the worst timing is picked.
+  for a shifted storm's height begin with "Hypothetical", and end with that height.
+- Proved: the curve has every 10-minute step of the range, each with the height that sliding there
+  gives. The worst timing is its highest, and the mildest its lowest, or the nearest to what
+  happened of those that tie.
+- Proved, or checked by the compiler: a record is only loaded from the text that was read or from a
+  seed, and the functions that slide a storm never call the one that changes the study.
+- Only tested: that the page draws those words, that its controls call the right functions, and so
+  that sliding changes neither the table, the download nor what's saved.
 
-The proofs are about calls that return. They share a few one-line definitions with the code, such as
-a pair's surge and whether a mark has a minute, and those are only tested. So are reading text,
-saving, Undo and all that's drawn, mostly on a small record whose figures were worked out by hand
-(site/src/pier.tests).
+**Loading, Undo and a reload lose nothing.**
+- Proved: a loaded record comes out of its packed form as it went in. The open study's record is
+  always the one that its source gives. Restoring a study's setup gives back that very study, with
+  the same readings, periods, marks, tide and pairs.
+- Only tested: writing a setup as JSON, the browser's storage, and which setup Undo and Redo pick.
+
+The proofs are about calls that return, so they don't rule out a panic, and only the search is
+proved to end. Numbers are checked against their ranges as the page runs. The proofs take the
+predicted level as the code works it out, which is only tested. The claims about the page's handlers
+rest on Stet's experimental model of a page. All that's drawn is only tested, mostly on a small
+record whose figures were worked out by hand (site/src/pier.tests).
 
 ## What the brief left open
 
@@ -60,10 +88,14 @@ saving, Undo and all that's drawn, mostly on a small record whose figures were w
   can miss a crest by about 3% of the tide's amplitude. So can a what-if.
 - **A storm** is a mark, and marks less than 18 hours apart join. The search marks each spell in
   which the remainder stays over half the threshold and reaches all of it, plus 6½ hours at each
-  end, unless the spell is already inside a mark. It never removes a mark. A mark with no paired high water is listed, but has no place.
+  end, unless the spell is already inside a mark. It never removes a mark. A mark with no paired
+  high water is listed, but has no place. If a new record's storms would leave fewer than 48
+  readings, none is marked.
 - **A gap** is more than 90 minutes without a reading. A record whose readings are mostly further
   apart than that is refused, as is one with fewer than 48 readings outside its marks. A
   storm is flagged "gap" if its mark overlaps one, or runs past either end of the record.
+- **A code for a missing reading** is a row of nines, or 32767 or 32768, that's at least 999 cm from
+  zero. So -99 in centimetres and -999 in millimetres are taken as real levels.
 - **A period** that the readings can't tell from the mean or an earlier period is left out. So is
   one that would leave an earlier period nearly the same as a mix of the rest.
 - **Times** with an offset are turned into UTC, and others are taken as they're written.
@@ -75,8 +107,9 @@ The page is busy while it fits. On a slow test machine a change of marks took 0.
 
 ## The code
 
-In site/src, rules/ has the sums and their claims, with no page in them. drawing/ turns readings
-into scales and paths, state/ has the vars, and views/ has the markup.
+In site/src, rules/ has the sums and their claims, with no page in them, and rules/proofs has the
+search's lemmas. drawing/ turns readings into scales and paths, state/ has the vars, and views/ has
+the markup. proofs/, at the top, keeps the proofs that took a long search.
 
 The page uses Stet's look, data table, dialogs, toasts, tooltips, shortcuts, file button and drop
 zone, icons, gestures and undo. It leaves extra/zoomable, which magnifies a finished picture, where
