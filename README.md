@@ -65,7 +65,7 @@ server. It's written in Stet, whose pages are experimental and have been tried m
   gives. The worst timing is its highest, and the mildest its lowest, or the nearest to what
   happened of those that tie.
 - Proved, or checked by the compiler: a record is only loaded from the text that was read or from a
-  seed, and the functions that slide a storm never call the one that changes the study.
+  seed, and the functions that slide a storm never call the one that all edits go through.
 - Only tested: that the page draws those words, that its controls call the right functions, and so
   that sliding changes neither the table, the download nor what's saved.
 
