@@ -50,6 +50,14 @@ test "storms that tie share a place, and one that lost its high water has none" 
   expect ranking.map(it => it.storm.has_gap) == [false, false, false, true]
 }
 
+// The gauge missed hour 119. The tide was high at hour 120, and the sea two hours after that.
+test "a high water that the gauge saw has its surge, though there's a gap by the predicted one" {
+  late = Weather { from: 119, extra: [none, 40, 80, 150, 100] }
+  ranking = rank(plain_sea([late], [hours(114, 128)]))
+  expect ranking[0].storm.worst == Pair { observed: at(122, 200), predicted: at(120, 100) }
+  expect ranking[0].by_surge == 1 and ranking[0].storm.has_gap
+}
+
 test "a mark with no readings has no figures" {
   ranking = rank(plain_sea([Weather { from: 50, extra: [none, none] }], [hours(50, 52)]))
   expect ranking.map(it => (it.by_surge, it.by_height)) == [(none, none)]
