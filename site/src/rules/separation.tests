@@ -23,6 +23,18 @@ test "nothing that happens inside a mark reaches the fit" (extra: [i16?; 20]) {
   expect plain_sea([storm], [hours(100, 120)]).tide == plain_sea([], [hours(100, 120)]).tide
 }
 
+// The plain tide is high every 12 hours, whether the gauge was running or not.
+test "no gap, and no end of the record, keeps a high water from its tide" (extra: [i8?; 24]) {
+  set_time_limit(120s)
+  from = each(0, 100, 456)
+  weather = Weather { from, extra: extra.map(it => it.map(cm => 2 * Int(cm))) }
+  sea = plain_sea([weather], [hours(from, from + 24)])
+  for crest in sea.observed_highs {
+    nearest = at((crest.minute / 60 + 5) / 12 * 12, 100)
+    expect sea.pairs.any(pair => pair.predicted == nearest and pair.observed.level >= crest.level)
+  }
+}
+
 test "marks have to leave two days to fit the tide to" {
   expect plain_sea([], [hours(48, 480)]).calm_count == 48
   expect plain_sea([], [hours(47, 480)]) fails TooLittleCalm {}
