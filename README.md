@@ -29,6 +29,8 @@ server. It's written in Stet, whose pages are experimental and have been tried m
 - Proved: no high water of either kind is in two pairs. An observed one only pairs with the nearest
   predicted one, within 6½ hours. If it has one that near and is left out, then that one is paired
   with a crest that's at least as high.
+- Proved: the predicted high waters are looked for in a tide that runs on for 9½ hours into each gap
+  and past each end of the record, so a gap can't hide a crest's partner.
 
 **A storm that spans several tides is ranked once.**
 - Proved: the ranking has each mark exactly once, and any two of its storms are at least 18 hours
@@ -85,7 +87,8 @@ record whose figures were worked out by hand (site/src/pier.tests).
 
 - **Surge** is the skew surge: the observed high water less the predicted one, even if they came at
   different times. Both are read at the gauge's own times, in whole centimetres, so hourly readings
-  can miss a crest by about 3% of the tide's amplitude. So can a what-if.
+  can miss a crest by about 3% of the tide's amplitude. So can a what-if. Where there are no
+  readings, the tide is read every half hour.
 - **A storm** is a mark, and marks less than 18 hours apart join. The search marks each spell in
   which the remainder stays over half the threshold and reaches all of it, plus 6½ hours at each
   end, unless the spell is already inside a mark. It never removes a mark. A mark with no paired

@@ -3,7 +3,7 @@ import ./clock { hour }
 import ./record { Reading, is_gap, is_in_order, is_unbroken, position_from }
 
 // A high water tops everything this near to it, which rules out ripples and double crests.
-const crest_width = 3 * hour
+pub const crest_width = 3 * hour
 
 // It also needs unbroken readings for this long on each side. The last reading before a gauge
 // fails isn't a high water.

@@ -1,4 +1,5 @@
 // A record split into its regular tide and what remains.
+import ./bridging { bridged }
 import ./clock { Span }
 import ./high_waters { Pair, is_one_to_one }
 import ./marks { Marks }
@@ -32,12 +33,14 @@ pub type Separation {
 
   // The pairs are made from all of the high waters, so none is left out on the way.
   claim @observed_highs == high_waters.find(@record.readings)
-  claim @pairs == high_waters.pair_up(@observed_highs, high_waters.find(@predicted))
+  claim @pairs == high_waters.pair_up(@observed_highs, high_waters.find(bridged(@tide, @predicted)))
 
-  // A high water is in at most one pair, and its observed half is a real reading.
+  // A high water is in at most one pair. Its observed half is a real reading, and its predicted
+  // half is on the tide.
   claim is_one_to_one(@pairs)
   claim every pair in @pairs {
-    @record.readings.has(pair.observed) and @predicted.has(pair.predicted)
+    @record.readings.has(pair.observed)
+      and pair.predicted.level == @tide.level(pair.predicted.minute)
   }
 
 pub fn Separation.new(
@@ -55,7 +58,7 @@ pub fn Separation.new(
   fitted = tide.fit(calm, periods)
   predicted = predict(fitted, record)
   observed_highs = high_waters.find(record.readings)
-  pairs = high_waters.pair_up(observed_highs, high_waters.find(predicted))
+  pairs = high_waters.pair_up(observed_highs, high_waters.find(bridged(fitted, predicted)))
   Separation {
     record,
     periods,

@@ -1,0 +1,87 @@
+// Carries the predicted tide on where the gauge has no readings. The tide is known there too, and
+// one of its high waters may be the partner of a crest that the gauge did see.
+import ./clock { hour }
+import ./high_waters { crest_width, reach }
+import ./record { Reading, is_in_order, is_unbroken, longest_step }
+import ./tide { Tide }
+
+// This takes in any high water that's in reach of a reading, and all that it has to top.
+const margin = reach + crest_width
+
+// Levels that are this close miss a crest by less than 1% of the tide's amplitude.
+const step = hour / 2
+
+pub spec fn are_on(tide: Tide, levels: [Reading]) -> Bool {
+  levels.all(it => it.level == tide.level(it.minute))
+}
+
+spec fn has_no_hole_near(minute: Int, line: [Reading]) -> Bool {
+  every i in 1..line.size {
+    if minute - 570 < line[i].minute and line[i - 1].minute < minute + 570 {
+      line[i].minute - line[i - 1].minute <= 90
+    }
+  }
+}
+
+// The predictions, with more of them in each gap and beyond each end.
+pub fn bridged(tide: Tide, predicted: [Reading]) -> List<Reading> {
+  proved require predicted.size > 0 and is_in_order(predicted) and are_on(tide, predicted)
+  claim is_in_order(result) and are_on(tide, result)
+  claim every known in predicted { result.has(known) }
+
+  // Nothing within 9½ hours of a reading is missing, so no gap can hide a crest's partner.
+  claim every known in predicted { is_unbroken(result, known.minute - 570, known.minute + 570) }
+
+  var line: List<Reading> = [tide_at(tide, predicted[0].minute - margin)]
+  for at, known in predicted {
+    invariant line.size > 0 and is_in_order(line) and are_on(tide, line)
+    invariant line[0].minute == predicted[0].minute - 570
+    invariant line[line.size - 1].minute
+      == if at == 0 { line[0].minute } else { predicted[at - 1].minute }
+    invariant every done in predicted[..at] { line.has(done) }
+    invariant every other in predicted { has_no_hole_near(other.minute, line) }
+
+    run_on(edit line, tide, known)
+  }
+
+  run_on(edit line, tide, tide_at(tide, predicted[predicted.size - 1].minute + margin))
+  line
+}
+
+// Adds `next`, after the levels of any gap before it. The middle of a long gap is left out.
+fn run_on(edit line: List<Reading>, tide: Tide, next: Reading) {
+  proved require line.size > 0 and is_in_order(line) and are_on(tide, line)
+  proved require line[line.size - 1].minute < next.minute and next.level == tide.level(next.minute)
+  spec before = old line
+  claim is_in_order(line) and are_on(tide, line)
+  claim line.size > before.size and line[..before.size] == before and line[line.size - 1] == next
+  claim every near: Int {
+    is_outside = near <= before[before.size - 1].minute or next.minute <= near
+    if is_outside and has_no_hole_near(near, before) { has_no_hole_near(near, line) }
+  }
+
+  last = line[line.size - 1].minute
+  if next.minute - last > longest_step {
+    var minute = last + step
+    while minute < next.minute {
+      invariant line.size >= before.size and line[..before.size] == before
+      invariant is_in_order(line) and are_on(tide, line)
+      invariant last <= line[line.size - 1].minute < min(minute, next.minute)
+      invariant (minute - last) % 30 == 0 or minute > last + 570
+      invariant minute == line[line.size - 1].minute + 30
+        or (last + 570 <= line[line.size - 1].minute and minute <= next.minute - 570)
+      invariant every i in before.size..line.size {
+        line[i].minute - line[i - 1].minute <= 90
+          or (last + 570 <= line[i - 1].minute and line[i].minute <= next.minute - 570)
+      }
+
+      line.push(tide_at(tide, minute))
+      minute += step
+      if minute > last + margin { minute = max(minute, next.minute - margin) }
+    }
+  }
+
+  line.push(next)
+}
+
+fn tide_at(tide: Tide, minute: Int) -> Reading { Reading { minute, level: tide.level(minute) } }

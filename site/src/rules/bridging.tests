@@ -1,0 +1,12 @@
+import ./helpers { at }
+
+const still = Tide { mean: 7.0, waves: [] }
+
+test "a gap is filled every half hour, but only for 9½ hours from each side" {
+  minutes = bridged(still, [0, 1, 3, 1000].map(hours => at(hours, 7))).map(it => Int(it.minute))
+  half_hours = List.filled_by(20, i => 30 * i - 570)
+    + [60, 90, 120, 150]
+    + List.filled_by(20, i => 180 + 30 * i)
+    + List.filled_by(39, i => 60_000 - 570 + 30 * i)
+  expect minutes == half_hours
+}
