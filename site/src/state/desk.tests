@@ -75,6 +75,16 @@ test "a mark at low water is listed, but has no place" {
   expect tab.has_text(css("#account"), "it isn’t ranked")
 }
 
+test "a storm that the record ends in is flagged when it's marked by hand, too" {
+  rising = Weather { from: 466, extra: List.filled_by(14, i => 60 + 15 * i) }
+  tab = open_record(plain_readings([rising]), [])
+  for _ in 0..12 { tab.click("Later") }
+  for _ in 0..2 { tab.click("Zoom in") }
+  tab.click("Mark a storm")
+  tab.click("Mark all that’s in view")
+  expect ranking_rows(tab) == ["1 | 20 Jan 1970 gap | +92 | 342 1st | +255"]
+}
+
 test "marking the whole record is refused" {
   tab = open_pier()
   for _ in 0..3 { tab.click("Zoom out") }
