@@ -157,3 +157,18 @@ pub proof fn no_storm_is_ranked_twice(sea: Separation, one: Int, other: Int) {
   claim marks.is_well_before(ranking[one].storm.span, ranking[other].storm.span)
     or marks.is_well_before(ranking[other].storm.span, ranking[one].storm.span)
 }
+
+// However its mark was drawn, a storm only goes without a warning if the gauge was running before
+// it and after it. Otherwise its worst may have come unseen.
+pub proof fn an_unflagged_storm_was_seen_to_begin_and_end(sea: Separation, storm: Storm) {
+  require rank(sea).any(it => it.storm == storm) and not storm.has_gap
+  claim sea.record.readings.any(it => storm.span.from - 90 <= it.minute < storm.span.from)
+  claim sea.record.readings.any(it => storm.span.to <= it.minute < storm.span.to + 90)
+
+  prove has_its_gap_flag(storm, sea.record.readings)
+
+  before = record.position_from(sea.record.readings, storm.span.from) - 1
+  after = record.position_from(sea.record.readings, storm.span.to)
+  prove 0 <= before and storm.span.from - 90 <= sea.record.readings[before].minute
+  prove after < sea.record.readings.size and sea.record.readings[after].minute < storm.span.to + 90
+}
