@@ -37,8 +37,8 @@ server. It's written in Stet, whose pages are experimental and have been tried m
   apart. A storm's surge is the largest among the pairs in its mark, and its height and its peak
   remainder are the largest among its own readings. The largest surge comes first. A storm's place,
   by surge or by height, is one more than the number of storms with a larger figure.
-- Proved: a storm is flagged "gap" unless the gauge ran from its first minute to its last. The gaps
-  that are counted and drawn are just the pauses of over 90 minutes.
+- Proved: a storm is flagged "gap" unless the gauge ran from before its mark until after it. The
+  gaps that are counted and drawn are just the pauses of over 90 minutes.
 - Only tested: that the table, the storm's card and the download put each figure in its place.
 
 **The search marks every storm, and keeps the earlier marks.**
@@ -96,7 +96,7 @@ record whose figures were worked out by hand (site/src/pier.tests).
   readings, none is marked.
 - **A gap** is more than 90 minutes without a reading. A record whose readings are mostly further
   apart than that is refused, as is one with fewer than 48 readings outside its marks. A
-  storm is flagged "gap" if its mark overlaps one, or runs past either end of the record.
+  storm is flagged "gap" if its mark reaches one, or either end of the record.
 - **A code for a missing reading** is a row of nines, or 32767 or 32768, that's at least 999 cm from
   zero. So -99 in centimetres and -999 in millimetres are taken as real levels.
 - **A period** that the readings can't tell from the mean or an earlier period is left out. So is

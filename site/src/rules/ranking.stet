@@ -125,9 +125,9 @@ pub spec fn has_its_peak_remainder(storm: Storm, sea: Separation) -> Bool {
   ) and readings.all(it => it.level - sea.tide.level(it.minute) <= peak.level)
 }
 
-// A storm is flagged unless the gauge ran from its first minute to its last.
+// A storm is flagged unless the gauge ran from before its first minute until after its last.
 pub spec fn has_its_gap_flag(storm: Storm, readings: [Reading]) -> Bool {
-  storm.has_gap == not is_unbroken(readings, storm.span.from, storm.span.to - 1)
+  storm.has_gap == not is_unbroken(readings, storm.span.from - 1, storm.span.to)
 }
 
 fn measure(sea: Separation, span: Span, gaps: [Span]) -> Storm {
@@ -136,14 +136,17 @@ fn measure(sea: Separation, span: Span, gaps: [Span]) -> Storm {
   claim has_its_peak_remainder(result, sea) and has_its_gap_flag(result, sea.record.readings)
 
   tides = sea.pairs.filter(pair => span.has(pair.observed.minute))
-  is_cut_off = span.from < sea.record.span().from or sea.record.span().to < span.to
+
+  // A mark that stops just where the readings do is cut off too.
+  around = span.widened(1)
+  is_cut_off = around.from < sea.record.span().from or sea.record.span().to < around.to
   Storm {
     span,
     worst: tides.min_by(pair => -pair.surge()),
     tide_count: tides.size,
     highest: highest(during(sea.record.readings, span)),
     peak_remainder: highest(sea.remainders(span)),
-    has_gap: is_cut_off or gaps.any(gap => gap.overlaps(span)),
+    has_gap: is_cut_off or gaps.any(gap => gap.overlaps(around)),
   }
 }
 

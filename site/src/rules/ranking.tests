@@ -69,7 +69,10 @@ test "a storm that the record begins or ends in is flagged, like one with a gap"
   expect flags == [true, true]
 
   // The last reading is at hour 479.
-  inside = [hours(0, 8), Span { from: 472 * 60, to: 479 * 60 + 1 }]
+  touching = [hours(0, 8), Span { from: 472 * 60, to: 479 * 60 + 1 }]
+  expect rank(plain_sea(weather, touching)).map(it => it.storm.has_gap) == [true, true]
+
+  inside = [Span { from: 1, to: 8 * 60 }, hours(472, 479)]
   expect rank(plain_sea(weather, inside)).map(it => it.storm.has_gap) == [false, false]
 }
 
