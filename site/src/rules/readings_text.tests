@@ -52,6 +52,11 @@ test "a blank or a code is a missing reading, and not a level" {
   expect level_in(",-9999", :millimetres) is none
 }
 
+test "-999 is missing in millimetres too, and so is 999 cm when it's written in metres" {
+  expect level_in(",-999", :millimetres) is none
+  expect level_in(each(",-9.99", ";-9,999", " 9.999"), :metres) is none
+}
+
 test "a mistake is refused, with its line" {
   expect level_in(each(",1,5", ";12;good", ",high"), :centimetres) fails Problem.unreadable_level(
     49
