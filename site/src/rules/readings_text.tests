@@ -57,6 +57,27 @@ test "-999 is missing in millimetres too, and so is 999 cm when it's written in 
   expect level_in(each(",-9.99", ";-9,999", " 9.999"), :metres) is none
 }
 
+test "every row of nines is missing, unless it's an everyday level other than -999" {
+  (unit, sign) = (each(Unit.centimetres, :metres, :millimetres), each("", "-"))
+  (whole, fraction) = ("9".repeat(each(1..=5)), "9".repeat(each(0..=3)))
+  written = "{sign}{whole}.{fraction}{each("0", "000")}"
+  centimetres = ((written.to_float() else panic("it's a number")) * unit.in_centimetres).round()
+  if centimetres.abs() >= 999.0 or "{sign}{whole}" == "-999" {
+    expect level_in(",{written}", unit) is none
+  } else {
+    expect level_in(",{written}", unit) == centimetres.to_int()
+  }
+}
+
+test "no other level is taken for a code" {
+  for level in -3000..=3000 {
+    if level.abs() == 999 { continue }
+    expect read_level("{level}", :centimetres, 1) == level
+    expect read_level("{level * 10}", :millimetres, 1) == level
+    expect read_level((F64(level) / 100.0).to_fixed(2), :metres, 1) == level
+  }
+}
+
 test "a mistake is refused, with its line" {
   expect level_in(each(",1,5", ";12;good", ",high"), :centimetres) fails Problem.unreadable_level(
     49
