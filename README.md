@@ -98,7 +98,7 @@ record whose figures were worked out by hand (site/src/pier.tests).
   apart than that is refused, as is one with fewer than 48 readings outside its marks. A
   storm is flagged "gap" if its mark reaches one, or either end of the record.
 - **A code for a missing reading** is a row of nines, or 32767 or 32768, that's at least 999 cm from
-  zero. So -99 in centimetres and -999 in millimetres are taken as real levels.
+  zero, or -999 in any unit. So -99 in centimetres and 999 in millimetres are taken as real levels.
 - **A period** that the readings can't tell from the mean or an earlier period is left out. So is
   one that would leave an earlier period nearly the same as a mix of the rest.
 - **Times** with an offset are turned into UTC, and others are taken as they're written.

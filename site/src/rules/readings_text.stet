@@ -91,13 +91,20 @@ fn only_field(rest: Str) -> Text? {
   }
 }
 
-// Gauges write a row of nines, such as -999 or 99.99, where they have no reading. But 99 cm and
-// 999 mm are ordinary levels.
+// Gauges write a row of nines, such as -999 or 9.99 m, where they have no reading. But 99 cm and
+// 999 mm are ordinary levels. So is -999 mm, but it's too common a code to let into the fit.
 fn is_missing_code(number: F64, unit: Unit) -> Bool {
-  if number.abs() * unit.in_centimetres < 999.0 { return false }
-  whole = number.abs().to_int() else return false
-  whole == 32_767 or whole == 32_768 or (whole >= 99 and "{whole}".bytes.all(digit => digit == '9'))
+  whole = number.to_int() else return false
+  if whole == -999 { return true }
+  if (number.abs() * unit.in_centimetres).round() < 999.0 { return false }
+  match whole.abs() {
+    32_767 | 32_768 => true
+    9 => is_all_nines("{number.abs()}")
+    else => is_all_nines("{whole.abs()}")
+  }
 }
+
+fn is_all_nines(number: Str) -> Bool { number.bytes.all(byte => byte is '9' | '.') }
 
 fn in_order(take readings: List<Reading>) -> List<Reading> {
   // No reading is lost, and none is made up to fill a gap.

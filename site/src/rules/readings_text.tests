@@ -39,7 +39,7 @@ test "any missing readings leave gaps, and the rest are read as they were" (lost
 test "levels are turned into whole centimetres" {
   expect level_in(";3,85;", :metres) == 385
   expect level_in("\t-0.126", :metres) == -13
-  expect level_in(", \"−999\"", :millimetres) == -100
+  expect level_in(", \"−998\"", :millimetres) == -100
   expect level_in(" 99", :centimetres) == 99
 }
 
