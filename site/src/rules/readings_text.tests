@@ -86,6 +86,10 @@ test "a mistake is refused, with its line" {
   expect parse("2024-01-01 00:00,1\noops", :metres) fails Problem.unreadable_time(2)
 }
 
+test "a remark in the next column isn't read in place of a blank level" {
+  expect level_in(each(",,9", ";;9", "\t\t9"), :centimetres) fails _
+}
+
 test "a record that can't be separated is refused" {
   readings = plain_readings([])
   expect parse("", :metres) fails Problem.too_few(0)
