@@ -90,6 +90,23 @@ test "a remark in the next column isn't read in place of a blank level" {
   expect level_in(each(",,9", ";;9", "\t\t9"), :centimetres) fails _
 }
 
+test "levels are read from any one column, and never from two" {
+  separator = each(",", ";", "\t", " ; ")
+  (usual, odd, odd_hour) = (each(1..=3), each(1..=3), each(0, 30, 59))
+  readings = plain_readings([])[..60]
+  lines = readings.map(it => {
+    column = if it.minute == odd_hour * 60 { odd } else { usual }
+    cells = "{separator.repeat(column)}{it.level}{separator.repeat(3 - column)}"
+    "{date(it.minute)}{separator}{time_text(it.minute)}{cells}"
+  })
+
+  if odd == usual {
+    expect parse(lines.join("\n"), :centimetres).record.readings == readings
+  } else {
+    expect parse(lines.join("\n"), :centimetres) fails _
+  }
+}
+
 test "a record that can't be separated is refused" {
   readings = plain_readings([])
   expect parse("", :metres) fails Problem.too_few(0)
