@@ -19,6 +19,7 @@ const least_range = 15
 pub type Problem =
   | unreadable_time(line: Int)
   | unreadable_level(line: Int)
+  | other_column(line: Int)
   | too_far(line: Int)
   | conflict(minute: Int)
   | too_few(count: Int)
@@ -30,6 +31,7 @@ pub fn Problem.explanation(self) -> Text {
     :unreadable_time(line) =>
       "Line {line} should begin with a date and a time, such as 2024-01-31 18:00."
     :unreadable_level(line) => "Line {line} should have just one level after its time."
+    :other_column(line) => "The number on line {line} isn’t in the same column as the earlier ones. Keep just the column of levels."
     :too_far(line) =>
       "The level on line {line} is more than 30 metres from zero. Is the unit right?"
     :conflict(minute) => "There are two different levels for {moment_text(minute)}. Use a clock that has no summer time."
@@ -51,16 +53,19 @@ pub fn parse(text: Str, unit: Unit) -> Parsed {
   // Nothing that's over 30 metres from zero, as many codes for a missing reading are, is a level.
   claim if succeeds { result.record.readings.all(it => -3000 <= it.level <= 3000) }
 
-  var readings = List<Reading>(), missing_count = 0
+  var readings = List<Reading>(), missing_count = 0, layout = Layout {}
   for index, raw in text.lines() {
     line = raw.replace("\"", "").replace("\u{FEFF}", "").trim()
     if line.is_empty() or line.starts_with("#") { continue }
     if readings.is_empty() and missing_count == 0 and not line[0].is_digit() { continue }
 
     (minute, rest) = timestamp.read(line) else fail Problem.unreadable_time(index + 1)
-    match read_level(rest, unit, index + 1) {
-      some(level) => readings.push(Reading { minute, level })
-      none => missing_count += 1
+    field = only_field(rest) else fail Problem.unreadable_level(index + 1)
+    if read_level(field.text, unit, index + 1) is some(level) {
+      layout.note(field, index + 1)
+      readings.push(Reading { minute, level })
+    } else {
+      missing_count += 1
     }
   }
 
@@ -68,10 +73,10 @@ pub fn parse(text: Str, unit: Unit) -> Parsed {
 }
 
 // Returns none for a reading that's missing.
-fn read_level(rest: Str, unit: Unit, line: Int) -> Int? {
+fn read_level(field: Str, unit: Unit, line: Int) -> Int? {
   claim if succeeds and result is some(level) { -3000 <= level <= 3000 }
 
-  written = (only_field(rest) else fail Problem.unreadable_level(line)).replace("−", "-")
+  written = field.replace("−", "-")
   if ["", "-", "na", "n/a", "nan", "null"].has(written.lower_ascii()) { return none }
 
   number = written.replace(",", ".").to_float() else fail Problem.unreadable_level(line)
@@ -81,14 +86,39 @@ fn read_level(rest: Str, unit: Unit, line: Int) -> Int? {
   level.to_int(-farthest_level, farthest_level) else fail Problem.too_far(line)
 }
 
+// The first column after the time is number 1.
+data Field { text: Text, column: Int }
+
 // Where commas separate the fields, "1,5" is two of them, and is refused rather than guessed at.
-fn only_field(rest: Str) -> Text? {
-  separator = if rest.trim().starts_with(",") { "," } else { ";" }
-  match rest.replace(separator, " ").words().list() {
-    [] => ""
-    [field] => field
-    else => none
+fn only_field(rest: Str) -> Field? {
+  separator: u8 = if rest.trim().starts_with(",") {
+    ','
+  } else if rest.has(';') {
+    ';'
+  } else {
+    '\t'
   }
+
+  var found: Field? = none, column = 0
+  for cell in rest.split(separator) {
+    for word in cell.words() {
+      if found is not none { return none }
+      found = Field { text: word, column: max(column, 1) }
+    }
+
+    column += 1
+  }
+
+  found else Field { text: "", column: 1 }
+}
+
+// How the levels so far were written. A line can look right alone, and wrong beside the others.
+type Layout { column: Int? = none }
+
+// Where a level is blank, the one number on its line may be a flag or another gauge's level.
+fn Layout.note(edit self, field: Field, line: Int) {
+  if @column is some(usual) and usual != field.column { fail Problem.other_column(line) }
+  @column = field.column
 }
 
 // Gauges write a row of nines, such as -999 or 9.99 m, where they have no reading. But 99 cm and

@@ -87,7 +87,7 @@ test "a mistake is refused, with its line" {
 }
 
 test "a remark in the next column isn't read in place of a blank level" {
-  expect level_in(each(",,9", ";;9", "\t\t9"), :centimetres) fails _
+  expect level_in(each(",,9", ";;9", "\t\t9"), :centimetres) fails Problem.other_column(49)
 }
 
 test "levels are read from any one column, and never from two" {
@@ -103,7 +103,7 @@ test "levels are read from any one column, and never from two" {
   if odd == usual {
     expect parse(lines.join("\n"), :centimetres).record.readings == readings
   } else {
-    expect parse(lines.join("\n"), :centimetres) fails _
+    expect parse(lines.join("\n"), :centimetres) fails Problem.other_column(_)
   }
 }
 
