@@ -107,6 +107,10 @@ test "levels are read from any one column, and never from two" {
   }
 }
 
+test "a level that's written with a thousands separator isn't read as a thousandth of itself" {
+  expect level_in(each("\t2.950", ";2,950"), :millimetres) fails _
+}
+
 test "a record that can't be separated is refused" {
   readings = plain_readings([])
   expect parse("", :metres) fails Problem.too_few(0)
