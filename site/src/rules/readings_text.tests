@@ -111,6 +111,37 @@ test "a level that's written with a thousands separator isn't read as a thousand
   expect level_in(each("\t2.950", ";2,950"), :millimetres) fails _
 }
 
+type Style = grouped | three_decimals | no_trailing_zeros
+
+fn styled(number: F64, style: Style, mark: Str) -> Text {
+  match style {
+    :grouped => number.round().to_int_clamped().with_commas().replace(",", mark)
+    :three_decimals => number.to_fixed(3).replace(".", mark)
+    :no_trailing_zeros => "{number.round_to(3)}".replace(".", mark)
+  }
+}
+
+test "however a spreadsheet shows the levels, they're read rightly or refused" {
+  (unit, mark) = (each(Unit.centimetres, :metres, :millimetres), each(".", ","))
+  style = each(Style.grouped, :three_decimals, :no_trailing_zeros)
+  if unit == :metres and style == :grouped { return }
+
+  // The last two datums put some of the levels over 1,000 cm, and all of them.
+  datum = each(0, 300, 951, 1500)
+  readings = plain_readings([])[..60].map(it => Reading { ..it, level: it.level + datum })
+  lines = readings.map(it => {
+    level = styled(F64(it.level) / unit.in_centimetres, style, mark)
+    "{date(it.minute)} {time_text(it.minute)}\t{level}"
+  })
+
+  parsed = parse(lines.join("\n"), unit) catch _ {
+    expect style == :grouped and lines.any(line => line.contains(mark))
+    return
+  }
+
+  expect parsed.record.readings == readings
+}
+
 test "a record that can't be separated is refused" {
   readings = plain_readings([])
   expect parse("", :metres) fails Problem.too_few(0)
