@@ -99,6 +99,8 @@ record whose figures were worked out by hand (site/src/pier.tests).
   storm is flagged "gap" if its mark reaches one, or either end of the record.
 - **A code for a missing reading** is a row of nines, or 32767 or 32768, that's at least 999 cm from
   zero, or -999 in any unit. So -99 in centimetres and 999 in millimetres are taken as real levels.
+- **The levels** have to be in one column, with no other figures on their lines. Thousands
+  separators are refused, since 2.950 could mean two things.
 - **A period** that the readings can't tell from the mean or an earlier period is left out. So is
   one that would leave an earlier period nearly the same as a mix of the rest.
 - **Times** with an offset are turned into UTC, and others are taken as they're written.

@@ -16,10 +16,13 @@ const farthest_level = 3000
 // A record that moves less than this is nearly always in metres.
 const least_range = 15
 
+const number_marks = ascii_set(".,")
+
 pub type Problem =
   | unreadable_time(line: Int)
   | unreadable_level(line: Int)
   | other_column(line: Int)
+  | thousands(line: Int)
   | too_far(line: Int)
   | conflict(minute: Int)
   | too_few(count: Int)
@@ -32,6 +35,7 @@ pub fn Problem.explanation(self) -> Text {
       "Line {line} should begin with a date and a time, such as 2024-01-31 18:00."
     :unreadable_level(line) => "Line {line} should have just one level after its time."
     :other_column(line) => "The number on line {line} isn’t in the same column as the earlier ones. Keep just the column of levels."
+    :thousands(line) => "The level on line {line} seems to have a thousands separator. Write 2950, and not 2.950 or 2,950."
     :too_far(line) =>
       "The level on line {line} is more than 30 metres from zero. Is the unit right?"
     :conflict(minute) => "There are two different levels for {moment_text(minute)}. Use a clock that has no summer time."
@@ -68,6 +72,8 @@ pub fn parse(text: Str, unit: Unit) -> Parsed {
       missing_count += 1
     }
   }
+
+  if unit != :metres and layout.line_with_thousands() is some(line) { fail Problem.thousands(line) }
 
   Parsed { record: checked(in_order(readings)), missing_count }
 }
@@ -113,12 +119,34 @@ fn only_field(rest: Str) -> Field? {
 }
 
 // How the levels so far were written. A line can look right alone, and wrong beside the others.
-type Layout { column: Int? = none }
+type Layout {
+  column: Int? = none,
+  has_whole_numbers: Bool = false,
+  has_decimals: Bool = false,
 
-// Where a level is blank, the one number on its line may be a flag or another gauge's level.
+  // The first line with a level such as 2.950, whose mark may stand for thousands or for decimals.
+  first_in_doubt: Int? = none,
+}
+
 fn Layout.note(edit self, field: Field, line: Int) {
+  // Where a level is blank, the one number on its line may be a flag or another gauge's level.
   if @column is some(usual) and usual != field.column { fail Problem.other_column(line) }
   @column = field.column
+
+  match field.text.bytes.find_in(number_marks) {
+    none => @has_whole_numbers = true
+    some(at) if could_mark_thousands(field.text, at) => @first_in_doubt = @first_in_doubt else line
+    some(_) => @has_decimals = true
+  }
+}
+
+fn could_mark_thousands(number: Str, at: Int) -> Bool {
+  number.size - at == 4 and number.bytes[..at].any(digit => digit is '1'..='9')
+}
+
+// Among levels that are otherwise all whole, 2.950 means 2950.
+fn Layout.line_with_thousands(self) -> Int? {
+  if @has_whole_numbers and not @has_decimals { @first_in_doubt } else { none }
 }
 
 // Gauges write a row of nines, such as -999 or 9.99 m, where they have no reading. But 99 cm and

@@ -63,9 +63,9 @@ test "every row of nines is missing, unless it's an everyday level other than -9
   written = "{sign}{whole}.{fraction}{each("0", "000")}"
   centimetres = ((written.to_float() else panic("it's a number")) * unit.in_centimetres).round()
   if centimetres.abs() >= 999.0 or "{sign}{whole}" == "-999" {
-    expect level_in(",{written}", unit) is none
+    expect read_level(written, unit, 1) is none
   } else {
-    expect level_in(",{written}", unit) == centimetres.to_int()
+    expect read_level(written, unit, 1) == centimetres.to_int()
   }
 }
 
@@ -108,7 +108,7 @@ test "levels are read from any one column, and never from two" {
 }
 
 test "a level that's written with a thousands separator isn't read as a thousandth of itself" {
-  expect level_in(each("\t2.950", ";2,950"), :millimetres) fails _
+  expect level_in(each("\t2.950", ";2,950"), :millimetres) fails Problem.thousands(49)
 }
 
 type Style = grouped | three_decimals | no_trailing_zeros
