@@ -1,7 +1,7 @@
-import test_tabs { css, open_tab, wait }
+import test_tabs { BrowserTab, css, open_tab, wait }
 import ./pier { open_pier, open_record, pier_ranking, ranking_rows }
 import ./rules/clock { date, time_text }
-import ./rules/helpers { Weather, plain_readings }
+import ./rules/helpers { Weather, hourly, plain_readings }
 import ./rules/invented
 
 with test_tabs
@@ -80,6 +80,22 @@ test "the page fits a phone, and choosing a storm there brings the chart into vi
   tab.click("Worst timing")
   expect not tab.overflows_horizontally(css("html"))
   for table in tab.bounding_boxes(css(".card table")) { expect table.x + table.width <= 375.0 }
+}
+
+// A record with a marked storm on every other day.
+fn open_stormy_years(storm_count: Int) -> BrowserTab {
+  two_days = plain_readings([])[..48]
+  levels = List.filled_by(48 * storm_count, i => some(Int(two_days[i % 48].level)))
+  open_record(hourly(levels), List.filled_by(storm_count, i => (48 * i + 9, 48 * i + 15)))
+}
+
+test "the pages of a long ranking can be turned on a laptop" {
+  tab = open_stormy_years(200)
+  tab.resize(1366, 650)
+  tab.click("Unmark")
+  expect not tab.bounding_box("Next page").overlaps(tab.bounding_box(css(".search")))
+  tab.click("Next page")
+  expect tab.has_text(css(".ranking"), "26–50 of 199")
 }
 
 test "six years of readings from a file give the same ranking as when they were invented" {
