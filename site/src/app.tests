@@ -98,6 +98,21 @@ test "the pages of a long ranking can be turned on a laptop" {
   expect tab.has_text(css(".ranking"), "26–50 of 199")
 }
 
+test "no control covers another, at any size of window or of ranking" {
+  set_time_limit(120s)
+  tab = open_stormy_years(each(3, 30, 200))
+  for is_chosen in [true, false] {
+    if not is_chosen { tab.click("Unmark") }
+    for (width, height) in [(390, 700), (800, 600), (1100, 500), (1366, 650), (1920, 1080)] {
+      tab.resize(width, height)
+
+      // A table's own rows scroll out of sight behind its neighbors.
+      boxes = tab.bounding_boxes(css(":is(button, input, select):not(table *)"))
+      for i, box in boxes { expect not boxes[..i].any(other => other.overlaps(box)) }
+    }
+  }
+}
+
 test "six years of readings from a file give the same ranking as when they were invented" {
   set_time_limit(5m)
   tab = open_tab("/")
