@@ -37,8 +37,9 @@ main { display: grid; grid-template-columns: minmax(0, 1fr); gap: 1rem; padding:
 @media (width >= 68rem) {
   main { grid-template-columns: minmax(0, 1fr) 29rem }
 
-  /* The ranking is as tall as the two cards beside it, and scrolls if it needs more. */
+  /* The ranking is as tall as the two cards beside it, and only its table gives way to fit. */
   .ranking { grid-area: 1 / 2 / span 2; contain: size }
+  .ranking > :not(:has(table)) { flex-shrink: 0 }
 }
 
 .card {
