@@ -34,6 +34,16 @@ test "the key gives the reading under the pointer" {
   expect tab.texts(css("#key li")) == ["Observed", "Tide", "Remainder", "Marked storm", "Gap"]
 }
 
+// The chart opens with hour 216 in its middle.
+test "the keyboard can read the levels too" {
+  tab = open_pier()
+  tab.press_in(css("#chart"), "shift+left")
+  expect tab.texts(css("#key li"))
+    == ["Observed 137", "Tide 87", "Remainder +50", "9 Jan 1970, 23:00"]
+  tab.press("tab")
+  expect tab.texts(css("#key li")) == ["Observed", "Tide", "Remainder", "Marked storm", "Gap"]
+}
+
 test "a press on the overview goes there, or to a storm that's near" {
   tab = open_pier()
   box = tab.bounding_box(css("#overview"))
