@@ -1,5 +1,6 @@
 import test_tabs { BrowserTab, css }
-import ../pier { drag_hours, open_pier, point_at_hour }
+import ../pier { drag_hours, open_pier, pier_readings, point_at_hour }
+import ../rules/clock { moment_text }
 
 with test_tabs
 
@@ -42,6 +43,21 @@ test "the keyboard can read the levels too" {
     == ["Observed 137", "Tide 87", "Remainder +50", "9 Jan 1970, 23:00"]
   tab.press("tab")
   expect tab.texts(css("#key li")) == ["Observed", "Tide", "Remainder", "Marked storm", "Gap"]
+}
+
+test "the keys reach every reading in turn, across a gap and up to each end" {
+  set_time_limit(120s)
+  tab = open_pier()
+  (keys, readings) = each(
+    ("shift+left", pier_readings()[..216].reversed()),
+    ("shift+right", pier_readings()[217..].map(it => it)),
+  )
+
+  for reading in readings + [readings[readings.size - 1]] {
+    tab.press_in(css("#chart"), keys)
+    expect tab.texts(css("#key :is(.observed, .when)"))
+      == ["Observed {reading.level}", moment_text(reading.minute)]
+  }
 }
 
 test "a press on the overview goes there, or to a storm that's near" {
