@@ -14,7 +14,8 @@ server. It's written in Stet, whose pages are experimental and have been tried m
 - It opens on an invented record. **Load readings** takes your own, pasted or in a file, with a
   date, a time and a level on each line, or invents another. The storms are marked as it loads.
 - Choose a storm in the ranking or on the strip above the chart. Drag the chart to move it, and
-  pinch or hold Ctrl with the wheel to zoom. The arrow keys, + and - work too.
+  pinch or hold Ctrl with the wheel to zoom. The arrow keys, + and - work too, and Shift with an
+  arrow steps through the readings.
 - Move the slider, or drag the storm's remainder, to try another timing. **Worst timing** finds the
   highest water within one tide, or within a week either way.
 - **Mark a storm**, **Unmark** and **Find storms** change what's ranked, and the tide is fitted

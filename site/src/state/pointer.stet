@@ -1,6 +1,8 @@
 // What the pointer and the keys are doing to the main chart.
 import extra/gestures { Motion, Pointers }
+import ../drawing/viewport { Viewport }
 import ../rules/clock { Span }
+import ../rules/record { position_from }
 import ./desk
 import ./focus
 import ./slide
@@ -20,7 +22,7 @@ pub live draft: Span? = match @drag {
   else => none
 }
 
-// Where the pointer is resting, as a percentage of the chart's width.
+// Where the pointer is resting or the keys have stepped to, as a percentage of the chart's width.
 pub var hover_x: F64? = none
 
 fn x_of(event: PointerEvent) -> F64 { (event.x / max(event.width, 1.0) * 100.0).clamp(0.0, 100.0) }
@@ -109,11 +111,31 @@ pub fn turn_wheel(event: PointerEvent) {
 }
 
 pub fn press_key(event: KeyEvent) {
+  if event.shift and event.key is "ArrowLeft" | "ArrowRight" {
+    event.prevent_default()
+    return step_to_reading(event.key == "ArrowRight")
+  }
+
   motion = gestures.key(event, 100.0, 100.0) else return
   if motion.dy != 0.0 { return }
   event.prevent_default()
   follow(motion, 100.0)
 }
+
+// Starts from the middle of the chart, and moves the chart when it steps off an edge.
+fn step_to_reading(is_later: Bool) {
+  readings = desk.open.sea.record.readings
+  minute = focus.shown.minute_at(@hover_x else 50.0)
+  position = if is_later { position_from(readings, minute + 1) } else { position_from(readings, minute) - 1 }
+  reading = readings.get(position) else return
+  if not focus.shown.span().has(reading.minute) {
+    focus.look_at(Viewport.around(reading.minute, focus.shown.length))
+  }
+
+  @hover_x = focus.shown.x(reading.minute)
+}
+
+pub fn lose_focus() { @hover_x = none }
 
 fn follow(motion: Motion, width: F64) {
   per_pixel = 100.0 / max(width, 1.0)

@@ -56,7 +56,7 @@ pub view SeaChart() {
     class="chart"
     class.marking={pointer.is_marking}
     role="group"
-    aria-label="Sea level chart. The left and right arrows move it, and plus and minus zoom."
+    aria-label="Sea level chart. The left and right arrows move it, or with Shift step through its readings. Plus and minus zoom."
     tabindex="0"
     on.pointerdown={pointer.press(event)}
     on.pointermove={pointer.move(event)}
@@ -65,6 +65,7 @@ pub view SeaChart() {
     on.pointerleave={pointer.leave(event)}
     on.wheel={pointer.turn_wheel(event)}
     on.keydown={pointer.press_key(event)}
+    on.blur={pointer.lose_focus()}
   >
     <LevelPane/>
     <RemainderPane/>
