@@ -34,8 +34,6 @@ pub fn bridged(tide: Tide, predicted: [Reading]) -> List<Reading> {
 
   var line: List<Reading> = [tide_at(tide, predicted[0].minute - margin)]
   for at, known in predicted {
-    invariant line.size > 0 and is_in_order(line) and are_on(tide, line)
-    invariant line[0].minute == predicted[0].minute - 570
     invariant line[line.size - 1].minute
       == if at == 0 { line[0].minute } else { predicted[at - 1].minute }
     invariant every done in predicted[..at] { line.has(done) }
@@ -55,6 +53,8 @@ fn run_on(edit line: List<Reading>, tide: Tide, next: Reading) {
   spec before = old line
   claim is_in_order(line) and are_on(tide, line)
   claim line.size > before.size and line[..before.size] == before and line[line.size - 1] == next
+
+  // The middle that's left out is over 9½ hours from any time outside the gap.
   claim every near: Int {
     is_outside = near <= before[before.size - 1].minute or next.minute <= near
     if is_outside and has_no_hole_near(near, before) { has_no_hole_near(near, line) }
@@ -64,9 +64,9 @@ fn run_on(edit line: List<Reading>, tide: Tide, next: Reading) {
   if next.minute - last > longest_step {
     var minute = last + step
     while minute < next.minute {
-      invariant line.size >= before.size and line[..before.size] == before
-      invariant is_in_order(line) and are_on(tide, line)
       invariant last <= line[line.size - 1].minute < min(minute, next.minute)
+
+      // Each level is one step after the last, except where the middle is skipped.
       invariant (minute - last) % 30 == 0 or minute > last + 570
       invariant minute == line[line.size - 1].minute + 30
         or (last + 570 <= line[line.size - 1].minute and minute <= next.minute - 570)

@@ -170,6 +170,7 @@ pub proof fn an_unflagged_storm_was_seen_to_begin_and_end(sea: Separation, storm
 
   prove has_its_gap_flag(storm, sea.record.readings)
 
+  // These are the readings on either side of the mark.
   before = record.position_from(sea.record.readings, storm.span.from) - 1
   after = record.position_from(sea.record.readings, storm.span.to)
   prove 0 <= before and storm.span.from - 90 <= sea.record.readings[before].minute

@@ -126,7 +126,12 @@ pub fn press_key(event: KeyEvent) {
 fn step_to_reading(is_later: Bool) {
   readings = desk.open.sea.record.readings
   minute = focus.shown.minute_at(@hover_x else 50.0)
-  position = if is_later { position_from(readings, minute + 1) } else { position_from(readings, minute) - 1 }
+  position = if is_later {
+    position_from(readings, minute + 1)
+  } else {
+    position_from(readings, minute) - 1
+  }
+
   reading = readings.get(position) else return
   if not focus.shown.span().has(reading.minute) {
     focus.look_at(Viewport.around(reading.minute, focus.shown.length))
