@@ -9,10 +9,29 @@ server. It's written in Stet, whose pages are experimental and have been tried m
     stet prove          # proves the claims
     stet release        # writes the site to site/dist
 
+## Questions for the owner
+
+Each of these can give a wrong ranking or lose work, and the brief doesn't settle it.
+
+- **Should the fit allow for a rising sea?** It has one mean level. If the sea rose 20 cm over the
+  record, the oldest surges come out up to 10 cm too low and the newest as much too high.
+- **Should bad readings be screened out?** Only blanks and the codes below are. One spike can be
+  ranked first. An outage that's written as -99 cm or -888 feeds the fit, and a long, low one can
+  make the search mark all of the real sea.
+- **Should loading ask first, or keep earlier studies?** It replaces the one saved study, which only
+  Undo brings back, and not after a reload.
+- **Should a record be refused if its main tide is left out of the fit?** That happens where a gauge
+  is dry for nearly half of each tide, and only the table of periods shows it.
+- **Should the search join marks across a gap?** A storm that the gauge missed for more than 31
+  hours is ranked twice, with "gap" on both, until it's marked as one by hand.
+- **Should storms be ranked where readings are 3 hours apart,** as in the early years of a long
+  record? Those are all gaps, so their storms are listed without a place.
+
 ## Using it
 
 - It opens on an invented record. **Load readings** takes your own, pasted or in a file, with a
-  date, a time and a level on each line, or invents another. The storms are marked as it loads.
+  date, a time and a level on each line, or invents another. The list of periods is kept, and the
+  storms are marked as it loads.
 - Choose a storm in the ranking or on the strip above the chart. Drag the chart to move it, and
   pinch or hold Ctrl with the wheel to zoom. The arrow keys, + and - work too, and Shift with an
   arrow steps through the readings.
@@ -35,7 +54,8 @@ server. It's written in Stet, whose pages are experimental and have been tried m
 
 **A storm that spans several tides is ranked once.**
 - Proved: the ranking has each mark exactly once, and any two of its storms are at least 18 hours
-  apart. A storm's surge is the largest among the pairs in its mark, and its height and its peak
+  apart. That one storm gets just one mark isn't proved, and a long gap can split it in two.
+- Proved: a storm's surge is the largest among the pairs in its mark, and its height and its peak
   remainder are the largest among its own readings. The largest surge comes first. A storm's place,
   by surge or by height, is one more than the number of storms with a larger figure.
 - Proved: a storm is flagged "gap" unless the gauge ran from before its mark until after it. The
@@ -62,8 +82,8 @@ server. It's written in Stet, whose pages are experimental and have been tried m
 
 **A shifted storm is always labeled hypothetical, and never enters the rankings.**
 - Proved: each ranked surge and height comes from the record's own readings. A shifted level is the
-  real remainder plus the tide at the new time, and no shift gives back what was observed. The words
-  for a shifted storm's height begin with "Hypothetical", and end with that height.
+  real remainder plus the tide at the new time, and a shift of zero gives just what was observed.
+  The words for a shifted storm's height begin with "Hypothetical", and end with that height.
 - Proved: the curve has every 10-minute step of the range, each with the height that sliding there
   gives. The worst timing is its highest, and the mildest its lowest, or the nearest to what
   happened of those that tie.
@@ -72,11 +92,13 @@ server. It's written in Stet, whose pages are experimental and have been tried m
 - Only tested: that the page draws those words, that its controls call the right functions, and so
   that sliding changes neither the table, the download nor what's saved.
 
-**Loading, Undo and a reload lose nothing.**
+**Undo and a reload give back the study just as it was.**
 - Proved: a loaded record comes out of its packed form as it went in. The open study's record is
   always the one that its source gives. Restoring a study's setup gives back that very study, with
   the same readings, periods, marks, tide and pairs.
 - Only tested: writing a setup as JSON, the browser's storage, and which setup Undo and Redo pick.
+  The storage holds about a million readings. The page says so if it can't save, and a reload then
+  gives the last study that it could.
 
 The proofs are about calls that return, so they don't rule out a panic, and only the search is
 proved to end. Numbers are checked against their ranges as the page runs. The proofs take the
@@ -104,7 +126,8 @@ record whose figures were worked out by hand (site/src/pier.tests).
   separators are refused, since 2.950 could mean two things.
 - **A period** that the readings can't tell from the mean or an earlier period is left out. So is
   one that would leave an earlier period nearly the same as a mix of the rest.
-- **Times** with an offset are turned into UTC, and others are taken as they're written.
+- **Times** with an offset are turned into UTC, though the page doesn't label them so. Others are
+  taken as they're written, so they mustn't be in summer time.
 - The fit has no trend for a rising sea and no nodal correction. A what-if ignores the effect of
   the tide on the surge, and is offered for marks of up to 10 days.
 
