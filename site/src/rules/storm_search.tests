@@ -47,6 +47,13 @@ test "a gap ends a spell, so the breeze beyond it isn't part of the storm" {
   expect mark_storms(plain_sea([weather], []), 90).marks.spans == [around(100, 100)]
 }
 
+test "two marks are joined if one storm's spell runs through both" {
+  storm = Weather { from: 100, extra: [some(150)] + List.filled(40, none) + [some(60)] }
+  sea = plain_sea([storm], [hours(100, 101), hours(141, 142)])
+  expect mark_storms(sea, 90).marks.spans == [around(100, 141)]
+  expect mark_storms(sea, 151).marks == sea.marks
+}
+
 // The claims are about searches that succeed, and would also hold if one gave up too soon.
 test "a search goes through, whatever a day's weather was" (extra: [i8?; 24]) {
   set_time_limit(120s)

@@ -1,0 +1,110 @@
+// Two months of readings from a gauge that fails in one way or another, loaded as a person would.
+import math { tau }
+import test_tabs { BrowserTab, css, wait }
+import time
+import ./pier { open_pier, ranking_rows }
+import ./rules/clock { date, hour, midnight, time_text }
+import ./rules/record { Reading }
+
+with test_tabs
+
+fn jan(day: Int, hours: Int) -> Int {
+  midnight(time.Date { year: 2024, month: 1, day: 1 }) + ((day - 1) * 24 + hours) * hour
+}
+
+// Each hour of January and February 2024, with a tide of 100 cm.
+fn calm_record(period: F64 = 12.0) -> List<Reading> {
+  List.filled_by(1440, h => Reading {
+    minute: jan(1, h),
+    level: (100.0 * (tau * F64(h) / period).cos()).round().to_int_clamped(),
+  })
+}
+
+// Adds 120 cm, at both of these times too.
+fn raised(readings: [Reading], from: Int, to: Int) -> List<Reading> {
+  readings.map(it => Reading {
+    ..it,
+    level: it.level + if from <= it.minute <= to { 120 } else { 0 },
+  })
+}
+
+fn with_outage(readings: [Reading], after: Int, before: Int) -> List<Reading> {
+  readings.filter(it => it.minute <= after or before <= it.minute)
+}
+
+// Pastes the readings, to be fitted with the North Sea list of periods.
+fn load(readings: [Reading]) -> BrowserTab {
+  lines = readings.map(it => "{date(it.minute)} {time_text(it.minute)},{it.level}")
+  tab = open_pier()
+  for label in ["Edit periods", "North Sea list", "Fit the tide", "Load readings"] {
+    tab.click(label)
+  }
+
+  tab.paste("Readings", lines.join("\n"))
+  tab.click("Separate")
+  wait(1s)
+  tab
+}
+
+// Each ranked storm's surge, and its flag if it has one.
+fn surges(tab: BrowserTab) -> List<Text> {
+  ranking_rows(tab).map(row => {
+    surge = row.split_text(" | ").list()[2]
+    if row.contains("gap") { "{surge} gap" } else { "{surge}" }
+  })
+}
+
+fn downloaded_marks(tab: BrowserTab) -> List<Text> {
+  tab.click("Download the ranking as CSV")
+  text = tab.downloads().last()?.text() else panic("nothing was downloaded")
+  text.lines()[1..].map(line => line.split(',').list()[8..10].join(" to "))
+}
+
+fn storm_with_an_outage() -> List<Reading> {
+  with_outage(raised(calm_record(), jan(20, 3), jan(23, 9)), jan(21, 3), jan(22, 15))
+}
+
+test "a storm with a 36-hour outage in it is ranked once" {
+  tab = load(storm_with_an_outage())
+  expect surges(tab) == ["+120 gap"]
+  expect downloaded_marks(tab) == ["2024-01-19 20:30 to 2024-01-23 15:31"]
+}
+
+test "a search joins the halves of a storm that were marked by hand, until that's undone" {
+  tab = load(storm_with_an_outage())
+  tab.click("Unmark")
+
+  // The chart opened on the storm's mark and a day on each side, which is 139 hours.
+  (left, width) = (jan(18, 20) + 30, tab.bounding_box(css("#chart")).width)
+  for half in [[jan(20, 2), jan(21, 4)], [jan(22, 14), jan(23, 10)]] {
+    edges = half.map(minute => width * F64(minute - left) / F64(139 * hour))
+    tab.click("Mark a storm")
+    tab.point_at(css("#chart"), edges[0], 60.0)
+    tab.pointer_down()
+    tab.point_at(css("#chart"), edges[1], 60.0)
+    tab.pointer_up()
+  }
+
+  tab.reload()
+  expect surges(tab) == ["+120 gap", "+120 gap"]
+  tab.click("Find storms")
+  expect surges(tab) == ["+120 gap"] and tab.is_visible("The ranking now has 1 storm.")
+  expect downloaded_marks(tab) == ["2024-01-19 20:30 to 2024-01-23 15:31"]
+  tab.click("Undo")
+  expect surges(tab) == ["+120 gap", "+120 gap"]
+}
+
+test "an outage of 72 hours leaves one storm, and one of 73 makes two" {
+  readings = raised(calm_record(), jan(20, 3), jan(25, 9))
+  expect surges(load(with_outage(readings, jan(21, 3), jan(24, 3)))) == ["+120 gap"]
+  expect surges(load(with_outage(readings, jan(21, 3), jan(24, 4)))) == ["+120 gap", "+120 gap"]
+}
+
+fn storm_record(period: F64 = 12.0) -> List<Reading> {
+  raised(calm_record(period: period), jan(20, 3), jan(21, 3))
+}
+
+test "a calm reading after an outage parts two storms" {
+  readings = raised(storm_record(), jan(22, 16), jan(23, 9))
+  expect surges(load(with_outage(readings, jan(21, 3), jan(22, 15)))) == ["+120 gap", "+120 gap"]
+}
