@@ -2,6 +2,7 @@
 import ./clock { Span }
 import ./high_waters { reach }
 import ./marks { Marks, is_within }
+import ./ranking { rank }
 import ./record { Reading, is_gap }
 import ./separation { Separation }
 
@@ -12,12 +13,13 @@ pub type Threshold = Int where 20 <= it <= 500, "Give a height from 20 to 500 cm
 
 pub const usual_threshold: Threshold = 90
 
-// The readings from `first` to `last` have no gap, and each stands at least `floor` above the tide.
+// The readings from `first` to `last` each stand at least `floor` above the tide, and the gauge was
+// never out between them for over 72 hours.
 pub spec fn is_spell(sea: Separation, first: Int, last: Int, floor: Int) -> Bool {
   readings = sea.record.readings
   0 <= first <= last < readings.size
     and every i in first..=last { sea.remainder(i) >= floor }
-    and every i in first..last { readings[i + 1].minute - readings[i].minute <= 90 }
+    and every i in first..last { readings[i + 1].minute - readings[i].minute <= 72 * 60 }
 }
 
 // The reading is in a spell over half the threshold, which somewhere reaches all of it.
@@ -27,9 +29,18 @@ pub spec fn is_stormy(sea: Separation, at: Int, threshold: Int) -> Bool {
   }
 }
 
+pub spec fn share_a_mark(one: Reading, other: Reading, spans: [Span]) -> Bool {
+  spans.any(mark => mark.has(one.minute) and mark.has(other.minute))
+}
+
+// Each storm's spell is marked, and all of it lies in one mark.
 pub spec fn has_every_storm(marks: Marks, sea: Separation, threshold: Int) -> Bool {
-  every i, reading in sea.record.readings {
-    if is_stormy(sea, i, threshold) { marks.covers(reading.minute) }
+  every first, one in sea.record.readings {
+    every last, other in sea.record.readings {
+      if is_stormy(sea, first, threshold) and is_spell(sea, first, last, threshold / 2) {
+        share_a_mark(one, other, marks.spans)
+      }
+    }
   }
 }
 
@@ -49,7 +60,8 @@ pub fn mark_storms(start: Separation, threshold: Threshold) -> Separation {
 
   claim if succeeds { keeps(result.marks, start.marks) }
 
-  // No storm is left unmarked, by the tide that it began with or the one that it ends with.
+  // No storm is left unmarked or in pieces, by the tide that it began with or the one that it ends
+  // with.
   claim if succeeds { has_every_storm(result.marks, start, threshold) }
   claim if succeeds { has_every_storm(result.marks, result, threshold) }
 
@@ -80,6 +92,36 @@ pub fn mark_storms(start: Separation, threshold: Threshold) -> Separation {
     proof marking_a_storm_leaves_less_calm(marks, current, threshold)
     current = Separation(current.record, current.periods, marks)
   }
+}
+
+// After a search, two storm peaks only get two rows of the ranking if the sea was seen to fall
+// between them, or the gauge was out for over three days.
+pub proof fn only_a_lull_or_a_long_outage_parts_two_peaks(
+  sea: Separation,
+  threshold: Threshold,
+  first: Int,
+  last: Int,
+) {
+  readings = sea.record.readings
+
+  require has_every_storm(sea.marks, sea, threshold)
+  require 0 <= first < last < readings.size
+  require sea.remainder(first) >= threshold and sea.remainder(last) >= threshold
+  require any row in rank(sea) {
+    row.storm.span.has(readings[first].minute) != row.storm.span.has(readings[last].minute)
+  }
+
+  claim any i in first..last {
+    2 * sea.remainder(i) < threshold or readings[i + 1].minute - readings[i].minute > 3 * 24 * 60
+  }
+
+  prove any mark in sea.marks.spans {
+    mark.has(readings[first].minute) != mark.has(readings[last].minute)
+  }
+
+  prove not share_a_mark(readings[first], readings[last], sea.marks.spans)
+  prove is_stormy(sea, first, threshold)
+  prove not is_spell(sea, first, last, threshold / 2)
 }
 
 // Half a tide is added at each end, so that a short storm at low water takes in a high water.

@@ -54,6 +54,19 @@ test "two marks are joined if one storm's spell runs through both" {
   expect mark_storms(sea, 151).marks == sea.marks
 }
 
+test "an outage of any length up to 72 hours leaves one storm, wherever its peak was" {
+  (before, after) = each((150, 150), (150, 45), (45, 150))
+  apart = each(2..=72)
+  storm = Weather {
+    from: 100,
+    extra: [some(before)] + List.filled(apart - 1, none) + [some(after)],
+  }
+
+  halves = [hours(100, 101), hours(100 + apart, 101 + apart)]
+  sea = plain_sea([storm], halves[..each(0..=2)])
+  expect mark_storms(sea, 90).marks.spans is [mark] and mark.has(6000) and mark.has(halves[1].from)
+}
+
 // The claims are about searches that succeed, and would also hold if one gave up too soon.
 test "a search goes through, whatever a day's weather was" (extra: [i8?; 24]) {
   set_time_limit(120s)
