@@ -22,8 +22,6 @@ Each of these can give a wrong ranking or lose work, and the brief doesn't settl
   Undo brings back, and not after a reload.
 - **Should a record be refused if its main tide is left out of the fit?** That happens where a gauge
   is dry for nearly half of each tide, and only the table of periods shows it.
-- **Should the search join marks across a gap?** A storm that the gauge missed for more than 31
-  hours is ranked twice, with "gap" on both, until it's marked as one by hand.
 - **Should storms be ranked where readings are 3 hours apart,** as in the early years of a long
   record? Those are all gaps, so their storms are listed without a place.
 
@@ -54,7 +52,10 @@ Each of these can give a wrong ranking or lose work, and the brief doesn't settl
 
 **A storm that spans several tides is ranked once.**
 - Proved: the ranking has each mark exactly once, and any two of its storms are at least 18 hours
-  apart. That one storm gets just one mark isn't proved, and a long gap can split it in two.
+  apart.
+- Proved: after a search, each storm's spell lies in just one mark, even across an outage of up to
+  72 hours. So two peaks only get two rows if the remainder was seen under half the threshold
+  between them, or the gauge was out for longer than that.
 - Proved: a storm's surge is the largest among the pairs in its mark, and its height and its peak
   remainder are the largest among its own readings. The largest surge comes first. A storm's place,
   by surge or by height, is one more than the number of storms with a larger figure.
@@ -68,7 +69,8 @@ Each of these can give a wrong ranking or lose work, and the brief doesn't settl
   far above the tide as the threshold. With nothing to find, it changes nothing.
 - Proved of each round, between one fit and the next: a storm's unmarked readings get 6½ hours of
   mark on each side, each new edge is just that far from a storm's reading, and nothing is newly
-  marked that's further from one than that margin and an 18-hour lull.
+  marked that's further from one than that margin and an 18-hour lull, except for an outage that
+  its spell runs across.
 - Only tested: that it's refused only when it would leave too few readings to fit.
 
 **Marked storms and gaps never feed the tide fit.**
@@ -114,9 +116,12 @@ record whose figures were worked out by hand (site/src/pier.tests).
   readings, the tide is read every half hour.
 - **A storm** is a mark, and marks less than 18 hours apart join. The search marks each spell in
   which the remainder stays over half the threshold and reaches all of it, plus 6½ hours at each
-  end, unless the spell is already inside a mark. It never removes a mark. A mark with no paired
-  high water is listed, but has no place. If a new record's storms would leave fewer than 48
-  readings, none is marked.
+  end, unless the spell is already inside one mark. So marks that one spell runs through are joined,
+  and get those margins. It never removes a mark. A mark with no paired high water is listed, but
+  has no place. If a new record's storms would leave fewer than 48 readings, none is marked.
+- **A spell carries on across a gap** if the readings on its two sides are at most 72 hours apart,
+  and both stand at least half the threshold above the tide. Half of an odd threshold is rounded
+  down, here as in the rest of a spell.
 - **A gap** is more than 90 minutes without a reading. A record whose readings are mostly further
   apart than that is refused, as is one with fewer than 48 readings outside its marks. A
   storm is flagged "gap" if its mark reaches one, or either end of the record.

@@ -91,3 +91,11 @@ pub fn Marks.covers(self, minute: Int) -> Bool {
   next = @spans.partition_point(mark => mark.to <= minute)
   next < @spans.size and @spans[next].from <= minute
 }
+
+// Whether one mark has all of the span.
+pub fn Marks.has_whole(self, span: Span) -> Bool {
+  claim result == @spans.any(mark => is_within(span, mark))
+
+  next = @spans.partition_point(mark => mark.to < span.to)
+  next < @spans.size and @spans[next].from <= span.from
+}

@@ -1,9 +1,9 @@
 // Finds the storms in a record, so that they don't all have to be marked by hand.
-import ./clock { Span }
+import ./clock { Span, hour }
 import ./high_waters { reach }
 import ./marks { Marks, is_within }
 import ./ranking { rank }
-import ./record { Reading, is_gap }
+import ./record { Reading }
 import ./separation { Separation }
 
 part proofs/storm_search
@@ -12,6 +12,9 @@ part proofs/storm_search
 pub type Threshold = Int where 20 <= it <= 500, "Give a height from 20 to 500 cm."
 
 pub const usual_threshold: Threshold = 90
+
+// A gauge often fails in a storm, so high water on both sides of an outage this short is one spell.
+const longest_outage = 72 * hour
 
 // The readings from `first` to `last` each stand at least `floor` above the tide, and the gauge was
 // never out between them for over 72 hours.
@@ -77,8 +80,8 @@ pub fn mark_storms(start: Separation, threshold: Threshold) -> Separation {
 
   var current = start
   loop {
-    // Each round but the last marks a reading that was calm, and none is ever unmarked.
-    decreases current.calm_count
+    // Each round but the last marks a calm reading or joins two marks, and that's never undone.
+    decreases (current.calm_count, parting_count(current.record.readings, current.marks.spans))
     invariant current.record == start.record and identical(current.periods, start.periods)
     invariant keeps(current.marks, start.marks)
     invariant identical(current, start) or has_every_storm(current.marks, start, threshold)
@@ -89,7 +92,7 @@ pub fn mark_storms(start: Separation, threshold: Threshold) -> Separation {
       return current
     }
 
-    proof marking_a_storm_leaves_less_calm(marks, current, threshold)
+    proof marking_a_storm_leaves_less_to_do(marks, current, threshold)
     current = Separation(current.record, current.periods, marks)
   }
 }
@@ -138,7 +141,7 @@ fn with_storms(sea: Separation, threshold: Threshold) -> Marks {
     invariant every mark in marks.spans { has_fair_edges(mark, sea, threshold) }
     invariant every done in spells[..at] { is_dealt_with(done, marks, sea, threshold) }
 
-    if spell.peak >= threshold and not spell.is_marked {
+    if spell.peak >= threshold and not sea.marks.has_whole(spell.span(sea)) {
       proof all_of_a_high_spell_is_stormy(spell, sea, threshold)
       proof a_spell_has_a_reading_near_each_minute(spell, sea, threshold)
       marks.add(spell.span(sea).widened(reach))
@@ -174,19 +177,26 @@ spec fn has_fair_edges(mark: Span, sea: Separation, threshold: Int) -> Bool {
   begins_fairly and ends_fairly
 }
 
-// What's newly marked is within a margin and a lull of one of a storm's readings.
+// What's newly marked is within a margin and a lull of one of a storm's readings, or is in an
+// outage that the storm lasted through.
 spec fn spares_calm_weather(marks: Marks, sea: Separation, threshold: Int) -> Bool {
   every minute: Int {
     if marks.covers(minute) and not sea.marks.covers(minute) {
-      any i, reading in sea.record.readings {
-        is_stormy(sea, i, threshold) and (minute - reading.minute).abs() <= 390 + 18 * 60
+      any i in 0..sea.record.readings.size {
+        is_stormy(sea, i, threshold) and is_beside(minute, sea, i, threshold / 2)
       }
     }
   }
 }
 
-// `first` and `last` are positions in the record. It's marked if all of its readings are.
-data Spell { first: Int, last: Int, peak: Int, is_marked: Bool }
+spec fn is_beside(minute: Int, sea: Separation, at: Int, floor: Int) -> Bool {
+  readings = sea.record.readings
+  (minute - readings[at].minute).abs() <= 390 + 18 * 60
+    or (is_spell(sea, at, at + 1, floor) and readings[at].minute < minute < readings[at + 1].minute)
+}
+
+// `first` and `last` are positions in the record.
+data Spell { first: Int, last: Int, peak: Int }
 
 fn Spell.span(self, sea: Separation) -> Span {
   Span { from: sea.record.readings[@first].minute, to: sea.record.readings[@last].minute + 1 }
@@ -198,7 +208,7 @@ fn carries_on(sea: Separation, at: Int, floor: Int) -> Bool {
   0 < at < readings.size
     and sea.remainder(at - 1) >= floor
     and sea.remainder(at) >= floor
-    and not is_gap(readings[at - 1], readings[at])
+    and readings[at].minute - readings[at - 1].minute <= longest_outage
 }
 
 spec fn is_summed_up(spell: Spell, sea: Separation, floor: Int) -> Bool {
@@ -206,8 +216,6 @@ spec fn is_summed_up(spell: Spell, sea: Separation, floor: Int) -> Bool {
     and not carries_on(sea, spell.first, floor)
     and every i in spell.first..=spell.last { sea.remainder(i) <= spell.peak }
     and any i in spell.first..=spell.last { sea.remainder(i) == spell.peak }
-    and spell.is_marked
-      == every i in spell.first..=spell.last { sea.marks.covers(sea.record.readings[i].minute) }
 }
 
 spec fn are_all_the_spells(spells: [Spell], sea: Separation, floor: Int) -> Bool {
@@ -217,12 +225,12 @@ spec fn are_all_the_spells(spells: [Spell], sea: Separation, floor: Int) -> Bool
     }
 }
 
-// Each unbroken run of readings whose remainder is at least `floor`.
+// Each run of readings whose remainder is at least `floor`, with no long outage in it.
 fn high_spells(sea: Separation, floor: Int) -> List<Spell> {
   claim are_all_the_spells(result, sea, floor)
 
   var spells = List<Spell>()
-  for i, reading in sea.record.readings {
+  for i in 0..sea.record.readings.size {
     invariant every k, spell in spells {
       is_summed_up(spell, sea, floor)
         and spell.last < i
@@ -237,14 +245,12 @@ fn high_spells(sea: Separation, floor: Int) -> List<Spell> {
     remainder = sea.remainder(i)
     if remainder < floor { continue }
 
-    is_marked = sea.marks.covers(reading.minute)
     if carries_on(sea, i, floor) {
       edit spell = spells[spells.size - 1]
       spell.last = i
       spell.peak = max(spell.peak, remainder)
-      spell.is_marked = spell.is_marked and is_marked
     } else {
-      spells.push(Spell { first: i, last: i, peak: remainder, is_marked })
+      spells.push(Spell { first: i, last: i, peak: remainder })
     }
   }
 

@@ -42,20 +42,25 @@ test "a spell that's wholly inside a mark is left alone, and one that sticks out
   }
 }
 
-test "a gap ends a spell, so the breeze beyond it isn't part of the storm" {
-  weather = Weather { from: 100, extra: [some(150), none] + List.filled(30, some(55)) }
-  expect mark_storms(plain_sea([weather], []), 90).marks.spans == [around(100, 100)]
+test "the breeze beyond a gap is part of the storm, unless it's over 72 hours on or too low" {
+  (apart, breeze, last) = each((2, 55, 131), (72, 55, 201), (73, 55, 100), (2, 44, 100))
+  outage: List<Int?> = List.filled(apart - 1, none)
+  weather = Weather { from: 100, extra: [some(150)] + outage + List.filled(30, some(breeze)) }
+  expect mark_storms(plain_sea([weather], []), 90).marks.spans == [around(100, last)]
 }
 
 test "two marks are joined if one storm's spell runs through both" {
   storm = Weather { from: 100, extra: [some(150)] + List.filled(40, none) + [some(60)] }
   sea = plain_sea([storm], [hours(100, 101), hours(141, 142)])
   expect mark_storms(sea, 90).marks.spans == [around(100, 141)]
-  expect mark_storms(sea, 151).marks == sea.marks
+
+  // The second reading is just half of 120.
+  expect mark_storms(sea, 120).marks.spans == [around(100, 141)]
+  expect mark_storms(sea, each(122, 151)).marks == sea.marks
 }
 
 test "an outage of any length up to 72 hours leaves one storm, wherever its peak was" {
-  (before, after) = each((150, 150), (150, 45), (45, 150))
+  (before, after) = each((150, 150), (150, 46), (46, 150))
   apart = each(2..=72)
   storm = Weather {
     from: 100,

@@ -9,12 +9,13 @@ proof fn all_of_a_high_spell_is_stormy(spell: Spell, sea: Separation, threshold:
 spec fn is_dealt_with(spell: Spell, marks: Marks, sea: Separation, threshold: Int) -> Bool {
   readings = sea.record.readings
   0 <= spell.first <= spell.last < readings.size
-    and if spell.peak >= threshold and not spell.is_marked {
-      marks.spans.any(
-        mark => mark.from <= readings[spell.first].minute - 390
-          and readings[spell.last].minute + 390 < mark.to
-      )
-    }
+    and if spell.peak >= threshold
+        and not share_a_mark(readings[spell.first], readings[spell.last], sea.marks.spans) {
+          marks.spans.any(
+            mark => mark.from <= readings[spell.first].minute - 390
+              and readings[spell.last].minute + 390 < mark.to
+          )
+        }
 }
 
 proof fn high_spells_hold_every_storm(
@@ -41,12 +42,76 @@ proof fn calm_water_is_under_the_threshold(sea: Separation, threshold: Threshold
   }
 }
 
-proof fn marking_a_storm_leaves_less_calm(marks: Marks, sea: Separation, threshold: Threshold) {
+proof fn marking_a_storm_leaves_less_to_do(marks: Marks, sea: Separation, threshold: Threshold) {
+  readings = sea.record.readings
+
   require keeps(marks, sea.marks)
   require has_every_storm(marks, sea, threshold) and not has_every_storm(sea.marks, sea, threshold)
-  claim marks.calm_readings(sea.record.readings).size < sea.calm_count
 
-  less_calm(sea.record.readings, marks.spans, sea.marks.spans)
+  claim marks.calm_readings(readings).size <= sea.calm_count
+  claim marks.calm_readings(readings).size < sea.calm_count
+    or parting_count(readings, marks.spans) < parting_count(readings, sea.marks.spans)
+
+  less_calm(readings, marks.spans, sea.marks.spans)
+  fewer_partings(range_list(0, readings.size), readings, marks.spans, sea.marks.spans)
+  prove every first in 0..readings.size {
+    every last in first..readings.size {
+      if share_a_mark(readings[first], readings[last], marks.spans) {
+        share_a_mark(readings[first], readings[last], sea.marks.spans)
+          or is_calm(readings[first], sea.marks.spans)
+          or joins_neighbours(readings, marks.spans, sea.marks.spans)
+      }
+    }
+  } by {
+    a_join_is_between_neighbours(sea, marks, first, last)
+  }
+}
+
+spec fn joins_neighbours(readings: [Reading], later: [Span], earlier: [Span]) -> Bool {
+  any i in 1..readings.size {
+    is_parted(readings, i, earlier) and not is_parted(readings, i, later)
+  }
+}
+
+proof fn a_join_is_between_neighbours(sea: Separation, marks: Marks, first: Int, last: Int) {
+  readings = sea.record.readings
+
+  require 0 <= first <= last < readings.size
+
+  claim if share_a_mark(readings[first], readings[last], marks.spans) {
+    share_a_mark(readings[first], readings[last], sea.marks.spans)
+      or is_calm(readings[first], sea.marks.spans)
+      or joins_neighbours(readings, marks.spans, sea.marks.spans)
+  }
+
+  decreases last - first
+
+  if first < last { a_join_is_between_neighbours(sea, marks, first, last - 1) }
+}
+
+// The reading shares no mark with the one before it.
+spec fn is_parted(readings: [Reading], at: Int, spans: [Span]) -> Bool {
+  0 < at < readings.size and not share_a_mark(readings[at - 1], readings[at], spans)
+}
+
+spec fn parting_count(readings: [Reading], spans: [Span]) -> Int {
+  range_list(0, readings.size).count(i => is_parted(readings, i, spans))
+}
+
+proof fn fewer_partings(positions: [Int], readings: [Reading], later: [Span], earlier: [Span]) {
+  now = positions.count(i => is_parted(readings, i, later))
+  before = positions.count(i => is_parted(readings, i, earlier))
+
+  require every i in positions {
+    if is_parted(readings, i, later) { is_parted(readings, i, earlier) }
+  }
+
+  claim now <= before
+  claim if positions.any(
+    i => is_parted(readings, i, earlier) and not is_parted(readings, i, later)
+  ) {
+    now < before
+  }
 }
 
 spec fn is_calm(reading: Reading, spans: [Span]) -> Bool {
@@ -75,7 +140,7 @@ proof fn a_spell_has_a_reading_near_each_minute(
 
   claim every minute: Int {
     if readings[spell.first].minute - 1470 <= minute <= readings[spell.last].minute + 1470 {
-      any i in spell.first..=spell.last { (minute - readings[i].minute).abs() <= 1470 }
+      any i in spell.first..=spell.last { is_beside(minute, sea, i, threshold / 2) }
     }
   }
 
