@@ -12,6 +12,8 @@ fn jan(day: Int, hours: Int) -> Int {
   midnight(time.Date { year: 2024, month: 1, day: 1 }) + ((day - 1) * 24 + hours) * hour
 }
 
+fn feb(day: Int, hours: Int) -> Int { jan(31 + day, hours) }
+
 // Each hour of January and February 2024, with a tide of 100 cm.
 fn calm_record(period: F64 = 12.0) -> List<Reading> {
   List.filled_by(1440, h => Reading {
@@ -107,4 +109,23 @@ fn storm_record(period: F64 = 12.0) -> List<Reading> {
 test "a calm reading after an outage parts two storms" {
   readings = raised(storm_record(), jan(22, 16), jan(23, 9))
   expect surges(load(with_outage(readings, jan(21, 3), jan(22, 15)))) == ["+120 gap", "+120 gap"]
+}
+
+// The storm record, with one level at these times and all between.
+fn held_at(level: Int, from: Int, to: Int) -> List<Reading> {
+  storm_record().map(it => if from <= it.minute <= to { Reading { ..it, level } } else { it })
+}
+
+test "twenty days of a stuck gauge are a gap, and change neither the tide nor the surge" {
+  tab = load(held_at(each(-888, -99), feb(1, 0), feb(20, 23)))
+  expect surges(tab) == ["+120"] and tab.has_text(css("#fit-summary"), "The mean is 0 cm")
+  expect tab.has_text(css("#record"), "· 960 readings · 1 gap")
+  expect tab.is_visible("Loaded 960 readings. Dropped 480 stuck readings.")
+}
+
+test "a level that's held for 12 hours is stuck, and one that's held for 11 isn't" {
+  (last, message) =
+    each((12, "Loaded 1,427 readings. Dropped 13 stuck readings."), (11, "Loaded 1,440 readings."))
+
+  expect load(held_at(-99, feb(1, 0), feb(1, last))).is_visible(message)
 }
