@@ -1,6 +1,7 @@
 // Reads pasted sea levels: a date, a time and a level on each line.
 import ./clock { length_text, moment_text }
 import ./record { Reading, Record, is_in_order, longest_step }
+import ./screening { sound_readings }
 import ./separation { least_calm_readings }
 import ./timestamp
 
@@ -57,6 +58,20 @@ pub fn parse(text: Str, unit: Unit) -> Parsed {
   // Nothing that's over 30 metres from zero, as many codes for a missing reading are, is a level.
   claim if succeeds { result.record.readings.all(it => -3000 <= it.level <= 3000) }
 
+  // The record has every sound reading in the text, and no other.
+  claim if succeeds {
+    result.record.readings == sound_readings(in_order(read_lines(text, unit).readings))
+  }
+
+  lines = read_lines(text, unit)
+  Parsed { record: checked(in_order(lines.readings)), missing_count: lines.missing_count }
+}
+
+data Lines { readings: List<Reading>, missing_count: Int }
+
+fn read_lines(text: Str, unit: Unit) -> Lines {
+  claim if succeeds { result.readings.all(it => -3000 <= it.level <= 3000) }
+
   var readings = List<Reading>(), missing_count = 0, layout = Layout {}
   for index, raw in text.lines() {
     line = raw.replace("\"", "").replace("\u{FEFF}", "").trim()
@@ -75,7 +90,7 @@ pub fn parse(text: Str, unit: Unit) -> Parsed {
 
   if unit != :metres and layout.line_with_thousands() is some(line) { fail Problem.thousands(line) }
 
-  Parsed { record: checked(in_order(readings)), missing_count }
+  Lines { readings, missing_count }
 }
 
 // Returns none for a reading that's missing.

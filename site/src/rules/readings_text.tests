@@ -142,6 +142,17 @@ test "however a spreadsheet shows the levels, they're read rightly or refused" {
   expect parsed.record.readings == readings
 }
 
+test "a level that's held for 12 hours is dropped whole, wherever it is and however often it's read" {
+  (step, level, length) = (each(10, 60, 90), each(-888, -99, 1, 500), each(630, 710, 720, 1440))
+  count = length / step + 1
+  first = each(0, 1, 100, 300 - count)
+  sea = List.filled_by(300, i => Reading { minute: i * step, level: 2 + i % 50 })
+  (before, after) = (sea[..first], sea[first + count..])
+  readings = before + sea[first..first + count].map(it => Reading { ..it, level }) + after
+  loaded = parse(lines_of(readings.sorted_by(it => it.minute % 7)), :centimetres).record.readings
+  expect loaded == if length < 720 { readings } else { before + after }
+}
+
 test "a record that can't be separated is refused" {
   readings = plain_readings([])
   expect parse("", :metres) fails Problem.too_few(0)
