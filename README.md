@@ -15,9 +15,7 @@ Each of these can give a wrong ranking or lose work, and the brief doesn't settl
 
 - **Should the fit allow for a rising sea?** It has one mean level. If the sea rose 20 cm over the
   record, the oldest surges come out up to 10 cm too low and the newest as much too high.
-- **Should bad readings be screened out?** Only blanks and the codes below are. One spike can be
-  ranked first. An outage that's written as -99 cm or -888 feeds the fit, and a long, low one can
-  make the search mark all of the real sea.
+- **Should bad readings be screened out?** One spike can be ranked first.
 - **Should loading ask first, or keep earlier studies?** It replaces the one saved study, which only
   Undo brings back, and not after a reload.
 - **Should a record be refused if its main tide is left out of the fit?** That happens where a gauge
@@ -127,6 +125,8 @@ record whose figures were worked out by hand (site/src/pier.tests).
   storm is flagged "gap" if its mark reaches one, or either end of the record.
 - **A code for a missing reading** is a row of nines, or 32767 or 32768, that's at least 999 cm from
   zero, or -999 in any unit. So -99 in centimetres and 999 in millimetres are taken as real levels.
+- **A stuck gauge** gives a run of readings with one level and no gap, and with 12 hours or more
+  from its first to its last. Loading drops the whole run.
 - **The levels** have to be in one column, with no other figures on their lines. Thousands
   separators are refused, since 2.950 could mean two things.
 - **A period** that the readings can't tell from the mean or an earlier period is left out. So is

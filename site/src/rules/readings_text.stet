@@ -1,7 +1,7 @@
 // Reads pasted sea levels: a date, a time and a level on each line.
 import ./clock { length_text, moment_text }
 import ./record { Reading, Record, is_in_order, longest_step }
-import ./screening { sound_readings }
+import ./screening { Dropped, Screened, screen, sound_readings }
 import ./separation { least_calm_readings }
 import ./timestamp
 
@@ -26,9 +26,9 @@ pub type Problem =
   | thousands(line: Int)
   | too_far(line: Int)
   | conflict(minute: Int)
-  | too_few(count: Int)
-  | too_sparse(step: Int)
-  | too_flat
+  | too_few(count: Int, dropped: Dropped)
+  | too_sparse(step: Int, dropped: Dropped)
+  | too_flat(dropped: Dropped)
 
 pub fn Problem.explanation(self) -> Text {
   match self {
@@ -40,15 +40,19 @@ pub fn Problem.explanation(self) -> Text {
     :too_far(line) =>
       "The level on line {line} is more than 30 metres from zero. Is the unit right?"
     :conflict(minute) => "There are two different levels for {moment_text(minute)}. Use a clock that has no summer time."
-    :too_few(0) => "No readings were found. Each line should be like 2024-01-31 18:00, 112."
-    :too_few(count) =>
-      "The fit needs at least {least_calm_readings} readings, and this has {count}."
-    :too_sparse(step) => "Most readings are {length_text(step)} apart, so a high water could pass unseen. They have to be hourly or closer."
-    :too_flat => "These levels vary by less than {least_range} cm. Is the unit right?"
+    :too_few(0, dropped) if dropped == Dropped {} =>
+      "No readings were found. Each line should be like 2024-01-31 18:00, 112."
+    :too_few(count, dropped) =>
+      dropped.after("The fit needs at least {least_calm_readings} readings, and this has {count}.")
+    :too_sparse(step, dropped) => dropped.after(
+      "Most readings are {length_text(step)} apart, so a high water could pass unseen. They have to be hourly or closer."
+    )
+    :too_flat(dropped) =>
+      dropped.after("These levels vary by less than {least_range} cm. Is the unit right?")
   }
 }
 
-pub data Parsed { record: Record, missing_count: Int }
+pub data Parsed { record: Record, missing_count: Int, dropped: Dropped }
 
 // The lines may be in any order, and may follow a heading.
 pub fn parse(text: Str, unit: Unit) -> Parsed {
@@ -64,7 +68,8 @@ pub fn parse(text: Str, unit: Unit) -> Parsed {
   }
 
   lines = read_lines(text, unit)
-  Parsed { record: checked(in_order(lines.readings)), missing_count: lines.missing_count }
+  Screened { readings, dropped } = screen(in_order(lines.readings))
+  Parsed { record: checked(readings, dropped), missing_count: lines.missing_count, dropped }
 }
 
 data Lines { readings: List<Reading>, missing_count: Int }
@@ -201,19 +206,19 @@ fn in_order(take readings: List<Reading>) -> List<Reading> {
   distinct
 }
 
-fn checked(take readings: List<Reading>) -> Record {
+fn checked(take readings: List<Reading>, dropped: Dropped) -> Record {
   proved require is_in_order(readings)
   claim if succeeds { result.readings == old readings }
 
-  if readings.size < least_calm_readings { fail Problem.too_few(readings.size) }
+  if readings.size < least_calm_readings { fail Problem.too_few(readings.size, dropped) }
 
   steps =
     List.filled_by(readings.size - 1, i => readings[i + 1].minute - readings[i].minute).sorted()
   usual_step = steps[steps.size / 2]
-  if usual_step > longest_step { fail Problem.too_sparse(usual_step) }
+  if usual_step > longest_step { fail Problem.too_sparse(usual_step, dropped) }
 
   levels = readings.map(reading => reading.level).sorted()
-  if levels[levels.size - 1] - levels[0] < least_range { fail Problem.too_flat }
+  if levels[levels.size - 1] - levels[0] < least_range { fail Problem.too_flat(dropped) }
 
   Record.of(readings) else panic("the readings were sorted, and repeats removed")
 }

@@ -155,17 +155,47 @@ test "a level that's held for 12 hours is dropped whole, wherever it is and howe
 
 test "a record that can't be separated is refused" {
   readings = plain_readings([])
-  expect parse("", :metres) fails Problem.too_few(0)
-  expect parse(lines_of(readings[..47]), :centimetres) fails Problem.too_few(47)
+  expect parse("", :metres) fails Problem.too_few(0, Dropped { stuck: 0 })
+  expect parse(lines_of(readings[..47]), :centimetres) fails Problem.too_few(47, Dropped {
+    stuck: 0,
+  })
+
   expect parse(lines_of(readings + [at(3, 7)]), :centimetres) fails Problem.conflict(180)
   expect parse(
     lines_of(readings.filter(it => it.minute % 180 == 0)),
     :centimetres,
-  ) fails Problem.too_sparse(180)
+  ) fails Problem.too_sparse(180, Dropped { stuck: 0 })
   expect parse(
     lines_of(readings.map(it => Reading { ..it, level: it.level / 50 })),
     :centimetres,
-  ) fails Problem.too_flat
+  ) fails Problem.too_flat(Dropped { stuck: 0 })
+}
+
+fn refusal(readings: [Reading]) -> Text? {
+  _ = parse(lines_of(readings), :centimetres) catch problem { return problem.explanation() }
+  none
+}
+
+test "a record is refused for what's left of it, with a count of what was dropped" {
+  (stuck, sea) = (List.filled_by(13, i => at(i - 13, -888)), plain_readings([]))
+  expect refusal(stuck + sea[..48]) is none
+  expect refusal(stuck + sea[..47])
+    == "The fit needs at least 48 readings, and this has 47. Dropped 13 stuck readings."
+  expect refusal(stuck)
+    == "The fit needs at least 48 readings, and this has 0. Dropped 13 stuck readings."
+  expect refusal([]) == "No readings were found. Each line should be like 2024-01-31 18:00, 112."
+  expect refusal(stuck + sea.map(it => Reading { ..it, level: it.level / 50 }))
+    == "These levels vary by less than 15 cm. Is the unit right? Dropped 13 stuck readings."
+  expect refusal(
+    List.filled_by(1000, i => at(i - 1000, 7)) + sea.filter(it => it.minute % 180 == 0)
+  )
+    == "Most readings are 3 h apart, so a high water could pass unseen. They have to be hourly or closer. Dropped 1,000 stuck readings."
+}
+
+test "a stuck gauge is judged in whole centimetres, and a repeated line counts once" {
+  jitter = List.filled_by(13, i => at(i - 13, 496 + i % 9))
+  parsed = parse(lines_of(jitter + plain_readings([]) + jitter), :millimetres)
+  expect parsed.dropped == Dropped { stuck: 13 } and parsed.record.readings.size == 480
 }
 
 test "whatever follows a date is read or refused, without a panic" (rest: Text, unit: Unit) {

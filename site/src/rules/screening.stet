@@ -1,5 +1,17 @@
 // Tells the readings of a failing gauge from those of the sea.
-import ./record { Reading }
+import ./clock { hour }
+import ./record { Reading, is_gap, is_in_order }
+
+// This is about one tide, in which a working gauge would have seen the sea rise and fall.
+const least_stuck_time = 12 * hour
+
+pub data Dropped { stuck: Int = 0 }
+
+// Adds to a message what was dropped, if anything was.
+pub fn Dropped.after(self, message: Str) -> Text {
+  if @stuck == 0 { return message }
+  "{message} Dropped {@stuck.with_noun("stuck reading")}."
+}
 
 // The readings from `first` to `last` have one level, and no gap.
 spec fn is_held(readings: [Reading], first: Int, last: Int) -> Bool {
@@ -18,4 +30,59 @@ pub spec fn is_stuck(readings: [Reading], at: Int) -> Bool {
 
 pub spec fn sound_readings(readings: [Reading]) -> [Reading] {
   range_list(0, readings.size).filter(i => not is_stuck(readings, i)).map(i => readings[i])
+}
+
+pub data Screened { readings: List<Reading>, dropped: Dropped }
+
+// Each reading is judged once, among all of the others, so dropping one never condemns another.
+pub fn screen(readings: [Reading]) -> Screened {
+  proved require is_in_order(readings)
+  claim result.readings == sound_readings(readings)
+  claim is_in_order(result.readings) and result.readings.all(it => readings.has(it))
+  claim result.dropped.stuck == range_list(0, readings.size).count(i => is_stuck(readings, i))
+
+  // No reading goes without being counted.
+  claim result.readings.size + result.dropped.stuck == readings.size
+
+  stuck = stuck_flags(readings)
+  var kept = List<Reading>(), dropped = Dropped {}
+  for at, reading in readings {
+    invariant kept == range_list(0, at).filter(i => not is_stuck(readings, i)).map(i => readings[i])
+    invariant is_in_order(kept) and kept.all(it => readings[..at].has(it))
+    invariant dropped.stuck == range_list(0, at).count(i => is_stuck(readings, i))
+    invariant kept.size + dropped.stuck == at
+
+    if stuck[at] { dropped.stuck += 1 } else { kept.push(reading) }
+  }
+
+  Screened { readings: kept, dropped }
+}
+
+fn stuck_flags(readings: [Reading]) -> List<Bool> {
+  proved require is_in_order(readings)
+  claim result.size == readings.size and every i, flag in result { flag == is_stuck(readings, i) }
+
+  var flags = List<Bool>()
+  for last in 0..readings.size {
+    // The flags reach to where the level that's now held began.
+    invariant flags.size <= last and not repeats(readings, flags.size)
+    invariant flags.size == last or is_held(readings, flags.size, last)
+    invariant every i, flag in flags { flag == is_stuck(readings, i) }
+
+    if repeats(readings, last + 1) { continue }
+
+    first = flags.size
+    is_long = readings[last].minute - readings[first].minute >= least_stuck_time
+    prove every i in first..=last { is_stuck(readings, i) == is_long }
+    flags.grow_by(last + 1 - first, is_long)
+  }
+
+  flags
+}
+
+// Whether the reading at this position has the level of the one before, with no gap between them.
+fn repeats(readings: [Reading], at: Int) -> Bool {
+  0 < at < readings.size
+    and readings[at].level == readings[at - 1].level
+    and not is_gap(readings[at - 1], readings[at])
 }

@@ -38,7 +38,7 @@ fn load_readings() {
     ""
   }
 
-  toasts.show("Loaded {count} readings{missing}.", kind: :success)
+  toasts.show(parsed.dropped.after("Loaded {count} readings{missing}."), kind: :success)
 }
 
 pub view LoadDialog(on.close) {
