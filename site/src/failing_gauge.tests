@@ -129,3 +129,15 @@ test "a level that's held for 12 hours is stuck, and one that's held for 11 isn'
 
   expect load(held_at(-99, feb(1, 0), feb(1, last))).is_visible(message)
 }
+
+// Both of this reading's neighbours are 87 cm.
+test "one reading that's over a metre from both of its neighbours is a gap, and not a storm" {
+  tab = load(held_at(each(500, 188, -14), feb(10, 12), feb(10, 12)))
+  expect surges(tab) == ["+120"] and tab.has_text(css("#record"), "· 1,439 readings · 1 gap")
+  expect tab.is_visible("Loaded 1,439 readings. Dropped 1 spike.")
+}
+
+test "a reading that's just a metre from its neighbours is kept" {
+  expect load(held_at(each(187, -13), feb(10, 12), feb(10, 12)))
+    .is_visible("Loaded 1,440 readings.")
+}
