@@ -153,6 +153,16 @@ test "a level that's held for 12 hours is dropped whole, wherever it is and howe
   expect loaded == if length < 720 { readings } else { before + after }
 }
 
+test "a wild reading is just like a missing one, unless it's at an end or beside a gap" {
+  (step, level) = (each(10, 90), each(-3000, -150, 150, 3000))
+  sea = List.filled_by(60, i => Reading { minute: i * step + i / 30 * (91 - step), level: i % 20 })
+  position = each(0..60)
+  (before, after) = (sea[..position], sea[position + 1..])
+  readings = before + [Reading { ..sea[position], level }] + after
+  loaded = parse(lines_of(readings.sorted_by(it => it.minute % 7)), :centimetres).record.readings
+  expect loaded == if position is 0 | 29 | 30 | 59 { readings } else { before + after }
+}
+
 test "a record that can't be separated is refused" {
   readings = plain_readings([])
   expect parse("", :metres) fails Problem.too_few(0, Dropped { stuck: 0 })

@@ -28,8 +28,20 @@ pub spec fn is_stuck(readings: [Reading], at: Int) -> Bool {
   }
 }
 
+pub spec fn is_spike(readings: [Reading], at: Int) -> Bool {
+  if not (0 < at < readings.size - 1) { return false }
+  (own, neighbours) = (readings[at], [readings[at - 1], readings[at + 1]])
+  neighbours.all(it => (it.minute - own.minute).abs() <= 90)
+    and (neighbours.all(it => own.level > it.level + 100)
+      or neighbours.all(it => own.level < it.level - 100))
+}
+
+pub spec fn is_sound(readings: [Reading], at: Int) -> Bool {
+  not is_stuck(readings, at) and not is_spike(readings, at)
+}
+
 pub spec fn sound_readings(readings: [Reading]) -> [Reading] {
-  range_list(0, readings.size).filter(i => not is_stuck(readings, i)).map(i => readings[i])
+  range_list(0, readings.size).filter(i => is_sound(readings, i)).map(i => readings[i])
 }
 
 pub data Screened { readings: List<Reading>, dropped: Dropped }
@@ -43,6 +55,14 @@ pub fn screen(readings: [Reading]) -> Screened {
 
   // No reading goes without being counted.
   claim result.readings.size + result.dropped.stuck == readings.size
+
+  // No storm loses its crest, however high, if the sea was seen to rise to it by a metre or less.
+  claim every i in 1..readings.size - 1 {
+    crest = readings[i]
+    if 0 < crest.level - readings[i - 1].level <= 100 and readings[i + 1].level < crest.level {
+      result.readings.has(crest)
+    }
+  }
 
   stuck = stuck_flags(readings)
   var kept = List<Reading>(), dropped = Dropped {}
