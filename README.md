@@ -15,7 +15,6 @@ Each of these can give a wrong ranking or lose work, and the brief doesn't settl
 
 - **Should the fit allow for a rising sea?** It has one mean level. If the sea rose 20 cm over the
   record, the oldest surges come out up to 10 cm too low and the newest as much too high.
-- **Should bad readings be screened out?** One spike can be ranked first.
 - **Should loading ask first, or keep earlier studies?** It replaces the one saved study, which only
   Undo brings back, and not after a reload.
 - **Should a record be refused if its main tide is left out of the fit?** That happens where a gauge
@@ -80,6 +79,14 @@ Each of these can give a wrong ranking or lose work, and the brief doesn't settl
   at all, which is all that a gap is. So is the fit itself: that it's the least squares one, and
   which periods it leaves out.
 
+**A stuck reading or a spike never feeds the fit or the ranking, and no other reading is dropped.**
+- Proved: once the lines are read and in order, the loaded record has exactly those readings that
+  are neither stuck nor spikes. Screening counts each dropped reading once, as the right kind. A
+  crest that's at most a metre above the reading before it is kept, however high it is.
+- Checked by the compiler: only loading text screens readings, so invented records and saved studies
+  keep all of theirs.
+- Only tested: the refusals of what's left, and that the messages give the counts.
+
 **A shifted storm is always labeled hypothetical, and never enters the rankings.**
 - Proved: each ranked surge and height comes from the record's own readings. A shifted level is the
   real remainder plus the tide at the new time, and a shift of zero gives just what was observed.
@@ -124,9 +131,15 @@ record whose figures were worked out by hand (site/src/pier.tests).
   apart than that is refused, as is one with fewer than 48 readings outside its marks. A
   storm is flagged "gap" if its mark reaches one, or either end of the record.
 - **A code for a missing reading** is a row of nines, or 32767 or 32768, that's at least 999 cm from
-  zero, or -999 in any unit. So -99 in centimetres and 999 in millimetres are taken as real levels.
+  zero, or -999 in any unit. So -99 in centimetres and 999 in millimetres are taken as real levels,
+  unless they're stuck or spikes.
 - **A stuck gauge** gives a run of readings with one level and no gap, and with 12 hours or more
   from its first to its last. Loading drops the whole run.
+- **A spike** is a reading that's more than 100 cm above both of its neighbours, or below both, with
+  no gap between it and either. Loading drops it. The first and last readings are never spikes.
+- **Both are judged once,** in time order and in whole centimetres, before any reading is dropped. A
+  dropped reading is then just like a missing one. A record is refused as too short, too sparse or
+  too flat by what's left. That refusal, or the message after loading, counts what was dropped.
 - **The levels** have to be in one column, with no other figures on their lines. Thousands
   separators are refused, since 2.950 could mean two things.
 - **A period** that the readings can't tell from the mean or an earlier period is left out. So is

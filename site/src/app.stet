@@ -2,6 +2,7 @@ import site
 import widgets/shortcuts { Command }
 import widgets/toasts
 import widgets/tooltips
+import ./rules/screening
 import ./rules/study { Study }
 import ./state/desk
 import ./state/pointer
@@ -21,6 +22,9 @@ const config = site.Config { base: "./", wasm: ["site/src/rules/tide"] }
 claim never uses desk.load except [load_dialog.load_readings, desk.invent_another]
 claim never uses Study.begin except [desk.load, desk.restored]
 claim never uses Study.restore except [desk.restored, desk.return_to]
+
+// Invented records and saved studies keep all of their readings.
+claim never uses screening.screen except [load_dialog.load_readings]
 
 type Shortcut = undo | redo | abandon
 

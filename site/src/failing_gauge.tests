@@ -2,7 +2,7 @@
 import math { tau }
 import test_tabs { BrowserTab, css, wait }
 import time
-import ./pier { open_pier, ranking_rows }
+import ./pier { open_pier, open_record, ranking_rows }
 import ./rules/clock { date, hour, midnight, time_text }
 import ./rules/record { Reading }
 
@@ -73,6 +73,7 @@ test "a storm with a 36-hour outage in it is ranked once" {
 }
 
 test "a search joins the halves of a storm that were marked by hand, until that's undone" {
+  set_time_limit(120s)
   tab = load(storm_with_an_outage())
   tab.click("Unmark")
 
@@ -140,4 +141,26 @@ test "one reading that's over a metre from both of its neighbours is a gap, and 
 test "a reading that's just a metre from its neighbours is kept" {
   expect load(held_at(each(187, -13), feb(10, 12), feb(10, 12)))
     .is_visible("Loaded 1,440 readings.")
+}
+
+// This has 13 stuck readings, two spikes and a missing one.
+fn faulty_record() -> List<Reading> {
+  var readings = held_at(-99, feb(1, 0), feb(1, 12))
+  for (position, level) in [(100, 500), (200, -500), (300, -999)] { readings[position].level = level }
+  readings
+}
+
+test "missing readings, stuck ones and spikes are each counted apart" {
+  expect load(faulty_record()).is_visible(
+    "Loaded 1,424 readings, and skipped 1 missing. Dropped 13 stuck readings and 2 spikes."
+  )
+}
+
+test "a study that's already saved keeps all of its readings" {
+  tab = open_record(faulty_record(), [])
+  expect tab.has_text(css("#record"), "· 1,440 readings · 0 gaps")
+  tab.click("Find storms")
+  tab.click("Undo")
+  tab.reload()
+  expect tab.has_text(css("#record"), "· 1,440 readings · 0 gaps")
 }

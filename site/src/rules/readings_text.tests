@@ -165,20 +165,21 @@ test "a wild reading is just like a missing one, unless it's at an end or beside
 
 test "a record that can't be separated is refused" {
   readings = plain_readings([])
-  expect parse("", :metres) fails Problem.too_few(0, Dropped { stuck: 0 })
+  expect parse("", :metres) fails Problem.too_few(0, Dropped { stuck: 0, spikes: 0 })
   expect parse(lines_of(readings[..47]), :centimetres) fails Problem.too_few(47, Dropped {
     stuck: 0,
+    spikes: 0,
   })
 
   expect parse(lines_of(readings + [at(3, 7)]), :centimetres) fails Problem.conflict(180)
   expect parse(
     lines_of(readings.filter(it => it.minute % 180 == 0)),
     :centimetres,
-  ) fails Problem.too_sparse(180, Dropped { stuck: 0 })
+  ) fails Problem.too_sparse(180, Dropped { stuck: 0, spikes: 0 })
   expect parse(
     lines_of(readings.map(it => Reading { ..it, level: it.level / 50 })),
     :centimetres,
-  ) fails Problem.too_flat(Dropped { stuck: 0 })
+  ) fails Problem.too_flat(Dropped { stuck: 0, spikes: 0 })
 }
 
 fn refusal(readings: [Reading]) -> Text? {
@@ -191,6 +192,8 @@ test "a record is refused for what's left of it, with a count of what was droppe
   expect refusal(stuck + sea[..48]) is none
   expect refusal(stuck + sea[..47])
     == "The fit needs at least 48 readings, and this has 47. Dropped 13 stuck readings."
+  expect refusal(sea[..20] + [at(20, 500)] + sea[21..48])
+    == "The fit needs at least 48 readings, and this has 47. Dropped 1 spike."
   expect refusal(stuck)
     == "The fit needs at least 48 readings, and this has 0. Dropped 13 stuck readings."
   expect refusal([]) == "No readings were found. Each line should be like 2024-01-31 18:00, 112."

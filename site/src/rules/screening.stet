@@ -5,12 +5,18 @@ import ./record { Reading, is_gap, is_in_order }
 // This is about one tide, in which a working gauge would have seen the sea rise and fall.
 const least_stuck_time = 12 * hour
 
-pub data Dropped { stuck: Int = 0 }
+// The sea doesn't jump by more centimetres than this, and come straight back.
+const largest_jump = 100
+
+pub data Dropped { stuck: Int = 0, spikes: Int = 0 }
 
 // Adds to a message what was dropped, if anything was.
 pub fn Dropped.after(self, message: Str) -> Text {
-  if @stuck == 0 { return message }
-  "{message} Dropped {@stuck.with_noun("stuck reading")}."
+  var counts = List<Text>()
+  if @stuck > 0 { counts.push(@stuck.with_noun("stuck reading")) }
+  if @spikes > 0 { counts.push(@spikes.with_noun("spike")) }
+  if counts.is_empty() { return message }
+  "{message} Dropped {counts.join(" and ")}."
 }
 
 // The readings from `first` to `last` have one level, and no gap.
@@ -52,9 +58,10 @@ pub fn screen(readings: [Reading]) -> Screened {
   claim result.readings == sound_readings(readings)
   claim is_in_order(result.readings) and result.readings.all(it => readings.has(it))
   claim result.dropped.stuck == range_list(0, readings.size).count(i => is_stuck(readings, i))
+  claim result.dropped.spikes == range_list(0, readings.size).count(i => is_spike(readings, i))
 
-  // No reading goes without being counted.
-  claim result.readings.size + result.dropped.stuck == readings.size
+  // Each reading that goes is counted just once.
+  claim result.readings.size + result.dropped.stuck + result.dropped.spikes == readings.size
 
   // No storm loses its crest, however high, if the sea was seen to rise to it by a metre or less.
   claim every i in 1..readings.size - 1 {
@@ -67,12 +74,19 @@ pub fn screen(readings: [Reading]) -> Screened {
   stuck = stuck_flags(readings)
   var kept = List<Reading>(), dropped = Dropped {}
   for at, reading in readings {
-    invariant kept == range_list(0, at).filter(i => not is_stuck(readings, i)).map(i => readings[i])
+    invariant kept == range_list(0, at).filter(i => is_sound(readings, i)).map(i => readings[i])
     invariant is_in_order(kept) and kept.all(it => readings[..at].has(it))
     invariant dropped.stuck == range_list(0, at).count(i => is_stuck(readings, i))
-    invariant kept.size + dropped.stuck == at
+    invariant dropped.spikes == range_list(0, at).count(i => is_spike(readings, i))
+    invariant kept.size + dropped.stuck + dropped.spikes == at
 
-    if stuck[at] { dropped.stuck += 1 } else { kept.push(reading) }
+    if stuck[at] {
+      dropped.stuck += 1
+    } else if jumps_and_returns(readings, at) {
+      dropped.spikes += 1
+    } else {
+      kept.push(reading)
+    }
   }
 
   Screened { readings: kept, dropped }
@@ -105,4 +119,15 @@ fn repeats(readings: [Reading], at: Int) -> Bool {
   0 < at < readings.size
     and readings[at].level == readings[at - 1].level
     and not is_gap(readings[at - 1], readings[at])
+}
+
+fn jumps_and_returns(readings: [Reading], at: Int) -> Bool {
+  proved require is_in_order(readings)
+  claim result == is_spike(readings, at)
+
+  if at <= 0 or at >= readings.size - 1 { return false }
+  (before, own, after) = (readings[at - 1], readings[at], readings[at + 1])
+  if is_gap(before, own) or is_gap(own, after) { return false }
+  own.level - max(before.level, after.level) > largest_jump
+    or min(before.level, after.level) - own.level > largest_jump
 }

@@ -9,7 +9,7 @@ with test_tabs
 // metres, as a Dutch spreadsheet would write it.
 fn harbour_text() -> Text {
   var text = "Datum;Tijd;Waterstand\n31-12-1979;23:00;-999\n"
-  for reading in plain_readings([Weather { from: 60, extra: [150] }]) {
+  for reading in plain_readings([Weather { from: 59, extra: [75, 150, 75] }]) {
     metres = (F64(reading.level) / 100.0).to_fixed(2).replace(".", ",")
     text.add("{date(reading.minute).day}-1-1980;{time_text(reading.minute)};{metres}\n")
   }
