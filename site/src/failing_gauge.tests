@@ -146,7 +146,10 @@ test "a reading that's just a metre from its neighbours is kept" {
 // This has 13 stuck readings, two spikes and a missing one.
 fn faulty_record() -> List<Reading> {
   var readings = held_at(-99, feb(1, 0), feb(1, 12))
-  for (position, level) in [(100, 500), (200, -500), (300, -999)] { readings[position].level = level }
+  for (position, level) in [(100, 500), (200, -500), (300, -999)] {
+    readings[position].level = level
+  }
+
   readings
 }
 
@@ -163,4 +166,23 @@ test "a study that's already saved keeps all of its readings" {
   tab.click("Undo")
   tab.reload()
   expect tab.has_text(css("#record"), "· 1,440 readings · 0 gaps")
+}
+
+fn dry_under(lowest: Int) -> List<Reading> {
+  storm_record(period: 12.4206012).filter(it => it.level >= lowest)
+}
+
+test "a gauge that runs dry loses M2, and the ranking says so, after a reload too" {
+  warning = "M2, the first period in the list, is left out of the fit, so the surges and what-ifs can’t be trusted."
+  tab = load(dry_under(-40))
+  expect tab.is_visible("Loaded 921 readings.")
+  expect tab.texts(css(".ranking .alert")) == [warning]
+  tab.reload()
+  expect tab.texts(css(".ranking .alert")) == [warning]
+}
+
+test "a gauge that's dry for less of each tide keeps M2, and gets no warning" {
+  tab = load(dry_under(-60))
+  expect tab.is_visible("Loaded 1,025 readings.")
+  expect tab.count(css(".ranking .alert")) == 0 and surges(tab) == ["+120 gap"]
 }
