@@ -1,5 +1,5 @@
 import test_tabs { BrowserTab, css }
-import ../pier { open_pier, pier_ranking, ranking_rows, rows_in }
+import ../pier { open_pier, open_record, pier_ranking, pier_readings, ranking_rows, rows_in }
 
 with test_tabs
 
@@ -41,6 +41,37 @@ test "with no tide to pair with, no storm has a place" {
   expect tab.has_text(css("#fit-summary"), "typically 71 cm")
   tab.click("Undo")
   expect ranking_rows(tab) == pier_ranking
+}
+
+// The periods that the ranking warns of.
+fn warned_of(tab: BrowserTab) -> List<Text> {
+  tab.texts(css(".ranking .alert")).map(warning => "{warning.cut(',').0}")
+}
+
+// Twenty days can't tell SA from the mean, or the later of T2 and K2 from the earlier.
+test "in any list, the ranking warns just if the first period is left out, and only for that long" {
+  var rest: List<Text> = ["T2 12.0164", "K2 11.9672", "SA 8766"], list = List<Text>()
+  for _ in 0..each(1..=3) { list.push(rest.remove(each(0..rest.size))) }
+  expected: List<Text> = if list[0] == "SA 8766" { ["SA"] } else { [] }
+
+  tab = open_pier()
+  fit_with(tab, list.join("\n"))
+  expect warned_of(tab) == expected
+  tab.click("Undo")
+  expect warned_of(tab).is_empty()
+  tab.click("Redo")
+  tab.click("Unmark all")
+  expect warned_of(tab) == expected
+}
+
+test "the warning comes and goes with marks that leave too little to fit the first period to" {
+  tab = open_record(pier_readings(), [(60, 480)])
+  fit_with(tab, "MF 327.86\nS2 12")
+  expect warned_of(tab) == ["MF"]
+  tab.click("Unmark all")
+  expect warned_of(tab).is_empty()
+  tab.click("Undo")
+  expect warned_of(tab) == ["MF"]
 }
 
 test "a list with a mistake, or one that's canceled, changes nothing" {
