@@ -17,8 +17,6 @@ Each of these can give a wrong ranking or lose work, and the brief doesn't settl
   record, the oldest surges come out up to 10 cm too low and the newest as much too high.
 - **Should loading ask first, or keep earlier studies?** It replaces the one saved study, which only
   Undo brings back, and not after a reload.
-- **Should a record be refused if its main tide is left out of the fit?** That happens where a gauge
-  is dry for nearly half of each tide, and only the table of periods shows it.
 - **Should storms be ranked where readings are 3 hours apart,** as in the early years of a long
   record? Those are all gaps, so their storms are listed without a place.
 
@@ -76,8 +74,8 @@ Each of these can give a wrong ranking or lose work, and the brief doesn't settl
 - Proved: once the lines are read, putting them in order loses no reading and makes none up, and no
   level is over 30 metres from zero.
 - Only tested: reading each line, including that a blank or a code such as -999 becomes no reading
-  at all, which is all that a gap is. So is the fit itself: that it's the least squares one, and
-  which periods it leaves out.
+  at all, which is all that a gap is. So is the fit itself: that it's the least squares one, which
+  periods it leaves out, and the warning when that includes the first.
 
 **A stuck reading or a spike never feeds the fit or the ranking, and no other reading is dropped.**
 - Proved: once the lines are read and in order, the loaded record has exactly those readings that
@@ -143,7 +141,9 @@ record whose figures were worked out by hand (site/src/pier.tests).
 - **The levels** have to be in one column, with no other figures on their lines. Thousands
   separators are refused, since 2.950 could mean two things.
 - **A period** that the readings can't tell from the mean or an earlier period is left out. So is
-  one that would leave an earlier period nearly the same as a mix of the rest.
+  one that would leave an earlier period nearly the same as a mix of the rest. For as long as the
+  first period in the list is left out, a warning with the ranking names it, and says that the
+  surges and what-ifs can't be trusted.
 - **Times** with an offset are turned into UTC, though the page doesn't label them so. Others are
   taken as they're written, so they mustn't be in summer time.
 - The fit has no trend for a rising sea and no nodal correction. A what-if ignores the effect of

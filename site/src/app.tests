@@ -101,6 +101,14 @@ test "the pages of a long ranking can be turned on a laptop" {
 test "no control covers another, at any size of window or of ranking" {
   set_time_limit(120s)
   tab = open_stormy_years(each(3, 30, 200))
+  has_warning = each(false, true)
+  if has_warning {
+    tab.click("Edit periods")
+    tab.type("List of periods", "Nodal 163161\nS2 12")
+    tab.click("Fit the tide")
+    expect tab.count(css(".ranking .alert")) == 1
+  }
+
   for is_chosen in [true, false] {
     if not is_chosen { tab.click("Unmark") }
     for (width, height) in [(390, 700), (800, 600), (1100, 500), (1366, 650), (1920, 1080)] {

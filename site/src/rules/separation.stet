@@ -89,6 +89,12 @@ pub fn Separation.pair_of(self, crest: Reading) -> Pair? {
   if pair.observed == crest { pair } else { none }
 }
 
+// The first period in the list, if the fit left it out.
+pub fn Separation.lost_main_period(self) -> Period? {
+  main = try @periods.first()
+  if @tide.waves.any(wave => wave.period == main) { none } else { main }
+}
+
 // How far the reading at this position is above the tide.
 pub fn Separation.remainder(self, position: Int) -> Int {
   claim if 0 <= position < @record.readings.size {

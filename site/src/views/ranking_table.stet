@@ -76,6 +76,11 @@ pub view RankingCard() {
         <Icon name={icons.download}/>"CSV"
       </button>
     </header>
+    if desk.open.sea.lost_main_period() is some(period) {
+      <p class="alert warning" role="alert">
+        "{period.name}, the first period in the list, is left out of the fit, so the surges and what-ifs can’t be trusted."
+      </p>
+    }
     <p class="muted">
       "Surge is the observed high water less the predicted one, on a storm’s worst tide. Beside it are the highest water, with its own place, and the peak remainder. All are in cm."
     </p>

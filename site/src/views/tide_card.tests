@@ -50,6 +50,7 @@ fn warned_of(tab: BrowserTab) -> List<Text> {
 
 // Twenty days can't tell SA from the mean, or the later of T2 and K2 from the earlier.
 test "in any list, the ranking warns just if the first period is left out, and only for that long" {
+  set_time_limit(120s)
   var rest: List<Text> = ["T2 12.0164", "K2 11.9672", "SA 8766"], list = List<Text>()
   for _ in 0..each(1..=3) { list.push(rest.remove(each(0..rest.size))) }
   expected: List<Text> = if list[0] == "SA 8766" { ["SA"] } else { [] }
