@@ -15,8 +15,6 @@ Each of these can give a wrong ranking or lose work, and the brief doesn't settl
 
 - **Should the fit allow for a rising sea?** It has one mean level. If the sea rose 20 cm over the
   record, the oldest surges come out up to 10 cm too low and the newest as much too high.
-- **Should loading ask first, or keep earlier studies?** It replaces the one saved study, which only
-  Undo brings back, and not after a reload.
 - **Should storms be ranked where readings are 3 hours apart,** as in the early years of a long
   record? Those are all gaps, so their storms are listed without a place.
 
@@ -24,7 +22,8 @@ Each of these can give a wrong ranking or lose work, and the brief doesn't settl
 
 - It opens on an invented record. **Load readings** takes your own, pasted or in a file, with a
   date, a time and a level on each line, or invents another. The list of periods is kept, and the
-  storms are marked as it loads.
+  storms are marked as it loads. It replaces the open study, as its dialog says, and no earlier
+  study is kept.
 - Choose a storm in the ranking or on the strip above the chart. Drag the chart to move it, and
   pinch or hold Ctrl with the wheel to zoom. The arrow keys, + and - work too, and Shift with an
   arrow steps through the readings.

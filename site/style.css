@@ -149,6 +149,7 @@ dialog {
 }
 
 .load {
+  #load-notice { overflow-wrap: anywhere }
   .drop-zone { display: grid; justify-items: start; gap: 0.5rem }
   .chosen-file { display: flex; gap: 1rem; margin: 0; overflow-wrap: anywhere }
   .row > label { flex: 1 1 10rem }

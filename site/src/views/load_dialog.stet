@@ -74,8 +74,18 @@ pub view LoadDialog(on.close) {
     on.close()
   }
 
-  <dialog.Dialog class="load" aria-labelledby="load-title" on.close={on.close()}>
+  <dialog.Dialog
+    class="load"
+    aria-labelledby="load-title"
+    aria-describedby="load-notice"
+    on.close={on.close()}
+  >
     <h2 id="load-title">"Load sea levels"</h2>
+    <p id="load-notice">
+      "Loading or inventing a record replaces the open study, "
+      <strong>{desk.source.title()}</strong>
+      ". Undo brings it back only until the page is reloaded."
+    </p>
     <form on.submit={submit()} on.input={@problem = none}>
       <uploads.DropZone on.files={choose(value)}>
         <ReadingsField/>

@@ -72,6 +72,28 @@ test "closing the dialog loads nothing, and keeps what was pasted" {
   expect tab.value("Readings") == "half a paste"
 }
 
+test "the dialog names the study that loading would replace, and Cancel changes nothing" {
+  tab = open_pier()
+  tab.click("Load readings")
+  expect tab.has_text(css("#load-notice"), "the open study, Pier.")
+  tab.paste("Readings", harbour_text())
+  tab.type("Unit", "Metres")
+  tab.type("Name", "Vlissingen")
+  tab.click("Separate")
+  wait(1s)
+  tab.reload()
+
+  saved = tab.stored(:local, "study")
+  tab.click("Load readings")
+  expect tab.texts(css("#load-notice")) == [
+    "Loading or inventing a record replaces the open study, Vlissingen. Undo brings it back only until the page is reloaded.",
+  ]
+
+  tab.click("Cancel")
+  expect tab.stored(:local, "study") == saved and tab.is_disabled("Undo")
+  expect ranking_rows(tab) == harbour_ranking and tab.count(role(:dialog)) == 0
+}
+
 test "each invented record is a new one" {
   set_time_limit(120s)
   tab = open_pier()
