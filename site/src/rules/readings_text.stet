@@ -42,8 +42,13 @@ pub fn Problem.explanation(self) -> Text {
     :conflict(minute) => "There are two different levels for {moment_text(minute)}. Use a clock that has no summer time."
     :too_few(0, dropped) if dropped == Dropped {} =>
       "No readings were found. Each line should be like 2024-01-31 18:00, 112."
-    :too_few(count, dropped) =>
-      dropped.after("The fit needs at least {least_calm_readings} readings, and this has {count}.")
+    :too_few(count, dropped) => {
+      // A small tide in metres looks stuck if it's read as centimetres.
+      hint = if dropped.stuck > count { " Is the unit right?" } else { "" }
+      dropped.after(
+        "The fit needs at least {least_calm_readings} readings, and this has {count}.{hint}"
+      )
+    }
     :too_sparse(step, dropped) => dropped.after(
       "Most readings are {length_text(step)} apart, so a high water could pass unseen. They have to be hourly or closer."
     )

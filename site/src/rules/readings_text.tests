@@ -195,7 +195,7 @@ test "a record is refused for what's left of it, with a count of what was droppe
   expect refusal(sea[..20] + [at(20, 500)] + sea[21..48])
     == "The fit needs at least 48 readings, and this has 47. Dropped 1 spike."
   expect refusal(stuck)
-    == "The fit needs at least 48 readings, and this has 0. Dropped 13 stuck readings."
+    == "The fit needs at least 48 readings, and this has 0. Is the unit right? Dropped 13 stuck readings."
   expect refusal([]) == "No readings were found. Each line should be like 2024-01-31 18:00, 112."
   expect refusal(stuck + sea.map(it => Reading { ..it, level: it.level / 50 }))
     == "These levels vary by less than 15 cm. Is the unit right? Dropped 13 stuck readings."
