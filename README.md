@@ -9,14 +9,26 @@ server. It's written in Stet, whose pages are experimental and have been tried m
     stet prove          # proves the claims
     stet release        # writes the site to site/dist
 
-## Questions for the owner
+## Limits
 
-Each of these can give a wrong ranking or lose work, and the brief doesn't settle it.
+No rule can always tell a broken gauge from the sea, or one storm from two.
 
-- **Should the fit allow for a rising sea?** It has one mean level. If the sea rose 20 cm over the
-  record, the oldest surges come out up to 10 cm too low and the newest as much too high.
-- **Should storms be ranked where readings are 3 hours apart,** as in the early years of a long
-  record? Those are all gaps, so their storms are listed without a place.
+- **Some bad readings pass for the sea,** and can feed the fit or be ranked: two wild ones in a row,
+  one that's beside a gap or at an end of the record, or one within 100 cm of a neighbour. So does a
+  stuck gauge, if it flickers, jumps or pauses more often than every 12 hours.
+- **Some real readings are dropped:** still water that holds one centimetre for 12 hours, a true
+  jump of over a metre and back, and a good reading between two spikes on the same side of it.
+- **One storm is ranked twice** if the gauge was out in it for over 72 hours, and can be if a reading
+  beside the outage is under half the threshold. Mark it as one by hand.
+- **Two storms are ranked as one** if an outage of up to 72 hours hides all of the calm between them.
+  They can be marked apart by hand, but **Find storms** joins them again.
+- **The fit has one mean level.** If the sea rose 20 cm over the record, the oldest surges come out
+  up to 10 cm too low and the newest as much too high.
+- **A gauge that's dry for much of each tide can lose the main period.** The ranking only warns of
+  the first in the list, so keep the main tide first. The download has no such warning.
+- **Storms have no place where readings are 3 hours apart,** since those are all gaps.
+- **Only one study is kept.** Undo brings back one that loading replaced, but not after a reload.
+- **A saved study opens as it was saved.** To drop its stuck readings and spikes, load its text again.
 
 ## Using it
 
