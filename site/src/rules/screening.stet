@@ -75,7 +75,6 @@ pub fn screen(readings: [Reading]) -> Screened {
   var kept = List<Reading>(), dropped = Dropped {}
   for at, reading in readings {
     invariant kept == range_list(0, at).filter(i => is_sound(readings, i)).map(i => readings[i])
-    invariant is_in_order(kept) and kept.all(it => readings[..at].has(it))
     invariant dropped.stuck == range_list(0, at).count(i => is_stuck(readings, i))
     invariant dropped.spikes == range_list(0, at).count(i => is_spike(readings, i))
     invariant kept.size + dropped.stuck + dropped.spikes == at
@@ -101,13 +100,14 @@ fn stuck_flags(readings: [Reading]) -> List<Bool> {
     // The flags reach to where the level that's now held began.
     invariant flags.size <= last and not repeats(readings, flags.size)
     invariant flags.size == last or is_held(readings, flags.size, last)
+
+    // A run is only judged once it has ended, so the flags so far are final.
     invariant every i, flag in flags { flag == is_stuck(readings, i) }
 
     if repeats(readings, last + 1) { continue }
 
     first = flags.size
     is_long = readings[last].minute - readings[first].minute >= least_stuck_time
-    prove every i in first..=last { is_stuck(readings, i) == is_long }
     flags.grow_by(last + 1 - first, is_long)
   }
 

@@ -54,17 +54,7 @@ proof fn marking_a_storm_leaves_less_to_do(marks: Marks, sea: Separation, thresh
 
   less_calm(readings, marks.spans, sea.marks.spans)
   fewer_partings(range_list(0, readings.size), readings, marks.spans, sea.marks.spans)
-  prove every first in 0..readings.size {
-    every last in first..readings.size {
-      if share_a_mark(readings[first], readings[last], marks.spans) {
-        share_a_mark(readings[first], readings[last], sea.marks.spans)
-          or is_calm(readings[first], sea.marks.spans)
-          or joins_neighbours(readings, marks.spans, sea.marks.spans)
-      }
-    }
-  } by {
-    a_join_is_between_neighbours(sea, marks, first, last)
-  }
+  a_join_is_between_neighbours(sea, marks, readings.size)
 }
 
 spec fn joins_neighbours(readings: [Reading], later: [Span], earlier: [Span]) -> Bool {
@@ -73,20 +63,22 @@ spec fn joins_neighbours(readings: [Reading], later: [Span], earlier: [Span]) ->
   }
 }
 
-proof fn a_join_is_between_neighbours(sea: Separation, marks: Marks, first: Int, last: Int) {
+// If two marked readings before `end` have come to share a mark, so have two that are side by side.
+proof fn a_join_is_between_neighbours(sea: Separation, marks: Marks, end: Int) {
   readings = sea.record.readings
 
-  require 0 <= first <= last < readings.size
+  require 0 <= end <= readings.size
 
-  claim if share_a_mark(readings[first], readings[last], marks.spans) {
-    share_a_mark(readings[first], readings[last], sea.marks.spans)
-      or is_calm(readings[first], sea.marks.spans)
-      or joins_neighbours(readings, marks.spans, sea.marks.spans)
+  claim joins_neighbours(readings, marks.spans, sea.marks.spans) or every last in 0..end {
+    every first in 0..=last {
+      if share_a_mark(readings[first], readings[last], marks.spans) {
+        share_a_mark(readings[first], readings[last], sea.marks.spans)
+          or is_calm(readings[first], sea.marks.spans)
+      }
+    }
   }
 
-  decreases last - first
-
-  if first < last { a_join_is_between_neighbours(sea, marks, first, last - 1) }
+  if end > 0 { a_join_is_between_neighbours(sea, marks, end - 1) }
 }
 
 // The reading shares no mark with the one before it.
