@@ -18,6 +18,9 @@ No rule can always tell a broken gauge from the sea, or one storm from two.
   stuck gauge, if it flickers, jumps or pauses more often than every 12 hours.
 - **Some real readings are dropped:** still water that holds one centimetre for 12 hours, a true
   jump of over a metre and back, and a good reading between two spikes on the same side of it.
+- **A dropped reading can leave a gap,** and a crest within an hour of a gap gets no surge.
+- **A level over 30 metres from zero refuses the whole text,** even if it's stuck or a spike, unless
+  it's a code for a missing reading.
 - **One storm is ranked twice** if the gauge was out in it for over 72 hours, and can be if a reading
   beside the outage is under half the threshold. Mark it as one by hand.
 - **Two storms are ranked as one** if an outage of up to 72 hours hides all of the calm between them.
@@ -88,10 +91,11 @@ No rule can always tell a broken gauge from the sea, or one storm from two.
   at all, which is all that a gap is. So is the fit itself: that it's the least squares one, which
   periods it leaves out, and the warning when that includes the first.
 
-**A stuck reading or a spike never feeds the fit or the ranking, and no other reading is dropped.**
+**A stuck reading or a spike never feeds the fit or the ranking, and those rules drop no other.**
 - Proved: once the lines are read and in order, the loaded record has exactly those readings that
   are neither stuck nor spikes. Screening counts each dropped reading once, as the right kind. A
-  crest that's at most a metre above the reading before it is kept, however high it is.
+  reading that tops both of its neighbours is kept, however high it is, if it's at most a metre
+  above the one before.
 - Checked by the compiler: only loading text screens readings, so invented records and saved studies
   keep all of theirs.
 - Only tested: the refusals of what's left, and that the messages give the counts.
