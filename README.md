@@ -25,8 +25,12 @@ No rule can always tell a broken gauge from the sea, or one storm from two.
   beside the outage is under half the threshold. Mark it as one by hand.
 - **Two storms are ranked as one** if an outage of up to 72 hours hides all of the calm between them.
   They can be marked apart by hand, but **Find storms** joins them again.
-- **The fit has one mean level.** If the sea rose 20 cm over the record, the oldest surges come out
-  up to 10 cm too low and the newest as much too high.
+- **One tide has one mean level.** If the sea rose 20 cm over the record, the oldest surges come out
+  up to 10 cm too low and the newest as much too high. **Year by year** mends that.
+- **Year by year, the tide may step on 1 July** at 00:00. The remainder steps with it, and so does a
+  storm that's slid across that moment. A high water near it can pair with one on the other side.
+- **A borrowed tide has another year's mean,** so the surges on it are off by the difference. If
+  that's as large as the threshold, the search takes calm water for a storm.
 - **A gauge that's dry for much of each tide can lose the main period.** The ranking only warns of
   the first in the list, so keep the main tide first. The download has no such warning.
 - **Storms have no place where readings are 3 hours apart,** since those are all gaps.
@@ -45,8 +49,34 @@ No rule can always tell a broken gauge from the sea, or one storm from two.
 - Move the slider, or drag the storm's remainder, to try another timing. **Worst timing** finds the
   highest water within one tide, or within a week either way.
 - **Mark a storm**, **Unmark** and **Find storms** change what's ranked, and the tide is fitted
-  again. **Edit periods** changes the list that it's fitted from.
+  again. **Edit periods** changes the list that it's fitted from. **One tide** and **Year by year**
+  choose how it's fitted, and keep the marks.
 - These changes are saved in the browser, and can be undone until the page is reloaded.
+
+## Year by year
+
+- **The choice** is saved with the study. Loaded readings start year by year if they have five or
+  more full years before anything is marked. Other records, invented ones and studies that were
+  saved before there was a choice start with one tide.
+- **A year** runs from 1 July 00:00, and is written like 1952/53. It's full if at least 300 of its
+  days each have 8 or more readings outside the marks, so a change of marks can change which are.
+- **Each full year has its own fit,** mean included, from its own readings outside the marks and
+  from nothing else. Any other year, even beyond the record, borrows the tide of the nearest full
+  year, the earlier on a tie. With no full year the one tide is used, and the page says why.
+- **Each moment has the tide of its own year,** in the chart, the pairs, the search and the what-if.
+  A storm across 1 July is still one storm.
+- **A storm's year** is that of the date that it's listed by. Its card names the year whose tide it
+  has, and that tide's mean. If it's borrowed, the card says so and the ranking flags it. The
+  download ends with `tide_year`, as 1952 for 1952/53 and empty with one tide, and `mean_cm`.
+- **The sea's rise** is a chart of each full year's mean. With five or more, it gives their least
+  squares slope in millimetres a year, from the means before they're rounded.
+- **The table of periods** shows the tide that the chosen storm has, or else the latest full year's.
+  The warning about the first period names each full year whose fit leaves it out.
+- **At the sea level of** the latest full year is a switch in the what-if. It adds that year's mean
+  less the mean on the storm's card, both in whole centimetres, to all of the storm's levels, at any
+  shift. The height is then always labeled hypothetical, with that year, and never changes the
+  ranking or the download. The switch isn't saved. Reset, choosing another storm or going back to
+  one tide turns it off.
 
 ## The rules, and how they're checked
 
@@ -161,8 +191,9 @@ record whose figures were worked out by hand (site/src/pier.tests).
   surges and what-ifs can't be trusted.
 - **Times** with an offset are turned into UTC, though the page doesn't label them so. Others are
   taken as they're written, so they mustn't be in summer time.
-- The fit has no trend for a rising sea and no nodal correction. A what-if ignores the effect of
-  the tide on the surge, and is offered for marks of up to 10 days.
+- No fit has a trend for a rising sea or a nodal correction, but year by year the tide follows both
+  in steps. A what-if ignores the effect of the tide on the surge, and is offered for marks of up to
+  10 days.
 
 The page is busy while it fits. On a slow test machine a change of marks took 0.3 seconds with
 100,000 readings. With 620,000 it took 1.4, and loading them took 5.
