@@ -1,4 +1,4 @@
-import ./clock { Minute, hour }
+import ./clock { Minute, hour, midnight }
 
 fn minute_of(year: Int, month: Int, day_of_month: Int) -> Int {
   midnight(time.Date { year, month, day: day_of_month })
