@@ -1,8 +1,10 @@
+import math { tau }
 import ./clock { Span, hour }
 import ./marks { Marks }
 import ./periods { Period }
 import ./record { Reading, Record }
 import ./separation { Separation }
+import ./timestamp
 
 pub fn at(hours: Int, level: Int) -> Reading { Reading { minute: hours * hour, level } }
 
@@ -52,4 +54,41 @@ pub fn plain_sea(weather: [Weather], marks: [Span]) -> Separation {
     [Period { name: "S2", hours: 12.0 }],
     marked(marks),
   )
+}
+
+// A time such as "2013-01-20 03:00".
+pub fn minute_at(text: Str) -> Int { (timestamp.read(text) else panic("that isn't a time")).0 }
+
+// Changes the levels at both of these times, and all between.
+pub fn raised(readings: [Reading], centimetres: Int, from: Str, to: Str) -> List<Reading> {
+  span = Span { from: minute_at(from), to: minute_at(to) + 1 }
+  readings.map(it => if span.has(it.minute) { Reading { ..it, level: it.level + centimetres } } else { it })
+}
+
+pub fn without(readings: [Reading], from: Str, to: Str) -> List<Reading> {
+  span = Span { from: minute_at(from), to: minute_at(to) + 1 }
+  readings.filter(it => not span.has(it.minute))
+}
+
+// Each hour from July 2010 to June 2016. The tide starts at 100 cm on a mean of 0, and each year
+// they grow by 2 and 4 cm.
+pub fn rising_calm(period: F64 = 12.0) -> List<Reading> {
+  start = minute_at("2010-07-01 00:00")
+  julys = List.filled_by(5, k => minute_at("{2011 + k}-07-01 00:00"))
+  List.filled_by(52_608, h => {
+    minute = start + h * hour
+    k = julys.count(july => july <= minute)
+    wave = F64(100 + 2 * k) * (tau * F64(h) / period).cos()
+    Reading { minute, level: wave.round().to_int_clamped(-999, 999) + 4 * k }
+  })
+}
+
+// The same, with three storms of 120 cm.
+pub fn rising_readings(period: F64 = 12.0) -> List<Reading> {
+  var readings = rising_calm(period: period)
+  for year in [2011, 2013, 2016] {
+    readings = raised(readings, 120, "{year}-01-20 03:00", "{year}-01-21 03:00")
+  }
+
+  readings
 }
