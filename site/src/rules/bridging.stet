@@ -3,7 +3,7 @@
 import ./clock { hour }
 import ./high_waters { crest_width, reach }
 import ./record { Reading, is_in_order, is_unbroken, longest_step }
-import ./tide { Tide }
+import ./tides { Tides }
 
 // This takes in any high water that's in reach of a reading, and all that it has to top.
 const margin = reach + crest_width
@@ -11,8 +11,8 @@ const margin = reach + crest_width
 // Levels that are this close miss a crest by less than 1% of the tide's amplitude.
 const step = hour / 2
 
-pub spec fn are_on(tide: Tide, levels: [Reading]) -> Bool {
-  levels.all(it => it.level == tide.level(it.minute))
+pub spec fn are_on(tides: Tides, levels: [Reading]) -> Bool {
+  levels.all(it => it.level == tides.level(it.minute))
 }
 
 spec fn has_no_hole_near(minute: Int, line: [Reading]) -> Bool {
@@ -24,34 +24,34 @@ spec fn has_no_hole_near(minute: Int, line: [Reading]) -> Bool {
 }
 
 // The predictions, with more of them in each gap and beyond each end.
-pub fn bridged(tide: Tide, predicted: [Reading]) -> List<Reading> {
-  proved require predicted.size > 0 and is_in_order(predicted) and are_on(tide, predicted)
-  claim is_in_order(result) and are_on(tide, result)
+pub fn bridged(tides: Tides, predicted: [Reading]) -> List<Reading> {
+  proved require predicted.size > 0 and is_in_order(predicted) and are_on(tides, predicted)
+  claim is_in_order(result) and are_on(tides, result)
   claim every known in predicted { result.has(known) }
 
   // Nothing within 9½ hours of a reading is missing, so no gap can hide a crest's partner.
   claim every known in predicted { is_unbroken(result, known.minute - 570, known.minute + 570) }
 
-  var line: List<Reading> = [tide_at(tide, predicted[0].minute - margin)]
+  var line: List<Reading> = [tide_at(tides, predicted[0].minute - margin)]
   for at, known in predicted {
     invariant line[line.size - 1].minute
       == if at == 0 { line[0].minute } else { predicted[at - 1].minute }
     invariant every done in predicted[..at] { line.has(done) }
     invariant every other in predicted { has_no_hole_near(other.minute, line) }
 
-    run_on(edit line, tide, known)
+    run_on(edit line, tides, known)
   }
 
-  run_on(edit line, tide, tide_at(tide, predicted[predicted.size - 1].minute + margin))
+  run_on(edit line, tides, tide_at(tides, predicted[predicted.size - 1].minute + margin))
   line
 }
 
 // Adds `next`, after the levels of any gap before it. The middle of a long gap is left out.
-fn run_on(edit line: List<Reading>, tide: Tide, next: Reading) {
-  proved require line.size > 0 and is_in_order(line) and are_on(tide, line)
-  proved require line[line.size - 1].minute < next.minute and next.level == tide.level(next.minute)
+fn run_on(edit line: List<Reading>, tides: Tides, next: Reading) {
+  proved require line.size > 0 and is_in_order(line) and are_on(tides, line)
+  proved require line[line.size - 1].minute < next.minute and next.level == tides.level(next.minute)
   spec before = old line
-  claim is_in_order(line) and are_on(tide, line)
+  claim is_in_order(line) and are_on(tides, line)
   claim line.size > before.size and line[..before.size] == before and line[line.size - 1] == next
 
   // The middle that's left out is over 9½ hours from any time outside the gap.
@@ -75,7 +75,7 @@ fn run_on(edit line: List<Reading>, tide: Tide, next: Reading) {
           or (last + 570 <= line[i - 1].minute and line[i].minute <= next.minute - 570)
       }
 
-      line.push(tide_at(tide, minute))
+      line.push(tide_at(tides, minute))
       minute += step
       if minute > last + margin { minute = max(minute, next.minute - margin) }
     }
@@ -84,4 +84,4 @@ fn run_on(edit line: List<Reading>, tide: Tide, next: Reading) {
   line.push(next)
 }
 
-fn tide_at(tide: Tide, minute: Int) -> Reading { Reading { minute, level: tide.level(minute) } }
+fn tide_at(tides: Tides, minute: Int) -> Reading { Reading { minute, level: tides.level(minute) } }

@@ -1,8 +1,7 @@
 import ./helpers { at }
 
-const still = Tide { mean: 7.0, waves: [] }
-
 test "a gap is filled every half hour, but only for 9½ hours from each side" {
+  still = Tides([at(0, 7)], [], :one_tide)
   minutes = bridged(still, [0, 1, 3, 1000].map(hours => at(hours, 7))).map(it => Int(it.minute))
   half_hours = List.filled_by(20, i => 30 * i - 570)
     + [60, 90, 120, 150]

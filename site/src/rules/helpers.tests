@@ -52,6 +52,7 @@ pub fn plain_sea(weather: [Weather], marks: [Span]) -> Separation {
   Separation(
     record_of(plain_readings(weather)),
     [Period { name: "S2", hours: 12.0 }],
+    :one_tide,
     marked(marks),
   )
 }
@@ -62,7 +63,11 @@ pub fn minute_at(text: Str) -> Int { (timestamp.read(text) else panic("that isn'
 // Changes the levels at both of these times, and all between.
 pub fn raised(readings: [Reading], centimetres: Int, from: Str, to: Str) -> List<Reading> {
   span = Span { from: minute_at(from), to: minute_at(to) + 1 }
-  readings.map(it => if span.has(it.minute) { Reading { ..it, level: it.level + centimetres } } else { it })
+  readings.map(it => if span.has(it.minute) {
+    Reading { ..it, level: it.level + centimetres }
+  } else {
+    it
+  })
 }
 
 pub fn without(readings: [Reading], from: Str, to: Str) -> List<Reading> {
@@ -92,3 +97,10 @@ pub fn rising_readings(period: F64 = 12.0) -> List<Reading> {
 
   readings
 }
+
+pub fn yearly_sea(readings: [Reading], marks: [Span] = []) -> Separation {
+  Separation(record_of(readings), [Period { name: "S2", hours: 12.0 }], :by_year, marked(marks))
+}
+
+// From one time up to another.
+pub fn between(from: Str, to: Str) -> Span { Span { from: minute_at(from), to: minute_at(to) } }

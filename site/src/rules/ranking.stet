@@ -121,8 +121,8 @@ pub spec fn has_its_peak_remainder(storm: Storm, sea: Separation) -> Bool {
   readings = during(sea.record.readings, storm.span)
   peak = storm.peak_remainder else return readings.is_empty()
   readings.any(
-    it => it.minute == peak.minute and it.level - sea.tide.level(it.minute) == peak.level
-  ) and readings.all(it => it.level - sea.tide.level(it.minute) <= peak.level)
+    it => it.minute == peak.minute and it.level - sea.tides.level(it.minute) == peak.level
+  ) and readings.all(it => it.level - sea.tides.level(it.minute) <= peak.level)
 }
 
 // A storm is flagged unless the gauge ran from before its first minute until after its last.

@@ -5,7 +5,7 @@ import ./high_waters { Pair, is_one_to_one }
 import ./marks { Marks }
 import ./periods { Period }
 import ./record { Reading, Record, during, is_in_order, position_from }
-import ./tide { Tide }
+import ./tides { Method, Tides }
 
 // Two days of hourly readings is the least from which even the main tide can be fitted.
 pub const least_calm_readings = 48
@@ -16,55 +16,61 @@ pub data TooLittleCalm {}
 pub type Separation {
   pub readonly record: Record,
   pub readonly periods: List<Period>,
+  pub readonly method: Method,
   pub readonly marks: Marks,
   pub readonly calm_count: Int,
-  pub readonly tide: Tide,
+  pub readonly tides: Tides,
   pub readonly predicted: List<Reading>,
   pub readonly observed_highs: List<Reading>,
   pub readonly pairs: List<Pair>,
 }
   // The tide is fitted to the readings outside the marks, and to nothing else.
   claim @calm_count == @marks.calm_readings(@record.readings).size >= least_calm_readings
-  claim identical(@tide, tide.fit(@marks.calm_readings(@record.readings), @periods))
+  claim identical(@tides, Tides(@marks.calm_readings(@record.readings), @periods, @method))
 
   // There's one prediction for each reading.
-  claim @predicted == predict(@tide, @record)
+  claim @predicted == predict(@tides, @record)
   claim @predicted.size == @record.readings.size
 
   // The pairs are made from all of the high waters, so none is left out on the way.
   claim @observed_highs == high_waters.find(@record.readings)
-  claim @pairs == high_waters.pair_up(@observed_highs, high_waters.find(bridged(@tide, @predicted)))
+  claim @pairs
+    == high_waters.pair_up(@observed_highs, high_waters.find(bridged(@tides, @predicted)))
 
   // A high water is in at most one pair. Its observed half is a real reading, and its predicted
   // half is on the tide.
   claim is_one_to_one(@pairs)
   claim every pair in @pairs {
     @record.readings.has(pair.observed)
-      and pair.predicted.level == @tide.level(pair.predicted.minute)
+      and pair.predicted.level == @tides.level(pair.predicted.minute)
   }
 
 pub fn Separation.new(
   take record: Record,
   take periods: List<Period>,
+  method: Method,
   take marks: Marks,
 ) -> Separation {
   claim fails == (marks.calm_readings(record.readings).size < least_calm_readings)
   claim if succeeds { result.record == record and result.marks == marks }
-  claim if succeeds { identical(result.periods, periods) }
+  claim if succeeds {
+    identical(result.periods, periods) and result.method == method
+  }
 
   calm = marks.calm_readings(record.readings)
   if calm.size < least_calm_readings { fail TooLittleCalm {} }
 
-  fitted = tide.fit(calm, periods)
+  fitted = Tides(calm, periods, method)
   predicted = predict(fitted, record)
   observed_highs = high_waters.find(record.readings)
   pairs = high_waters.pair_up(observed_highs, high_waters.find(bridged(fitted, predicted)))
   Separation {
     record,
     periods,
+    method,
     marks,
     calm_count: calm.size,
-    tide: fitted,
+    tides: fitted,
     predicted,
     observed_highs,
     pairs,
@@ -72,7 +78,7 @@ pub fn Separation.new(
 }
 
 // The tide is read at the gauge's own times, so that a sea with no weather has no surge.
-fn predict(fitted: Tide, record: Record) -> List<Reading> {
+fn predict(fitted: Tides, record: Record) -> List<Reading> {
   claim result.size == record.readings.size and is_in_order(result)
   claim every i, reading in record.readings {
     result[i] == Reading { minute: reading.minute, level: fitted.level(reading.minute) }
@@ -92,13 +98,13 @@ pub fn Separation.pair_of(self, crest: Reading) -> Pair? {
 // The first period in the list, if the fit left it out.
 pub fn Separation.lost_main_period(self) -> Period? {
   main = try @periods.first()
-  if @tide.waves.any(wave => wave.period == main) { none } else { main }
+  if @tides.at(@record.span().to).waves.any(wave => wave.period == main) { none } else { main }
 }
 
 // How far the reading at this position is above the tide.
 pub fn Separation.remainder(self, position: Int) -> Int {
   claim if 0 <= position < @record.readings.size {
-    result == @record.readings[position].level - @tide.level(@record.readings[position].minute)
+    result == @record.readings[position].level - @tides.level(@record.readings[position].minute)
   }
 
   @record.readings[position].level - @predicted[position].level
@@ -108,7 +114,7 @@ pub fn Separation.remainder(self, position: Int) -> Int {
 pub fn Separation.remainders(self, span: Span) -> List<Reading> {
   claim result.size == during(@record.readings, span).size
   claim every i, real in during(@record.readings, span) {
-    result[i].minute == real.minute and result[i].level == real.level - @tide.level(real.minute)
+    result[i].minute == real.minute and result[i].level == real.level - @tides.level(real.minute)
   }
 
   first = position_from(@record.readings, span.from)
@@ -132,13 +138,14 @@ pub fn Separation.calm_spread(self) -> F64 {
 // Whatever the sea did during the marked storms, the fitted tide is exactly the same.
 pub proof fn storms_cannot_bend_the_tide(one: Separation, other: Separation) {
   require one.marks == other.marks and identical(one.periods, other.periods)
+  require one.method == other.method
   require one.record.readings.size == other.record.readings.size
   require every i, reading in one.record.readings {
     twin = other.record.readings[i]
     twin.minute == reading.minute and (twin == reading or one.marks.covers(reading.minute))
   }
 
-  claim identical(one.tide, other.tide)
+  claim identical(one.tides, other.tides)
 
   // The fit is given the same readings, so this proof needn't look inside it.
   same_calm_readings(one.marks, one.record.readings, other.record.readings)

@@ -61,7 +61,9 @@ pub fn mark_storms(start: Separation, threshold: Threshold) -> Separation {
     result.record == start.record and identical(result.periods, start.periods)
   }
 
-  claim if succeeds { keeps(result.marks, start.marks) }
+  claim if succeeds {
+    result.method == start.method and keeps(result.marks, start.marks)
+  }
 
   // No storm is left unmarked or in pieces, by the tide that it began with or the one that it ends
   // with.
@@ -74,7 +76,7 @@ pub fn mark_storms(start: Separation, threshold: Threshold) -> Separation {
   // No water as high as the threshold is left to feed the fit.
   claim if succeeds {
     every calm in result.marks.calm_readings(result.record.readings) {
-      calm.level - result.tide.level(calm.minute) < threshold
+      calm.level - result.tides.level(calm.minute) < threshold
     }
   }
 
@@ -83,7 +85,7 @@ pub fn mark_storms(start: Separation, threshold: Threshold) -> Separation {
     // Each round but the last marks a calm reading or joins two marks, and that's never undone.
     decreases (current.calm_count, parting_count(current.record.readings, current.marks.spans))
     invariant current.record == start.record and identical(current.periods, start.periods)
-    invariant keeps(current.marks, start.marks)
+    invariant current.method == start.method and keeps(current.marks, start.marks)
     invariant identical(current, start) or has_every_storm(current.marks, start, threshold)
 
     marks = with_storms(current, threshold)
@@ -93,7 +95,7 @@ pub fn mark_storms(start: Separation, threshold: Threshold) -> Separation {
     }
 
     proof marking_a_storm_leaves_less_to_do(marks, current, threshold)
-    current = Separation(current.record, current.periods, marks)
+    current = Separation(current.record, current.periods, current.method, marks)
   }
 }
 

@@ -1,4 +1,4 @@
-import ./helpers { Weather, hours, plain_sea }
+import ./helpers { Weather, between, hours, plain_sea, raised, rising_calm, yearly_sea }
 
 // From the first to the last of these hours, and six and a half more each way.
 fn around(first: Int, last: Int) -> Span { Span { from: first * 60 - 390, to: last * 60 + 391 } }
@@ -83,4 +83,11 @@ test "a search goes through, whatever a day's weather was" (extra: [i8?; 24]) {
 test "a search that would leave too little to fit the tide to is refused" {
   gusts = List.filled_by(48, i => Weather { from: i * 10, extra: [300] })
   expect mark_storms(plain_sea(gusts, []), 90) fails separation.TooLittleCalm {}
+}
+
+test "year by year, a high year isn't a storm, and a storm across 1 July is just one" {
+  set_time_limit(120s)
+  high_year = raised(rising_calm(), 100, "2011-07-01 00:00", "2012-06-30 23:00")
+  sea = yearly_sea(raised(high_year, 120, "2014-06-30 03:00", "2014-07-01 15:00"))
+  expect mark_storms(sea, 90).marks.spans == [between("2014-06-29 20:30", "2014-07-01 21:31")]
 }

@@ -133,7 +133,10 @@ pub fn Study.restore(setup: Setup) -> Study? {
     marks.add(Span { from: mark.from, to: mark.to })
   }
 
-  sea = Separation(try setup.source.record(), setup.periods, marks) catch _ { return none }
+  sea = Separation(try setup.source.record(), setup.periods, :one_tide, marks) catch _ {
+    return none
+  }
+
   Study { source: setup.source, sea }
 }
 
@@ -150,7 +153,7 @@ pub proof fn a_study_is_restored_exactly(study: Study) {
     prove identical(again.sea.record, study.sea.record)
     prove identical(again.sea.marks, study.sea.marks)
     prove identical(again.sea.periods, study.sea.periods)
-    prove identical(again.sea.tide, study.sea.tide)
+    prove identical(again.sea.tides, study.sea.tides)
     prove identical(again.sea, study.sea)
   }
 }
@@ -159,12 +162,15 @@ pub proof fn a_study_is_restored_exactly(study: Study) {
 // tide to, none is marked.
 pub fn Study.begin(source: Source, periods: [Period]) -> Study {
   claim result.source == source and identical(result.sea.periods[..], periods)
-  claim if Separation(result.sea.record, periods, Marks()) returns fresh {
+  claim if Separation(result.sea.record, periods, :one_tide, Marks()) returns fresh {
     if mark_storms(fresh, 90) returns searched { identical(result.sea, searched) }
   }
 
   record = source.record() else panic("a new source is never damaged")
-  unmarked = Separation(record, periods, Marks()) catch _ { panic("a new source is long enough") }
+  unmarked = Separation(record, periods, :one_tide, Marks()) catch _ {
+    panic("a new source is long enough")
+  }
+
   Study { source, sea: mark_storms(unmarked, usual_threshold) catch _ { unmarked } }
 }
 
@@ -172,7 +178,7 @@ pub fn Study.with_periods(self, periods: [Period]) -> Study {
   claim result.source == @source and result.sea.marks == @sea.marks
   claim identical(result.sea.periods[..], periods)
 
-  sea = Separation(@sea.record, periods, @sea.marks) catch _ {
+  sea = Separation(@sea.record, periods, @sea.method, @sea.marks) catch _ {
     panic("these marks were accepted before")
   }
 
@@ -184,7 +190,7 @@ pub fn Study.with_marks(self, marks: Marks) -> Study {
   claim if succeeds { result.source == @source and result.sea.marks == marks }
   claim if succeeds { identical(result.sea.periods, @sea.periods) }
 
-  Study { source: @source, sea: Separation(@sea.record, @sea.periods, marks) }
+  Study { source: @source, sea: Separation(@sea.record, @sea.periods, @sea.method, marks) }
 }
 
 pub fn Study.with_storms_marked(self, threshold: Threshold) -> Study {

@@ -3,7 +3,7 @@
 import ./clock { Span, day, hour, length_text }
 import ./record { Reading, during, highest }
 import ./separation { Separation }
-import ./tide { Tide }
+import ./tides { Tides }
 
 pub const step = 10
 
@@ -43,12 +43,12 @@ pub fn slide(sea: Separation, storm: Span, shift: Int) -> Hypothetical? {
   claim if result is some(moved) {
     every i, real in sea.remainders(storm) {
       moved.levels[i].minute == real.minute + shift
-        and moved.levels[i].level == real.level + sea.tide.level(real.minute + shift)
+        and moved.levels[i].level == real.level + sea.tides.level(real.minute + shift)
     }
   }
 
   claim if result is some(moved) {
-    has_its_peak(Timing { shift, peak: moved.peak.level }, sea.remainders(storm), sea.tide)
+    has_its_peak(Timing { shift, peak: moved.peak.level }, sea.remainders(storm), sea.tides)
   }
 
   // The remainder is drawn at its new time, and is otherwise just as it was.
@@ -59,7 +59,7 @@ pub fn slide(sea: Separation, storm: Span, shift: Int) -> Hypothetical? {
   }
 
   remainders = sea.remainders(storm).map(it => Reading { ..it, minute: it.minute + shift })
-  levels = remainders.map(it => Reading { ..it, level: it.level + sea.tide.level(it.minute) })
+  levels = remainders.map(it => Reading { ..it, level: it.level + sea.tides.level(it.minute) })
   peak = try highest(levels)
   Hypothetical { shift, remainders, levels, peak }
 }
@@ -87,38 +87,38 @@ pub fn shift_text(shift: Int) -> Text {
 pub data Timing { shift: Int, peak: Int }
 
 // It's the highest that these remainders reach on the tide, when they're moved by its shift.
-pub spec fn has_its_peak(timing: Timing, remainders: [Reading], tide: Tide) -> Bool {
-  remainders.any(it => it.level + tide.level(it.minute + timing.shift) == timing.peak)
-    and remainders.all(it => it.level + tide.level(it.minute + timing.shift) <= timing.peak)
+pub spec fn has_its_peak(timing: Timing, remainders: [Reading], tides: Tides) -> Bool {
+  remainders.any(it => it.level + tides.level(it.minute + timing.shift) == timing.peak)
+    and remainders.all(it => it.level + tides.level(it.minute + timing.shift) <= timing.peak)
 }
 
 // The height that the storm would reach at each step of the range, from earliest to latest.
 pub fn timings(sea: Separation, storm: Span, range: Range) -> List<Timing> {
   claim result.size == if sea.remainders(storm).is_empty() { 0 } else { 2 * range.minutes / 10 + 1 }
   claim every i, timing in result { timing.shift == 10 * i - range.minutes }
-  claim every timing in result { has_its_peak(timing, sea.remainders(storm), sea.tide) }
+  claim every timing in result { has_its_peak(timing, sea.remainders(storm), sea.tides) }
 
   remainders = sea.remainders(storm)
 
   // Most shifts land on the same minutes, and the tide is slow to work out.
   var tide_at = Map<Int, Int>(), found = List<Timing>()
   for shift in -range.minutes..=range.minutes by step {
-    invariant every minute, level in tide_at { level == sea.tide.level(minute) }
+    invariant every minute, level in tide_at { level == sea.tides.level(minute) }
     invariant 10 * found.size == shift + range.minutes and (found.is_empty() or remainders.size > 0)
 
     // The tides that were stored are true ones, so each peak so far is right.
-    invariant every timing in found { has_its_peak(timing, remainders, sea.tide) }
+    invariant every timing in found { has_its_peak(timing, remainders, sea.tides) }
 
     var peak: Int? = none
     for at, real in remainders {
       invariant if peak is some(so_far) {
-        has_its_peak(Timing { shift, peak: so_far }, remainders[..at], sea.tide)
+        has_its_peak(Timing { shift, peak: so_far }, remainders[..at], sea.tides)
       } else {
         at == 0
       }
 
       minute = real.minute + shift
-      if not tide_at.has(minute) { tide_at[minute] = sea.tide.level(minute) }
+      if not tide_at.has(minute) { tide_at[minute] = sea.tides.level(minute) }
       level = real.level + (tide_at.get(minute) else panic("the tide was just stored"))
       peak = max(level, peak else level)
     }

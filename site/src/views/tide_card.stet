@@ -7,8 +7,10 @@ import ../state/desk
 
 data Row is fields.Fields { name: Text, hours: F64, amplitude: F64? }
 
+live shown = desk.open.sea.tides.at(desk.open.sea.record.span().to)
+
 fn row_for(period: Period) -> Row {
-  wave = desk.open.sea.tide.waves.first_where(it => it.period == period)
+  wave = @shown.waves.first_where(it => it.period == period)
   Row { name: period.name, hours: period.hours, amplitude: wave?.amplitude }
 }
 
@@ -46,14 +48,14 @@ pub view TideCard() {
 view Summary() {
   live sea = desk.open.sea
   live stormy_count = @sea.record.readings.size - @sea.calm_count
-  live left_out_count = @sea.periods.size - @sea.tide.waves.size
+  live left_out_count = @sea.periods.size - @shown.waves.size
 
   <p id="fit-summary" class="muted">
     "Fitted to {@sea.calm_count.with_commas()} readings"
     if @stormy_count > 0 {
       ", without the {@stormy_count.with_commas()} in marked storms"
     }
-    ". The mean is {@sea.tide.mean.round().to_int_clamped()} cm, and the calm remainder is typically {@sea.calm_spread().to_fixed(0)} cm."
+    ". The mean is {@shown.mean.round().to_int_clamped()} cm, and the calm remainder is typically {@sea.calm_spread().to_fixed(0)} cm."
     if @left_out_count > 0 {
       " Left out: {@left_out_count.with_noun("period", "periods")} that these readings can’t tell from the mean or an earlier period."
     }

@@ -38,7 +38,7 @@ proof fn high_spells_hold_every_storm(
 proof fn calm_water_is_under_the_threshold(sea: Separation, threshold: Threshold) {
   require has_every_storm(sea.marks, sea, threshold)
   claim every calm in sea.marks.calm_readings(sea.record.readings) {
-    calm.level - sea.tide.level(calm.minute) < threshold
+    calm.level - sea.tides.level(calm.minute) < threshold
   }
 }
 
