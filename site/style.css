@@ -73,6 +73,7 @@ main { display: grid; grid-template-columns: minmax(0, 1fr); gap: 1rem; padding:
 }
 
 .fit {
+  .segmented { align-self: start }
   .bar { display: inline-block; height: 0.55rem; border-radius: 2px; background: var(--tide) }
   .amplitude { display: inline-block; min-width: 4.6em }
 }

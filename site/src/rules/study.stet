@@ -7,6 +7,11 @@ import ./periods { Period }
 import ./record { Level, Reading, Record }
 import ./separation { Separation }
 import ./storm_search { Threshold, mark_storms, usual_threshold }
+import ./tides { Method }
+import ./years { full_years }
+
+// Loaded readings start year by year if they fill this many years.
+const least_years = 5
 
 // Evenly spaced readings. Kept this way, a million of them fit in the browser's storage.
 pub data Run is Json { from: Minute, step: Minute, levels: List<Level> }
@@ -93,7 +98,12 @@ fn unpack(runs: [Run]) -> Record? {
 }
 
 // All that's needed to make a study again. This is what's saved, and what Undo goes back to.
-pub data Setup is Json { source: Source, periods: List<Period>, marks: List<Mark> }
+pub data Setup is Json {
+  source: Source,
+  periods: List<Period>,
+  method: Method = :one_tide,
+  marks: List<Mark>,
+}
 
 pub data Mark is Json { from: Minute, to: Minute } where from < to
 
@@ -105,15 +115,17 @@ spec fn Setup.spans(self) -> [Span] { @marks.map(mark => Span { from: mark.from,
 
 pub fn Study.setup(self) -> Setup {
   claim result.source == @source and identical(result.periods, @sea.periods)
-  claim result.spans() == @sea.marks.spans
+  claim result.method == @sea.method and result.spans() == @sea.marks.spans
 
   marks = @sea.marks.spans.map(span => Mark { from: span.from, to: span.to })
-  Setup { source: @source, periods: @sea.periods, marks }
+  Setup { source: @source, periods: @sea.periods, method: @sea.method, marks }
 }
 
 pub fn Study.restore(setup: Setup) -> Study? {
   claim if result is some(study) {
-    study.source == setup.source and identical(study.sea.periods, setup.periods)
+    study.source == setup.source
+      and identical(study.sea.periods, setup.periods)
+      and study.sea.method == setup.method
   }
 
   claim if result is some(study) and are_apart(setup.spans()) {
@@ -133,7 +145,7 @@ pub fn Study.restore(setup: Setup) -> Study? {
     marks.add(Span { from: mark.from, to: mark.to })
   }
 
-  sea = Separation(try setup.source.record(), setup.periods, :one_tide, marks) catch _ {
+  sea = Separation(try setup.source.record(), setup.periods, setup.method, marks) catch _ {
     return none
   }
 
@@ -162,12 +174,16 @@ pub proof fn a_study_is_restored_exactly(study: Study) {
 // tide to, none is marked.
 pub fn Study.begin(source: Source, periods: [Period]) -> Study {
   claim result.source == source and identical(result.sea.periods[..], periods)
-  claim if Separation(result.sea.record, periods, :one_tide, Marks()) returns fresh {
+  claim (result.sea.method == :by_year)
+    == (source is :pasted(_) and full_years(result.sea.record.readings).size >= 5)
+  claim if Separation(result.sea.record, periods, result.sea.method, Marks()) returns fresh {
     if mark_storms(fresh, 90) returns searched { identical(result.sea, searched) }
   }
 
   record = source.record() else panic("a new source is never damaged")
-  unmarked = Separation(record, periods, :one_tide, Marks()) catch _ {
+  is_long = source is :pasted(_) and full_years(record.readings).size >= least_years
+  method: Method = if is_long { :by_year } else { :one_tide }
+  unmarked = Separation(record, periods, method, Marks()) catch _ {
     panic("a new source is long enough")
   }
 
@@ -176,9 +192,20 @@ pub fn Study.begin(source: Source, periods: [Period]) -> Study {
 
 pub fn Study.with_periods(self, periods: [Period]) -> Study {
   claim result.source == @source and result.sea.marks == @sea.marks
-  claim identical(result.sea.periods[..], periods)
+  claim identical(result.sea.periods[..], periods) and result.sea.method == @sea.method
 
-  sea = Separation(@sea.record, periods, @sea.method, @sea.marks) catch _ {
+  @refitted(periods, @sea.method)
+}
+
+pub fn Study.with_method(self, method: Method) -> Study {
+  claim result.source == @source and result.sea.marks == @sea.marks
+  claim identical(result.sea.periods, @sea.periods) and result.sea.method == method
+
+  @refitted(@sea.periods, method)
+}
+
+fn Study.refitted(self, periods: [Period], method: Method) -> Study {
+  sea = Separation(@sea.record, periods, method, @sea.marks) catch _ {
     panic("these marks were accepted before")
   }
 
@@ -188,7 +215,9 @@ pub fn Study.with_periods(self, periods: [Period]) -> Study {
 pub fn Study.with_marks(self, marks: Marks) -> Study {
   claim fails == (marks.calm_readings(@sea.record.readings).size < 48)
   claim if succeeds { result.source == @source and result.sea.marks == marks }
-  claim if succeeds { identical(result.sea.periods, @sea.periods) }
+  claim if succeeds {
+    identical(result.sea.periods, @sea.periods) and result.sea.method == @sea.method
+  }
 
   Study { source: @source, sea: Separation(@sea.record, @sea.periods, @sea.method, marks) }
 }

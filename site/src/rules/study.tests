@@ -1,4 +1,4 @@
-import ./helpers { Weather, at, plain_readings, record_of }
+import ./helpers { Weather, at, plain_readings, raised, record_of, rising_calm, without }
 
 const sun = Period { name: "S2", hours: 12.0 }
 
@@ -44,4 +44,27 @@ test "a setup whose marks leave too little to fit the tide to isn't restored" {
   })
 
   expect setups.map(setup => Study.restore(setup)?.sea.calm_count) == [none, some(48)]
+}
+
+test "an invented record starts with one tide, though it has five full years" {
+  set_time_limit(120s)
+  study = Study.begin(:invented(1), [sun])
+  expect study.sea.method == :one_tide and study.with_method(:by_year).sea.tides.yearly.size == 5
+}
+
+// The fifth year has just 300 days, and its storm takes up one of them.
+test "the full years that a loaded record needs are counted before anything is marked" {
+  set_time_limit(120s)
+  stormy = raised(rising_calm(), 120, "2015-01-20 03:00", "2015-01-21 03:00")
+  (end, method) = each(("2015-04-27 00:00", Method.by_year), ("2015-04-26 00:00", Method.one_tide))
+  source = Source.of("", record_of(without(stormy, end, "2016-06-30 23:00")))
+  study = Study.begin(source, [sun])
+  expect study.sea.method == method and study.with_method(:by_year).sea.tides.yearly.size == 4
+}
+
+test "the choice of fit outlasts every other change" {
+  readings = plain_readings([Weather { from: 100, extra: [150, 120] }])
+  study = Study.begin(Source.of("Pier", record_of(readings)), [sun]).with_method(:by_year)
+  changed = study.with_marks(Marks()).with_periods(periods.standard).with_storms_marked(90)
+  expect changed.sea.method == :by_year and Study.restore(changed.setup()) == changed
 }

@@ -9,6 +9,7 @@ import ../rules/ranking
 import ../rules/separation { least_calm_readings }
 import ../rules/storm_search { Threshold }
 import ../rules/study { Setup, Source, Study }
+import ../rules/tides { Method }
 
 // This record's worst storm struck near low water, so it shows what the page is for.
 const first_seed = 29
@@ -72,6 +73,10 @@ pub fn invent_another() {
 }
 
 pub fn set_periods(wanted: [Period]) { change_to(@open.with_periods(wanted)) }
+
+pub fn set_method(wanted: Method) {
+  if wanted != @open.sea.method { change_to(@open.with_method(wanted)) }
+}
 
 fn refuse_marks() {
   toasts.show(

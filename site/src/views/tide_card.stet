@@ -3,6 +3,8 @@ import fields
 import extra/data_table
 import widgets/dialog
 import ../rules/periods { Period }
+import ../rules/tides { Method }
+import ../rules/years { least_days, least_in_a_day }
 import ../state/desk
 
 data Row is fields.Fields { name: Text, hours: F64, amplitude: F64? }
@@ -30,6 +32,7 @@ pub view TideCard() {
       <h2 id="fit-title">"The fitted tide"</h2>
       <button class="small" on.click={@is_editing = true}>"Edit periods"</button>
     </header>
+    <MethodChoice/>
     <Summary/>
     <data_table.Table table={@table} label="Periods" cards={false} class="short">
       view cell(row, field) {
@@ -43,6 +46,23 @@ pub view TideCard() {
     if @table.page_count > 1 { <data_table.Footer table={@table}/> }
   </section>
   if @is_editing { <PeriodsDialog on.close={@is_editing = false}/> }
+}
+
+view MethodChoice() {
+  live sea = desk.open.sea
+
+  <div class="segmented" role="group" aria-label="How the tide is fitted">
+    for method in Method.all {
+      <button class="small" aria-pressed={method == @sea.method} on.click={desk.set_method(method)}>
+        {method.label}
+      </button>
+    }
+  </div>
+  if @sea.method == :by_year and @sea.tides.yearly.is_empty() {
+    <p class="alert" role="status">
+      "No year is full, so the one tide is used. A year runs from 1 July, and needs {least_days} days that each have {least_in_a_day} or more readings outside the marks."
+    </p>
+  }
 }
 
 view Summary() {

@@ -1,0 +1,117 @@
+// Six years of a sea that rises and a tide that swells, loaded as a person would.
+import json
+import test_tabs { BrowserTab, css, open_blank_tab, wait }
+import ./pier { open_pier, ranking_rows }
+import ./rules/clock { date, time_text }
+import ./rules/helpers { raised, record_of, rising_readings, without }
+import ./rules/periods
+import ./rules/record { Reading }
+import ./rules/study { Source }
+
+with test_tabs
+
+// Loads the readings from a file, to be fitted with the North Sea list of periods.
+fn load(readings: [Reading]) -> BrowserTab {
+  lines = readings.map(it => "{date(it.minute)} {time_text(it.minute)},{it.level}")
+  tab = open_pier()
+  for label in ["Edit periods", "North Sea list", "Fit the tide", "Load readings"] {
+    tab.click(label)
+  }
+
+  tab.add_file("rising.csv", "text/csv", lines.join("\n").bytes)
+  tab.drop_files("Readings", ["rising.csv"])
+  tab.click("Separate")
+  wait(1s)
+  tab
+}
+
+fn cut_off_from(time: Str) -> List<Reading> { without(rising_readings(), time, "2016-06-30 23:00") }
+
+fn method(tab: BrowserTab) -> Text { tab.texts(css(".fit [aria-pressed=true]")).join("") }
+
+// Each ranked storm's place, its date with any flags, and its surge.
+fn surges(tab: BrowserTab) -> List<Text> {
+  ranking_rows(tab).map(row => row.split_text(" | ").list()[..3].join(" | "))
+}
+
+// The download's lines, without the heading.
+fn downloaded(tab: BrowserTab) -> List<Text> {
+  tab.click("Download the ranking as CSV")
+  text = tab.downloads().last()?.text() else panic("nothing was downloaded")
+  text.lines()[1..].map(line => "{line}")
+}
+
+fn downloaded_marks(tab: BrowserTab) -> List<Text> {
+  downloaded(tab).map(line => line.split(',').list()[8..10].join(" to ")).sorted()
+}
+
+const by_year: List<Text> = [
+  "1 | 20 Jan 2011 | +120 | 220 3rd | +120",
+  "1 | 20 Jan 2013 | +120 | 232 2nd | +120",
+  "1 | 20 Jan 2016 | +120 | 250 1st | +120",
+]
+
+const by_one_tide: List<Text> = [
+  "1 | 20 Jan 2016 | +135",
+  "2 | 20 Jan 2013 | +117",
+  "3 | 20 Jan 2011 | +105",
+]
+
+test "a long record loads year by year, and its like storms share first place" {
+  set_time_limit(5m)
+  tab = load(rising_readings())
+  expect tab.is_visible("Loaded 52,608 readings.")
+  expect method(tab) == "Year by year" and ranking_rows(tab) == by_year
+  expect tab.count(css(".alert")) == 0
+  tab.reload()
+  expect method(tab) == "Year by year" and ranking_rows(tab) == by_year
+}
+
+test "choosing one tide keeps the marks, can be undone and outlasts a reload" {
+  set_time_limit(5m)
+  tab = load(rising_readings())
+  marks = downloaded_marks(tab)
+  tab.click("One tide")
+  expect method(tab) == "One tide" and surges(tab) == by_one_tide
+  expect downloaded_marks(tab) == marks
+  tab.click("Undo")
+  expect method(tab) == "Year by year" and ranking_rows(tab) == by_year
+  tab.click("Redo")
+  expect method(tab) == "One tide" and surges(tab) == by_one_tide
+  tab.reload()
+  expect method(tab) == "One tide" and surges(tab) == by_one_tide
+}
+
+test "a study that was saved before there was a choice opens with one tide" {
+  set_time_limit(5m)
+  source = json.encode(Source.of("Rising", record_of(rising_readings())))
+  marks = `[{"from":21591150,"to":21593371},{"from":22643790,"to":22646011},{"from":24220590,"to":24222811}]`
+  tab = open_blank_tab()
+  tab.store(
+    :local,
+    "study",
+    "\{\"source\":{source},\"periods\":{json.encode(periods.standard)},\"marks\":{marks}}",
+  )
+  tab.visit("/")
+  expect method(tab) == "One tide" and surges(tab) == by_one_tide
+}
+
+test "four full years load with one tide, and five year by year" {
+  set_time_limit(5m)
+  tab = load(cut_off_from("2014-07-01 00:00"))
+  expect method(tab) == "One tide"
+  expect surges(tab) == ["1 | 20 Jan 2013 | +123", "2 | 20 Jan 2011 | +111"]
+  tab.click("Year by year")
+  expect surges(tab) == ["1 | 20 Jan 2011 | +120", "1 | 20 Jan 2013 | +120"]
+
+  expect method(load(cut_off_from("2015-07-01 00:00"))) == "Year by year"
+}
+
+test "with no full year the one tide is used, and the page says why" {
+  set_time_limit(5m)
+  tab = load(without(cut_off_from("2011-03-01 00:00"), "2010-07-01 00:00", "2010-12-31 23:00"))
+  expect surges(tab) == ["1 | 20 Jan 2011 | +120"] and tab.count(css(".alert")) == 0
+  tab.click("Year by year")
+  expect method(tab) == "Year by year" and surges(tab) == ["1 | 20 Jan 2011 | +120"]
+  expect tab.has_text(css(".fit .alert"), "No year is full, so the one tide is used.")
+}
