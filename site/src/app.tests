@@ -31,10 +31,10 @@ test "the download has the ranking, and nothing of a storm that's been shifted" 
   tab.click("Worst timing")
   tab.click("Download the ranking as CSV")
   expect tab.downloads().map(file => file.text()).join("").lines() == [
-    "place,surge_cm,high_water_time,observed_cm,predicted_cm,highest_cm,place_by_height,peak_remainder_cm,marked_from,marked_to,has_gap",
-    "1,110,1970-01-10 00:00,210,100,210,1,110,1970-01-09 06:00,1970-01-10 18:00,no",
-    "2,105,1970-01-14 10:00,205,100,205,2,155,1970-01-14 06:00,1970-01-14 18:00,yes",
-    "3,40,1970-01-05 12:00,140,100,140,3,190,1970-01-05 00:00,1970-01-05 18:00,no",
+    "place,surge_cm,high_water_time,observed_cm,predicted_cm,highest_cm,place_by_height,peak_remainder_cm,marked_from,marked_to,has_gap,tide_year,mean_cm",
+    "1,110,1970-01-10 00:00,210,100,210,1,110,1970-01-09 06:00,1970-01-10 18:00,no,,0",
+    "2,105,1970-01-14 10:00,205,100,205,2,155,1970-01-14 06:00,1970-01-14 18:00,yes,,0",
+    "3,40,1970-01-05 12:00,140,100,140,3,190,1970-01-05 00:00,1970-01-05 18:00,no,,0",
   ]
 }
 
@@ -64,10 +64,10 @@ test "the table, the card and the download keep a storm's figures apart, and may
 
   tab.click("Download the ranking as CSV")
   expect tab.downloads().map(file => file.text()).join("").lines()[1..] == [
-    "1,80,1970-01-06 00:00,180,100,180,2,80,1970-01-05 22:00,1970-01-06 02:00,no",
-    "2,45,1970-01-03 12:00,145,100,260,1,160,1970-01-02 21:00,1970-01-03 16:00,yes",
-    ",,,,,130,3,30,1970-01-10 22:00,1970-01-11 03:00,yes",
-    ",,,,,,,,1970-01-13 12:00,1970-01-13 14:00,yes",
+    "1,80,1970-01-06 00:00,180,100,180,2,80,1970-01-05 22:00,1970-01-06 02:00,no,,0",
+    "2,45,1970-01-03 12:00,145,100,260,1,160,1970-01-02 21:00,1970-01-03 16:00,yes,,0",
+    ",,,,,130,3,30,1970-01-10 22:00,1970-01-11 03:00,yes,,0",
+    ",,,,,,,,1970-01-13 12:00,1970-01-13 14:00,yes,,0",
   ]
 }
 
@@ -121,7 +121,7 @@ test "no control covers another, at any size of window or of ranking" {
   }
 }
 
-test "six years of readings from a file give the same ranking as when they were invented" {
+test "six years of readings from a file give the same ranking, with one tide, as when invented" {
   set_time_limit(5m)
   tab = open_tab("/")
   expected = ranking_rows(tab)
@@ -132,6 +132,9 @@ test "six years of readings from a file give the same ranking as when they were 
   tab.drop_files("Readings", ["years.csv"])
   tab.click("Separate")
   wait(1s)
+
+  // Loaded, they start year by year, and their storms were found with those tides.
+  for label in ["One tide", "Unmark all", "Find storms"] { tab.click(label) }
   tab.reload()
   expect tab.has_text(css("#record"), "years.csv") and ranking_rows(tab) == expected
 }

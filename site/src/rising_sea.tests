@@ -45,6 +45,14 @@ fn downloaded_marks(tab: BrowserTab) -> List<Text> {
   downloaded(tab).map(line => line.split(',').list()[8..10].join(" to ")).sorted()
 }
 
+fn tide_year(tab: BrowserTab) -> Text { tab.texts(css("#tide-year")).join("") }
+
+const by_year_lines: List<Text> = [
+  "1,120,2011-01-20 12:00,220,100,220,3,120,2011-01-19 20:30,2011-01-21 09:31,no,2010,0",
+  "1,120,2013-01-20 12:00,232,112,232,2,120,2013-01-19 20:30,2013-01-21 09:31,no,2012,8",
+  "1,120,2016-01-20 12:00,250,130,250,1,120,2016-01-19 20:30,2016-01-21 09:31,no,2015,20",
+]
+
 const by_year: List<Text> = [
   "1 | 20 Jan 2011 | +120 | 220 3rd | +120",
   "1 | 20 Jan 2013 | +120 | 232 2nd | +120",
@@ -62,7 +70,9 @@ test "a long record loads year by year, and its like storms share first place" {
   tab = load(rising_readings())
   expect tab.is_visible("Loaded 52,608 readings.")
   expect method(tab) == "Year by year" and ranking_rows(tab) == by_year
-  expect tab.count(css(".alert")) == 0
+  expect tab.count(css(".alert")) == 0 and downloaded(tab) == by_year_lines
+  tab.click("20 Jan 2013")
+  expect tide_year(tab) == "It has the tide of 2012/13, whose mean is 8 cm."
   tab.reload()
   expect method(tab) == "Year by year" and ranking_rows(tab) == by_year
 }
@@ -73,7 +83,8 @@ test "choosing one tide keeps the marks, can be undone and outlasts a reload" {
   marks = downloaded_marks(tab)
   tab.click("One tide")
   expect method(tab) == "One tide" and surges(tab) == by_one_tide
-  expect downloaded_marks(tab) == marks
+  expect downloaded_marks(tab) == marks and downloaded(tab).all(it => it.ends_with(",no,,10"))
+  expect tide_year(tab) == ""
   tab.click("Undo")
   expect method(tab) == "Year by year" and ranking_rows(tab) == by_year
   tab.click("Redo")
@@ -114,4 +125,39 @@ test "with no full year the one tide is used, and the page says why" {
   tab.click("Year by year")
   expect method(tab) == "Year by year" and surges(tab) == ["1 | 20 Jan 2011 | +120"]
   expect tab.has_text(css(".fit .alert"), "No year is full, so the one tide is used.")
+  expect downloaded(tab)[0].ends_with(",no,,0") and tide_year(tab) == ""
+}
+
+fn without_spring(last: Str) -> List<Reading> {
+  without(rising_readings(), "2013-03-01 00:00", last)
+}
+
+test "a year with just 300 days that count keeps its own tide" {
+  set_time_limit(5m)
+  expect ranking_rows(load(without_spring("2013-05-03 23:00"))) == by_year
+}
+
+test "a year with one day less borrows the earlier tide, until its storm is unmarked" {
+  set_time_limit(5m)
+  tab = load(without_spring("2013-05-04 23:00"))
+  expect surges(tab)
+    == ["1 | 20 Jan 2013 borrowed | +126", "2 | 20 Jan 2011 | +120", "2 | 20 Jan 2016 | +120"]
+  expect downloaded(tab)[0].ends_with(",no,2011,4")
+  expect tide_year(tab)
+    == "2012/13 isn’t a full year, so its tide is borrowed from 2011/12, whose mean is 4 cm."
+}
+
+test "a year in which the sea stood a metre higher has no storm, and changes no other's" {
+  set_time_limit(5m)
+  tab = load(raised(rising_readings(), 100, "2014-07-01 00:00", "2015-06-30 23:00"))
+  expect downloaded(tab) == by_year_lines
+}
+
+test "a storm across 1 July is one storm, of the year that it's listed in" {
+  set_time_limit(5m)
+  tab = load(raised(rising_readings(), 120, "2014-06-30 03:00", "2014-07-01 15:00"))
+  expect surges(tab)
+    == ["20 Jan 2011", "20 Jan 2013", "30 Jun 2014", "20 Jan 2016"].map(it => "1 | {it} | +120")
+  expect downloaded(tab)[2]
+    == "1,120,2014-06-30 12:00,238,118,244,2,120,2014-06-29 20:30,2014-07-01 21:31,no,2013,12"
 }

@@ -4,6 +4,7 @@ import ./high_waters { Pair }
 import ./marks
 import ./record { Reading, during, highest, is_unbroken }
 import ./separation { Separation }
+import ./tides { Basis }
 
 pub data Storm {
   span: Span,
@@ -21,7 +22,7 @@ pub data Storm {
 }
 
 // Storms that tie share a place. One that can't be measured has none.
-pub data Ranked { storm: Storm, by_surge: Int?, by_height: Int? }
+pub data Ranked { storm: Storm, by_surge: Int?, by_height: Int?, basis: Basis }
 
 pub fn Storm.surge(self) -> Int? {
   claim if @worst is some(pair) { result == pair.surge() } else { result is none }
@@ -47,6 +48,9 @@ pub fn rank(sea: Separation) -> List<Ranked> {
   claim every it in result { has_its_peak_remainder(it.storm, sea) }
   claim every it in result { has_its_gap_flag(it.storm, sea.record.readings) }
 
+  // A storm's year is that of the time that it's listed by.
+  claim every it in result { it.basis == sea.tides.basis(it.storm.minute()) }
+
   // The table finds a storm's mark by its time, so no row can lead to another storm.
   claim every it in result { it.storm.span.has(it.storm.minute()) }
   claim every i in 1..result.size {
@@ -71,19 +75,20 @@ pub fn rank(sea: Separation) -> List<Ranked> {
   storms.sort_by(storm => (storm.worst is none, -(storm.surge() else 0)))
   proof permutation_map(storms, unsorted, storm => storm.span)
 
-  ranking = storms.map(storm => placed(storm, storms))
+  ranking = storms.map(storm => placed(storm, storms, sea.tides.basis(storm.minute())))
   prove ranking.map(it => it.storm.span) == storms.map(storm => storm.span)
 
   ranking
 }
 
-fn placed(storm: Storm, storms: [Storm]) -> Ranked {
+fn placed(storm: Storm, storms: [Storm], basis: Basis) -> Ranked {
   larger = storms.count(other => exceeds(other.surge(), storm.surge()))
   higher = storms.count(other => exceeds(other.height(), storm.height()))
   Ranked {
     storm,
     by_surge: if storm.worst is none { none } else { larger + 1 },
     by_height: if storm.highest is none { none } else { higher + 1 },
+    basis,
   }
 }
 

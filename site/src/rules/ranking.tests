@@ -1,4 +1,4 @@
-import ./helpers { Weather, at, hours, plain_sea }
+import ./helpers { Weather, at, between, hours, plain_sea, raised, rising_calm, yearly_sea }
 
 // This one peaks at low water, at hour 102, and adds 120 cm to the next high water.
 const lucky = Weather { from: 100, extra: [100, 160, 190, 165, 140, 130, 125, 120, 120, 60] }
@@ -77,3 +77,10 @@ test "a storm that the record begins or ends in is flagged, like one with a gap"
 }
 
 expect rank(plain_sea([long], [])).is_empty()
+
+// Most of the mark is in June, and only its last high water is in July.
+test "a storm's year is that of its worst high water, wherever the rest of its mark is" {
+  readings = raised(rising_calm(), 120, "2014-06-30 22:00", "2014-07-01 02:00")
+  ranking = rank(yearly_sea(readings, marks: [between("2014-06-27 00:00", "2014-07-01 03:00")]))
+  expect ranking[0].basis == Basis { year: 2014, mean: 16, is_borrowed: false }
+}

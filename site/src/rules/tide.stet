@@ -25,6 +25,9 @@ fn Wave.new(period: Period, cosine: F64, sine: F64) -> Wave {
 
 pub data Tide { mean: F64, waves: List<Wave> }
 
+// The mean in whole centimetres, as the page gives it.
+pub fn Tide.whole_mean(self) -> Level { @mean.round().to_int_clamped(-1_000_000, 1_000_000) }
+
 // The predicted level, to the nearest centimetre.
 pub fn Tide.level(self, minute: Int) -> Level {
   time = F64(minute)

@@ -82,3 +82,21 @@ pub fn Tides.level(self, minute: Int) -> Level {
 
   @at(minute).level(minute)
 }
+
+// Whose tide a moment has, and that tide's mean. The year is none with one tide.
+pub data Basis { year: Year?, mean: Level, is_borrowed: Bool }
+
+pub fn Tides.basis(self, minute: Int) -> Basis {
+  claim (result.year is none) == @yearly.is_empty()
+  claim if result.year is some(lender) {
+    @yearly.any(it => it.year == lender) and is_nearest(lender, year_of(minute), @yearly)
+  }
+
+  claim result.mean == @at(minute).whole_mean()
+  claim result.is_borrowed == (@yearly.size > 0 and @yearly.all(it => it.year != year_of(minute)))
+
+  mean = @at(minute).whole_mean()
+  if @yearly.is_empty() { return Basis { year: none, mean, is_borrowed: false } }
+  lender = @yearly[nearest(@yearly, year_of(minute))].year
+  Basis { year: lender, mean, is_borrowed: lender != year_of(minute) }
+}

@@ -20,6 +20,7 @@ data Row is fields.Fields {
   place_by_height: Int?,
   remainder: Int?,
   has_gap: Bool,
+  is_borrowed: Bool,
 }
 
 fn row_for(ranked: Ranked) -> Row {
@@ -33,6 +34,7 @@ fn row_for(ranked: Ranked) -> Row {
     place_by_height: ranked.by_height,
     remainder: storm.peak_remainder?.level,
     has_gap: storm.has_gap,
+    is_borrowed: ranked.basis.is_borrowed,
   }
 }
 
@@ -125,6 +127,7 @@ view Cell(row: Row, field: Str) {
         {date_text(row.minute)}
       </button>
       if row.has_gap { " " <span class="badge">"gap"</span> }
+      if row.is_borrowed { " " <span class="badge">"borrowed"</span> }
     }
     "surge" => <strong>{signed_or_dash(row.surge)}</strong>
     "height" => {

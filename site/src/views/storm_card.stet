@@ -2,6 +2,7 @@
 import ../rules/clock { date_text, day, time_text }
 import ../rules/ranking { Ranked, Storm }
 import ../rules/what_if { longest_storm }
+import ../rules/years { year_of, year_text }
 import ../state/desk
 import ../state/focus
 import ../state/slide
@@ -13,6 +14,7 @@ pub view StormCard() {
     if focus.chosen is some(ranked) {
       <Heading ranked={ranked}/>
       <p id="account">{account(ranked.storm)}</p>
+      <TideYear ranked={ranked}/>
       if ranked.storm.height() is some(height) {
         if slide.storm is none {
           <p class="muted">
@@ -41,6 +43,19 @@ view Heading(ranked: Ranked) {
     </h2>
     <button class="ghost small" on.click={desk.unmark(ranked.storm.span)}>"Unmark"</button>
   </header>
+}
+
+view TideYear(ranked: Ranked) {
+  year = ranked.basis.year else return
+  whose = "{year_text(year)}, whose mean is {ranked.basis.mean} cm"
+
+  <p id="tide-year">
+    if ranked.basis.is_borrowed {
+      "{year_text(year_of(ranked.storm.minute()))} isn’t a full year, so its tide is borrowed from {whose}."
+    } else {
+      "It has the tide of {whose}."
+    }
+  </p>
 }
 
 fn account(storm: Storm) -> Text {

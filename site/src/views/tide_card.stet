@@ -75,7 +75,7 @@ view Summary() {
     if @stormy_count > 0 {
       ", without the {@stormy_count.with_commas()} in marked storms"
     }
-    ". The mean is {@shown.mean.round().to_int_clamped()} cm, and the calm remainder is typically {@sea.calm_spread().to_fixed(0)} cm."
+    ". The mean is {@shown.whole_mean()} cm, and the calm remainder is typically {@sea.calm_spread().to_fixed(0)} cm."
     if @left_out_count > 0 {
       " Left out: {@left_out_count.with_noun("period", "periods")} that these readings can’t tell from the mean or an earlier period."
     }
