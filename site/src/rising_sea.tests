@@ -1,9 +1,9 @@
 // Six years of a sea that rises and a tide that swells, loaded as a person would.
 import json
 import test_tabs { BrowserTab, css, open_blank_tab, wait }
-import ./pier { open_pier, ranking_rows }
+import ./pier { open_pier, ranking_rows, rows_in }
 import ./rules/clock { date, time_text }
-import ./rules/helpers { raised, record_of, rising_readings, without }
+import ./rules/helpers { minute_at, raised, record_of, rising_readings, without }
 import ./rules/periods
 import ./rules/record { Reading }
 import ./rules/study { Source }
@@ -145,6 +145,7 @@ test "a year with one day less borrows the earlier tide, until its storm is unma
   expect downloaded(tab)[0].ends_with(",no,2011,4")
   expect tide_year(tab)
     == "2012/13 isn’t a full year, so its tide is borrowed from 2011/12, whose mean is 4 cm."
+  expect shown_tide(tab)[0] == "The fitted tide of 2011/12"
 }
 
 test "a year in which the sea stood a metre higher has no storm, and changes no other's" {
@@ -160,4 +161,45 @@ test "a storm across 1 July is one storm, of the year that it's listed in" {
     == ["20 Jan 2011", "20 Jan 2013", "30 Jun 2014", "20 Jan 2016"].map(it => "1 | {it} | +120")
   expect downloaded(tab)[2]
     == "1,120,2014-06-30 12:00,238,118,244,2,120,2014-06-29 20:30,2014-07-01 21:31,no,2013,12"
+}
+
+// The title of the table of periods, and its row for S2.
+fn shown_tide(tab: BrowserTab) -> List<Text> {
+  tab.texts(css("#fit-title")) + [rows_in(tab, ".fit", 3)[1]]
+}
+
+// The storm's mark has 37 of the year's 8,760 readings.
+test "the table of periods has the chosen storm's tide, or else the latest full year's" {
+  set_time_limit(5m)
+  tab = load(cut_off_from("2016-03-01 00:00"))
+  tab.click("20 Jan 2013")
+  expect shown_tide(tab) == ["The fitted tide of 2012/13", "S2 | 12.0000 | 104.0 cm"]
+  expect tab.texts(css("#fit-summary")) == [
+    "Fitted to 8,723 readings, without the 37 in marked storms. The mean is 8 cm, and the calm remainder is typically 0 cm.",
+  ]
+
+  tab.click("20 Jan 2016")
+  expect shown_tide(tab)[0] == "The fitted tide of 2014/15"
+  tab.click("20 Jan 2011")
+  tab.click("Unmark")
+  expect shown_tide(tab) == ["The fitted tide of 2014/15", "S2 | 12.0000 | 108.3 cm"]
+  tab.click("One tide")
+  expect shown_tide(tab)[0] == "The fitted tide"
+}
+
+test "the ranking names the year whose fit lost M2, whichever storm is chosen" {
+  set_time_limit(5m)
+  july = minute_at("2011-07-01 00:00")
+  tab = load(rising_readings(period: 12.4206012).filter(it => it.minute >= july or it.level >= -40))
+  expect tab.is_visible("Loaded 49,401 readings.") and method(tab) == "Year by year"
+  for storm in ["20 Jan 2013", "20 Jan 2016"] {
+    tab.click(storm)
+    expect surges(tab).any(row => row.ends_with("| {storm} | +120"))
+    expect tab.texts(css(".ranking .alert")) == [
+      "M2, the first period in the list, is left out of the fit for 2010/11, so the surges and what-ifs can’t be trusted.",
+    ]
+  }
+
+  tab.click("One tide")
+  expect tab.count(css(".ranking .alert")) == 0
 }

@@ -1,4 +1,5 @@
 // A record split into its regular tide and what remains.
+import time { Year }
 import ./bridging { bridged }
 import ./clock { Span }
 import ./high_waters { Pair, is_one_to_one }
@@ -95,10 +96,15 @@ pub fn Separation.pair_of(self, crest: Reading) -> Pair? {
   if pair.observed == crest { pair } else { none }
 }
 
-// The first period in the list, if the fit left it out.
-pub fn Separation.lost_main_period(self) -> Period? {
-  main = try @periods.first()
-  if @tides.at(@record.span().to).waves.any(wave => wave.period == main) { none } else { main }
+// `years` has the full years whose fits left the period out, and is empty with one tide.
+pub data Lost { period: Period, years: List<Year> }
+
+// The first period in the list, if any fit left it out.
+pub fn Separation.lost_main_period(self) -> Lost? {
+  period = try @periods.first()
+  years = @tides.yearly.filter(it => it.tide.wave(period) is none).map(it => it.year)
+  is_lost = if @tides.one is some(whole) { whole.wave(period) is none } else { years.size > 0 }
+  if is_lost { Lost { period, years } } else { none }
 }
 
 // How far the reading at this position is above the tide.
@@ -125,14 +131,26 @@ pub fn Separation.remainders(self, span: Span) -> List<Reading> {
   })
 }
 
-// The root mean square of what remains outside the marks, which says how good the fit is.
-pub fn Separation.calm_spread(self) -> F64 {
-  var squares = 0.0
-  for i, reading in @record.readings {
-    if not @marks.covers(reading.minute) { squares += F64(@remainder(i)).powi(2) }
+// The spread is the root mean square of what remains outside the marks, which says how good the
+// fit is.
+pub data Tally { calm_count: Int, stormy_count: Int, spread: F64 }
+
+// Sums up the readings in a span that a tide was fitted to.
+pub fn Separation.tally(self, span: Span) -> Tally {
+  (first, end) =
+    (position_from(@record.readings, span.from), position_from(@record.readings, span.to))
+  var calm_count = 0, squares = 0.0
+  for i in first..end {
+    if @marks.covers(@record.readings[i].minute) { continue }
+    calm_count += 1
+    squares += F64(@remainder(i)).powi(2)
   }
 
-  (squares / F64(@calm_count)).sqrt()
+  Tally {
+    calm_count,
+    stormy_count: end - first - calm_count,
+    spread: (squares / F64(calm_count)).sqrt(),
+  }
 }
 
 // Whatever the sea did during the marked storms, the fitted tide is exactly the same.

@@ -4,7 +4,7 @@ import ./helpers {
 
 test "a sea with no weather has no remainder and no surge" {
   sea = plain_sea([], [])
-  expect sea.predicted == sea.record.readings and sea.calm_spread() == 0.0
+  expect sea.predicted == sea.record.readings and sea.tally(sea.record.span()).spread == 0.0
 
   // The high water at hour 0 is at the edge of the record.
   expect sea.pairs.map(pair => pair.observed) == List.filled_by(39, i => at(12 * (i + 1), 100))

@@ -9,7 +9,7 @@ import ../rules/ranking_csv
 import ../rules/storm_search { Threshold, usual_threshold }
 import ../state/desk
 import ../state/focus
-import ./words { or_dash, ordinal, signed_or_dash }
+import ./words { or_dash, ordinal, signed_or_dash, years_text }
 
 data Row is fields.Fields {
   place: Int?,
@@ -78,9 +78,10 @@ pub view RankingCard() {
         <Icon name={icons.download}/>"CSV"
       </button>
     </header>
-    if desk.open.sea.lost_main_period() is some(period) {
+    if desk.open.sea.lost_main_period() is some(lost) {
+      which = if lost.years.is_empty() { "" } else { " for {years_text(lost.years)}" }
       <p class="alert warning" role="alert">
-        "{period.name}, the first period in the list, is left out of the fit, so the surges and what-ifs can’t be trusted."
+        "{lost.period.name}, the first period in the list, is left out of the fit{which}, so the surges and what-ifs can’t be trusted."
       </p>
     }
     <p class="muted">

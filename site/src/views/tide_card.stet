@@ -4,16 +4,19 @@ import extra/data_table
 import widgets/dialog
 import ../rules/periods { Period }
 import ../rules/tides { Method }
-import ../rules/years { least_days, least_in_a_day }
+import ../rules/years { least_days, least_in_a_day, span_of, year_text }
 import ../state/desk
+import ../state/focus
 
 data Row is fields.Fields { name: Text, hours: F64, amplitude: F64? }
 
-live shown = desk.open.sea.tides.at(desk.open.sea.record.span().to)
+// The card shows the chosen storm's tide. The end of the record has the latest full year's.
+live shown_minute = focus.chosen?.storm.minute() else desk.open.sea.record.span().to
+live shown = desk.open.sea.tides.at(@shown_minute)
+live shown_year = desk.open.sea.tides.basis(@shown_minute).year
 
 fn row_for(period: Period) -> Row {
-  wave = @shown.waves.first_where(it => it.period == period)
-  Row { name: period.name, hours: period.hours, amplitude: wave?.amplitude }
+  Row { name: period.name, hours: period.hours, amplitude: @shown.wave(period)?.amplitude }
 }
 
 pub view TideCard() {
@@ -29,7 +32,10 @@ pub view TideCard() {
 
   <section class="card fit" aria-labelledby="fit-title">
     <header>
-      <h2 id="fit-title">"The fitted tide"</h2>
+      <h2 id="fit-title">
+        "The fitted tide"
+        if @shown_year is some(year) { " of {year_text(year)}" }
+      </h2>
       <button class="small" on.click={@is_editing = true}>"Edit periods"</button>
     </header>
     <MethodChoice/>
@@ -67,15 +73,15 @@ view MethodChoice() {
 
 view Summary() {
   live sea = desk.open.sea
-  live stormy_count = @sea.record.readings.size - @sea.calm_count
+  live tally = @sea.tally(@shown_year.map(span_of) else @sea.record.span())
   live left_out_count = @sea.periods.size - @shown.waves.size
 
   <p id="fit-summary" class="muted">
-    "Fitted to {@sea.calm_count.with_commas()} readings"
-    if @stormy_count > 0 {
-      ", without the {@stormy_count.with_commas()} in marked storms"
+    "Fitted to {@tally.calm_count.with_commas()} readings"
+    if @tally.stormy_count > 0 {
+      ", without the {@tally.stormy_count.with_commas()} in marked storms"
     }
-    ". The mean is {@shown.whole_mean()} cm, and the calm remainder is typically {@sea.calm_spread().to_fixed(0)} cm."
+    ". The mean is {@shown.whole_mean()} cm, and the calm remainder is typically {@tally.spread.to_fixed(0)} cm."
     if @left_out_count > 0 {
       " Left out: {@left_out_count.with_noun("period", "periods")} that these readings can’t tell from the mean or an earlier period."
     }
