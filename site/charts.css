@@ -55,6 +55,15 @@
   &.stormy text { fill: var(--surge); font-size: 13px; font-weight: 700 }
 }
 
+#means {
+  width: calc(100% - 3.2rem);
+  height: 8.5rem;
+  margin: 1.8rem 1rem 1.2rem 2.2rem;
+
+  .mean { fill: var(--observed) }
+  .figure { fill: var(--observed); font-weight: 700; text-anchor: middle }
+}
+
 .overview {
   margin-inline-start: 0.25rem;
   cursor: pointer;

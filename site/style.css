@@ -78,6 +78,17 @@ main { display: grid; grid-template-columns: minmax(0, 1fr); gap: 1rem; padding:
   .amplitude { display: inline-block; min-width: 4.6em }
 }
 
+.card.rise {
+  grid-column: 1 / -1;
+  flex-flow: row wrap;
+  gap: 0.5rem 2rem;
+
+  > :first-child { flex: 100 1 24rem; min-width: 0 }
+  p { margin: 0.25rem 0 0; font-size: 0.87rem }
+  strong { color: var(--foreground) }
+  .means { flex: 1 1 14rem; max-height: 15rem }
+}
+
 .sea button[aria-pressed="true"] { background: var(--surge); color: var(--card) }
 
 .tools { display: flex; flex-wrap: wrap; align-items: center; gap: 0.25rem }

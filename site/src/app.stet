@@ -11,6 +11,7 @@ import ./views/load_dialog
 import ./views/masthead { Masthead }
 import ./views/notes { Notes }
 import ./views/ranking_table { RankingCard }
+import ./views/rise_card { RiseCard }
 import ./views/sea_card { SeaCard }
 import ./views/storm_card { StormCard }
 import ./views/tide_card { TideCard }
@@ -64,6 +65,7 @@ view Page() {
       <RankingCard/>
       <HighWatersCard/>
       <TideCard/>
+      <RiseCard/>
     </main>
     <Notes/>
     <toasts.ToastList/>

@@ -47,6 +47,10 @@ fn downloaded_marks(tab: BrowserTab) -> List<Text> {
 
 fn tide_year(tab: BrowserTab) -> Text { tab.texts(css("#tide-year")).join("") }
 
+fn means(tab: BrowserTab) -> Text { tab.texts(css("#means .figure")).join(" ") }
+
+fn slope(tab: BrowserTab) -> Text { tab.texts(css("#slope strong")).join("") }
+
 const by_year_lines: List<Text> = [
   "1,120,2011-01-20 12:00,220,100,220,3,120,2011-01-19 20:30,2011-01-21 09:31,no,2010,0",
   "1,120,2013-01-20 12:00,232,112,232,2,120,2013-01-19 20:30,2013-01-21 09:31,no,2012,8",
@@ -84,7 +88,7 @@ test "choosing one tide keeps the marks, can be undone and outlasts a reload" {
   tab.click("One tide")
   expect method(tab) == "One tide" and surges(tab) == by_one_tide
   expect downloaded_marks(tab) == marks and downloaded(tab).all(it => it.ends_with(",no,,10"))
-  expect tide_year(tab) == ""
+  expect tide_year(tab) == "" and tab.count(css(".rise")) == 0
   tab.click("Undo")
   expect method(tab) == "Year by year" and ranking_rows(tab) == by_year
   tab.click("Redo")
@@ -114,6 +118,7 @@ test "four full years load with one tide, and five year by year" {
   expect surges(tab) == ["1 | 20 Jan 2013 | +123", "2 | 20 Jan 2011 | +111"]
   tab.click("Year by year")
   expect surges(tab) == ["1 | 20 Jan 2011 | +120", "1 | 20 Jan 2013 | +120"]
+  expect means(tab) == "0 4 8 12" and slope(tab) == ""
 
   expect method(load(cut_off_from("2015-07-01 00:00"))) == "Year by year"
 }
@@ -126,6 +131,7 @@ test "with no full year the one tide is used, and the page says why" {
   expect method(tab) == "Year by year" and surges(tab) == ["1 | 20 Jan 2011 | +120"]
   expect tab.has_text(css(".fit .alert"), "No year is full, so the one tide is used.")
   expect downloaded(tab)[0].ends_with(",no,,0") and tide_year(tab) == ""
+  expect tab.count(css(".rise")) == 0
 }
 
 fn without_spring(last: Str) -> List<Reading> {
@@ -146,12 +152,15 @@ test "a year with one day less borrows the earlier tide, until its storm is unma
   expect tide_year(tab)
     == "2012/13 isn’t a full year, so its tide is borrowed from 2011/12, whose mean is 4 cm."
   expect shown_tide(tab)[0] == "The fitted tide of 2011/12"
+  expect means(tab) == "0 4 12 16 20" and slope(tab) == "40.0 mm a year"
+  tab.click("Unmark")
+  expect tab.texts(css("#means .figure")).size == 6
 }
 
 test "a year in which the sea stood a metre higher has no storm, and changes no other's" {
   set_time_limit(5m)
   tab = load(raised(rising_readings(), 100, "2014-07-01 00:00", "2015-06-30 23:00"))
-  expect downloaded(tab) == by_year_lines
+  expect downloaded(tab) == by_year_lines and means(tab) == "0 4 8 12 116 20"
 }
 
 test "a storm across 1 July is one storm, of the year that it's listed in" {
@@ -202,4 +211,16 @@ test "the ranking names the year whose fit lost M2, whichever storm is chosen" {
 
   tab.click("One tide")
   expect tab.count(css(".ranking .alert")) == 0
+}
+
+// The chart runs from -3 to 26 cm.
+test "each full year's mean is drawn and listed, with their slope" {
+  set_time_limit(5m)
+  tab = load(rising_readings())
+  expect means(tab) == "0 4 8 12 16 20" and slope(tab) == "40.0 mm a year"
+  expect rows_in(tab, ".rise", 2) == List.filled_by(6, k => "{2010 + k}/{11 + k} | {4 * k} cm")
+
+  dot = css("circle[data-tip='2012/13: 8 cm']")
+  expect tab.attribute(dot, "cx") == "41.67%" and tab.attribute(dot, "cy") == "62.07%"
+  expect tab.attribute(css("#means .time", text: "2012/13"), "x") == "41.67%"
 }

@@ -20,6 +20,13 @@ pub fn Scale.fitting(levels: [Int]) -> Scale {
   }
 }
 
+// Shows up differences of a few centimetres, with room for a label above the highest.
+pub fn Scale.close_around(levels: [Int]) -> Scale {
+  (lowest, highest) = (levels.min() else 0, levels.max() else 0)
+  margin = (highest - lowest) / 10 + 1
+  Scale { low: lowest - margin, high: highest + 2 * margin }
+}
+
 // A percentage of the chart's height, from its top.
 pub fn Scale.y(self, level: Int) -> F64 { F64(@high - level) / F64(@high - @low) * 100.0 }
 
@@ -68,6 +75,11 @@ fn month_ticks(span: Span, least_step: Int) -> List<Tick> {
   })
 
   ticks.filter(tick => span.has(tick.minute))
+}
+
+// Round years from the first to the last, and few enough that their names fit a phone.
+pub fn year_ticks(first: Int, last: Int) -> List<Int> {
+  multiples(round_step((last - first + 1).ceil_div(6)), Span { from: first, to: last + 1 })
 }
 
 // The first of 1, 2, 5, 10, 20 and so on that's at least `least`.

@@ -10,7 +10,7 @@ pub view Notes() {
     <section>
       <h2>"What feeds the fit?"</h2>
       <p>
-        "Only real readings outside the marked storms. Gaps are never filled in. The fit has one mean level for the whole record, so a rising sea and the 18.6-year swing of the tides stay in the remainder."
+        "Only real readings outside the marked storms. Gaps are never filled in. With one tide, a rising sea and the 18.6-year swing of the tides stay in the remainder. Year by year, each full year has its own tide and mean, which may step on 1 July."
       </p>
     </section>
     <section>

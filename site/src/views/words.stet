@@ -7,6 +7,14 @@ pub fn signed(number: Int) -> Text {
   if number > 0 { "+{number}" } else { "{number}" }
 }
 
+// A figure that rounds to zero has no sign.
+pub fn to_one_decimal(number: F64) -> Text {
+  written = number.to_fixed(1)
+  if written == "-0.0" { "0.0" } else { written }
+}
+
+expect [-0.04, -0.06, 39.96].map(to_one_decimal) == ["0.0", "-0.1", "40.0"]
+
 pub fn or_dash(number: Int?) -> Text { "{number else return "–"}" }
 
 pub fn signed_or_dash(number: Int?) -> Text { signed(number else return "–") }
