@@ -124,7 +124,7 @@ main { display: grid; grid-template-columns: minmax(0, 1fr); gap: 1rem; padding:
   #curve { height: 4.6rem }
 
   /* The slider overhangs the curve by half its thumb, so that the thumb lines up with the dot. */
-  input {
+  input[type="range"] {
     display: block;
     width: calc(100% + 16px);
     max-width: none;

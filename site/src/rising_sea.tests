@@ -51,6 +51,16 @@ fn means(tab: BrowserTab) -> Text { tab.texts(css("#means .figure")).join(" ") }
 
 fn slope(tab: BrowserTab) -> Text { tab.texts(css("#slope strong")).join("") }
 
+const switch = "At the sea level of 2015/16"
+
+fn answer(tab: BrowserTab) -> Text { tab.texts(css("#answer strong")).join("") }
+
+// The answer and the chart both give this height, at the sea level of 2015/16.
+fn is_lifted_to(tab: BrowserTab, height: Int) -> Bool {
+  label = "Hypothetical at 2015/16 sea level: {height} cm"
+  answer(tab) == label and tab.texts(css("#levels text.hypothetical")) == [label]
+}
+
 const by_year_lines: List<Text> = [
   "1,120,2011-01-20 12:00,220,100,220,3,120,2011-01-19 20:30,2011-01-21 09:31,no,2010,0",
   "1,120,2013-01-20 12:00,232,112,232,2,120,2013-01-19 20:30,2013-01-21 09:31,no,2012,8",
@@ -88,7 +98,7 @@ test "choosing one tide keeps the marks, can be undone and outlasts a reload" {
   tab.click("One tide")
   expect method(tab) == "One tide" and surges(tab) == by_one_tide
   expect downloaded_marks(tab) == marks and downloaded(tab).all(it => it.ends_with(",no,,10"))
-  expect tide_year(tab) == "" and tab.count(css(".rise")) == 0
+  expect tide_year(tab) == "" and tab.count(css(".rise, [role=switch]")) == 0
   tab.click("Undo")
   expect method(tab) == "Year by year" and ranking_rows(tab) == by_year
   tab.click("Redo")
@@ -119,6 +129,7 @@ test "four full years load with one tide, and five year by year" {
   tab.click("Year by year")
   expect surges(tab) == ["1 | 20 Jan 2011 | +120", "1 | 20 Jan 2013 | +120"]
   expect means(tab) == "0 4 8 12" and slope(tab) == ""
+  expect not tab.is_checked("At the sea level of 2013/14")
 
   expect method(load(cut_off_from("2015-07-01 00:00"))) == "Year by year"
 }
@@ -131,7 +142,7 @@ test "with no full year the one tide is used, and the page says why" {
   expect method(tab) == "Year by year" and surges(tab) == ["1 | 20 Jan 2011 | +120"]
   expect tab.has_text(css(".fit .alert"), "No year is full, so the one tide is used.")
   expect downloaded(tab)[0].ends_with(",no,,0") and tide_year(tab) == ""
-  expect tab.count(css(".rise")) == 0
+  expect tab.count(css(".rise, [role=switch]")) == 0
 }
 
 fn without_spring(last: Str) -> List<Reading> {
@@ -153,6 +164,8 @@ test "a year with one day less borrows the earlier tide, until its storm is unma
     == "2012/13 isn’t a full year, so its tide is borrowed from 2011/12, whose mean is 4 cm."
   expect shown_tide(tab)[0] == "The fitted tide of 2011/12"
   expect means(tab) == "0 4 12 16 20" and slope(tab) == "40.0 mm a year"
+  tab.click(switch)
+  expect is_lifted_to(tab, 248)
   tab.click("Unmark")
   expect tab.texts(css("#means .figure")).size == 6
 }
@@ -170,6 +183,9 @@ test "a storm across 1 July is one storm, of the year that it's listed in" {
     == ["20 Jan 2011", "20 Jan 2013", "30 Jun 2014", "20 Jan 2016"].map(it => "1 | {it} | +120")
   expect downloaded(tab)[2]
     == "1,120,2014-06-30 12:00,238,118,244,2,120,2014-06-29 20:30,2014-07-01 21:31,no,2013,12"
+  tab.click("30 Jun 2014")
+  tab.click(switch)
+  expect is_lifted_to(tab, 252)
 }
 
 // The title of the table of periods, and its row for S2.
@@ -223,4 +239,61 @@ test "each full year's mean is drawn and listed, with their slope" {
   dot = css("circle[data-tip='2012/13: 8 cm']")
   expect tab.attribute(dot, "cx") == "41.67%" and tab.attribute(dot, "cy") == "62.07%"
   expect tab.attribute(css("#means .time", text: "2012/13"), "x") == "41.67%"
+}
+
+test "a storm at the latest sea level is always hypothetical, and changes nothing else" {
+  set_time_limit(5m)
+  tab = load(rising_readings())
+  saved = tab.stored(:local, "study")
+  tab.click("20 Jan 2011")
+  tab.click(switch)
+  expect is_lifted_to(tab, 240) and downloaded(tab) == by_year_lines
+  expect tab.has_text(
+    css("#answer"),
+    "At the sea level of 2015/16 (+20 cm), the sea would have peaked 20 cm above the real 220 cm.",
+  )
+
+  // The curve runs from 200 to 250 cm, so that it has the real height too.
+  expect (tab.attribute(css("path.reach"), "d") else "").contains(" 50,20 ")
+  expect tab.attribute(css("#curve circle.hypothetical"), "cy") == "20%"
+  expect tab.attribute(css("#curve circle.actual"), "cy") == "60%"
+
+  tab.type("Shift the storm", "30")
+  expect is_lifted_to(tab, 237) and tab.has_text(css("#answer"), "30 min later, at the sea level")
+  tab.click("Worst timing")
+  expect is_lifted_to(tab, 240) and tab.value("Shift the storm") == "0"
+  tab.click("Mildest")
+  expect is_lifted_to(tab, 237) and ranking_rows(tab) == by_year
+
+  tab.click("20 Jan 2016")
+  expect not tab.is_checked(switch) and answer(tab) == "Observed: 250 cm"
+  tab.click(switch)
+  expect is_lifted_to(tab, 250) and ranking_rows(tab) == by_year
+  expect downloaded(tab) == by_year_lines and tab.stored(:local, "study") == saved
+}
+
+test "the switch is turned off by Reset, by a reload and by a spell with one tide" {
+  set_time_limit(5m)
+  tab = load(rising_readings())
+  for way in ["itself", "Reset", "One tide", "reload"] {
+    tab.click(switch)
+    expect is_lifted_to(tab, 240)
+    match way {
+      "itself" => tab.click(switch)
+      "reload" => tab.reload()
+      else => tab.click(way)
+    }
+
+    expect answer(tab) == "Observed: 220 cm" and tab.count(css("path.hypothetical")) == 0
+    if way == "One tide" { tab.click("Undo") }
+    expect not tab.is_checked(switch) and tab.is_disabled("Reset")
+  }
+}
+
+test "a sea that has fallen lowers the storm, and the chart makes room for it" {
+  set_time_limit(5m)
+  tab = load(raised(rising_readings(), 400, "2010-07-01 00:00", "2011-06-30 23:00"))
+  tab.click(switch)
+  expect is_lifted_to(tab, 240) and tab.has_text(css("#answer"), "(-380 cm)")
+  expect tab.count(css("#levels text.level", text: "-400")) == 1
 }

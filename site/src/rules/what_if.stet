@@ -1,9 +1,11 @@
 // Slides a storm's remainder along the tide. That's rough, since a real surge changes with the
 // depth of the water under it.
+import time { Year }
 import ./clock { Span, day, hour, length_text }
 import ./record { Reading, during, highest }
 import ./separation { Separation }
-import ./tides { Tides }
+import ./tides { Basis, Tides }
+import ./years { year_text }
 
 pub const step = 10
 
@@ -24,31 +26,56 @@ pub fn Range.nearest(self, minutes: Int) -> Int {
   (minutes.clamp(-@minutes, @minutes) + step / 2).floor_div(step) * step
 }
 
+// What's added to a storm's levels to bring it to the sea level of a year. It may be negative.
+pub data Lift { year: Year, centimetres: Int }
+
+// From the mean on a storm's card to the latest full year's. Returns none with one tide.
+pub fn lift_to_latest(tides: Tides, basis: Basis) -> Lift? {
+  claim (result is none) == tides.yearly.is_empty()
+  claim if result is some(lift) {
+    tides.yearly.all(it => it.year <= lift.year)
+      and tides.yearly.any(
+        it => it.year == lift.year and basis.mean + lift.centimetres == it.tide.whole_mean()
+      )
+  }
+
+  latest = try tides.yearly.last()
+  Lift { year: latest.year, centimetres: latest.tide.whole_mean() - basis.mean }
+}
+
+pub fn added_by(lift: Lift?) -> Int {
+  claim if lift is some(it) { result == it.centimetres } else { result == 0 }
+
+  lift?.centimetres else 0
+}
+
 // A storm that never happened. The ranking has no way to take one.
 pub type Hypothetical {
   pub readonly shift: Int,
+  pub readonly lift: Lift?,
   pub readonly remainders: List<Reading>,
   pub readonly levels: List<Reading>,
   pub readonly peak: Reading,
 }
   claim @levels.has(@peak) and @levels.all(it => it.level <= @peak.level)
 
-// Moves the storm `shift` minutes later. Returns none if it has no readings.
-pub fn slide(sea: Separation, storm: Span, shift: Int) -> Hypothetical? {
+// Moves the storm `shift` minutes later, and lifts it. Returns none if it has no readings.
+pub fn slide(sea: Separation, storm: Span, shift: Int, lift: Lift? = none) -> Hypothetical? {
   claim (result is none) == sea.remainders(storm).is_empty()
   claim if result is some(moved) {
-    moved.shift == shift and moved.levels.size == sea.remainders(storm).size
+    moved.shift == shift and moved.lift == lift and moved.levels.size == sea.remainders(storm).size
   }
 
   claim if result is some(moved) {
     every i, real in sea.remainders(storm) {
       moved.levels[i].minute == real.minute + shift
-        and moved.levels[i].level == real.level + sea.tides.level(real.minute + shift)
+        and moved.levels[i].level
+          == real.level + sea.tides.level(real.minute + shift) + added_by(lift)
     }
   }
 
   claim if result is some(moved) {
-    has_its_peak(Timing { shift, peak: moved.peak.level }, sea.remainders(storm), sea.tides)
+    has_its_peak(Timing { shift, peak: moved.peak.level }, sea.remainders(storm), sea.tides, lift)
   }
 
   // The remainder is drawn at its new time, and is otherwise just as it was.
@@ -59,24 +86,30 @@ pub fn slide(sea: Separation, storm: Span, shift: Int) -> Hypothetical? {
   }
 
   remainders = sea.remainders(storm).map(it => Reading { ..it, minute: it.minute + shift })
-  levels = remainders.map(it => Reading { ..it, level: it.level + sea.tides.level(it.minute) })
+  levels = remainders.map(it => Reading {
+    ..it,
+    level: it.level + sea.tides.level(it.minute) + added_by(lift),
+  })
+
   peak = try highest(levels)
-  Hypothetical { shift, remainders, levels, peak }
+  Hypothetical { shift, lift, remainders, levels, peak }
 }
 
-// With no shift, the sums give back exactly what the gauge saw.
+// With no shift and no lift, the sums give back exactly what the gauge saw.
 pub proof fn no_shift_is_what_happened(sea: Separation, storm: Span) {
   claim if slide(sea, storm, 0) is some(moved) {
     moved.levels == during(sea.record.readings, storm)
   }
 }
 
-// The words for a shifted storm's height, wherever the page gives it.
+// The words for a shifted or lifted storm's height, wherever the page gives it.
 pub fn Hypothetical.label(self) -> Text {
   claim result.starts_with("Hypothetical")
   claim result.ends_with(" {@peak.level} cm")
+  claim if @lift is some(it) { result.contains(year_text(it.year)) }
 
-  "Hypothetical: {@peak.level} cm"
+  lift = @lift else return "Hypothetical: {@peak.level} cm"
+  "Hypothetical at {year_text(lift.year)} sea level: {@peak.level} cm"
 }
 
 pub fn shift_text(shift: Int) -> Text {
@@ -86,19 +119,21 @@ pub fn shift_text(shift: Int) -> Text {
 
 pub data Timing { shift: Int, peak: Int }
 
-// It's the highest that these remainders reach on the tide, when they're moved by its shift.
-pub spec fn has_its_peak(timing: Timing, remainders: [Reading], tides: Tides) -> Bool {
-  remainders.any(it => it.level + tides.level(it.minute + timing.shift) == timing.peak)
-    and remainders.all(it => it.level + tides.level(it.minute + timing.shift) <= timing.peak)
+// It's the highest that these remainders reach on the tide, when they're moved by its shift
+// and lifted.
+pub spec fn has_its_peak(timing: Timing, remainders: [Reading], tides: Tides, lift: Lift?) -> Bool {
+  unlifted = timing.peak - added_by(lift)
+  remainders.any(it => it.level + tides.level(it.minute + timing.shift) == unlifted)
+    and remainders.all(it => it.level + tides.level(it.minute + timing.shift) <= unlifted)
 }
 
 // The height that the storm would reach at each step of the range, from earliest to latest.
-pub fn timings(sea: Separation, storm: Span, range: Range) -> List<Timing> {
+pub fn timings(sea: Separation, storm: Span, range: Range, lift: Lift? = none) -> List<Timing> {
   claim result.size == if sea.remainders(storm).is_empty() { 0 } else { 2 * range.minutes / 10 + 1 }
   claim every i, timing in result { timing.shift == 10 * i - range.minutes }
-  claim every timing in result { has_its_peak(timing, sea.remainders(storm), sea.tides) }
+  claim every timing in result { has_its_peak(timing, sea.remainders(storm), sea.tides, lift) }
 
-  remainders = sea.remainders(storm)
+  (remainders, added) = (sea.remainders(storm), added_by(lift))
 
   // Most shifts land on the same minutes, and the tide is slow to work out.
   var tide_at = Map<Int, Int>(), found = List<Timing>()
@@ -107,19 +142,19 @@ pub fn timings(sea: Separation, storm: Span, range: Range) -> List<Timing> {
     invariant 10 * found.size == shift + range.minutes and (found.is_empty() or remainders.size > 0)
 
     // The tides that were stored are true ones, so each peak so far is right.
-    invariant every timing in found { has_its_peak(timing, remainders, sea.tides) }
+    invariant every timing in found { has_its_peak(timing, remainders, sea.tides, lift) }
 
     var peak: Int? = none
     for at, real in remainders {
       invariant if peak is some(so_far) {
-        has_its_peak(Timing { shift, peak: so_far }, remainders[..at], sea.tides)
+        has_its_peak(Timing { shift, peak: so_far }, remainders[..at], sea.tides, lift)
       } else {
         at == 0
       }
 
       minute = real.minute + shift
       if not tide_at.has(minute) { tide_at[minute] = sea.tides.level(minute) }
-      level = real.level + (tide_at.get(minute) else panic("the tide was just stored"))
+      level = real.level + added + (tide_at.get(minute) else panic("the tide was just stored"))
       peak = max(level, peak else level)
     }
 
@@ -157,14 +192,16 @@ pub proof fn the_curve_agrees_with_the_slider(
   storm: Span,
   range: Range,
   minutes: Int,
+  lift: Lift?,
 ) {
   shift = range.nearest(minutes)
-  claim if timings(sea, storm, range) returns tried
-      and slide(sea, storm, shift) returns some(moved) {
+  claim if timings(sea, storm, range, lift: lift) returns tried
+      and slide(sea, storm, shift, lift: lift) returns some(moved) {
     tried.any(it => it.shift == shift and it.peak == moved.peak.level)
   }
 
-  if timings(sea, storm, range) returns tried and slide(sea, storm, shift) returns some(_) {
+  if timings(sea, storm, range, lift: lift) returns tried
+      and slide(sea, storm, shift, lift: lift) returns some(_) {
     at = (shift + range.minutes) / 10
     prove 0 <= at < tried.size and tried[at].shift == shift
   }
@@ -176,10 +213,11 @@ pub proof fn each_timing_can_be_slid_to(
   storm: Span,
   range: Range,
   timing: Timing,
+  lift: Lift?,
 ) {
-  require timings(sea, storm, range).has(timing)
+  require timings(sea, storm, range, lift: lift).has(timing)
   claim range.nearest(timing.shift) == timing.shift
-  claim if slide(sea, storm, timing.shift) returns slid {
+  claim if slide(sea, storm, timing.shift, lift: lift) returns slid {
     slid is some(moved) and moved.peak.level == timing.peak
   }
 }

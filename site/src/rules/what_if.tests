@@ -1,4 +1,4 @@
-import ./helpers { Weather, at, hours, plain_sea }
+import ./helpers { Weather, at, between, hours, plain_sea, raised, rising_calm, yearly_sea }
 import ./record { during }
 
 // It peaks at hour 102, when the tide is at -100 cm.
@@ -45,3 +45,34 @@ test "a mark with no readings can't be slid" {
 
 expect [-999, -16, 4, 5, 999].map(it => Range.one_tide.nearest(it)) == [-380, -20, 0, 10, 380]
 expect [-70, 0, 1500].map(shift_text) == ["1 h 10 min earlier", "as it happened", "1 d 1 h later"]
+
+test "a lift moves every level and every timing by just that much" (centimetres: i8) {
+  (sea, lift) = (plain_sea([at_low_water], [storm]), Lift { year: 2015, centimetres })
+  for shift in [0, -70, 360] {
+    lifted =
+      slide(sea, storm, shift)?.levels.map(it => Reading { ..it, level: it.level + centimetres })
+    expect slide(sea, storm, shift, lift: lift)?.levels == lifted
+  }
+
+  expect timings(sea, storm, :one_tide, lift: lift)
+    == timings(sea, storm, :one_tide).map(it => Timing { ..it, peak: it.peak + centimetres })
+}
+
+// These means are 0.6 and 19.4 cm, which differ by 19 when that's rounded last.
+test "the lift is the difference of two means that are already whole" {
+  var readings = rising_calm()
+  for edit it in readings[..8760] { it.level += Int(it.minute / hour / 12 % 5 < 3) }
+  for edit it in readings[43_824..] { it.level -= Int(it.minute / hour / 12 % 5 < 3) }
+  tides = yearly_sea(readings).tides
+  expect lift_to_latest(tides, tides.basis(readings[0].minute))
+    == Lift { year: 2015, centimetres: 18 }
+}
+
+// High water is 118 cm until the end of June, and then 124.
+test "a storm that's slid across 1 July meets the next year's tide" {
+  mark = between("2014-06-28 10:00", "2014-06-28 15:00")
+  sea = yearly_sea(raised(rising_calm(), 120, "2014-06-28 10:00", "2014-06-28 14:00"), marks: [
+    mark,
+  ])
+  expect [2, 3].map(days => slide(sea, mark, days * day)?.peak.level) == [some(238), some(244)]
+}

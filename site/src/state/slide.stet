@@ -1,12 +1,13 @@
-// The what-if: how far the chosen storm has been slid along the tide. None of this is saved, and
-// nothing here changes the study.
+// The what-if: how far the chosen storm has been slid along the tide, and whether it's lifted to
+// the latest sea level. None of this is saved, and nothing here changes the study.
 import ../rules/clock { Span }
-import ../rules/what_if { Hypothetical, Range, Timing, longest_storm }
+import ../rules/what_if { Hypothetical, Lift, Range, Timing, longest_storm }
 import ./desk
 import ./focus
 
 pub var range = Range.one_tide
 pub var shift = 0
+var is_lifted = false
 
 // The chosen storm, if it can be slid.
 pub live storm: Span? = match focus.chosen?.storm {
@@ -14,22 +15,49 @@ pub live storm: Span? = match focus.chosen?.storm {
   else => none
 }
 
+// What the switch would add to the chosen storm. It's none unless years have their own tides.
+pub live offered_lift: Lift? = match focus.chosen {
+  some(it) => what_if.lift_to_latest(desk.open.sea.tides, it.basis)
+  none => none
+}
+
+pub live lift: Lift? = if @is_lifted { @offered_lift } else { none }
+
 pub live timings: List<Timing> = if @storm is some(span) {
-  what_if.timings(desk.open.sea, span, @range)
+  what_if.timings(desk.open.sea, span, @range, lift: @lift)
 } else {
   []
 }
 
-// It's none until the storm has been moved.
+// It's none until the storm has been moved or lifted.
 pub live hypothetical: Hypothetical? = match @storm {
-  some(span) if @shift != 0 => what_if.slide(desk.open.sea, span, @shift)
+  some(span) if @shift != 0 or @lift is not none => what_if.slide(desk.open.sea, span, @shift, lift: @lift)
   else => none
 }
 
 task start_each_storm_as_it_happened {
   restart on @storm, desk.source
 
-  @shift = 0
+  reset()
+}
+
+// Otherwise the switch would already be on when it came back.
+task turn_off_a_switch_that_has_gone {
+  run while @offered_lift is none
+
+  @is_lifted = false
+}
+
+pub fn reset() {
+  claim never uses desk.change_to
+
+  (@shift, @is_lifted) = (0, false)
+}
+
+pub fn set_lifted(is_on: Bool) {
+  claim never uses desk.change_to
+
+  @is_lifted = is_on
 }
 
 pub fn drag_to(minutes: Int) {

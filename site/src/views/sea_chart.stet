@@ -4,7 +4,7 @@ import ../drawing/paths { Frame }
 import ../rules/clock { day }
 import ../rules/high_waters { Pair }
 import ../rules/record { during, longest_step, nearest }
-import ../rules/what_if { worst }
+import ../rules/what_if { added_by, worst }
 import ../state/desk
 import ../state/focus
 import ../state/pointer
@@ -29,13 +29,15 @@ live remainders = desk.open.sea.remainders(@drawn)
 live tide_levels = desk.open.sea.predicted.map(it => Int(it.level))
 live tide_limits = [@tide_levels.min() else 0, @tide_levels.max() else 0]
 
-// They also have room for the chosen storm at its worst, so they hold still while it's slid.
+// They also have room for the chosen storm at its worst, so they hold still while it's slid, and
+// for its low waters at another sea level.
 live highest_reach = worst(slide.timings)?.peak else 0
+live lowest_reach = @tide_limits[0] + added_by(slide.lift)
 live chosen_remainder: Int = focus.chosen?.storm.peak_remainder?.level else 0
 
 live level_frame = Frame {
   viewport: focus.shown,
-  scale: Scale.covering(@observed.map(it => Int(it.level)) + @tide_limits + [@highest_reach]),
+  scale: Scale.covering(@observed.map(it => Int(it.level)) + @tide_limits + [@lowest_reach, @highest_reach]),
 }
 
 live remainder_frame = Frame {

@@ -1,14 +1,27 @@
 // The controls that slide the chosen storm, over a curve of the height that each timing gives.
 import ../drawing/axes { Scale }
-import ../rules/what_if { Range, mildest, shift_text, worst }
+import ../rules/what_if { Hypothetical, Range, mildest, shift_text, worst }
+import ../rules/years { year_text }
 import ../state/slide
 import ./chart_parts { LevelGrid, Stretched, percent }
+import ./words { signed }
 
 // `actual` is the highest level that the gauge saw.
 pub view WhatIfPanel(actual: Int) {
   <div class="what-if" role="group" aria-label="What if">
     <div class="answer">
       <Answer actual={actual}/>
+      if slide.offered_lift is some(lift) {
+        <label>
+          <input
+            type="checkbox"
+            role="switch"
+            checked={slide.lift is not none}
+            on.change={slide.set_lifted(checked)}
+          />
+          "At the sea level of {year_text(lift.year)}"
+        </label>
+      }
       <div class="tools">
         <button class="small" on.click={slide.move_to(worst(slide.timings)?.shift else 0)}>
           "Worst timing"
@@ -16,7 +29,7 @@ pub view WhatIfPanel(actual: Int) {
         <button class="small" on.click={slide.move_to(mildest(slide.timings)?.shift else 0)}>
           "Mildest"
         </button>
-        <button class="ghost small" disabled={slide.shift == 0} on.click={slide.move_to(0)}>
+        <button class="ghost small" disabled={slide.hypothetical is none} on.click={slide.reset()}>
           "Reset"
         </button>
       </div>
@@ -43,7 +56,7 @@ view Answer(actual: Int) {
     if slide.hypothetical is some(moved) {
       <strong class="hypothetical">{moved.label()}</strong>
       <p>
-        "Had it come {shift_text(moved.shift)}, the sea would have peaked {compared(moved.peak.level - actual)} the real {actual} cm. This is a rough view, and isn’t ranked."
+        "{supposition(moved)}, the sea would have peaked {compared(moved.peak.level - actual)} the real {actual} cm. This is a rough view, and isn’t ranked."
       </p>
     } else {
       <strong>"Observed: {actual} cm"</strong>
@@ -55,6 +68,13 @@ view Answer(actual: Int) {
   </div>
 }
 
+fn supposition(moved: Hypothetical) -> Text {
+  timing = "Had it come {shift_text(moved.shift)}"
+  lift = moved.lift else return timing
+  level = "the sea level of {year_text(lift.year)} ({signed(lift.centimetres)} cm)"
+  if moved.shift == 0 { "At {level}" } else { "{timing}, at {level}" }
+}
+
 fn compared(difference: Int) -> Text {
   if difference == 0 { return "level with" }
   "{difference.abs()} cm {if difference > 0 { "above" } else { "below" }}"
@@ -63,7 +83,7 @@ fn compared(difference: Int) -> Text {
 fn x_of(shift: Int) -> F64 { 50.0 + 50.0 * F64(shift) / F64(slide.range.minutes) }
 
 view Curve(actual: Int) {
-  live scale = Scale.fitting(slide.timings.map(it => it.peak))
+  live scale = Scale.fitting(slide.timings.map(it => it.peak) + [actual])
   live points = slide.timings
     .map(it => "{x_of(it.shift).round_to(2)},{@scale.y(it.peak).round_to(1)}")
     .join(" ")
@@ -76,7 +96,7 @@ view Curve(actual: Int) {
       <path class="reach" d="M{@points}"/>
     </Stretched>
     <line class="crosshair" x1="50%" x2="50%" y1={percent(@scale.y(actual))} y2="100%"/>
-    if slide.shift != 0 {
+    if slide.hypothetical is not none {
       <circle
         class="hypothetical"
         cx={percent(x_of(slide.shift))}
