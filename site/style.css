@@ -57,6 +57,7 @@ main { display: grid; grid-template-columns: minmax(0, 1fr); gap: 1rem; padding:
 
 .ranking {
   .row-link { white-space: nowrap }
+  .borrowed { display: flex; width: fit-content }
   td strong { color: var(--surge) }
   .place { display: inline-block; min-width: 2.3em; text-align: start; color: var(--muted-foreground) }
 }
@@ -116,6 +117,7 @@ main { display: grid; grid-template-columns: minmax(0, 1fr); gap: 1rem; padding:
 
   .answer { display: grid; flex: 1 1 16rem; align-content: space-between; gap: 0.5rem }
   #answer { min-height: 5.8rem }
+  .answer:has(:checked) #answer { min-height: 9.4rem }
   #answer strong { font: 700 1.5rem / 1.3 var(--font-heading); color: var(--observed) }
   #answer strong.hypothetical { color: var(--hypothetical) }
   #answer p { margin: 0.2rem 0 0; font-size: 0.87rem; color: var(--muted-foreground) }

@@ -297,3 +297,41 @@ test "a sea that has fallen lowers the storm, and the chart makes room for it" {
   expect is_lifted_to(tab, 240) and tab.has_text(css("#answer"), "(-380 cm)")
   expect tab.count(css("#levels text.level", text: "-400")) == 1
 }
+
+test "nothing covers the hypothetical height on the chart, and none of it is cut off" {
+  set_time_limit(5m)
+  tab = load(rising_readings())
+  tab.click("20 Jan 2016")
+  tab.click(switch)
+  for (width, height) in [(360, 640), (1366, 650)] {
+    tab.resize(width, height)
+    for shift in ["0", "-380", "-60", "30", "380"] {
+      tab.type("Shift the storm", shift)
+      for _ in 0..2 {
+        (label, pane) =
+          (tab.bounding_box(css("#levels text.hypothetical")), tab.bounding_box(css("#chart")))
+        others = tab.bounding_boxes(css("#levels text:not(.hypothetical), #key"))
+        expect not others.any(other => other.overlaps(label))
+        expect pane.x - 2.0 <= label.x and label.x + label.width <= pane.x + pane.width + 2.0
+        tab.click(if shift.starts_with("-") { "Later" } else { "Earlier" })
+      }
+
+      tab.click("20 Jan 2016")
+    }
+
+    expect not tab.overflows_horizontally(css("html"))
+  }
+}
+
+test "no table is cut off, even by a storm with two flags" {
+  set_time_limit(5m)
+  tab = load(without(without_spring("2013-05-04 23:00"), "2013-01-21 05:00", "2013-01-21 06:00"))
+  expect surges(tab)[0] == "1 | 20 Jan 2013 gap borrowed | +126"
+  for width in [390, 1100, 1366] {
+    tab.resize(width, 700)
+    for name in [".ranking", ".rise"] {
+      (card, table) = (tab.bounding_box(css(name)), tab.bounding_box(css("{name} table")))
+      expect table.x + table.width <= card.x + card.width
+    }
+  }
+}

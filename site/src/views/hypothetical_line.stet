@@ -1,9 +1,11 @@
-// A shifted storm on the main chart. This is the only view that draws one, and it always labels it.
+// A shifted or lifted storm on the main chart. This is the only view that draws one, and it always
+// labels it.
 import ../drawing/paths { Frame }
 import ../rules/record { Reading, highest }
 import ./chart_parts { Stretched, percent }
 
-pub view HypotheticalLine(frame: Frame, readings: [Reading], label: Str) {
+// Where surges have their figures in the pane, the label goes above it, which none of them reaches.
+pub view HypotheticalLine(frame: Frame, readings: [Reading], label: Str, is_above: Bool = false) {
   peak = highest(readings) else return
   x = frame.viewport.x(peak.minute)
   y = percent(frame.scale.y(peak.level))
@@ -13,18 +15,24 @@ pub view HypotheticalLine(frame: Frame, readings: [Reading], label: Str) {
     <circle class="hypothetical" cx={percent(x)} cy={y} r="4"/>
   }
 
-  // The label stands beside the peak, clear of the real surge's figure. It stays on the chart even
-  // when the peak has left it.
-  is_on_left = x > 50.0
-
-  <text
-    class="hypothetical"
-    x={percent(x.clamp(0.0, 100.0))}
-    y={y}
-    dx={if is_on_left { -20 } else { 20 }}
-    dy="-4"
-    text-anchor={if is_on_left { "end" } else { "start" }}
-  >
-    {label}
-  </text>
+  // The label follows the peak, and stays on the chart even when the peak has left it.
+  along = x.clamp(0.0, 100.0).round_to(2)
+  if is_above {
+    // Moving it back by the same share of its own width keeps both of its ends on the chart.
+    <text class="hypothetical above" x={percent(along)} y="-9" style.translate="{-along}%">
+      {label}
+    </text>
+  } else {
+    is_on_left = x > 50.0
+    <text
+      class="hypothetical"
+      x={percent(along)}
+      y={y}
+      dx={if is_on_left { -20 } else { 20 }}
+      dy="-4"
+      text-anchor={if is_on_left { "end" } else { "start" }}
+    >
+      {label}
+    </text>
+  }
 }

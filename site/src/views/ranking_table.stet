@@ -128,7 +128,7 @@ view Cell(row: Row, field: Str) {
         {date_text(row.minute)}
       </button>
       if row.has_gap { " " <span class="badge">"gap"</span> }
-      if row.is_borrowed { " " <span class="badge">"borrowed"</span> }
+      if row.is_borrowed { " " <span class="badge borrowed">"borrowed"</span> }
     }
     "surge" => <strong>{signed_or_dash(row.surge)}</strong>
     "height" => {

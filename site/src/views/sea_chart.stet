@@ -37,7 +37,9 @@ live chosen_remainder: Int = focus.chosen?.storm.peak_remainder?.level else 0
 
 live level_frame = Frame {
   viewport: focus.shown,
-  scale: Scale.covering(@observed.map(it => Int(it.level)) + @tide_limits + [@lowest_reach, @highest_reach]),
+  scale: Scale.covering(
+    @observed.map(it => Int(it.level)) + @tide_limits + [@lowest_reach, @highest_reach]
+  ),
 }
 
 live remainder_frame = Frame {
@@ -90,7 +92,12 @@ view LevelPane() {
       <path class="observed" d={@level_frame.line(@observed)}/>
     </Stretched>
     if slide.hypothetical is some(moved) {
-      <HypotheticalLine frame={@level_frame} readings={moved.levels} label={moved.label()}/>
+      <HypotheticalLine
+        frame={@level_frame}
+        readings={moved.levels}
+        label={moved.label()}
+        is_above={true}
+      />
     }
     if @in_view.length() <= longest_with_dots {
       for pair in desk.open.sea.pairs.filter(is_in_view) key pair.observed.minute {

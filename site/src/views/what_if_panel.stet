@@ -10,7 +10,6 @@ import ./words { signed }
 pub view WhatIfPanel(actual: Int) {
   <div class="what-if" role="group" aria-label="What if">
     <div class="answer">
-      <Answer actual={actual}/>
       if slide.offered_lift is some(lift) {
         <label>
           <input
@@ -22,6 +21,7 @@ pub view WhatIfPanel(actual: Int) {
           "At the sea level of {year_text(lift.year)}"
         </label>
       }
+      <Answer actual={actual}/>
       <div class="tools">
         <button class="small" on.click={slide.move_to(worst(slide.timings)?.shift else 0)}>
           "Worst timing"
