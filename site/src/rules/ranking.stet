@@ -19,10 +19,13 @@ pub data Storm {
 
   // The sea may have gone higher than the gauge saw, in a gap or beyond an end of the record.
   has_gap: Bool,
+
+  // A storm's year is that of the time that it's known by.
+  basis: Basis,
 }
 
 // Storms that tie share a place. One that can't be measured has none.
-pub data Ranked { storm: Storm, by_surge: Int?, by_height: Int?, basis: Basis }
+pub data Ranked { storm: Storm, by_surge: Int?, by_height: Int? }
 
 pub fn Storm.surge(self) -> Int? {
   claim if @worst is some(pair) { result == pair.surge() } else { result is none }
@@ -37,8 +40,10 @@ pub fn Storm.height(self) -> Int? {
 }
 
 // The time that a storm is known by.
-pub fn Storm.minute(self) -> Int {
-  if @worst is some(pair) { pair.observed.minute } else { @span.middle() }
+pub fn Storm.minute(self) -> Int { known_by(@span, @worst) }
+
+fn known_by(span: Span, worst: Pair?) -> Int {
+  if worst is some(pair) { pair.observed.minute } else { span.middle() }
 }
 
 // Lists each storm once, with the largest surge first, and those that have none last.
@@ -47,9 +52,7 @@ pub fn rank(sea: Separation) -> List<Ranked> {
   claim every it in result { is_measured(it.storm, sea) }
   claim every it in result { has_its_peak_remainder(it.storm, sea) }
   claim every it in result { has_its_gap_flag(it.storm, sea.record.readings) }
-
-  // A storm's year is that of the time that it's listed by.
-  claim every it in result { it.basis == sea.tides.basis(it.storm.minute()) }
+  claim every it in result { it.storm.basis == sea.tides.basis(it.storm.minute()) }
 
   // The table finds a storm's mark by its time, so no row can lead to another storm.
   claim every it in result { it.storm.span.has(it.storm.minute()) }
@@ -75,20 +78,19 @@ pub fn rank(sea: Separation) -> List<Ranked> {
   storms.sort_by(storm => (storm.worst is none, -(storm.surge() else 0)))
   proof permutation_map(storms, unsorted, storm => storm.span)
 
-  ranking = storms.map(storm => placed(storm, storms, sea.tides.basis(storm.minute())))
+  ranking = storms.map(storm => placed(storm, storms))
   prove ranking.map(it => it.storm.span) == storms.map(storm => storm.span)
 
   ranking
 }
 
-fn placed(storm: Storm, storms: [Storm], basis: Basis) -> Ranked {
+fn placed(storm: Storm, storms: [Storm]) -> Ranked {
   larger = storms.count(other => exceeds(other.surge(), storm.surge()))
   higher = storms.count(other => exceeds(other.height(), storm.height()))
   Ranked {
     storm,
     by_surge: if storm.worst is none { none } else { larger + 1 },
     by_height: if storm.highest is none { none } else { higher + 1 },
-    basis,
   }
 }
 
@@ -139,19 +141,22 @@ fn measure(sea: Separation, span: Span, gaps: [Span]) -> Storm {
   proved require gaps == sea.record.gaps()
   claim result.span == span and is_measured(result, sea)
   claim has_its_peak_remainder(result, sea) and has_its_gap_flag(result, sea.record.readings)
+  claim result.basis == sea.tides.basis(result.minute())
 
   tides = sea.pairs.filter(pair => span.has(pair.observed.minute))
+  worst = tides.min_by(pair => -pair.surge())
 
   // A mark that stops just where the readings do is cut off too.
   around = span.widened(1)
   is_cut_off = around.from < sea.record.span().from or sea.record.span().to < around.to
   Storm {
     span,
-    worst: tides.min_by(pair => -pair.surge()),
+    worst,
     tide_count: tides.size,
     highest: highest(during(sea.record.readings, span)),
     peak_remainder: highest(sea.remainders(span)),
     has_gap: is_cut_off or gaps.any(gap => gap.overlaps(around)),
+    basis: sea.tides.basis(known_by(span, worst)),
   }
 }
 

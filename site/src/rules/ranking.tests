@@ -82,5 +82,5 @@ expect rank(plain_sea([long], [])).is_empty()
 test "a storm's year is that of its worst high water, wherever the rest of its mark is" {
   readings = raised(rising_calm(), 120, "2014-06-30 22:00", "2014-07-01 02:00")
   ranking = rank(yearly_sea(readings, marks: [between("2014-06-27 00:00", "2014-07-01 03:00")]))
-  expect ranking[0].basis == Basis { year: 2014, mean: 16, is_borrowed: false }
+  expect ranking[0].storm.basis == Basis { year: 2014, mean: 16, is_borrowed: false }
 }

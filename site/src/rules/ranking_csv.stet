@@ -4,7 +4,8 @@ import ./ranking { Ranked }
 
 const headings = [
   "place", "surge_cm", "high_water_time", "observed_cm", "predicted_cm", "highest_cm",
-  "place_by_height", "peak_remainder_cm", "marked_from", "marked_to", "has_gap", "tide_year", "mean_cm",
+  "place_by_height", "peak_remainder_cm", "marked_from", "marked_to", "has_gap", "tide_year",
+  "mean_cm",
 ]
 
 pub fn write(ranking: [Ranked]) -> Text {
@@ -25,8 +26,8 @@ fn line(ranked: Ranked) -> Text {
     moment(storm.span.from),
     moment(storm.span.to),
     if storm.has_gap { "yes" } else { "no" },
-    figure(ranked.basis.year),
-    figure(ranked.basis.mean),
+    figure(storm.basis.year),
+    figure(storm.basis.mean),
   ]
 
   cells.join(",")

@@ -116,6 +116,21 @@ pub fn during(readings: [Reading], span: Span) -> [Reading] {
   readings[position_from(readings, span.from)..position_from(readings, span.to)]
 }
 
+pub spec fn readings_in(span: Span, readings: [Reading]) -> [Reading] {
+  readings.filter(it => span.has(it.minute))
+}
+
+pub proof fn during_is_a_filter(readings: [Reading], span: Span) {
+  require is_in_order(readings)
+  claim identical(during(readings, span), readings_in(span, readings))
+
+  (first, end) = (position_from(readings, span.from), position_from(readings, span.to))
+  prove readings == readings[..first] + readings[first..end] + readings[end..]
+  proof filter_none(readings[..first], it => span.has(it.minute))
+  proof filter_all(readings[first..end], it => span.has(it.minute))
+  proof filter_none(readings[end..], it => span.has(it.minute))
+}
+
 // The highest of the readings, or the first of those that tie.
 pub fn highest(readings: [Reading]) -> Reading? {
   claim (result is none) == readings.is_empty()

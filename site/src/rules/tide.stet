@@ -26,7 +26,9 @@ fn Wave.new(period: Period, cosine: F64, sine: F64) -> Wave {
 pub data Tide { mean: F64, waves: List<Wave> }
 
 // Returns none if the fit left this period out.
-pub fn Tide.wave(self, period: Period) -> read Wave? { @waves.first_where(it => it.period == period) }
+pub fn Tide.wave(self, period: Period) -> read Wave? {
+  @waves.first_where(it => it.period == period)
+}
 
 // The mean in whole centimetres, as the page gives it.
 pub fn Tide.whole_mean(self) -> Level { @mean.round().to_int_clamped(-1_000_000, 1_000_000) }

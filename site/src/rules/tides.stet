@@ -2,9 +2,9 @@
 import json { Json }
 import time { Year }
 import ./periods { Period }
-import ./record { Level, Reading, during, is_in_order }
+import ./record { Level, Reading, during, during_is_a_filter, is_in_order, readings_in }
 import ./tide { Tide }
-import ./years { full_years, is_full, readings_in, span_of, year_of }
+import ./years { full_years, is_full, span_of, year_of }
 
 pub table Method | label: Str {
   one_tide       | "One tide"
@@ -45,6 +45,12 @@ pub fn Tides.new(calm: [Reading], periods: [Period], method: Method) -> Tides {
   claim if result.one is some(whole) { identical(whole, tide.fit(calm, periods)) }
 
   full: List<Year> = if method == :by_year { full_years(calm) } else { [] }
+  prove every year in full {
+    identical(during(calm, span_of(year)), readings_in(span_of(year), calm))
+  } by {
+    during_is_a_filter(calm, span_of(year))
+  }
+
   yearly = full.map(year => YearTide { year, tide: tide.fit(during(calm, span_of(year)), periods) })
   Tides { one: if yearly.is_empty() { tide.fit(calm, periods) } else { none }, yearly }
 }
@@ -77,11 +83,7 @@ pub fn Tides.at(self, minute: Int) -> read Tide {
 }
 
 // The predicted level, to the nearest centimetre.
-pub fn Tides.level(self, minute: Int) -> Level {
-  claim result == @at(minute).level(minute)
-
-  @at(minute).level(minute)
-}
+pub fn Tides.level(self, minute: Int) -> Level { @at(minute).level(minute) }
 
 // Whose tide a moment has, and that tide's mean. The year is none with one tide.
 pub data Basis { year: Year?, mean: Level, is_borrowed: Bool }

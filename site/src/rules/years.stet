@@ -2,7 +2,7 @@
 // is known by the calendar year that it begins in.
 import time { Year }
 import ./clock { Span, day }
-import ./record { Reading, during, is_in_order }
+import ./record { Reading, during, during_is_a_filter, is_in_order, readings_in }
 
 // A year is full if this many of its days each have this many readings.
 pub const least_days = 300
@@ -38,17 +38,13 @@ pub fn span_of(year: Year) -> Span {
 // As in "1952/53".
 pub fn year_text(year: Int) -> Text { "{year}/{((year + 1) % 100).zero_pad(2)}" }
 
-pub spec fn readings_in(span: Span, readings: [Reading]) -> [Reading] {
-  readings.filter(it => span.has(it.minute))
-}
-
 pub spec fn is_full(year: Year, readings: [Reading]) -> Bool {
   own = readings_in(span_of(year), readings)
   range_list(first_day(year), first_day(year + 1)).count(it => has_eight(it, own)) >= 300
 }
 
 spec fn has_eight(day_number: Int, readings: [Reading]) -> Bool {
-  readings.count(it => it.minute.floor_div(24 * 60) == day_number) >= 8
+  readings.count(it => day_number * 1440 <= it.minute < (day_number + 1) * 1440) >= 8
 }
 
 // The years that these readings fill, from the earliest.
@@ -61,6 +57,11 @@ pub fn full_years(readings: [Reading]) -> List<Year> {
 
   var full = List<Year>()
   for year in year_of(readings[0].minute)..=year_of(readings[readings.size - 1].minute) {
+    invariant every other: Year {
+      full.has(other) == (other < year and is_full(other, readings))
+    }
+
+    proof during_is_a_filter(readings, span_of(year))
     if days_that_count(year, during(readings, span_of(year))) >= least_days { full.push(year) }
   }
 
@@ -74,8 +75,11 @@ fn days_that_count(year: Year, readings: [Reading]) -> Int {
 
   var count = 0
   for today in first_day(year)..first_day(year + 1) {
-    own = during(readings, Span { from: today * day, to: (today + 1) * day })
-    if own.size >= least_in_a_day { count += 1 }
+    invariant count == range_list(first_day(year), today).count(it => has_eight(it, readings))
+
+    span = Span { from: today * day, to: (today + 1) * day }
+    proof during_is_a_filter(readings, span)
+    if during(readings, span).size >= least_in_a_day { count += 1 }
   }
 
   count

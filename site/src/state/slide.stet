@@ -17,7 +17,7 @@ pub live storm: Span? = match focus.chosen?.storm {
 
 // What the switch would add to the chosen storm. It's none unless years have their own tides.
 pub live offered_lift: Lift? = match focus.chosen {
-  some(it) => what_if.lift_to_latest(desk.open.sea.tides, it.basis)
+  some(it) => what_if.lift_to_latest(desk.open.sea.tides, it.storm.basis)
   none => none
 }
 
@@ -31,7 +31,8 @@ pub live timings: List<Timing> = if @storm is some(span) {
 
 // It's none until the storm has been moved or lifted.
 pub live hypothetical: Hypothetical? = match @storm {
-  some(span) if @shift != 0 or @lift is not none => what_if.slide(desk.open.sea, span, @shift, lift: @lift)
+  some(span) if @shift != 0 or @lift is not none =>
+    what_if.slide(desk.open.sea, span, @shift, lift: @lift)
   else => none
 }
 

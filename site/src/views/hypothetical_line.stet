@@ -17,6 +17,7 @@ pub view HypotheticalLine(frame: Frame, readings: [Reading], label: Str, is_abov
 
   // The label follows the peak, and stays on the chart even when the peak has left it.
   along = x.clamp(0.0, 100.0).round_to(2)
+
   if is_above {
     // Moving it back by the same share of its own width keeps both of its ends on the chart.
     <text class="hypothetical above" x={percent(along)} y="-9" style.translate="{-along}%">

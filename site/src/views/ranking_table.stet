@@ -34,7 +34,7 @@ fn row_for(ranked: Ranked) -> Row {
     place_by_height: ranked.by_height,
     remainder: storm.peak_remainder?.level,
     has_gap: storm.has_gap,
-    is_borrowed: ranked.basis.is_borrowed,
+    is_borrowed: storm.basis.is_borrowed,
   }
 }
 

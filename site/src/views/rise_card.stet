@@ -62,7 +62,10 @@ fn x_of(year: Int, first: Int, last: Int) -> Text {
 }
 
 view MeansTable() {
-  live columns = [data_table.column("year", "Year", width: 96), data_table.column("mean", "Mean", width: 96)]
+  live columns = [
+    data_table.column("year", "Year", width: 96),
+    data_table.column("mean", "Mean", width: 96),
+  ]
   live table = data_table.table(@rows, row => "{row.year}", @columns, is_paged: false)
 
   <data_table.Table table={@table} label="Yearly means" cards={false} class="means">

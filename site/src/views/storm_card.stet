@@ -14,7 +14,7 @@ pub view StormCard() {
     if focus.chosen is some(ranked) {
       <Heading ranked={ranked}/>
       <p id="account">{account(ranked.storm)}</p>
-      <TideYear ranked={ranked}/>
+      <TideYear storm={ranked.storm}/>
       if ranked.storm.height() is some(height) {
         if slide.storm is none {
           <p class="muted">
@@ -45,13 +45,13 @@ view Heading(ranked: Ranked) {
   </header>
 }
 
-view TideYear(ranked: Ranked) {
-  year = ranked.basis.year else return
-  whose = "{year_text(year)}, whose mean is {ranked.basis.mean} cm"
+view TideYear(storm: Storm) {
+  year = storm.basis.year else return
+  whose = "{year_text(year)}, whose mean is {storm.basis.mean} cm"
 
   <p id="tide-year">
-    if ranked.basis.is_borrowed {
-      "{year_text(year_of(ranked.storm.minute()))} isn’t a full year, so its tide is borrowed from {whose}."
+    if storm.basis.is_borrowed {
+      "{year_text(year_of(storm.minute()))} isn’t a full year, so its tide is borrowed from {whose}."
     } else {
       "It has the tide of {whose}."
     }
