@@ -5,8 +5,10 @@ import ./clock { Span }
 import ./high_waters { Pair, is_one_to_one }
 import ./marks { Marks }
 import ./periods { Period }
-import ./record { Reading, Record, during, is_in_order, position_from }
-import ./tides { Method, Tides }
+import ./record { Reading, Record, during, is_in_order, position_from, readings_in }
+import ./tide
+import ./tides { Method, Tides, are_fitted_by_year, is_nearest }
+import ./years { is_full, span_of, year_of }
 
 // Two days of hourly readings is the least from which even the main tide can be fitted.
 pub const least_calm_readings = 48
@@ -28,6 +30,9 @@ pub type Separation {
   // The tide is fitted to the readings outside the marks, and to nothing else.
   claim @calm_count == @marks.calm_readings(@record.readings).size >= least_calm_readings
   claim identical(@tides, Tides(@marks.calm_readings(@record.readings), @periods, @method))
+  claim if @method == :by_year {
+    are_fitted_by_year(@tides.yearly, @marks.calm_readings(@record.readings), @periods)
+  }
 
   // There's one prediction for each reading.
   claim @predicted == predict(@tides, @record)
@@ -101,6 +106,13 @@ pub data Lost { period: Period, years: List<Year> }
 
 // The first period in the list, if any fit left it out.
 pub fn Separation.lost_main_period(self) -> Lost? {
+  claim if @periods.first() is some(main) {
+    every own in @tides.yearly {
+      (result is some(lost) and lost.years.has(own.year))
+        == own.tide.waves.all(it => it.period != main)
+    }
+  }
+
   period = try @periods.first()
   years = @tides.yearly.filter(it => it.tide.wave(period) is none).map(it => it.year)
   is_lost = if @tides.one is some(whole) { whole.wave(period) is none } else { years.size > 0 }
@@ -181,4 +193,44 @@ proof fn same_calm_readings(marks: Marks, one: [Reading], other: [Reading]) {
   if one.size > 0 {
     same_calm_readings(marks, one[..one.size - 1], other[..other.size - 1])
   }
+}
+
+// A year's own readings that are outside the marks.
+pub spec fn calm_in(year: Year, sea: Separation) -> [Reading] {
+  readings_in(span_of(year), sea.marks.calm_readings(sea.record.readings))
+}
+
+pub spec fn has_its_own_tide(year: Year, sea: Separation) -> Bool {
+  sea.method == :by_year and is_full(year, sea.marks.calm_readings(sea.record.readings))
+}
+
+// Each minute of a full year has the fit of that year's calm readings.
+pub proof fn a_full_year_has_its_own_fit(sea: Separation, year: Year, minute: Int) {
+  require has_its_own_tide(year, sea) and span_of(year).has(minute)
+  claim identical(sea.tides.at(minute), tide.fit(calm_in(year, sea), sea.periods))
+
+  yearly = sea.tides.yearly
+  prove year_of(minute) == year and is_nearest(year, year, yearly)
+  prove any own in yearly {
+    own.year == year and identical(sea.tides.at(minute), own.tide)
+  }
+}
+
+// However two records differ in their other years, or inside this one's marks, it's full in both
+// and has exactly the same tide.
+pub proof fn other_years_cannot_bend_a_full_year(
+  one: Separation,
+  other: Separation,
+  year: Year,
+  minute: Int,
+) {
+  require has_its_own_tide(year, one) and span_of(year).has(minute)
+  require other.method == :by_year and identical(one.periods, other.periods)
+  require calm_in(year, one) == calm_in(year, other)
+
+  claim has_its_own_tide(year, other)
+  claim identical(one.tides.at(minute), other.tides.at(minute))
+
+  a_full_year_has_its_own_fit(one, year, minute)
+  a_full_year_has_its_own_fit(other, year, minute)
 }

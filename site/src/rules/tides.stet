@@ -29,7 +29,8 @@ pub type Tides { pub readonly one: Tide?, pub readonly yearly: List<YearTide> }
 pub spec fn are_fitted_by_year(yearly: [YearTide], calm: [Reading], periods: [Period]) -> Bool {
   (every year: Year { yearly.any(it => it.year == year) == is_full(year, calm) })
     and every own in yearly {
-      identical(own.tide, tide.fit(readings_in(span_of(own.year), calm), periods))
+      readings = readings_in(span_of(own.year), calm)
+      readings.size > 0 and identical(own.tide, tide.fit(readings, periods))
     }
 }
 
