@@ -55,6 +55,21 @@ proof fn marking_a_storm_leaves_less_to_do(marks: Marks, sea: Separation, thresh
   less_calm(readings, marks.spans, sea.marks.spans)
   fewer_partings(range_list(0, readings.size), readings, marks.spans, sea.marks.spans)
   a_join_is_between_neighbours(sea, marks, readings.size)
+
+  // Two readings have come to share a mark, so either one was calm or two marks were joined.
+  prove any last in 0..readings.size {
+    any first in 0..=last {
+      share_a_mark(readings[first], readings[last], marks.spans)
+        and not share_a_mark(readings[first], readings[last], sea.marks.spans)
+    }
+  }
+
+  prove joins_neighbours(readings, marks.spans, sea.marks.spans)
+    or readings.any(it => is_calm(it, sea.marks.spans) and not is_calm(it, marks.spans))
+
+  prove if joins_neighbours(readings, marks.spans, sea.marks.spans) {
+    parting_count(readings, marks.spans) < parting_count(readings, sea.marks.spans)
+  }
 }
 
 spec fn joins_neighbours(readings: [Reading], later: [Span], earlier: [Span]) -> Bool {
