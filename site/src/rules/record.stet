@@ -124,6 +124,7 @@ pub proof fn during_is_a_filter(readings: [Reading], span: Span) {
   require is_in_order(readings)
   claim identical(during(readings, span), readings_in(span, readings))
 
+  // The filter keeps none of the readings before the span, all of those in it and none after it.
   (first, end) = (position_from(readings, span.from), position_from(readings, span.to))
   prove readings == readings[..first] + readings[first..end] + readings[end..]
   proof filter_none(readings[..first], it => span.has(it.minute))

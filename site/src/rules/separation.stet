@@ -209,11 +209,8 @@ pub proof fn a_full_year_has_its_own_fit(sea: Separation, year: Year, minute: In
   require has_its_own_tide(year, sea) and span_of(year).has(minute)
   claim identical(sea.tides.at(minute), tide.fit(calm_in(year, sea), sea.periods))
 
-  yearly = sea.tides.yearly
-  prove year_of(minute) == year and is_nearest(year, year, yearly)
-  prove any own in yearly {
-    own.year == year and identical(sea.tides.at(minute), own.tide)
-  }
+  // No year is nearer to it than itself.
+  prove year_of(minute) == year and is_nearest(year, year, sea.tides.yearly)
 }
 
 // However two records differ in their other years, or inside this one's marks, it's full in both
@@ -231,6 +228,7 @@ pub proof fn other_years_cannot_bend_a_full_year(
   claim has_its_own_tide(year, other)
   claim identical(one.tides.at(minute), other.tides.at(minute))
 
+  // Each is the fit of the same readings.
   a_full_year_has_its_own_fit(one, year, minute)
   a_full_year_has_its_own_fit(other, year, minute)
 }
