@@ -171,6 +171,7 @@ type Step =
   | search_high
   | mark_view
   | add_period
+  | choose_fit
   | slide
   | undo
   | redo
@@ -189,7 +190,7 @@ fn work_in(tab: BrowserTab) -> Work {
   Work {
     saved: tab.stored(:local, "study"),
     ranking: ranking_rows(tab),
-    fit: tab.texts(css("#fit-summary")),
+    fit: tab.texts(css("#fit-summary, .fit [aria-pressed=true]")),
   }
 }
 
@@ -211,6 +212,7 @@ fn take_step(tab: BrowserTab, step: Step) {
       tab.type("List of periods", "S2 12\nK1 23.93446961")
       tab.click("Fit the tide")
     }
+    :choose_fit => tab.click(css(".fit [aria-pressed=false]"))
     :slide => if tab.count(css("input[type=range]")) == 1 { tab.type("Shift the storm", "200") }
     :undo => tab.press("ctrl+z")
     :redo => tab.press("ctrl+shift+z")
