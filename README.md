@@ -31,6 +31,8 @@ No rule can always tell a broken gauge from the sea, or one storm from two.
   storm that's slid across that moment. A high water near it can pair with one on the other side.
 - **A borrowed tide has another year's mean,** so the surges on it are off by the difference. If
   that's as large as the threshold, the search takes calm water for a storm.
+- **A year's fit can't keep a period that's much longer than a year,** such as the 18.6-year one.
+  Its mean takes that in, along with the year's weather, and so does the slope.
 - **A gauge that's dry for much of each tide can lose the main period.** The ranking only warns of
   the first in the list, so keep the main tide first. The download has no such warning.
 - **Storms have no place where readings are 3 hours apart,** since those are all gaps.
@@ -68,10 +70,12 @@ No rule can always tell a broken gauge from the sea, or one storm from two.
 - **A storm's year** is that of the date that it's listed by. Its card names the year whose tide it
   has, and that tide's mean. If it's borrowed, the card says so and the ranking flags it. The
   download ends with `tide_year`, as 1952 for 1952/53 and empty with one tide, and `mean_cm`.
-- **The sea's rise** is a chart of each full year's mean. With five or more, it gives their least
-  squares slope in millimetres a year, from the means before they're rounded.
-- **The table of periods** shows the tide that the chosen storm has, or else the latest full year's.
-  The warning about the first period names each full year whose fit leaves it out.
+- **The sea's rise** is a chart of each full year's mean, with a table of the figures. With five or
+  more, it gives their least squares slope in millimetres a year, from the means before they're
+  rounded.
+- **The table of periods** shows the tide that the chosen storm has, or else the latest full year's,
+  and the counts above it are that year's. The warning about the first period names the full years
+  whose fits leave it out, giving three or more in a row by their first and last.
 - **At the sea level of** the latest full year is a switch in the what-if. It adds that year's mean
   less the mean on the storm's card, both in whole centimetres, to all of the storm's levels, at any
   shift. The height is then always labeled hypothetical, with that year, and never changes the
@@ -100,6 +104,8 @@ No rule can always tell a broken gauge from the sea, or one storm from two.
   by surge or by height, is one more than the number of storms with a larger figure.
 - Proved: a storm is flagged "gap" unless the gauge ran from before its mark until after it. The
   gaps that are counted and drawn are just the pauses of over 90 minutes.
+- Proved: a storm's tide is that of the time that it's listed by, and it counts as borrowed just if
+  years have their own tides and that time's year isn't full.
 - Only tested: that the table, the storm's card and the download put each figure in its place.
 
 **The search marks every storm, and keeps the earlier marks.**
@@ -113,13 +119,26 @@ No rule can always tell a broken gauge from the sea, or one storm from two.
 - Only tested: that it's refused only when it would leave too few readings to fit.
 
 **Marked storms and gaps never feed the tide fit.**
-- Proved: the tide is always the fit of just the readings outside the current marks. Two records
-  whose levels differ only inside the marks have exactly the same tide.
+- Proved: every tide is fitted only to readings outside the current marks. Two records whose levels
+  differ only inside the marks have exactly the same tides, if they're fitted the same way.
 - Proved: once the lines are read, putting them in order loses no reading and makes none up, and no
   level is over 30 metres from zero.
 - Only tested: reading each line, including that a blank or a code such as -999 becomes no reading
   at all, which is all that a gap is. So is the fit itself: that it's the least squares one, which
   periods it leaves out, and the warning when that includes the first.
+
+**A full year's tide comes from its own readings outside the marks, and from nothing else.**
+- Proved: year by year, a year has its own fit just if 300 of its days each have 8 readings outside
+  the marks. Each minute of it then has the fit of just that year's unmarked readings. Two records
+  that agree on those have exactly the same tide for it, whatever their other years hold. A storm
+  in the next year can still put a mark's margin in this one, like any other change of marks.
+- Proved: any other year has the tide of the nearest full one, the earlier on a tie, and with no
+  full year it has the one tide. A new study starts year by year just if its readings were loaded
+  and fill five years. A change of marks or periods keeps the choice, and choosing keeps the marks.
+- Proved: the years that are found to have lost the first period are just the full years whose fits
+  left it out.
+- Only tested: that a year begins on the calendar's 1 July, the rounding of a mean, the slope, the
+  chart of the means, the warning's words, and which tide the table of periods shows.
 
 **A stuck reading or a spike never feeds the fit or the ranking, and those rules drop no other.**
 - Proved: once the lines are read and in order, the loaded record has exactly those readings that
@@ -130,22 +149,27 @@ No rule can always tell a broken gauge from the sea, or one storm from two.
   keep all of theirs.
 - Only tested: the refusals of what's left, and that the messages give the counts.
 
-**A shifted storm is always labeled hypothetical, and never enters the rankings.**
+**A storm that's shifted, or at another year's sea level, is always labeled hypothetical, and never
+changes the ranking or the download.**
 - Proved: each ranked surge and height comes from the record's own readings. A shifted level is the
-  real remainder plus the tide at the new time, and a shift of zero gives just what was observed.
-  The words for a shifted storm's height begin with "Hypothetical", and end with that height.
+  real remainder plus the tide at the new time, plus what the switch adds. That's the latest full
+  year's whole mean less the storm's. With no shift and the switch off, it's just what was observed.
+- Proved: the words for such a storm's height begin with "Hypothetical", and end with that height.
+  At another year's sea level they name that year.
 - Proved: the curve has every 10-minute step of the range, each with the height that sliding there
   gives. The worst timing is its highest, and the mildest its lowest, or the nearest to what
   happened of those that tie.
 - Proved, or checked by the compiler: a record is only loaded from the text that was read or from a
-  seed, and the functions that slide a storm never call the one that all edits go through.
-- Only tested: that the page draws those words, that its controls call the right functions, and so
-  that sliding changes neither the table, the download nor what's saved.
+  seed, and the functions that slide a storm or work the switch never call the one that all edits
+  go through.
+- Only tested: that the page draws those words whenever there's a shift or the switch is on, what
+  turns the switch off, that the controls call the right functions, and so that they change neither
+  the table, the download nor what's saved.
 
 **Undo and a reload give back the study just as it was.**
 - Proved: a loaded record comes out of its packed form as it went in. The open study's record is
   always the one that its source gives. Restoring a study's setup gives back that very study, with
-  the same readings, periods, marks, tide and pairs.
+  the same readings, periods, choice of fit, marks, tides and pairs.
 - Only tested: writing a setup as JSON, the browser's storage, and which setup Undo and Redo pick.
   The storage holds about a million readings. The page says so if it can't save, and a reload then
   gives the last study that it could.
@@ -154,7 +178,8 @@ The proofs are about calls that return, so they don't rule out a panic, and only
 proved to end. Numbers are checked against their ranges as the page runs. The proofs take the
 predicted level as the code works it out, which is only tested. The claims about the page's handlers
 rest on Stet's experimental model of a page. All that's drawn is only tested, mostly on a small
-record whose figures were worked out by hand (site/src/pier.tests).
+record whose figures were worked out by hand (site/src/pier.tests), and year by year on six years of
+a rising sea (site/src/rising_sea.tests).
 
 ## What the brief left open
 
@@ -196,7 +221,8 @@ record whose figures were worked out by hand (site/src/pier.tests).
   10 days.
 
 The page is busy while it fits. On a slow test machine a change of marks took 0.3 seconds with
-100,000 readings. With 620,000 it took 1.4, and loading them took 5.
+100,000 readings. With 620,000 it took 1.4, and loading them took 5. Year by year takes about as
+long as one tide.
 
 ## The code
 
