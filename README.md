@@ -135,8 +135,7 @@ No rule can always tell a broken gauge from the sea, or one storm from two.
 - Proved: any other year has the tide of the nearest full one, the earlier on a tie, and with no
   full year it has the one tide. A new study starts year by year just if its readings were loaded
   and fill five years. A change of marks or periods keeps the choice, and choosing keeps the marks.
-- Proved: the years that are found to have lost the first period are just the full years whose fits
-  left it out.
+- Proved: a full year is among those to warn of just if its fit left out the first period.
 - Only tested: that a year begins on the calendar's 1 July, the rounding of a mean, the slope, the
   chart of the means, the warning's words, and which tide the table of periods shows.
 
