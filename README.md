@@ -34,7 +34,7 @@ No rule can always tell a broken gauge from the sea, or one storm from two.
 - **A year's fit can't keep a period that's much longer than a year,** such as the 18.6-year one.
   Its mean takes that in, along with the year's weather, and so does the slope.
 - **A gauge that's dry for much of each tide can lose the main period.** The ranking only warns of
-  the first in the list, so keep the main tide first. The download has no such warning.
+  the first in the list, so keep the main tide first. The downloads have no such warning.
 - **Storms have no place where readings are 3 hours apart,** since those are all gaps.
 - **Only one study is kept.** Undo brings back one that loading replaced, but not after a reload.
 - **A saved study opens as it was saved.** To drop its stuck readings and spikes, load its text again.
@@ -50,6 +50,7 @@ No rule can always tell a broken gauge from the sea, or one storm from two.
   arrow steps through the readings.
 - Move the slider, or drag the storm's remainder, to try another timing. **Worst timing** finds the
   highest water within one tide, or within a week either way.
+- **Download levels**, on the chosen storm's card, gives its level, tide and remainder as a CSV file.
 - **Mark a storm**, **Unmark** and **Find storms** change what's ranked, and the tide is fitted
   again. **Edit periods** changes the list that it's fitted from. **One tide** and **Year by year**
   choose how it's fitted, and keep the marks.
@@ -69,7 +70,8 @@ No rule can always tell a broken gauge from the sea, or one storm from two.
   A storm across 1 July is still one storm.
 - **A storm's year** is that of the date that it's listed by. Its card names the year whose tide it
   has, and that tide's mean. If it's borrowed, the card says so and the ranking flags it. The
-  download ends with `tide_year`, as 1952 for 1952/53 and empty with one tide, and `mean_cm`.
+  ranking's download ends with `tide_year`, as 1952 for 1952/53 and empty with one tide, and
+  `mean_cm`.
 - **The sea's rise** is a chart of each full year's mean, with a table of the figures. With five or
   more, it gives their least squares slope in millimetres a year, from the means before they're
   rounded.
@@ -79,8 +81,25 @@ No rule can always tell a broken gauge from the sea, or one storm from two.
 - **At the sea level of** the latest full year is a switch in the what-if. It adds that year's mean
   less the mean on the storm's card, both in whole centimetres, to all of the storm's levels, at any
   shift. The height is then always labeled hypothetical, with that year, and never changes the
-  ranking or the download. The switch isn't saved. Reset, choosing another storm or going back to
+  ranking or its download. The switch isn't saved. Reset, choosing another storm or going back to
   one tide turns it off.
+
+## A storm's levels
+
+- **The file** is named for the date that the storm is listed by, as storm-2013-01-20.csv. Its
+  heading is `time,level_cm,tide_cm,remainder_cm`. It has a line for each reading in the mark, oldest
+  first, as `2013-01-20 06:00,24,-96,120`, and none for a missing or dropped one. Each line has the
+  tide of its own moment, and its level is that tide plus the remainder.
+- **It has the storm as the card has it,** so its highest level is the card's height. If the storm is
+  slid, the times move and the tide is that of the new times. What the sea level switch adds is
+  counted in the tide.
+- **A storm that's slid, or has the switch on, is labeled hypothetical in the file too,** so that it
+  can't pass for the gauge's readings once it has left the page. The name keeps the listed date, as
+  storm-2013-01-20-hypothetical.csv. A fifth column, `note`, says on every line what was supposed, as
+  `Hypothetical: 6 h later at 2015/16 sea level`.
+- **Any mark that has a reading can be downloaded,** even with no place. One that's too long to slide
+  comes as it happened. Its card gives no height, so look for that in the ranking, under Highest.
+- **Downloading changes nothing:** not the study, the chosen storm, the what-if or what Undo would do.
 
 ## The rules, and how they're checked
 
@@ -106,7 +125,7 @@ No rule can always tell a broken gauge from the sea, or one storm from two.
   gaps that are counted and drawn are just the pauses of over 90 minutes.
 - Proved: a storm's tide is that of the time that it's listed by, and it counts as borrowed just if
   years have their own tides and that time's year isn't full.
-- Only tested: that the table, the storm's card and the download put each figure in its place.
+- Only tested: that the table, its download and the storm's card put each figure in its place.
 
 **The search marks every storm, and keeps the earlier marks.**
 - Proved: it ends. Unless it's refused, all that was marked still is, and so is every storm, by the
@@ -149,7 +168,7 @@ No rule can always tell a broken gauge from the sea, or one storm from two.
 - Only tested: the refusals of what's left, and that the messages give the counts.
 
 **A storm that's shifted, or at another year's sea level, is always labeled hypothetical, and never
-changes the ranking or the download.**
+changes the ranking or its download.**
 - Proved: each ranked surge and height comes from the record's own readings. A shifted level is the
   real remainder plus the tide at the new time, plus what the switch adds. That's the latest full
   year's whole mean less the storm's. With no shift and the switch off, it's just what was observed.
@@ -163,7 +182,7 @@ changes the ranking or the download.**
   go through.
 - Only tested: that the page draws those words whenever there's a shift or the switch is on, what
   turns the switch off, that the controls call the right functions, and so that they change neither
-  the table, the download nor what's saved.
+  the table, its download nor what's saved.
 
 **Undo and a reload give back the study just as it was.**
 - Proved: a loaded record comes out of its packed form as it went in. The open study's record is
