@@ -35,4 +35,5 @@ fn line(ranked: Ranked) -> Text {
 
 fn figure(number: Int?) -> Text { "{number else return ""}" }
 
-fn moment(minute: Int) -> Text { "{date(minute)} {time_text(minute)}" }
+// As in "1953-02-01 03:24".
+pub fn moment(minute: Int) -> Text { "{date(minute)} {time_text(minute)}" }
