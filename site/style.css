@@ -188,7 +188,6 @@ dialog {
   .card { padding-inline: 0.75rem }
   .card :is(th, td) { padding-inline: 0.2rem; font-size: 0.82rem }
   .ranking td .badge { display: flex; width: fit-content }
-  .storm-card h2 { flex: 1 }
   .what-if .timing { padding-inline-start: 1.8rem }
   .range-choice .segmented button { padding-inline: 0.5rem; font-size: 0.82rem }
 }

@@ -11,7 +11,7 @@ import ./rules/study { Source }
 with test_tabs
 
 // Loads the readings from a file, to be fitted with the North Sea list of periods.
-fn load(readings: [Reading]) -> BrowserTab {
+pub fn load(readings: [Reading]) -> BrowserTab {
   lines = readings.map(it => "{date(it.minute)} {time_text(it.minute)},{it.level}")
   tab = open_pier()
   for label in ["Edit periods", "North Sea list", "Fit the tide", "Load readings"] {
@@ -27,7 +27,7 @@ fn load(readings: [Reading]) -> BrowserTab {
 
 fn cut_off_from(time: Str) -> List<Reading> { without(rising_readings(), time, "2016-06-30 23:00") }
 
-fn method(tab: BrowserTab) -> Text { tab.texts(css(".fit [aria-pressed=true]")).join("") }
+pub fn method(tab: BrowserTab) -> Text { tab.texts(css(".fit [aria-pressed=true]")).join("") }
 
 // Each ranked storm's place, its date with any flags, and its surge.
 fn surges(tab: BrowserTab) -> List<Text> {
@@ -35,7 +35,7 @@ fn surges(tab: BrowserTab) -> List<Text> {
 }
 
 // The download's lines, without the heading.
-fn downloaded(tab: BrowserTab) -> List<Text> {
+pub fn downloaded(tab: BrowserTab) -> List<Text> {
   tab.click("Download the ranking as CSV")
   text = tab.downloads().last()?.text() else panic("nothing was downloaded")
   text.lines()[1..].map(line => "{line}")
@@ -61,7 +61,7 @@ fn is_lifted_to(tab: BrowserTab, height: Int) -> Bool {
   answer(tab) == label and tab.texts(css("#levels text.hypothetical")) == [label]
 }
 
-const by_year_lines: List<Text> = [
+pub const by_year_lines: List<Text> = [
   "1,120,2011-01-20 12:00,220,100,220,3,120,2011-01-19 20:30,2011-01-21 09:31,no,2010,0",
   "1,120,2013-01-20 12:00,232,112,232,2,120,2013-01-19 20:30,2013-01-21 09:31,no,2012,8",
   "1,120,2016-01-20 12:00,250,130,250,1,120,2016-01-19 20:30,2016-01-21 09:31,no,2015,20",
@@ -145,7 +145,7 @@ test "with no full year the one tide is used, and the page says why" {
   expect tab.count(css(".rise, [role=switch]")) == 0
 }
 
-fn without_spring(last: Str) -> List<Reading> {
+pub fn without_spring(last: Str) -> List<Reading> {
   without(rising_readings(), "2013-03-01 00:00", last)
 }
 

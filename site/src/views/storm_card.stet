@@ -1,6 +1,8 @@
 // What happened in the chosen storm.
+import icons { Icon }
 import ../rules/clock { date_text, day, time_text }
 import ../rules/ranking { Ranked, Storm }
+import ../rules/storm_csv
 import ../rules/what_if { longest_storm }
 import ../rules/years { year_of, year_text }
 import ../state/desk
@@ -41,8 +43,21 @@ view Heading(ranked: Ranked) {
         " " <span class="badge">"{ordinal(place)} by surge"</span>
       }
     </h2>
-    <button class="ghost small" on.click={desk.unmark(ranked.storm.span)}>"Unmark"</button>
+    <div class="tools">
+      if ranked.storm.highest is not none {
+        <button class="ghost small" on.click={download_levels()}>
+          <Icon name={icons.download}/>"Download levels"
+        </button>
+      }
+      <button class="ghost small" on.click={desk.unmark(ranked.storm.span)}>"Unmark"</button>
+    </div>
   </header>
+}
+
+fn download_levels() {
+  storm = focus.chosen?.storm else return
+  text = storm_csv.write(desk.open.sea, storm.span)
+  Files.download(Files.from_bytes(storm_csv.file_name(storm), "text/csv", text.bytes))
 }
 
 view TideYear(storm: Storm) {
