@@ -51,9 +51,9 @@ fn means(tab: BrowserTab) -> Text { tab.texts(css("#means .figure")).join(" ") }
 
 fn slope(tab: BrowserTab) -> Text { tab.texts(css("#slope strong")).join("") }
 
-const switch = "At the sea level of 2015/16"
+pub const switch = "At the sea level of 2015/16"
 
-fn answer(tab: BrowserTab) -> Text { tab.texts(css("#answer strong")).join("") }
+pub fn answer(tab: BrowserTab) -> Text { tab.texts(css("#answer strong")).join("") }
 
 // The answer and the chart both give this height, at the sea level of 2015/16.
 fn is_lifted_to(tab: BrowserTab, height: Int) -> Bool {

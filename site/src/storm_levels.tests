@@ -1,8 +1,8 @@
 // Downloading one storm's levels, mostly from the six years of a rising sea.
 import json
 import test_tabs { BrowserTab, TestFile, css }
-import ./pier { open_pier }
-import ./rising_sea { by_year_lines, downloaded, load, method, without_spring }
+import ./pier { open_pier, pier_ranking, ranking_rows }
+import ./rising_sea { answer, by_year_lines, downloaded, load, method, switch, without_spring }
 import ./rules/helpers { minute_at, raised, rising_readings, without }
 import ./rules/record { Reading }
 import ./rules/study { Mark, Setup }
@@ -135,6 +135,79 @@ test "a mark with no readings has no button, and one with no place has" {
   expect file.name == "storm-2013-03-01.csv"
   expect lines_of(file)
     == ["2013-03-01 05:00,-82,-82,0", "2013-03-01 06:00,-96,-96,0", "2013-03-01 07:00,-82,-82,0"]
+}
+
+// Downloads a slid or lifted storm, and checks what has to hold of every such file.
+fn hypothetical_lines(tab: BrowserTab, date: Str, note: Str) -> List<Text> {
+  file = download(tab)
+  lines = lines_of(file)
+  expect file.name == "storm-{date}-hypothetical.csv"
+  expect file.text().lines()[0] == "time,level_cm,tide_cm,remainder_cm,note"
+  expect column(lines, 4) == List.filled(lines.size, "{note}")
+
+  (levels, tides, remainders) = (figures(lines, 1), figures(lines, 2), figures(lines, 3))
+  for i, level in levels { expect level == tides[i] + remainders[i] }
+  expect answer(tab).ends_with(": {levels.max() else panic("the file has no lines")} cm")
+  lines.map(line => "{line.cut_last(',').0}")
+}
+
+test "a slid or lifted storm's file is as its card has it, and is labeled until it's reset" {
+  set_time_limit(5m)
+  tab = open_storm(rising_readings(), "20 Jan 2013")
+  real = download(tab)
+
+  tab.type("Shift the storm", "360")
+  slid = hypothetical_lines(tab, "2013-01-20", "Hypothetical: 6 h later")
+  expect slid.size == 37 and slid[9] == "2013-01-20 12:00,232,112,120"
+
+  // The sea rose 12 cm from 2012/13.
+  tab.click(switch)
+  both = hypothetical_lines(tab, "2013-01-20", "Hypothetical: 6 h later at 2015/16 sea level")
+  expect both[9] == "2013-01-20 12:00,244,124,120"
+
+  tab.type("Shift the storm", "0")
+  lifted = hypothetical_lines(tab, "2013-01-20", "Hypothetical: at 2015/16 sea level")
+  expect lifted[9] == "2013-01-20 06:00,36,-84,120"
+
+  tab.click("Reset")
+  expect download(tab) == real
+
+  // The switch adds nothing to a storm of the latest year, but its card still says "Hypothetical".
+  tab.click("20 Jan 2016")
+  tab.click(switch)
+  latest = hypothetical_lines(tab, "2016-01-20", "Hypothetical: at 2015/16 sea level")
+  expect latest[15] == "2016-01-20 12:00,250,130,120"
+}
+
+test "a storm that's slid into another year meets its tide, and the next storm isn't slid" {
+  set_time_limit(5m)
+  across_july = raised(rising_readings(), 120, "2014-06-30 03:00", "2014-07-01 15:00")
+  tab = open_storm(raised(across_july, 120, "2015-01-10 03:00", "2015-01-21 03:00"), "30 Jun 2014")
+  tab.click("Neap to spring tide")
+  tab.type("Shift the storm", "1440")
+  lines = hypothetical_lines(tab, "2014-06-30", "Hypothetical: 1 d later")
+  expect lines[2..4] == ["2014-06-30 23:00,104,104,0", "2014-07-01 00:00,124,124,0"]
+  expect lines[15] == "2014-07-01 12:00,244,124,120"
+
+  tab.click(switch)
+  tab.click("10 Jan 2015")
+  file = download(tab)
+  expect file.name == "storm-2015-01-10.csv" and lines_of(file)[0] == "2015-01-09 21:00,16,16,0"
+}
+
+test "downloading leaves the chosen storm, the what-if, the study, Undo and Redo as they were" {
+  tab = open_pier()
+
+  // The pier has no full year, so this gives Undo and Redo a step each, and leaves the tide alone.
+  for label in ["Year by year", "Unmark", "Undo", "5 Jan 1970", "Worst timing"] { tab.click(label) }
+
+  (screen, saved) = (tab.screen(), tab.stored(:local, "study"))
+  lines = hypothetical_lines(tab, "1970-01-05", "Hypothetical: 5 h 50 min earlier")
+  expect lines[6] == "1970-01-05 00:10,290,100,190"
+  expect tab.screen() == screen and tab.stored(:local, "study") == saved
+  expect tab.value("Shift the storm") == "-350" and not tab.is_disabled("Redo")
+  tab.click("Undo")
+  expect method(tab) == "One tide" and ranking_rows(tab) == pier_ranking and tab.is_disabled("Undo")
 }
 
 test "the button works from the keyboard, and keeps the focus" {

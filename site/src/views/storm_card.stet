@@ -54,10 +54,12 @@ view Heading(ranked: Ranked) {
   </header>
 }
 
+// The shift and the lift are those of the very storm whose height the card gives.
 fn download_levels() {
   storm = focus.chosen?.storm else return
-  text = storm_csv.write(desk.open.sea, storm.span)
-  Files.download(Files.from_bytes(storm_csv.file_name(storm), "text/csv", text.bytes))
+  moved = slide.hypothetical
+  file = storm_csv.write(desk.open.sea, storm, moved?.shift else 0, moved?.lift)
+  Files.download(Files.from_bytes(file.name, "text/csv", file.text.bytes))
 }
 
 view TideYear(storm: Storm) {
