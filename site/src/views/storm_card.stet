@@ -56,6 +56,8 @@ view Heading(ranked: Ranked) {
 
 // The shift and the lift are those of the very storm whose height the card gives.
 fn download_levels() {
+  claim never uses desk.change_to
+
   storm = focus.chosen?.storm else return
   moved = slide.hypothetical
   file = storm_csv.write(desk.open.sea, storm, moved?.shift else 0, moved?.lift)
