@@ -1,9 +1,9 @@
 // Downloading one storm's levels, mostly from the six years of a rising sea.
 import json
 import test_tabs { BrowserTab, TestFile, css }
-import ./pier { open_pier, pier_ranking, ranking_rows }
+import ./pier { open_pier, open_record, pier_ranking, ranking_rows }
 import ./rising_sea { answer, by_year_lines, downloaded, load, method, switch, without_spring }
-import ./rules/helpers { minute_at, raised, rising_readings, without }
+import ./rules/helpers { at, minute_at, plain_readings, raised, rising_readings, without }
 import ./rules/record { Reading }
 import ./rules/study { Mark, Setup }
 
@@ -111,6 +111,14 @@ test "a storm that's too long to slide can be downloaded" {
   lines = lines_of(file)
   expect file.name == "storm-2015-01-10.csv" and lines.size == 277
   expect lines[0] == "2015-01-09 21:00,16,16,0" and lines[276] == "2015-01-21 09:00,16,16,0"
+}
+
+test "a mark with all but two days of seventy years' readings can be downloaded" {
+  set_time_limit(5m)
+  (one_tide, count) = (plain_readings([])[..12], 613_608)
+  tab = open_record(List.filled_by(count, h => at(h, one_tide[h % 12].level)), [(48, count)])
+  lines = lines_of(download(tab))
+  expect lines.size == count - 48 and lines.last() == "2039-12-31 23:00,87,87,0"
 }
 
 // A drag can't be sure of the minute, so this puts the mark in the saved study.
