@@ -184,6 +184,20 @@ changes the ranking or its download.**
   turns the switch off, that the controls call the right functions, and so that they change neither
   the table, its download nor what's saved.
 
+**In a storm's file each level is the tide plus the remainder, and the highest is the card's height.**
+- Proved: after its heading, the file has just one line for each reading in the mark, oldest first.
+  That has the reading's time plus the shift, the tide of that new time plus what the switch adds,
+  and the reading's real remainder, each in its own column. Its level is the sum of those two.
+- Proved: the highest level is the storm's ranked height, or its hypothetical height if it's slid or
+  the switch is on.
+- Proved: just such a storm has "hypothetical" in its file's name, and a note on each line that
+  begins "Hypothetical" and names the switch's year if that's on. In any other file, each line has
+  the time and the level of a real reading.
+- Checked by the compiler: downloading never calls the function that all edits go through.
+- Only tested: how a date and a time are written, the rest of the note's words, which cards have the
+  button, that it downloads the storm and the what-if that the card shows, and that it leaves those
+  and Undo alone.
+
 **Undo and a reload give back the study just as it was.**
 - Proved: a loaded record comes out of its packed form as it went in. The open study's record is
   always the one that its source gives. Restoring a study's setup gives back that very study, with
@@ -197,7 +211,7 @@ proved to end. Numbers are checked against their ranges as the page runs. The pr
 predicted level as the code works it out, which is only tested. The claims about the page's handlers
 rest on Stet's experimental model of a page. All that's drawn is only tested, mostly on a small
 record whose figures were worked out by hand (site/src/pier.tests), and year by year on six years of
-a rising sea (site/src/rising_sea.tests).
+a rising sea (site/src/rising_sea.tests and storm_levels.tests).
 
 ## What the brief left open
 
