@@ -54,7 +54,8 @@ No rule can always tell a broken gauge from the sea, or one storm from two.
 - **Mark a storm**, **Unmark** and **Find storms** change what's ranked, and the tide is fitted
   again. **Edit periods** changes the list that it's fitted from. **One tide** and **Year by year**
   choose how it's fitted, and keep the marks.
-- These changes are saved in the browser, and can be undone until the page is reloaded.
+- These changes are saved in the browser. The last 100 can be undone, until the page is reloaded or
+  another tab changes the study.
 
 ## Year by year
 
@@ -107,54 +108,56 @@ No rule can always tell a broken gauge from the sea, or one storm from two.
 - Proved: the high waters that are found are exactly the readings that top all others within 3
   hours, and have an hour of unbroken readings on each side. A flat top counts once.
 - Proved: no high water of either kind is in two pairs. An observed one only pairs with the nearest
-  predicted one, within 6½ hours. If it has one that near and is left out, then that one is paired
-  with a crest that's at least as high.
+  predicted one, within 6½ hours. If several have the same nearest one, the highest gets it.
 - Proved: the predicted high waters are looked for in a tide that runs on for 9½ hours into each gap
   and past each end of the record, so a gap can't hide a crest's partner.
 
 **A storm that spans several tides is ranked once.**
 - Proved: the ranking has each mark exactly once, and any two of its storms are at least 18 hours
   apart.
-- Proved: after a search, each storm's spell lies in just one mark, even across an outage of up to
-  72 hours. So two peaks only get two rows if the remainder was seen under half the threshold
-  between them, or the gauge was out for longer than that.
+- Proved: after a search, two storm peaks only get two rows if the remainder was seen under half the
+  threshold between them, or the gauge was out for over 72 hours. It isn't promised that two storms
+  get two rows: the search joins them if there's up to 31 hours of calm between them.
 - Proved: a storm's surge is the largest among the pairs in its mark, and its height and its peak
   remainder are the largest among its own readings. The largest surge comes first. A storm's place,
   by surge or by height, is one more than the number of storms with a larger figure.
 - Proved: a storm is flagged "gap" unless the gauge ran from before its mark until after it. The
   gaps that are counted and drawn are just the pauses of over 90 minutes.
-- Proved: a storm's tide is that of the time that it's listed by, and it counts as borrowed just if
-  years have their own tides and that time's year isn't full.
-- Only tested: that the table, its download and the storm's card put each figure in its place.
+- Proved: the tide that a storm's card names is that of the time that the storm is listed by. Where
+  years have their own tides, it counts as borrowed exactly when that time's year isn't full.
+- Only tested: that a storm is listed by the time of its worst high water, and that the table, its
+  download and the storm's card put each figure in its place.
 
 **The search marks every storm, and keeps the earlier marks.**
-- Proved: it ends. Unless it's refused, all that was marked still is, and so is every storm, by the
-  tide that it began with and by the one that it ends with. No reading that's left in the fit is as
-  far above the tide as the threshold. With nothing to find, it changes nothing.
-- Proved of each round, between one fit and the next: a storm's unmarked readings get 6½ hours of
-  mark on each side, each new edge is just that far from a storm's reading, and nothing is newly
-  marked that's further from one than that margin and an 18-hour lull, except for an outage that
-  its spell runs across.
+- A storm here is a spell in which the remainder stays over half the threshold, and reaches all of
+  it. In a record of just a few days, the fit can take a real storm for tide, and it isn't found.
+- The search marks storms and fits the tide again, in rounds, until it finds no more.
+- Proved: it ends. Unless it's refused, the earlier marks are kept, and each storm lies in one mark,
+  whether it's judged by the first tide or the last. No reading that's left in the fit is as far
+  above the tide as the threshold. With nothing to find, it changes nothing.
+- Proved of each round: a storm's unmarked readings get 6½ hours of mark on each side. Nothing is
+  newly marked that's over 24½ hours from a storm's readings, except an outage within the storm.
 - Only tested: that it's refused only when it would leave too few readings to fit.
 
 **Marked storms and gaps never feed the tide fit.**
-- Proved: every tide is fitted only to readings outside the current marks. Two records whose levels
-  differ only inside the marks have exactly the same tides, if they're fitted the same way.
+- Proved: every tide is fitted only to readings outside the current marks. Changing the levels
+  inside the marks can't change it at all.
 - Proved: once the lines are read, putting them in order loses no reading and makes none up, and no
   level is over 30 metres from zero.
-- Only tested: reading each line, including that a blank or a code such as -999 becomes no reading
-  at all, which is all that a gap is. So is the fit itself: that it's the least squares one, which
-  periods it leaves out, and the warning when that includes the first.
+- Only tested: reading the lines. That covers which are skipped as a heading, what each number is
+  taken to mean, and that a blank or a code such as -999 becomes no reading, and so can leave a gap.
+- Only tested: the fit itself. That covers that it's the least squares one, which periods it leaves
+  out, and the warning when that includes the first.
 
 **A full year's tide comes from its own readings outside the marks, and from nothing else.**
-- Proved: year by year, a year has its own fit just if 300 of its days each have 8 readings outside
-  the marks. Each minute of it then has the fit of just that year's unmarked readings. Two records
-  that agree on those have exactly the same tide for it, whatever their other years hold. A storm
-  in the next year can still put a mark's margin in this one, like any other change of marks.
+- Proved: year by year, a year has its own fit exactly when it's full. That fit is made from the
+  year's unmarked readings alone, and holds for all of the year. Another year can only change it
+  through the marks, as when a storm's mark runs across 1 July.
 - Proved: any other year has the tide of the nearest full one, the earlier on a tie, and with no
-  full year it has the one tide. A new study starts year by year just if its readings were loaded
-  and fill five years. A change of marks or periods keeps the choice, and choosing keeps the marks.
-- Proved: a full year is among those to warn of just if its fit left out the first period.
+  full year it has the one tide. A new study starts year by year exactly when its readings were
+  loaded and fill five years. Changing marks or periods keeps that choice, and choosing keeps the
+  marks.
+- Proved: the years to warn of are exactly the full years whose fits left out the first period.
 - Only tested: that a year begins on the calendar's 1 July, the rounding of a mean, the slope, the
   chart of the means, the warning's words, and which tide the table of periods shows.
 
@@ -177,41 +180,43 @@ changes the ranking or its download.**
 - Proved: the curve has every 10-minute step of the range, each with the height that sliding there
   gives. The worst timing is its highest, and the mildest its lowest, or the nearest to what
   happened of those that tie.
-- Proved, or checked by the compiler: a record is only loaded from the text that was read or from a
-  seed, and the functions that slide a storm or work the switch never call the one that all edits
-  go through.
+- Proved, or checked by the compiler: a new record is only ever the user's text or an invented one.
+  The code that slides a storm or works the switch never starts an edit of the study.
 - Only tested: that the page draws those words whenever there's a shift or the switch is on, what
-  turns the switch off, that the controls call the right functions, and so that they change neither
-  the table, its download nor what's saved.
+  turns the switch off, and that the controls do nothing else. So it's only tested that using them
+  leaves the ranking, its download and what's saved alone.
 
 **In a storm's file each level is the tide plus the remainder, and the highest is the card's height.**
 - Proved: after its heading, the file has just one line for each reading in the mark, oldest first.
   That has the reading's time plus the shift, the tide of that new time plus what the switch adds,
   and the reading's real remainder, each in its own column. Its level is the sum of those two.
-- Proved: the highest level is the storm's ranked height, or its hypothetical height if it's slid or
-  the switch is on.
-- Proved: just such a storm has "hypothetical" in its file's name, and a note on each line that
-  begins "Hypothetical" and names the switch's year if that's on. In any other file, each line has
-  the time and the level of a real reading.
-- Checked by the compiler: downloading never calls the function that all edits go through.
+- Proved: the highest level is the storm's Highest in the ranking, or its hypothetical height if
+  it's slid or the switch is on. The card gives that as "Observed" or "Hypothetical", unless the
+  storm is too long to slide. The level that its worst high water "reached" can be lower.
+- Proved: if it's slid or the switch is on, the file has "hypothetical" in its name, and a note on
+  each line that begins "Hypothetical" and names the switch's year if that's on. Any other file has
+  no such label, and each of its lines has the time and the level of a real reading.
+- Checked by the compiler: downloading never starts an edit of the study.
 - Only tested: how a date and a time are written, the rest of the note's words, which cards have the
   button, that it downloads the storm and the what-if that the card shows, and that it leaves those
   and Undo alone.
 
 **Undo and a reload give back the study just as it was.**
-- Proved: a loaded record comes out of its packed form as it went in. The open study's record is
-  always the one that its source gives. Restoring a study's setup gives back that very study, with
-  the same readings, periods, choice of fit, marks, tides and pairs.
-- Only tested: writing a setup as JSON, the browser's storage, and which setup Undo and Redo pick.
-  The storage holds about a million readings. The page says so if it can't save, and a reload then
-  gives the last study that it could.
+- Proved: what's kept for Undo and for saving is enough to make the very same study again, with the
+  same readings, periods, choice of fit, marks, tides and pairs.
+- Only tested: writing that to the browser's storage and reading it back, which study Undo and Redo
+  pick, and what happens when two tabs are open. There, Undo in a tab that couldn't save can erase
+  the other's work (see REVIEWS.md).
+- The storage holds about a million evenly spaced readings, but only some 250,000 if their times
+  wander. The page says so if it can't save, and a reload then gives the last study that it could.
 
 The proofs are about calls that return, so they don't rule out a panic, and only the search is
 proved to end. Numbers are checked against their ranges as the page runs. The proofs take the
 predicted level as the code works it out, which is only tested. The claims about the page's handlers
-rest on Stet's experimental model of a page. All that's drawn is only tested, mostly on a small
-record whose figures were worked out by hand (site/src/pier.tests), and year by year on six years of
-a rising sea (site/src/rising_sea.tests and storm_levels.tests).
+rest on Stet's experimental model of a page, and don't count Undo or Redo as an edit. All that's
+drawn is only tested, mostly on a small record whose figures were worked out by hand
+(site/src/pier.tests), and year by year on six years of a rising sea (site/src/rising_sea.tests and
+storm_levels.tests).
 
 ## What the brief left open
 
