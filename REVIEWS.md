@@ -73,3 +73,86 @@ I saw each of these. README.md gave no hint of the first four.
   was ranked as +140.
 - **Should large studies be kept some other way?** 37 years of 10-minute readings can't be saved.
   Nor can 300,000 hourly ones whose times wander by a minute or two. The page does say so.
+
+## 9 January 2027, a second look, at ba74038
+
+I read the code again, and drove the released page in Chromium where the first review hadn't. Its
+three bugs are still open, since no code has changed, and I didn't try them again.
+
+- **Tried:** storms that peak at low water, tides with a strong M4, years that are only just full,
+  low searches in rough weather, mixed spacing, summer time, and text that's lined up with spaces.
+- **These held:** a tab that's frozen, or left and reached by Back, while another tab saves. Ctrl+Z
+  in a dialog leaves the study alone. Odd periods and names survive a reload, and bad thresholds are
+  refused. The slider, its range and the switch stay in step through Undo and Redo.
+- **Nothing panicked or took minutes.** Pasting 315,000 lines from the clipboard took 8 seconds.
+
+Below, a wave of **a at p** is a × cos(2πh / p) cm at hour h, counted from 0. Levels are rounded
+after adding. Readings are hourly from 2024-01-01 00:00, and loaded with the North Sea list, unless
+it says otherwise.
+
+### Bugs, worst first
+
+**4. A storm whose crest comes at low water can be ranked by a lesser tide, with no flag.**
+- Input: 1,440 readings of 80 at 12.4206012, 20 at 12 and -15 at 6.2103006. For the large storm, add
+  50 cm from hour 150 to 210, and max(0, 280 - 35 × |h - 180|). For the small one, add 120 cm from
+  hour 900 to 924.
+- Right: the large storm is first, at about +210. Its crest of 255 cm, on 8 Jan 12:00, lies between
+  predicted high waters of 45 and 46 cm, which no other crest takes. Storms at low tide are what
+  SPEC.md wants compared fairly. With the peak an hour earlier or later, it gets +230 or +220.
+- Seen: it's second, at +50, and listed on 7 Jan. Its card says "The worst of its 4 high waters
+  reached 98 cm". Neither the card, the ranking nor its download has a warning. Only the table of
+  high waters says "no partner". Without the 50 cm, the storm gets no place at all. Readings every
+  10 minutes do the same.
+- This keeps to README.md's 6½ hours, and is rare. With a tide much like Hoek van Holland's, 5 of a
+  year's 704 low waters were out of reach, and a storm of 270 cm on one of them got no place.
+
+**5. A low search can take nearly the whole record for storms, and rank two real ones as one.**
+- Input: 8,784 readings of 100 at 12, with 30 at 100, 25 at 170 and 20 at 410 for weather. Add 150 cm
+  from 20 Jan 03:00 to 21 Jan 03:00, and 120 cm from 20 Feb 03:00 to 21 Feb 03:00. Loading ranks the
+  two at +181 and +179, with a mean of 0. Then press **Find storms** at 20 cm.
+- Right: storms a month apart keep their two rows, or the search is refused or warned of. Between
+  them, the sea falls below its true tide again and again.
+- Seen: "The ranking now has 15 storms". One mark runs from 11 Jan to 29 Feb, so the worst storm has
+  no row, and February's is first at +248. Ordinary weather ranks at +134. The tide is fitted to 342
+  readings, with a mean of -63 cm. At 30 cm the two storms swap places. Undo does take it back.
+- The first review asked about a milder form. It isn't just these waves: on ten years with random
+  weather of 25 cm, a search at 20 turned +97 into +197, and made one mark of 1,105 days.
+
+**6. A year that's only just full can get a wrong mean, and so a wrong rise of the sea.**
+- Input: 150 at 12.4206012 and 40 at 12, from 2010-07-01 00:00 to 2016-06-30 23:00, so the sea
+  doesn't rise. Add 120 cm from 20 Jan 2011 03:00 to 21 Jan 03:00. Before July 2013, keep only the
+  eight readings from 08:00 to 15:00 of each day, as from a staff that was read in working hours.
+- Right: every mean is 0 and the slope is 0.0, as they are with a ninth reading at 16:00. Or else the
+  page warns that those years' means can't be trusted.
+- Seen: the first three means are 16 cm, and the slope is "-41.6 mm a year". The switch takes 16 cm
+  off the storm, and Worst timing gives 310 cm where the whole record gives 289. The table of periods
+  has S2 as "left out", and the storm is flagged "gap", but nothing casts doubt on the means.
+
+**7. Where spaces line up the columns, a flag beside a blank level is read as the level.**
+- Input: 1,440 readings of 100 at 12, with 120 cm added on 20 Jan from 03:00 to 21:00. Write each
+  level five wide after a space. From 10:00 to 14:00 that day, leave it blank and put a flag of 9
+  further right, as `2024-01-20 12:00          9`.
+- Right: a refusal, as README.md says: "The levels have to be in one column". With tabs it's refused
+  at line 467, and with no flags the storm is marked "gap".
+- Seen: "Loaded 1,440 readings", with 0 gaps. The storm's crest is replaced by five levels of 9 cm,
+  which are in its file too. It's ranked at +20 with no flag, where the whole record gives +120.
+
+### For the owner to decide
+
+I saw each of these. README.md gives no hint of the first three.
+
+- **Should periods that are too roughly given get a warning?** With the North Sea list rounded to two
+  decimals, as `M2 12.42`, the invented record has 101 storms for 14, and another one comes first.
+- **Should closer readings count for more in the fit?** In an hourly year, a fortnight that stood
+  30 cm high held a storm of +147. With that fortnight given every 10 minutes, the same sea gave
+  +138. Given every minute, it gave +130, and the year's mean went from 1 cm to 20.
+- **Should readings under a minute apart be accepted?** Those every 30 seconds are refused with "Use
+  a clock that has no summer time", which isn't what's wrong with them.
+- **Should summer time be noticed?** November to September on a clock that goes forward loads with no
+  warning. A remainder of +120 became +157, and the worst timing went from 258 cm to 289.
+- **Should times that were turned into UTC say so?** A crest that was loaded as 12:00+01:00 is at
+  11:00 on the card, and the storm's file for a dike model is an hour earlier too, with no label.
+- **Should 999 cm be a level where the sea around it is as high?** On a gauge whose mean is 779 cm, a
+  true crest of 999 was skipped as missing, and its storm got no place. It's flagged "gap".
+- **Should the sea's rise depend on the search?** The means leave out the marks. Year by year, the
+  invented record's slope is 0.9 mm a year as it opens, 1.4 after a search at 40 cm and -0.5 at 30.
