@@ -8,14 +8,14 @@ import ./rules/record { Reading }
 
 with test_tabs
 
-fn jan(day: Int, hours: Int) -> Int {
+pub fn jan(day: Int, hours: Int) -> Int {
   midnight(time.Date { year: 2024, month: 1, day: 1 }) + ((day - 1) * 24 + hours) * hour
 }
 
 fn feb(day: Int, hours: Int) -> Int { jan(31 + day, hours) }
 
 // Each hour of January and February 2024, with a tide of 100 cm.
-fn calm_record(period: F64 = 12.0) -> List<Reading> {
+pub fn calm_record(period: F64 = 12.0) -> List<Reading> {
   List.filled_by(1440, h => Reading {
     minute: jan(1, h),
     level: (100.0 * (tau * F64(h) / period).cos()).round().to_int_clamped(),
@@ -34,29 +34,33 @@ fn with_outage(readings: [Reading], after: Int, before: Int) -> List<Reading> {
   readings.filter(it => it.minute <= after or before <= it.minute)
 }
 
-// Pastes the readings, to be fitted with the North Sea list of periods.
-fn load(readings: [Reading]) -> BrowserTab {
-  lines = readings.map(it => "{date(it.minute)} {time_text(it.minute)},{it.level}")
+// Pastes the lines, to be fitted with the North Sea list of periods.
+pub fn load_lines(lines: [Text], unit: Str = "Centimetres") -> BrowserTab {
   tab = open_pier()
   for label in ["Edit periods", "North Sea list", "Fit the tide", "Load readings"] {
     tab.click(label)
   }
 
   tab.paste("Readings", lines.join("\n"))
+  tab.type("Unit", unit)
   tab.click("Separate")
   wait(1s)
   tab
 }
 
+pub fn load(readings: [Reading]) -> BrowserTab {
+  load_lines(readings.map(it => "{date(it.minute)} {time_text(it.minute)},{it.level}"))
+}
+
 // Each ranked storm's surge, and its flag if it has one.
-fn surges(tab: BrowserTab) -> List<Text> {
+pub fn surges(tab: BrowserTab) -> List<Text> {
   ranking_rows(tab).map(row => {
     surge = row.split_text(" | ").list()[2]
     if row.contains("gap") { "{surge} gap" } else { "{surge}" }
   })
 }
 
-fn downloaded_marks(tab: BrowserTab) -> List<Text> {
+pub fn downloaded_marks(tab: BrowserTab) -> List<Text> {
   tab.click("Download the ranking as CSV")
   text = tab.downloads().last()?.text() else panic("nothing was downloaded")
   text.lines()[1..].map(line => line.split(',').list()[8..10].join(" to "))
@@ -103,7 +107,7 @@ test "an outage of 72 hours leaves one storm, and one of 73 makes two" {
   expect surges(load(with_outage(readings, jan(21, 3), jan(24, 4)))) == ["+120 gap", "+120 gap"]
 }
 
-fn storm_record(period: F64 = 12.0) -> List<Reading> {
+pub fn storm_record(period: F64 = 12.0) -> List<Reading> {
   raised(calm_record(period: period), jan(20, 3), jan(21, 3))
 }
 

@@ -1,0 +1,52 @@
+// Records and texts that invite a wrong answer. Each has to get the right one, a warning or a
+// refusal.
+import math { tau }
+import test_tabs { css }
+import ./failing_gauge { downloaded_marks, jan, load, surges }
+import ./pier { ranking_rows, rows_in }
+import ./rules/record { Reading }
+
+with test_tabs
+
+// Hourly readings from 1 January 2024. Each wave is an amplitude and a period, and `weather` gives
+// what's added at each hour.
+fn sea_of(count: Int, waves: [(F64, F64)], weather: fn(Int) -> Int) -> List<Reading> {
+  List.filled_by(count, h => {
+    tide = math.sum_of(waves, wave => wave.0 * (tau * F64(h) / wave.1).cos())
+    Reading { minute: jan(1, h), level: tide.round().to_int_clamped() + weather(h) }
+  })
+}
+
+fn plateau(h: Int, height: Int, from: Int, to: Int) -> Int {
+  if from <= h <= to { height } else { 0 }
+}
+
+// It lasts eight hours on each side of its crest.
+fn peak(h: Int, height: Int, crest: Int) -> Int { max(0, height - height / 8 * (h - crest).abs()) }
+
+// The first storm's crest is 7 hours from predicted high waters of 45 and 46 cm.
+fn low_water_storm(swell: Int) -> List<Reading> {
+  sea_of(
+    1440,
+    [(80.0, 12.4206012), (20.0, 12.0), (-15.0, 6.2103006)],
+    h => plateau(h, swell, 150, 210) + peak(h, 280, 180) + plateau(h, 120, 900, 924),
+  )
+}
+
+test "a storm that crests at low water is ranked by that crest, and its mark is no wider" {
+  tab = load(low_water_storm(50))
+  expect ranking_rows(tab).map(row => row.split_text(" | ").list()[..3].join(" | "))
+    == ["1 | 8 Jan 2024 | +210", "2 | 7 Feb 2024 | +120"]
+  expect rows_in(tab, ".high-waters", 4).has("8 Jan, 12:00 | 255 | 45 at 05:00 | +210")
+  expect downloaded_marks(tab)[0] == "2024-01-06 23:30 to 2024-01-10 00:31"
+  expect tab.has_text(css(".high-waters"), "within 13 hours")
+}
+
+test "a storm whose only crest is at low water has a place" {
+  expect surges(load(low_water_storm(0))) == ["+160", "+120"]
+}
+
+test "with one tide a day, a storm at low water has its surge" {
+  tab = load(sea_of(1440, [(60.0, 23.93446961)], h => peak(h, 280, 179)))
+  expect surges(tab) == ["+161"] and tab.has_text(css("#account"), "reached 221 cm at 11:00")
+}
