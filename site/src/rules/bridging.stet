@@ -29,8 +29,8 @@ pub fn bridged(tides: Tides, predicted: [Reading]) -> List<Reading> {
   claim is_in_order(result) and are_on(tides, result)
   claim every known in predicted { result.has(known) }
 
-  // Nothing within 9½ hours of a reading is missing, so no gap can hide a crest's partner.
-  claim every known in predicted { is_unbroken(result, known.minute - 570, known.minute + 570) }
+  // Nothing within 16 hours of a reading is missing, so no gap can hide a crest's partner.
+  claim every known in predicted { is_unbroken(result, known.minute - 960, known.minute + 960) }
 
   var line: List<Reading> = [tide_at(tides, predicted[0].minute - margin)]
   for at, known in predicted {

@@ -129,7 +129,7 @@ pub fn pair_up(observed: [Reading], predicted: [Reading]) -> List<Pair> {
 
   // A storm's worst water is never passed over for a lower crest.
   claim every crest in observed {
-    if predicted.any(it => distance(it, crest) <= 390) { is_answered(crest, result) }
+    if predicted.any(it => distance(it, crest) <= 780) { is_answered(crest, result) }
   }
 
   // Nor is a crest ever dropped for one that belongs to another tide.
@@ -161,13 +161,13 @@ pub fn pair_up(observed: [Reading], predicted: [Reading]) -> List<Pair> {
 
 // It's the nearest of the predicted high waters, or the earlier of two that tie, and is in reach.
 pub spec fn is_partner(partner: Reading, crest: Reading, predicted: [Reading]) -> Bool {
-  predicted.has(partner) and distance(partner, crest) <= 390 and predicted.all(other => {
+  predicted.has(partner) and distance(partner, crest) <= 780 and predicted.all(other => {
     (distance(partner, crest), partner.minute) <= (distance(other, crest), other.minute)
   })
 }
 
 pub spec fn is_answered(crest: Reading, pairs: [Pair]) -> Bool {
-  pairs.any(pair => distance(pair.predicted, crest) <= 390 and pair.observed.level >= crest.level)
+  pairs.any(pair => distance(pair.predicted, crest) <= 780 and pair.observed.level >= crest.level)
 }
 
 fn partner_for(crest: Reading, predicted: [Reading]) -> Reading? {

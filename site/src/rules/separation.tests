@@ -1,5 +1,7 @@
+import math { tau }
 import ./helpers {
-  Weather, at, between, hours, minute_at, plain_sea, raised, rising_calm, without, yearly_sea,
+  Weather, at, between, hours, marked, minute_at, plain_sea, raised, record_of, rising_calm,
+  without, yearly_sea,
 }
 
 test "a sea with no weather has no remainder and no surge" {
@@ -34,6 +36,27 @@ test "no gap, and no end of the record, keeps a high water from its tide" (extra
   for crest in sea.observed_highs {
     nearest = at((crest.minute / 60 + 5) / 12 * 12, 100)
     expect sea.pairs.any(pair => pair.predicted == nearest and pair.observed.level >= crest.level)
+  }
+}
+
+// The tide is high at hours 0, `period`, twice that and so on. The gauge misses nothing, or two
+// days on one side of the crest, or all that's on one side.
+test "a storm's crest has the nearest tide, whenever it comes and whatever the gauge missed" {
+  set_time_limit(120s)
+  period = each(12, 14, 24, 26)
+  for crest in 240..240 + period {
+    readings = List.filled_by(480, h => {
+      tide = (100.0 * (tau * F64(h) / F64(period)).cos()).round().to_int_clamped()
+      at(h, tide + max(0, 400 - 100 * (h - crest).abs()))
+    })
+
+    nearest = at((crest + period / 2 - 1) / period * period, 100)
+    for (from, to) in [(0, 0), (2, 50), (-50, -1), (2, 480), (-480, -1)] {
+      seen = readings.filter(it => not (crest + from <= it.minute / 60 < crest + to))
+      periods = [Period { name: "Tide", hours: F64(period) }]
+      sea = Separation(record_of(seen), periods, :one_tide, marked([hours(crest - 4, crest + 4)]))
+      expect sea.pair_of(readings[crest])?.predicted == nearest
+    }
   }
 }
 
