@@ -108,8 +108,9 @@ No rule can always tell a broken gauge from the sea, or one storm from two.
 - Proved: the high waters that are found are exactly the readings that top all others within 3
   hours, and have an hour of unbroken readings on each side. A flat top counts once.
 - Proved: no high water of either kind is in two pairs. An observed one only pairs with the nearest
-  predicted one, within 6½ hours. If several have the same nearest one, the highest gets it.
-- Proved: the predicted high waters are looked for in a tide that runs on for 9½ hours into each gap
+  predicted one, the earlier on a tie. If that's within 13 hours it's paired, unless one that's at
+  least as high has that partner.
+- Proved: the predicted high waters are looked for in a tide that runs on for 16 hours into each gap
   and past each end of the record, so a gap can't hide a crest's partner.
 
 **A storm that spans several tides is ranked once.**

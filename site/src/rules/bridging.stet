@@ -17,7 +17,7 @@ pub spec fn are_on(tides: Tides, levels: [Reading]) -> Bool {
 
 spec fn has_no_hole_near(minute: Int, line: [Reading]) -> Bool {
   every i in 1..line.size {
-    if minute - 570 < line[i].minute and line[i - 1].minute < minute + 570 {
+    if minute - 960 < line[i].minute and line[i - 1].minute < minute + 960 {
       line[i].minute - line[i - 1].minute <= 90
     }
   }
@@ -54,7 +54,7 @@ fn run_on(edit line: List<Reading>, tides: Tides, next: Reading) {
   claim is_in_order(line) and are_on(tides, line)
   claim line.size > before.size and line[..before.size] == before and line[line.size - 1] == next
 
-  // The middle that's left out is over 9½ hours from any time outside the gap.
+  // The middle that's left out is over 16 hours from any time outside the gap.
   claim every near: Int {
     is_outside = near <= before[before.size - 1].minute or next.minute <= near
     if is_outside and has_no_hole_near(near, before) { has_no_hole_near(near, line) }
@@ -67,12 +67,12 @@ fn run_on(edit line: List<Reading>, tides: Tides, next: Reading) {
       invariant last <= line[line.size - 1].minute < min(minute, next.minute)
 
       // Each level is one step after the last, except where the middle is skipped.
-      invariant (minute - last) % 30 == 0 or minute > last + 570
+      invariant (minute - last) % 30 == 0 or minute > last + 960
       invariant minute == line[line.size - 1].minute + 30
-        or (last + 570 <= line[line.size - 1].minute and minute <= next.minute - 570)
+        or (last + 960 <= line[line.size - 1].minute and minute <= next.minute - 960)
       invariant every i in before.size..line.size {
         line[i].minute - line[i - 1].minute <= 90
-          or (last + 570 <= line[i - 1].minute and line[i].minute <= next.minute - 570)
+          or (last + 960 <= line[i - 1].minute and line[i].minute <= next.minute - 960)
       }
 
       line.push(tide_at(tides, minute))

@@ -9,8 +9,9 @@ pub const crest_width = 3 * hour
 // fails isn't a high water.
 const least_cover = hour
 
-// Half a tide and a little, so that even a storm that peaks at low water has a partner.
-pub const reach = 6 * hour + 30
+// Half a day and a little, so that a storm that peaks at low water has a partner even where there's
+// just one tide a day.
+pub const reach = 13 * hour
 
 // No reading within three hours is higher, and none that's as high comes earlier. The specs spell
 // out README.md's figures, so that a slip in a constant breaks a proof.

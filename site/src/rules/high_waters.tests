@@ -44,5 +44,11 @@ test "of two crests on one tide, the higher is paired" {
   expect pair_up([at(8, 150), at(12, 200)], [at(12, 110)]).map(it => it.observed) == [at(12, 200)]
 }
 
-expect pair_up([at(7, 200)], [at(0, 90), at(25, 110)]).is_empty()
+test "a crest pairs with a tide that's 13 hours away, but no further" {
+  tides = [at(0, 90), at(27, 110)]
+  expect pair_up([at(13, 200)], tides).map(it => it.predicted) == [at(0, 90)]
+  expect pair_up([at(14, 200)], tides).map(it => it.predicted) == [at(27, 110)]
+  expect pair_up([Reading { minute: each(781, 839), level: 200 }], tides).is_empty()
+}
+
 expect pair_up([at(7, 200)], []).is_empty()

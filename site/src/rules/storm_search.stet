@@ -1,6 +1,5 @@
 // Finds the storms in a record, so that they don't all have to be marked by hand.
 import ./clock { Span, hour }
-import ./high_waters { reach }
 import ./marks { Marks, is_within }
 import ./ranking { rank }
 import ./record { Reading }
@@ -15,6 +14,9 @@ pub const usual_threshold: Threshold = 90
 
 // A gauge often fails in a storm, so high water on both sides of an outage this short is one spell.
 const longest_outage = 72 * hour
+
+// Half a tide is added at each end, so that a short storm at low water takes in a high water.
+const margin = 6 * hour + 30
 
 // The readings from `first` to `last` each stand at least `floor` above the tide, and the gauge was
 // never out between them for over 72 hours.
@@ -129,7 +131,6 @@ pub proof fn only_a_lull_or_a_long_outage_parts_two_peaks(
   prove not is_spell(sea, first, last, threshold / 2)
 }
 
-// Half a tide is added at each end, so that a short storm at low water takes in a high water.
 fn with_storms(sea: Separation, threshold: Threshold) -> Marks {
   claim keeps(result, sea.marks) and has_every_storm(result, sea, threshold)
   claim if has_every_storm(sea.marks, sea, threshold) { identical(result, sea.marks) }
@@ -146,7 +147,7 @@ fn with_storms(sea: Separation, threshold: Threshold) -> Marks {
     if spell.peak >= threshold and not sea.marks.has_whole(spell.span(sea)) {
       proof all_of_a_high_spell_is_stormy(spell, sea, threshold)
       proof a_spell_has_a_reading_near_each_minute(spell, sea, threshold)
-      marks.add(spell.span(sea).widened(reach))
+      marks.add(spell.span(sea).widened(margin))
     }
   }
 

@@ -39,7 +39,7 @@ pub view HighWatersCard() {
   <section class="card high-waters" aria-labelledby="high-waters-title">
     <h2 id="high-waters-title">"High waters in the chart"</h2>
     <p class="muted">
-      "Each observed high water pairs with the nearest predicted one, within 6½ hours. If two would share one, the higher gets it."
+      "Each observed high water pairs with the nearest predicted one, within 13 hours. If two would share one, the higher gets it."
     </p>
     <data_table.Table
       table={@table}
