@@ -1,7 +1,7 @@
 // Records and texts that invite a wrong answer. Each has to get the right one, a warning or a
 // refusal.
 import math { tau }
-import test_tabs { css }
+import test_tabs { BrowserTab, css }
 import ./failing_gauge { downloaded_marks, jan, load, surges }
 import ./pier { ranking_rows, rows_in }
 import ./rules/record { Reading }
@@ -49,4 +49,46 @@ test "a storm whose only crest is at low water has a place" {
 test "with one tide a day, a storm at low water has its surge" {
   tab = load(sea_of(1440, [(60.0, 23.93446961)], h => peak(h, 280, 179)))
   expect surges(tab) == ["+161"] and tab.has_text(css("#account"), "reached 221 cm at 11:00")
+}
+
+fn warnings(tab: BrowserTab) -> List<Text> { tab.texts(css(".ranking .alert")) }
+
+fn too_many_marked(counts: Str) -> Text {
+  "{counts} readings are in marks. That’s over a quarter, so surges may be too high and storms joined."
+}
+
+// A year of rough weather, with storms on 20 January and 20 February.
+fn rough_year() -> List<Reading> {
+  sea_of(
+    8784,
+    [(100.0, 12.0), (30.0, 100.0), (25.0, 170.0), (20.0, 410.0)],
+    h => plateau(h, 150, 459, 483) + plateau(h, 120, 1203, 1227),
+  )
+}
+
+fn search(tab: BrowserTab, threshold: Int) {
+  tab.type("Threshold in cm", "{threshold}")
+  tab.click("Find storms")
+}
+
+test "a search that takes nearly the whole record is warned of, until it's undone" {
+  set_time_limit(120s)
+  tab = load(rough_year())
+  expect surges(tab) == ["+181", "+179"] and warnings(tab).is_empty()
+  search(tab, 20)
+  expect warnings(tab) == [too_many_marked("8,442 of 8,784")]
+  tab.click("Undo")
+  expect surges(tab) == ["+181", "+179"] and warnings(tab).is_empty()
+}
+
+test "a search is only warned of once it takes over a quarter, and then after a reload too" {
+  set_time_limit(120s)
+  tab = load(rough_year())
+  search(tab, 60)
+  expect tab.has_text(css("#fit-summary"), "the 1,081 in marked") and warnings(tab).is_empty()
+  tab.click("Undo")
+  search(tab, 50)
+  expect warnings(tab) == [too_many_marked("2,359 of 8,784")]
+  tab.reload()
+  expect warnings(tab) == [too_many_marked("2,359 of 8,784")]
 }
