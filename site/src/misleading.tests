@@ -2,8 +2,8 @@
 // refusal.
 import math { tau }
 import test_tabs { BrowserTab, css }
-import ./failing_gauge { downloaded_marks, jan, load, surges }
-import ./pier { ranking_rows, rows_in }
+import ./failing_gauge { calm_record, downloaded_marks, jan, load, surges }
+import ./pier { open_record, ranking_rows, rows_in }
 import ./rules/record { Reading }
 
 with test_tabs
@@ -91,4 +91,20 @@ test "a search is only warned of once it takes over a quarter, and then after a 
   expect warnings(tab) == [too_many_marked("2,359 of 8,784")]
   tab.reload()
   expect warnings(tab) == [too_many_marked("2,359 of 8,784")]
+}
+
+// The gauge is out for the 40 hours from hour 100, which count neither way.
+test "marks that hold over a quarter of the readings are warned of, however they lie" {
+  set_time_limit(120s)
+  (has_gap, mark_count, excess) = (each(false, true), each(1, 5), each(-1, 0, 1, 500))
+  readings = calm_record().filter(it => not (has_gap and jan(1, 100) <= it.minute < jan(1, 140)))
+  held = readings.size / 4 + excess
+  marks = List.filled_by(mark_count, i => {
+    (first, count) = (i * 250, (held + i) / mark_count)
+    (readings[first].minute / 60, readings[first + count - 1].minute / 60 + 1)
+  })
+
+  counts = "{held} of {readings.size.with_commas()}"
+  expected: List<Text> = if excess > 0 { [too_many_marked(counts)] } else { [] }
+  expect warnings(open_record(readings, marks)) == expected
 }
