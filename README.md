@@ -25,6 +25,9 @@ No rule can always tell a broken gauge from the sea, or one storm from two.
   beside the outage is under half the threshold. Mark it as one by hand.
 - **Two storms are ranked as one** if an outage of up to 72 hours hides all of the calm between them.
   They can be marked apart by hand, but **Find storms** joins them again.
+- **A low search raises every surge,** since it takes high water out of the fit, and it can join
+  storms that are weeks apart. No rule can say when it's too low. For as long as over a quarter of
+  the readings are in marks, however those were made, a warning with the ranking gives both counts.
 - **One tide has one mean level.** If the sea rose 20 cm over the record, the oldest surges come out
   up to 10 cm too low and the newest as much too high. **Year by year** mends that.
 - **Year by year, the tide may step on 1 July** at 00:00. The remainder steps with it, and so does a
@@ -138,7 +141,10 @@ No rule can always tell a broken gauge from the sea, or one storm from two.
   above the tide as the threshold. With nothing to find, it changes nothing.
 - Proved of each round: a storm's unmarked readings get 6½ hours of mark on each side. Nothing is
   newly marked that's over 24½ hours from a storm's readings, except an outage within the storm.
-- Only tested: that it's refused only when it would leave too few readings to fit.
+- Proved: there's a count to warn of exactly when over a quarter of the readings are in marks, and
+  it's the number of those readings.
+- Only tested: that the search is refused only when it would leave too few readings to fit, and that
+  the ranking shows the warning.
 
 **Marked storms and gaps never feed the tide fit.**
 - Proved: every tide is fitted only to readings outside the current marks. Changing the levels

@@ -83,10 +83,10 @@ test "the page fits a phone, and choosing a storm there brings the chart into vi
 }
 
 // A record with a marked storm on every other day.
-fn open_stormy_years(storm_count: Int) -> BrowserTab {
+fn open_stormy_years(storm_count: Int, hours: Int = 6) -> BrowserTab {
   two_days = plain_readings([])[..48]
   levels = List.filled_by(48 * storm_count, i => some(Int(two_days[i % 48].level)))
-  open_record(hourly(levels), List.filled_by(storm_count, i => (48 * i + 9, 48 * i + 15)))
+  open_record(hourly(levels), List.filled_by(storm_count, i => (48 * i + 9, 48 * i + 9 + hours)))
 }
 
 test "the pages of a long ranking can be turned on a laptop" {
@@ -100,13 +100,13 @@ test "the pages of a long ranking can be turned on a laptop" {
 
 test "no control covers another, at any size of window or of ranking" {
   set_time_limit(120s)
-  tab = open_stormy_years(each(3, 30, 200))
-  has_warning = each(false, true)
-  if has_warning {
+  warning_count = each(0..=2)
+  tab = open_stormy_years(each(3, 30, 200), hours: if warning_count == 2 { 20 } else { 6 })
+  if warning_count > 0 {
     tab.click("Edit periods")
     tab.type("List of periods", "Nodal 163161\nS2 12")
     tab.click("Fit the tide")
-    expect tab.count(css(".ranking .alert")) == 1
+    expect tab.count(css(".ranking .alert")) == warning_count
   }
 
   for is_chosen in [true, false] {

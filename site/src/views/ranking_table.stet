@@ -78,12 +78,7 @@ pub view RankingCard() {
         <Icon name={icons.download}/>"CSV"
       </button>
     </header>
-    if desk.open.sea.lost_main_period() is some(lost) {
-      which = if lost.years.is_empty() { "" } else { " for {years_text(lost.years)}" }
-      <p class="alert warning" role="alert">
-        "{lost.period.name}, the first period in the list, is left out of the fit{which}, so the surges and what-ifs can’t be trusted."
-      </p>
-    }
+    <Warnings/>
     <p class="muted">
       "Surge is the observed high water less the predicted one, on a storm’s worst tide. Beside it are the highest water, with its own place, and the peak remainder. All are in cm."
     </p>
@@ -93,6 +88,22 @@ pub view RankingCard() {
     if @table.page_count > 1 { <data_table.Footer table={@table}/> }
     <SearchForm/>
   </section>
+}
+
+view Warnings() {
+  live sea = desk.open.sea
+
+  if @sea.lost_main_period() is some(lost) {
+    which = if lost.years.is_empty() { "" } else { " for {years_text(lost.years)}" }
+    <p class="alert warning" role="alert">
+      "{lost.period.name}, the first period in the list, is left out of the fit{which}, so the surges and what-ifs can’t be trusted."
+    </p>
+  }
+  if @sea.overmarked_count() is some(count) {
+    <p class="alert warning" role="alert">
+      "{count.with_commas()} of {@sea.record.readings.size.with_commas()} readings are in marks. That’s over a quarter, so surges may be too high and storms joined."
+    </p>
+  }
 }
 
 view SearchForm() {
