@@ -2,8 +2,11 @@
 // refusal.
 import math { tau }
 import test_tabs { BrowserTab, css }
-import ./failing_gauge { calm_record, downloaded_marks, jan, load, surges }
+import ./failing_gauge {
+  calm_record, downloaded_marks, jan, load, load_lines, storm_record, surges,
+}
 import ./pier { open_record, ranking_rows, rows_in }
+import ./rules/clock { date, time_text }
 import ./rules/record { Reading }
 
 with test_tabs
@@ -107,4 +110,37 @@ test "marks that hold over a quarter of the readings are warned of, however they
   counts = "{held} of {readings.size.with_commas()}"
   expected: List<Text> = if excess > 0 { [too_many_marked(counts)] } else { [] }
   expect warnings(open_record(readings, marks)) == expected
+}
+
+// Each line is a time, and then what `rest` gives for its reading.
+fn written(readings: [Reading], rest: fn(Reading) -> Text) -> List<Text> {
+  readings.map(it => "{date(it.minute)} {time_text(it.minute)}{rest(it)}")
+}
+
+fn storm_lines() -> List<Text> { written(storm_record(), it => ",{it.level}") }
+
+// What the dialog says of a text that it refused. The study that was open has to be there still.
+fn refusal(tab: BrowserTab) -> Text {
+  expect tab.has_text(css("#record"), "Pier · 1 Jan 1970")
+  tab.texts(css("dialog .alert")).join("")
+}
+
+const long_heading = "Line 1 begins a heading of over 100 lines, which may be readings. Each reading should begin with a date and a time, such as 2024-01-31 18:00."
+
+test "a month of readings that begin with their station isn't skipped as a heading" {
+  lines = storm_lines()
+  expect refusal(load_lines(lines[..744].map(it => "HvH,{it}") + lines[744..])) == long_heading
+}
+
+test "a heading of 100 lines is counted, and one of 101 is refused" {
+  heading: List<Text> = List.filled(101, "Station HvH")
+  tab = load_lines(heading[..100] + storm_lines())
+  expect tab.is_visible("Loaded 1,440 readings. Skipped 100 lines of heading.")
+  expect refusal(load_lines(heading + storm_lines())) == long_heading
+}
+
+test "comments and blank lines are no part of a heading" {
+  comments: List<Text> = List.filled(200, "# HvH")
+  tab = load_lines(comments + ["", "time,level"] + storm_lines())
+  expect tab.is_visible("Loaded 1,440 readings. Skipped 1 line of heading.")
 }
