@@ -59,6 +59,17 @@ pub fn Problem.explanation(self) -> Text {
 
 pub data Parsed { record: Record, missing_count: Int, dropped: Dropped }
 
+// The message after loading.
+pub fn Parsed.summary(self) -> Text {
+  missing = if @missing_count > 0 {
+    ", and skipped {@missing_count.with_commas()} missing"
+  } else {
+    ""
+  }
+
+  @dropped.after("Loaded {@record.readings.size.with_commas()} readings{missing}.")
+}
+
 // The lines may be in any order, and may follow a heading.
 pub fn parse(text: Str, unit: Unit) -> Parsed {
   // A new study relies on this, to have enough readings for its first fit.
@@ -72,19 +83,40 @@ pub fn parse(text: Str, unit: Unit) -> Parsed {
     result.record.readings == sound_readings(in_order(read_lines(text, unit).readings))
   }
 
+  // No line goes without a word. Each is a reading, a repeat of one, or in one of the counts.
+  claim if succeeds {
+    found = read_lines(text, unit).readings
+    repeat_count = found.size - in_order(found).size
+    skipped_count = result.missing_count + result.dropped.stuck + result.dropped.spikes
+    result.record.readings.size + repeat_count + skipped_count == content_count(text.lines())
+  }
+
   lines = read_lines(text, unit)
   Screened { readings, dropped } = screen(in_order(lines.readings))
   Parsed { record: checked(readings, dropped), missing_count: lines.missing_count, dropped }
+}
+
+// A spreadsheet may put quotes around any field, and a byte order mark before the first.
+fn cleaned(line: Str) -> Text { line.replace("\"", "").replace("\u{FEFF}", "").trim() }
+
+// How many of the lines are neither blank nor comments.
+spec fn content_count(lines: [Str]) -> Int {
+  lines.count(line => not cleaned(line).is_empty() and not cleaned(line).starts_with("#"))
 }
 
 data Lines { readings: List<Reading>, missing_count: Int }
 
 fn read_lines(text: Str, unit: Unit) -> Lines {
   claim if succeeds { result.readings.all(it => -3000 <= it.level <= 3000) }
+  claim if succeeds {
+    result.readings.size + result.missing_count == content_count(text.lines())
+  }
 
   var readings = List<Reading>(), missing_count = 0, layout = Layout {}
   for index, raw in text.lines() {
-    line = raw.replace("\"", "").replace("\u{FEFF}", "").trim()
+    invariant readings.size + missing_count == content_count(text.lines()[..index])
+
+    line = cleaned(raw)
     if line.is_empty() or line.starts_with("#") { continue }
     if readings.is_empty() and missing_count == 0 and not line[0].is_digit() { continue }
 

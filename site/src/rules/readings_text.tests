@@ -22,6 +22,35 @@ test "lines are read after a heading, in any order, and a repeat counts once" {
   expect parse(text, :centimetres).record.readings == readings
 }
 
+type Extra = blank | comment | words | stationed | missing | spike | repeat
+
+// The claims stop at the counts, and this reads them back from the message.
+test "the message counts every line that's not blank, a comment or a repeat" (
+  top: List<Extra>,
+  bottom: List<Extra>,
+) {
+  (readings, extras) = (plain_readings([])[..60], top + bottom)
+  lines = extras.map(extra => match extra {
+    :blank => " \n"
+    :comment => "# 2024-01-01 00:00,1\n"
+    :words => "time,level\n"
+    :stationed => "HvH,1969-12-31 23:00,87\n"
+    :missing => "1969-12-31 22:00,-999\n"
+    :spike => "1970-01-01 10:30,900\n"
+    :repeat => lines_of(readings[..1])
+  })
+
+  text = lines[..top.size].join("") + lines_of(readings) + lines[top.size..].join("")
+  parsed = parse(text, :centimetres) catch problem {
+    expect problem is :unreadable_time(_) and extras.any(it => it is :words | :stationed)
+    return
+  }
+
+  counted = parsed.summary().words().filter_map(word => word.replace(",", "").to_int()).sum()
+  spike_count = if extras.has(:spike) { 1 } else { 0 }
+  expect counted == 60 + spike_count + extras.count(it => it is :words | :stationed | :missing)
+}
+
 test "any missing readings leave gaps, and the rest are read as they were" (lost: List<u8>) {
   codes = ["", "NaN", "-999", "9999", "-32768"]
   var text = "", kept = List<Reading>()

@@ -30,15 +30,7 @@ fn load_readings() {
   title = if @name.is_blank() { @file?.name else "Pasted readings" } else { @name.trim() }
   desk.load(Source.of(title, parsed.record))
   (@name, @pasted, @file) = ("", "", none)
-
-  count = parsed.record.readings.size.with_commas()
-  missing = if parsed.missing_count > 0 {
-    ", and skipped {parsed.missing_count.with_commas()} missing"
-  } else {
-    ""
-  }
-
-  toasts.show(parsed.dropped.after("Loaded {count} readings{missing}."), kind: :success)
+  toasts.show(parsed.summary(), kind: :success)
 }
 
 pub view LoadDialog(on.close) {
