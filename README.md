@@ -151,8 +151,8 @@ No rule can always tell a broken gauge from the sea, or one storm from two.
   inside the marks can't change it at all.
 - Proved: once the lines are read, putting them in order loses no reading and makes none up, and no
   level is over 30 metres from zero.
-- Only tested: reading the lines. That covers which are skipped as a heading, what each number is
-  taken to mean, and that a blank or a code such as -999 becomes no reading, and so can leave a gap.
+- Only tested: what each line's number is taken to mean, and that a blank or a code such as -999
+  becomes no reading, and so can leave a gap.
 - Only tested: the fit itself. That covers that it's the least squares one, which periods it leaves
   out, and the warning when that includes the first.
 
@@ -167,6 +167,13 @@ No rule can always tell a broken gauge from the sea, or one storm from two.
 - Proved: the years to warn of are exactly the full years whose fits left out the first period.
 - Only tested: that a year begins on the calendar's 1 July, the rounding of a mean, the slope, the
   chart of the means, the warning's words, and which tide the table of periods shows.
+
+**Each line of a loaded text, unless it's blank or a comment, is a reading, a repeat of one, or
+counted in the message.**
+- Proved: the record's readings, their repeats and the counts of the heading, the missing readings
+  and the dropped ones add up to the number of such lines. No loaded text has a heading of over 100.
+- Only tested: which count a line goes to, that the message gives the counts, and which line a
+  refusal names.
 
 **A stuck reading or a spike never feeds the fit or the ranking, and those rules drop no other.**
 - Proved: once the lines are read and in order, the loaded record has exactly those readings that
@@ -252,6 +259,10 @@ storm_levels.tests).
 - **Both are judged once,** in time order and in whole centimetres, before any reading is dropped. A
   dropped reading is then just like a missing one. A record is refused as too short, too sparse or
   too flat by what's left. That refusal, or the message after loading, counts what was dropped.
+- **A heading** is the lines before the first that begins with a digit. Blank lines, and comments,
+  which begin with #, are no part of it. The message after loading counts its lines. If it has over
+  100, the text is refused, and its first line is named. So up to 100 readings that begin with
+  something else, such as a station, can still be skipped, with only that count to show it.
 - **The levels** have to be in one column, with no other figures on their lines. Thousands
   separators are refused, since 2.950 could mean two things.
 - **A period** that the readings can't tell from the mean or an earlier period is left out. So is

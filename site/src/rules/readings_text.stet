@@ -17,9 +17,13 @@ const farthest_level = 3000
 // A record that moves less than this is nearly always in metres.
 const least_range = 15
 
+// Any longer, and it's more likely to be readings whose lines begin with something else.
+const longest_heading = 100
+
 const number_marks = ascii_set(".,")
 
 pub type Problem =
+  | long_heading(first_line: Int)
   | unreadable_time(line: Int)
   | unreadable_level(line: Int)
   | other_column(line: Int)
@@ -32,6 +36,7 @@ pub type Problem =
 
 pub fn Problem.explanation(self) -> Text {
   match self {
+    :long_heading(line) => "Line {line} begins a heading of over {longest_heading} lines, which may be readings. Each reading should begin with a date and a time, such as 2024-01-31 18:00."
     :unreadable_time(line) =>
       "Line {line} should begin with a date and a time, such as 2024-01-31 18:00."
     :unreadable_level(line) => "Line {line} should have just one level after its time."
@@ -57,7 +62,7 @@ pub fn Problem.explanation(self) -> Text {
   }
 }
 
-pub data Parsed { record: Record, missing_count: Int, dropped: Dropped }
+pub data Parsed { record: Record, heading_count: Int, missing_count: Int, dropped: Dropped }
 
 // The message after loading.
 pub fn Parsed.summary(self) -> Text {
@@ -67,7 +72,13 @@ pub fn Parsed.summary(self) -> Text {
     ""
   }
 
-  @dropped.after("Loaded {@record.readings.size.with_commas()} readings{missing}.")
+  heading = if @heading_count > 0 {
+    " Skipped {@heading_count.with_noun("line")} of heading."
+  } else {
+    ""
+  }
+
+  @dropped.after("Loaded {@record.readings.size.with_commas()} readings{missing}.{heading}")
 }
 
 // The lines may be in any order, and may follow a heading.
@@ -87,13 +98,21 @@ pub fn parse(text: Str, unit: Unit) -> Parsed {
   claim if succeeds {
     found = read_lines(text, unit).readings
     repeat_count = found.size - in_order(found).size
-    skipped_count = result.missing_count + result.dropped.stuck + result.dropped.spikes
+    skipped_count =
+      result.heading_count + result.missing_count + result.dropped.stuck + result.dropped.spikes
     result.record.readings.size + repeat_count + skipped_count == content_count(text.lines())
   }
 
+  claim if succeeds { result.heading_count <= 100 }
+
   lines = read_lines(text, unit)
   Screened { readings, dropped } = screen(in_order(lines.readings))
-  Parsed { record: checked(readings, dropped), missing_count: lines.missing_count, dropped }
+  Parsed {
+    record: checked(readings, dropped),
+    heading_count: lines.heading_count,
+    missing_count: lines.missing_count,
+    dropped,
+  }
 }
 
 // A spreadsheet may put quotes around any field, and a byte order mark before the first.
@@ -104,21 +123,30 @@ spec fn content_count(lines: [Str]) -> Int {
   lines.count(line => not cleaned(line).is_empty() and not cleaned(line).starts_with("#"))
 }
 
-data Lines { readings: List<Reading>, missing_count: Int }
+data Lines { readings: List<Reading>, heading_count: Int, missing_count: Int }
 
 fn read_lines(text: Str, unit: Unit) -> Lines {
   claim if succeeds { result.readings.all(it => -3000 <= it.level <= 3000) }
   claim if succeeds {
-    result.readings.size + result.missing_count == content_count(text.lines())
+    result.readings.size + result.heading_count + result.missing_count
+      == content_count(text.lines())
   }
 
+  claim if succeeds { result.heading_count <= 100 }
+
   var readings = List<Reading>(), missing_count = 0, layout = Layout {}
+  var heading_lines = List<Int>()
   for index, raw in text.lines() {
-    invariant readings.size + missing_count == content_count(text.lines()[..index])
+    invariant readings.size + heading_lines.size + missing_count
+      == content_count(text.lines()[..index])
 
     line = cleaned(raw)
     if line.is_empty() or line.starts_with("#") { continue }
-    if readings.is_empty() and missing_count == 0 and not line[0].is_digit() { continue }
+    if readings.is_empty() and missing_count == 0 and not line[0].is_digit() {
+      heading_lines.push(index + 1)
+      if heading_lines.size > longest_heading { fail Problem.long_heading(heading_lines[0]) }
+      continue
+    }
 
     (minute, rest) = timestamp.read(line) else fail Problem.unreadable_time(index + 1)
     field = only_field(rest) else fail Problem.unreadable_level(index + 1)
@@ -132,7 +160,7 @@ fn read_lines(text: Str, unit: Unit) -> Lines {
 
   if unit != :metres and layout.line_with_thousands() is some(line) { fail Problem.thousands(line) }
 
-  Lines { readings, missing_count }
+  Lines { readings, heading_count: heading_lines.size, missing_count }
 }
 
 // Returns none for a reading that's missing.

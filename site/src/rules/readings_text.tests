@@ -22,6 +22,11 @@ test "lines are read after a heading, in any order, and a repeat counts once" {
   expect parse(text, :centimetres).record.readings == readings
 }
 
+test "a heading that's too long is named by its own first line, even if no reading follows" {
+  text = "# HvH\n\n" + "Station\n\n# HvH\n".repeat(101) + each("", lines_of(plain_readings([])))
+  expect parse(text, :centimetres) fails Problem.long_heading(3)
+}
+
 type Extra = blank | comment | words | stationed | missing | spike | repeat
 
 // The claims stop at the counts, and this reads them back from the message.
@@ -42,7 +47,9 @@ test "the message counts every line that's not blank, a comment or a repeat" (
 
   text = lines[..top.size].join("") + lines_of(readings) + lines[top.size..].join("")
   parsed = parse(text, :centimetres) catch problem {
-    expect problem is :unreadable_time(_) and extras.any(it => it is :words | :stationed)
+    wordy_count = extras.count(it => it is :words | :stationed)
+    expect (problem is :unreadable_time(_) and wordy_count > 0)
+      or (problem is :long_heading(_) and wordy_count > 100)
     return
   }
 

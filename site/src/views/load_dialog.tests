@@ -35,7 +35,7 @@ test "pasted readings are separated, once the unit is put right, and Undo brings
   tab.type("Name", " Harbour ")
   tab.click("Separate")
   wait(1s)
-  expect tab.is_visible("Loaded 480 readings, and skipped 1 missing.")
+  expect tab.is_visible("Loaded 480 readings, and skipped 1 missing. Skipped 1 line of heading.")
   expect tab.texts(css("#record"))
     == ["Harbour · 1 Jan 1980 to 20 Jan 1980 · 480 readings · 0 gaps"]
   expect ranking_rows(tab) == harbour_ranking and tab.count(role(:dialog)) == 0
