@@ -144,3 +144,23 @@ test "comments and blank lines are no part of a heading" {
   tab = load_lines(comments + ["", "time,level"] + storm_lines())
   expect tab.is_visible("Loaded 1,440 readings. Skipped 1 line of heading.")
 }
+
+// The storm record in millimetres, in which just the fourth level has a decimal.
+fn millimetre_lines(thousands_mark: Str, decimal_mark: Str) -> List<Text> {
+  written(storm_record(), it => if it.minute == jan(1, 3) {
+    ";0{decimal_mark}5"
+  } else {
+    ";" + (10 * Int(it.level)).with_commas().replace(",", thousands_mark)
+  })
+}
+
+test "thousands separators are refused, though one level has a decimal" {
+  lines = each(millimetre_lines(".", ","), millimetre_lines(",", "."))
+  expect refusal(load_lines(lines, unit: "Millimetres"))
+    .starts_with("The level on line 1 seems to have a thousands separator.")
+}
+
+test "one level with a decimal still loads, and so do three decimals on every level" {
+  expect surges(load_lines(millimetre_lines("", ","), unit: "Millimetres")) == ["+120"]
+  expect surges(load_lines(written(storm_record(), it => ";{it.level}.000"))) == ["+120"]
+}
