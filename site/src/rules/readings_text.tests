@@ -178,6 +178,25 @@ test "however a spreadsheet shows the levels, they're read rightly or refused" {
   expect parsed.record.readings == readings
 }
 
+test "whatever one other level looks like, no thousands separator is read as a decimal mark" {
+  (unit, mark) = (each(Unit.centimetres, :millimetres), each(".", ","))
+  odd = "{each(0, 870, 998)}{each(".", ",")}{each("1", "12", "125", "1250")}"
+  lowest = each(-1200, 500, 1000)
+  lines = List.filled_by(60, i => {
+    level = styled(F64(lowest + i * 20), :grouped, mark)
+    "1970-01-{1 + i / 24} {time_text(i * 60)};{level}\n"
+  })
+
+  odd_line = "1970-02-01 00:00;{odd}\n"
+  text = each(odd_line + lines.join(""), lines.join("") + odd_line)
+  if lowest == 1000 and odd.ends_with("{mark}125") {
+    // Every level now seems to have three decimals, and a sea that moves so little looks stuck.
+    expect parse(text, unit) fails Problem.too_few(_, _)
+  } else {
+    expect parse(text, unit) fails Problem.thousands(_)
+  }
+}
+
 test "a level that's held for 12 hours is dropped whole, wherever it is and however often it's read" {
   (step, level, length) = (each(10, 60, 90), each(-888, -99, 1, 500), each(630, 710, 720, 1440))
   count = length / step + 1
