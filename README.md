@@ -21,6 +21,9 @@ No rule can always tell a broken gauge from the sea, or one storm from two.
 - **A dropped reading can leave a gap,** and a crest within an hour of a gap gets no surge.
 - **A level over 30 metres from zero refuses the whole text,** even if it's stuck or a spike, unless
   it's a code for a missing reading.
+- **Three decimals can't be told from a thousands separator.** In centimetres or millimetres, 86.603
+  beside 50 or 12.5 is refused, though it's right. If every level has three, they're all taken as
+  decimals.
 - **One storm is ranked twice** if the gauge was out in it for over 72 hours, and can be if a reading
   beside the outage is under half the threshold. Mark it as one by hand.
 - **Two storms are ranked as one** if an outage of up to 72 hours hides all of the calm between them.
@@ -263,8 +266,10 @@ storm_levels.tests).
   which begin with #, are no part of it. The message after loading counts its lines. If it has over
   100, the text is refused, and its first line is named. So up to 100 readings that begin with
   something else, such as a station, can still be skipped, with only that count to show it.
-- **The levels** have to be in one column, with no other figures on their lines. Thousands
-  separators are refused, since 2.950 could mean two things.
+- **The levels** have to be in one column, with no other figures on their lines.
+- **Thousands separators** are refused, since 2.950 could mean two things. In centimetres or
+  millimetres, a level of 1 or more that has just three digits after a point or a comma refuses the
+  text, unless every level has three after that same mark. In metres they're always decimals.
 - **A period** that the readings can't tell from the mean or an earlier period is left out. So is
   one that would leave an earlier period nearly the same as a mix of the rest. For as long as the
   first period in the list is left out, a warning with the ranking names it, and says that the

@@ -41,7 +41,7 @@ pub fn Problem.explanation(self) -> Text {
       "Line {line} should begin with a date and a time, such as 2024-01-31 18:00."
     :unreadable_level(line) => "Line {line} should have just one level after its time."
     :other_column(line) => "The number on line {line} isn’t in the same column as the earlier ones. Keep just the column of levels."
-    :thousands(line) => "The level on line {line} seems to have a thousands separator. Write 2950, and not 2.950 or 2,950."
+    :thousands(line) => "The level on line {line} seems to have a thousands separator. Write 2950, and not 2.950 or 2,950. If those are decimals, give every level three."
     :too_far(line) =>
       "The level on line {line} is more than 30 metres from zero. Is the unit right?"
     :conflict(minute) => "There are two different levels for {moment_text(minute)}. Use a clock that has no summer time."
@@ -206,8 +206,10 @@ fn only_field(rest: Str) -> Field? {
 // How the levels so far were written. A line can look right alone, and wrong beside the others.
 type Layout {
   column: Int? = none,
-  has_whole_numbers: Bool = false,
-  has_decimals: Bool = false,
+
+  // Until they're mixed, they all have three decimals after this mark.
+  mark: u8? = none,
+  is_mixed: Bool = false,
 
   // The first line with a level such as 2.950, whose mark may stand for thousands or for decimals.
   first_in_doubt: Int? = none,
@@ -218,20 +220,24 @@ fn Layout.note(edit self, field: Field, line: Int) {
   if @column is some(usual) and usual != field.column { fail Problem.other_column(line) }
   @column = field.column
 
-  match field.text.bytes.find_in(number_marks) {
-    none => @has_whole_numbers = true
-    some(at) if could_mark_thousands(field.text, at) => @first_in_doubt = @first_in_doubt else line
-    some(_) => @has_decimals = true
+  mark = mark_before_three_digits(field.text)
+  if mark is none or (@mark is not none and @mark != mark) { @is_mixed = true }
+  @mark = mark
+  if mark is not none and field.text.bytes[..field.text.size - 4].any(it => it is '1'..='9') {
+    @first_in_doubt = @first_in_doubt else line
   }
 }
 
-fn could_mark_thousands(number: Str, at: Int) -> Bool {
-  number.size - at == 4 and number.bytes[..at].any(digit => digit is '1'..='9')
+// The point or the comma of a number such as 2.950 or 0,500.
+fn mark_before_three_digits(number: Str) -> u8? {
+  at = try number.bytes.find_in(number_marks)
+  decimals = number.bytes[at + 1..]
+  if decimals.size == 3 and decimals.all(it => it.is_digit()) { number[at] } else { none }
 }
 
-// Among levels that are otherwise all whole, 2.950 means 2950.
+// 2.950 may mean 2950, unless every level has three decimals after the same mark.
 fn Layout.line_with_thousands(self) -> Int? {
-  if @has_whole_numbers and not @has_decimals { @first_in_doubt } else { none }
+  if @is_mixed { @first_in_doubt } else { none }
 }
 
 // Gauges write a row of nines, such as -999 or 9.99 m, where they have no reading. But 99 cm and

@@ -147,6 +147,12 @@ test "a level that's written with a thousands separator isn't read as a thousand
   expect level_in(each("\t2.950", ";2,950"), :millimetres) fails Problem.thousands(49)
 }
 
+test "three decimals are refused among levels that have fewer, except in metres or under 1" {
+  expect level_in(",86.603", :centimetres) fails Problem.thousands(49)
+  expect level_in(",0.866", :centimetres) == 1 and level_in(",86.6025", :centimetres) == 87
+  expect level_in(",1.250", :metres) == 125
+}
+
 type Style = grouped | three_decimals | no_trailing_zeros
 
 fn styled(number: F64, style: Style, mark: Str) -> Text {
