@@ -164,3 +164,25 @@ test "one level with a decimal still loads, and so do three decimals on every le
   expect surges(load_lines(millimetre_lines("", ","), unit: "Millimetres")) == ["+120"]
   expect surges(load_lines(written(storm_record(), it => ";{it.level}.000"))) == ["+120"]
 }
+
+// Spaces line the levels up. For five hours of a storm there's none, and `blank` follows the time.
+fn lined_up(blank: Str) -> List<Text> {
+  readings = sea_of(1440, [(100.0, 12.0)], h => plateau(h, 120, 459, 477))
+  written(readings, it => if jan(20, 10) <= it.minute <= jan(20, 14) {
+    blank
+  } else {
+    " " + "{it.level}".pad_start(5)
+  })
+}
+
+test "where spaces line up the columns, a flag beside a blank level is refused" {
+  expect refusal(load_lines(lined_up("          9")))
+    == "The number on line 467 isn’t in the same column as the earlier ones. Keep just the column of levels."
+}
+
+test "levels after spaces still load, and a blank among them is a gap" {
+  tab = load_lines(lined_up(""))
+  expect tab.is_visible("Loaded 1,435 readings, and skipped 5 missing.")
+  expect surges(tab) is [only] and only.ends_with(" gap")
+  expect surges(load_lines(written(storm_record(), it => " {it.level}"))) == ["+120"]
+}
