@@ -143,6 +143,30 @@ test "levels are read from any one column, and never from two" {
   }
 }
 
+// The levels have a column of 4 to 9 places, and the flags have one of 2 before it or after it.
+// Times without leading zeros vary in width, unless they're padded.
+test "where spaces line up the columns, levels are read from any one, and never from two" {
+  (width, is_on_right, time_width) = (each(4, 9), each(false, true), each(0, 15))
+  (are_flags_first, flag_hour, minus) = (each(false, true), each(-1, 0, 30, 59), each("-", "−"))
+  readings = plain_readings([])[..60]
+  lines = readings.map(it => {
+    (level, flag) = if it.minute == flag_hour * 60 { ("", "9") } else { ("{it.level}", "") }
+    cells: List<Text> = [
+      if is_on_right { level.pad_start(width) } else { level.pad_end(width) },
+      flag.pad_start(2),
+    ]
+    rest = (if are_flags_first { cells.reversed() } else { cells }).join(" ").replace("-", minus)
+    time = "{date(it.minute).day}-1-1970 {it.minute / 60 % 24}:00"
+    "{time.pad_end(time_width)} {rest}"
+  })
+
+  if flag_hour < 0 {
+    expect parse(lines.join("\n"), :centimetres).record.readings == readings
+  } else {
+    expect parse(lines.join("\n"), :centimetres) fails Problem.other_column(max(flag_hour, 1) + 1)
+  }
+}
+
 test "a level that's written with a thousands separator isn't read as a thousandth of itself" {
   expect level_in(each("\t2.950", ";2,950"), :millimetres) fails Problem.thousands(49)
 }
