@@ -24,6 +24,10 @@ No rule can always tell a broken gauge from the sea, or one storm from two.
 - **Three decimals can't be told from a thousands separator.** In centimetres or millimetres, 86.603
   beside 50 or 12.5 is refused, though it's right. If every level has three, they're all taken as
   decimals.
+- **Spaces don't say which column a number is in.** Levels that are unevenly spaced, or lined up on
+  their decimal points with neither edge even, are refused. A flag beside a blank level is still read
+  as the level if it lines up with the others, or if a tab, a comma or a semicolon comes before the
+  levels and only spaces part them from the flags.
 - **One storm is ranked twice** if the gauge was out in it for over 72 hours, and can be if a reading
   beside the outage is under half the threshold. Mark it as one by hand.
 - **Two storms are ranked as one** if an outage of up to 72 hours hides all of the calm between them.
@@ -266,7 +270,9 @@ storm_levels.tests).
   which begin with #, are no part of it. The message after loading counts its lines. If it has over
   100, the text is refused, and its first line is named. So up to 100 readings that begin with
   something else, such as a station, can still be skipped, with only that count to show it.
-- **The levels** have to be in one column, with no other figures on their lines.
+- **The levels** have to be in one column, with no other figures on their lines. Where only spaces
+  come between the time and the level, the levels have to all begin or all end at the same place,
+  counted from the time or from the start of the line.
 - **Thousands separators** are refused, since 2.950 could mean two things. In centimetres or
   millimetres, a level of 1 or more that has just three digits after a point or a comma refuses the
   text, unless every level has three after that same mark. In metres they're always decimals.

@@ -152,6 +152,10 @@ fn read_lines(text: Str, unit: Unit) -> Lines {
     field = only_field(rest) else fail Problem.unreadable_level(index + 1)
     if read_level(field.text, unit, index + 1) is some(level) {
       layout.note(field, index + 1)
+      if field.indent is some(indent) {
+        layout.line_up(edges(field.text, indent, line.size - rest.size), index + 1)
+      }
+
       readings.push(Reading { minute, level })
     } else {
       missing_count += 1
@@ -177,8 +181,9 @@ fn read_level(field: Str, unit: Unit, line: Int) -> Int? {
   level.to_int(-farthest_level, farthest_level) else fail Problem.too_far(line)
 }
 
-// The first column after the time is number 1.
-data Field { text: Text, column: Int }
+// The first column after the time is number 1. If only spaces come between the time and the field,
+// `indent` is how many.
+data Field { text: Text, column: Int, indent: Int? = none }
 
 // Where commas separate the fields, "1,5" is two of them, and is refused rather than guessed at.
 fn only_field(rest: Str) -> Field? {
@@ -194,7 +199,8 @@ fn only_field(rest: Str) -> Field? {
   for cell in rest.split(separator) {
     for word in cell.words() {
       if found is not none { return none }
-      found = Field { text: word, column: max(column, 1) }
+      indent = if column == 0 { cell.bytes.find_bytes(word) } else { none }
+      found = Field { text: word, column: max(column, 1), indent }
     }
 
     column += 1
@@ -203,9 +209,19 @@ fn only_field(rest: Str) -> Field? {
   found else Field { text: "", column: 1 }
 }
 
+// Where a level begins and ends. Not all times are as wide, so each is counted from the end of the
+// time and from the start of the line.
+fn edges(level: Str, indent: Int, time_width: Int) -> [Int; 4] {
+  end = indent + level.char_count()
+  [indent, end, time_width + indent, time_width + end]
+}
+
 // How the levels so far were written. A line can look right alone, and wrong beside the others.
 type Layout {
   column: Int? = none,
+
+  // The edges of the levels that follow spaces, with none for each that they don't all share.
+  shared_edges: List<Int?> = [],
 
   // Until they're mixed, they all have three decimals after this mark.
   mark: u8? = none,
@@ -226,6 +242,17 @@ fn Layout.note(edit self, field: Field, line: Int) {
   if mark is not none and field.text.bytes[..field.text.size - 4].any(it => it is '1'..='9') {
     @first_in_doubt = @first_in_doubt else line
   }
+}
+
+// Spaces don't number the columns. Levels are in the same one if they all begin or all end
+// together.
+fn Layout.line_up(edit self, own_edges: [Int], line: Int) {
+  if @shared_edges.is_empty() { @shared_edges = own_edges.map(edge => some(edge)) }
+  for i, edge in own_edges {
+    if @shared_edges[i] != edge { @shared_edges[i] = none }
+  }
+
+  if @shared_edges.all(it => it is none) { fail Problem.other_column(line) }
 }
 
 // The point or the comma of a number such as 2.950 or 0,500.

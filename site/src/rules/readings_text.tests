@@ -143,6 +143,18 @@ test "levels are read from any one column, and never from two" {
   }
 }
 
+test "spaces only have to line up where no separator comes before the level" {
+  (separator, readings) = (each("", ",", ";", "\t"), plain_readings([])[..60])
+  lines = readings.map(
+    it => "{date(it.minute)} {time_text(it.minute)}{separator}{" ".repeat(1 + it.minute / 60 % 3)}{it.level}"
+  )
+  if separator == "" {
+    expect parse(lines.join("\n"), :centimetres) fails Problem.other_column(3)
+  } else {
+    expect parse(lines.join("\n"), :centimetres).record.readings == readings
+  }
+}
+
 // The levels have a column of 4 to 9 places, and the flags have one of 2 before it or after it.
 // Times without leading zeros vary in width, unless they're padded.
 test "where spaces line up the columns, levels are read from any one, and never from two" {
