@@ -212,10 +212,15 @@ test "the table of periods has the chosen storm's tide, or else the latest full 
   expect shown_tide(tab)[0] == "The fitted tide"
 }
 
+// In 2010/11 the gauge is dry under -40 cm.
+fn dry_first_year() -> List<Reading> {
+  july = minute_at("2011-07-01 00:00")
+  rising_readings(period: 12.4206012).filter(it => it.minute >= july or it.level >= -40)
+}
+
 test "the ranking names the year whose fit lost M2, whichever storm is chosen" {
   set_time_limit(5m)
-  july = minute_at("2011-07-01 00:00")
-  tab = load(rising_readings(period: 12.4206012).filter(it => it.minute >= july or it.level >= -40))
+  tab = load(dry_first_year())
   expect tab.is_visible("Loaded 49,401 readings.") and method(tab) == "Year by year"
   for storm in ["20 Jan 2013", "20 Jan 2016"] {
     tab.click(storm)
@@ -227,6 +232,26 @@ test "the ranking names the year whose fit lost M2, whichever storm is chosen" {
 
   tab.click("One tide")
   expect tab.count(css(".ranking .alert")) == 0
+}
+
+const untrusted_mean = "The mean of 2010/11 is untrustworthy, and isn’t in the slope. That year’s fit left out M2, the first period in the list."
+
+test "a year whose fit lost M2 has its mean shown, and named, but not in the slope" {
+  set_time_limit(5m)
+  tab = load(dry_first_year())
+  expect tab.texts(css("#slope"))
+    == ["The least squares slope of the other 5 means is 40.0 mm a year."]
+  expect means(tab) == "57 4 8 12 16 20" and rows_in(tab, ".rise", 2)[0] == "2010/11 | 57 cm"
+  expect tab.texts(css(".rise .alert")) == [untrusted_mean]
+  expect surges(tab)
+    == ["1 | 20 Jan 2011 gap | +126", "2 | 20 Jan 2013 | +120", "2 | 20 Jan 2016 | +120"]
+}
+
+test "with just four years that kept M2 there's no slope, and the page says why" {
+  set_time_limit(5m)
+  tab = load(without(dry_first_year(), "2015-07-01 00:00", "2016-06-30 23:00"))
+  expect tab.texts(css("#slope")) == ["A slope needs 5 other full years, and this has 4."]
+  expect means(tab) == "57 4 8 12 16" and tab.texts(css(".rise .alert")) == [untrusted_mean]
 }
 
 // The chart runs from -3 to 26 cm.
