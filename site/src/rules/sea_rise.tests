@@ -2,7 +2,7 @@ import ./tide { Tide }
 
 fn slope_of(means: [(Int, F64)]) -> Text? {
   yearly = means.map(it => YearTide { year: it.0, tide: Tide { mean: it.1, waves: [] } })
-  slope(yearly).map(it => it.to_fixed(1))
+  least_squares_slope(yearly).map(it => it.to_fixed(1))
 }
 
 // In the first, the line through the two ends would give 25.0. The second has years missing, and

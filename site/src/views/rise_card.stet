@@ -22,7 +22,7 @@ pub view RiseCard() {
     <div>
       <h2 id="rise-title">"The sea’s rise"</h2>
       <p id="slope" class="muted">
-        if slope(desk.open.sea.tides.yearly) is some(rate) {
+        if slope(desk.open.sea) is some(rate) {
           "The least squares slope of these {@rows.size} means is "
           <strong>"{to_one_decimal(rate)} mm a year"</strong>
           "."
