@@ -83,9 +83,10 @@ No rule can always tell a broken gauge from the sea, or one storm from two.
   has, and that tide's mean. If it's borrowed, the card says so and the ranking flags it. The
   ranking's download ends with `tide_year`, as 1952 for 1952/53 and empty with one tide, and
   `mean_cm`.
-- **The sea's rise** is a chart of each full year's mean, with a table of the figures. With five or
-  more, it gives their least squares slope in millimetres a year, from the means before they're
-  rounded.
+- **The sea's rise** is a chart of each full year's mean, with a table of the figures. It gives their
+  least squares slope in millimetres a year, from the means before they're rounded. A year whose fit
+  left out the first period is still shown, but is named as untrustworthy and isn't in the slope. A
+  slope needs five other full years.
 - **The table of periods** shows the tide that the chosen storm has, or else the latest full year's,
   and the counts above it are that year's. The warning about the first period names the full years
   whose fits leave it out, giving three or more in a row by their first and last.
@@ -172,8 +173,10 @@ No rule can always tell a broken gauge from the sea, or one storm from two.
   loaded and fill five years. Changing marks or periods keeps that choice, and choosing keeps the
   marks.
 - Proved: the years to warn of are exactly the full years whose fits left out the first period.
-- Only tested: that a year begins on the calendar's 1 July, the rounding of a mean, the slope, the
-  chart of the means, the warning's words, and which tide the table of periods shows.
+- Proved: the slope is worked out from all of the other full years, and from none of those. There's
+  a slope exactly when there are five or more.
+- Only tested: that a year begins on the calendar's 1 July, the rounding of a mean, the slope's
+  arithmetic, the chart of the means, the warnings' words, and which tide the table of periods shows.
 
 **Each line of a loaded text, unless it's blank or a comment, is a reading, a repeat of one, or
 counted in the message.**

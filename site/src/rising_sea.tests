@@ -254,6 +254,24 @@ test "with just four years that kept M2 there's no slope, and the page says why"
   expect means(tab) == "57 4 8 12 16" and tab.texts(css(".rise .alert")) == [untrusted_mean]
 }
 
+fn fit_to(tab: BrowserTab, list: Str) {
+  tab.click("Edit periods")
+  tab.type("List of periods", list)
+  tab.click("Fit the tide")
+}
+
+test "the years that are named follow the first period, and may be all of them" {
+  set_time_limit(5m)
+  tab = load(dry_first_year())
+  fit_to(tab, "S2 12\nM2 12.4206012")
+  expect tab.count(css(".rise .alert")) == 0 and tab.has_text(css("#slope"), "these 6 means")
+  fit_to(tab, "Nodal 163161\nM2 12.4206012")
+  expect tab.texts(css(".rise p")) == [
+    "The means of 2010/11 to 2015/16 are untrustworthy, and aren’t in the slope. Those years’ fits left out Nodal, the first period in the list.",
+    "A slope needs 5 other full years, and this has 0.",
+  ]
+}
+
 // The chart runs from -3 to 26 cm.
 test "each full year's mean is drawn and listed, with their slope" {
   set_time_limit(5m)

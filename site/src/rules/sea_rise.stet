@@ -15,13 +15,14 @@ spec fn sound_years(sea: Separation) -> [YearTide] {
   })
 }
 
-// How fast the sea rose, in millimetres a year.
+// How fast the sea rose, in millimetres a year. A fit that lost the main tide can have any mean.
 pub fn slope(sea: Separation) -> F64? {
   // It rests on every sound year, and on no other.
   claim (result is none) == (sound_years(sea).size < 5)
   claim identical(result, least_squares_slope(sound_years(sea)))
 
-  least_squares_slope(sea.tides.yearly)
+  lost = sea.lost_main_period()?.years else []
+  least_squares_slope(sea.tides.yearly.filter(it => not lost.has(it.year)))
 }
 
 fn least_squares_slope(yearly: [YearTide]) -> F64? {

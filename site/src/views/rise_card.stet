@@ -6,7 +6,7 @@ import ../rules/sea_rise { least_years_for_a_slope, slope }
 import ../rules/years { year_text }
 import ../state/desk
 import ./chart_parts { LevelGrid, percent }
-import ./words { to_one_decimal }
+import ./words { to_one_decimal, years_text }
 
 // Over more years than this, the dots' figures would run together.
 const longest_with_figures = 12
@@ -21,19 +21,36 @@ pub view RiseCard() {
   <section class="card rise" aria-labelledby="rise-title">
     <div>
       <h2 id="rise-title">"The sea’s rise"</h2>
-      <p id="slope" class="muted">
-        if slope(desk.open.sea) is some(rate) {
-          "The least squares slope of these {@rows.size} means is "
-          <strong>"{to_one_decimal(rate)} mm a year"</strong>
-          "."
-        } else {
-          "A slope needs {least_years_for_a_slope} full years, and this has {@rows.size}."
-        }
-      </p>
+      <Slope/>
       <MeansChart/>
     </div>
     <MeansTable/>
   </section>
+}
+
+view Slope() {
+  live lost = desk.open.sea.lost_main_period()
+  live count = @rows.size - (@lost?.years.size else 0)
+
+  if @lost is some(it) {
+    (years, period) = (years_text(it.years), "{it.period.name}, the first period in the list")
+    <p class="alert warning">
+      if it.years.size == 1 {
+        "The mean of {years} is untrustworthy, and isn’t in the slope. That year’s fit left out {period}."
+      } else {
+        "The means of {years} are untrustworthy, and aren’t in the slope. Those years’ fits left out {period}."
+      }
+    </p>
+  }
+  <p id="slope" class="muted">
+    if slope(desk.open.sea) is some(rate) {
+      "The least squares slope of {if @lost is none { "these" } else { "the other" }} {@count} means is "
+      <strong>"{to_one_decimal(rate)} mm a year"</strong>
+      "."
+    } else {
+      "A slope needs {least_years_for_a_slope} {if @lost is none { "" } else { "other " }}full years, and this has {@count}."
+    }
+  </p>
 }
 
 view MeansChart() {
