@@ -186,3 +186,12 @@ test "levels after spaces still load, and a blank among them is a gap" {
   expect surges(tab) is [only] and only.ends_with(" gap")
   expect surges(load_lines(written(storm_record(), it => " {it.level}"))) == ["+120"]
 }
+
+const unmarked_storms = "Storms were found, but none is marked. Marking them would leave fewer than 48 readings to fit the tide to."
+
+test "a short record says why its storms aren't marked, and a calm one says nothing" {
+  tab = load(sea_of(60, [(100.0, 12.0)], h => plateau(h, 200, 27, 33)))
+  expect tab.is_visible("No storms are marked.") and tab.is_visible("Loaded 60 readings.")
+  expect tab.is_visible(unmarked_storms)
+  expect load(calm_record()).texts(css(".toast")).all(it => not it.contains("Storms"))
+}
