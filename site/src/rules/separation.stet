@@ -119,8 +119,8 @@ pub fn Separation.lost_main_period(self) -> Lost? {
   if is_lost { Lost { period, years } } else { none }
 }
 
-// How many readings are in marks, if that's over a quarter of them. The fit has then lost so much of
-// the high water that its tide may be too low.
+// How many readings are in marks, if that's over a quarter of them. The fit has then lost so much
+// of the high water that its tide may be too low.
 pub fn Separation.overmarked_count(self) -> Int? {
   spec marked = @record.readings.count(reading => @marks.spans.any(it => it.has(reading.minute)))
   claim if 4 * marked > @record.readings.size { result == marked } else { result is none }

@@ -7,7 +7,7 @@ import ../rules/marks { Marks }
 import ../rules/periods { Period }
 import ../rules/ranking
 import ../rules/separation { least_calm_readings }
-import ../rules/storm_search { Threshold }
+import ../rules/storm_search { Threshold, has_every_storm }
 import ../rules/study { Setup, Source, Study }
 import ../rules/tides { Method }
 
@@ -64,7 +64,14 @@ fn return_to(setup: Setup) {
   @saved.set(setup)
 }
 
-pub fn load(next: Source) { change_to(Study.begin(next, @open.sea.periods)) }
+pub fn load(next: Source) {
+  // No new study leaves a storm unmarked without a word.
+  claim after Study.begin(_, _) returned begun {
+    has_every_storm(begun.sea.marks, begun.sea, 90) or toasts.show called
+  }
+
+  change_to(Study.begin(next, @open.sea.periods))
+}
 
 pub fn invent_another() {
   claim before load(next) { next is :invented(_) }
