@@ -149,6 +149,8 @@ No rule can always tell a broken gauge from the sea, or one storm from two.
   above the tide as the threshold. With nothing to find, it changes nothing.
 - Proved of each round: a storm's unmarked readings get 6½ hours of mark on each side. Nothing is
   newly marked that's over 24½ hours from a storm's readings, except an outage within the storm.
+- Proved: if loading or inventing a record leaves a storm unmarked, a message is shown. Its words are
+  only tested.
 - Proved: there's a count to warn of exactly when over a quarter of the readings are in marks, and
   it's the number of those readings.
 - Only tested: that the search is refused only when it would leave too few readings to fit, and that
@@ -252,7 +254,8 @@ storm_levels.tests).
   which the remainder stays over half the threshold and reaches all of it, plus 6½ hours at each
   end, unless the spell is already inside one mark. So marks that one spell runs through are joined,
   and get those margins. It never removes a mark. A mark with no paired high water is listed, but
-  has no place. If a new record's storms would leave fewer than 48 readings, none is marked.
+  has no place. If a new record's storms would leave fewer than 48 readings, none is marked, and a
+  message says so.
 - **A spell carries on across a gap** if the readings on its two sides are at most 72 hours apart,
   and both stand at least half the threshold above the tide. Half of an odd threshold is rounded
   down, here as in the rest of a spell.

@@ -194,4 +194,5 @@ test "a short record says why its storms aren't marked, and a calm one says noth
   expect tab.is_visible("No storms are marked.") and tab.is_visible("Loaded 60 readings.")
   expect tab.is_visible(unmarked_storms)
   expect load(calm_record()).texts(css(".toast")).all(it => not it.contains("Storms"))
+  expect not load(storm_record()).is_visible(unmarked_storms)
 }

@@ -7,7 +7,7 @@ import ../rules/marks { Marks }
 import ../rules/periods { Period }
 import ../rules/ranking
 import ../rules/separation { least_calm_readings }
-import ../rules/storm_search { Threshold, has_every_storm }
+import ../rules/storm_search { Threshold, has_every_storm, has_unmarked_storms, usual_threshold }
 import ../rules/study { Setup, Source, Study }
 import ../rules/tides { Method }
 
@@ -70,7 +70,16 @@ pub fn load(next: Source) {
     has_every_storm(begun.sea.marks, begun.sea, 90) or toasts.show called
   }
 
-  change_to(Study.begin(next, @open.sea.periods))
+  study = Study.begin(next, @open.sea.periods)
+  if has_unmarked_storms(study.sea, usual_threshold) {
+    toasts.show(
+      "Storms were found, but none is marked. Marking them would leave fewer than {least_calm_readings} readings to fit the tide to.",
+      kind: :warning,
+      duration: 10s,
+    )
+  }
+
+  change_to(study)
 }
 
 pub fn invent_another() {
