@@ -196,3 +196,26 @@ test "a short record says why its storms aren't marked, and a calm one says noth
   expect load(calm_record()).texts(css(".toast")).all(it => not it.contains("Storms"))
   expect not load(storm_record()).is_visible(unmarked_storms)
 }
+
+fn sharp_storm() -> List<Reading> { sea_of(1440, [(100.0, 12.0)], h => peak(h, 400, 462)) }
+
+// Neither covers the other, or any other words of the chart, and neither runs off it.
+fn check_lower_label_and_title(tab: BrowserTab) {
+  chart = tab.bounding_box(css("#chart"))
+  for name in ["#remainders text.hypothetical", "#remainders .title"] {
+    box = tab.bounding_box(css(name))
+    expect tab.bounding_boxes(css("#chart text")).count(other => other.overlaps(box)) == 1
+    expect chart.x - 2.0 <= box.x and box.x + box.width <= chart.x + chart.width + 2.0
+    expect chart.y <= box.y and box.y + box.height <= chart.y + chart.height
+  }
+}
+
+test "on a phone, the lower chart's label doesn't cover its title" {
+  set_time_limit(120s)
+  tab = load(sharp_storm())
+  tab.resize(390, 900)
+  tab.type("Shift the storm", "60")
+  expect tab.texts(css("#remainders :is(.title, text.hypothetical)"))
+    == ["What remains, cm", "Hypothetical"]
+  check_lower_label_and_title(tab)
+}
