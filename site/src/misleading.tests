@@ -219,3 +219,20 @@ test "on a phone, the lower chart's label doesn't cover its title" {
     == ["What remains, cm", "Hypothetical"]
   check_lower_label_and_title(tab)
 }
+
+// Moving the chart takes the peak to each edge, and off it.
+test "the lower chart's label and title are clear at any shift, in any window" {
+  set_time_limit(5m)
+  tab = load(each(sharp_storm(), storm_record()))
+  for (width, height) in [(320, 568), (390, 900), (1366, 650)] {
+    tab.resize(width, height)
+    for shift in ["-380", "-10", "130", "380"] {
+      tab.click(css(".ranking .row-link"))
+      tab.type("Shift the storm", shift)
+      for _ in 0..3 {
+        check_lower_label_and_title(tab)
+        tab.click(if shift.starts_with("-") { "Later" } else { "Earlier" })
+      }
+    }
+  }
+}
