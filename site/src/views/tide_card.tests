@@ -43,7 +43,7 @@ test "with no tide to pair with, no storm has a place" {
   expect ranking_rows(tab) == pier_ranking
 }
 
-// The periods that the ranking warns of.
+// Each of the ranking's warnings up to its first comma, which for a lost period is its name.
 fn warned_of(tab: BrowserTab) -> List<Text> {
   tab.texts(css(".ranking .alert")).map(warning => "{warning.cut(',').0}")
 }
@@ -68,11 +68,12 @@ test "in any list, the ranking warns just if the first period is left out, and o
 test "the warning comes and goes with marks that leave too little to fit the first period to" {
   tab = open_record(pier_readings(), [(60, 480)])
   fit_with(tab, "MF 327.86\nS2 12")
-  expect warned_of(tab) == ["MF"]
+  both: List<Text> = ["MF", "418 of 478 readings are in marks. That’s over a quarter"]
+  expect warned_of(tab) == both
   tab.click("Unmark all")
   expect warned_of(tab).is_empty()
   tab.click("Undo")
-  expect warned_of(tab) == ["MF"]
+  expect warned_of(tab) == both
 }
 
 test "a list with a mistake, or one that's canceled, changes nothing" {
