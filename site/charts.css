@@ -11,9 +11,10 @@
 
 .pane { display: block; width: 100%; overflow: visible; font-size: 11.5px; font-variant-numeric: tabular-nums }
 
-/* The two panes share what's left of the window once the slider below them is in view. */
-#levels { height: clamp(11rem, (100vh - 32rem) * 0.66, 24rem); margin-top: 1.1rem }
-#remainders { height: clamp(5.5rem, (100vh - 32rem) * 0.32, 11rem) }
+/* The two panes share what's left of the window once the slider below them is in view. Their
+   margins leave room for a hypothetical storm's label. */
+#levels { height: clamp(10rem, (100vh - 33rem) * 0.66, 24rem); margin-top: 1.1rem }
+#remainders { height: clamp(5.5rem, (100vh - 33rem) * 0.32, 11rem); margin-top: 1rem }
 
 .pane {
   text { fill: var(--muted-foreground) }
@@ -34,8 +35,7 @@
 
   path.hypothetical { stroke: var(--hypothetical); stroke-width: 2; stroke-dasharray: 5 4 }
   circle.hypothetical { fill: var(--hypothetical) }
-  text.hypothetical { fill: var(--hypothetical); font-size: 13px; font-weight: 700 }
-  text.hypothetical.above { transform-box: fill-box; font-size: min(13px, 3.2vw) }
+  text.hypothetical { fill: var(--hypothetical); font-size: min(13px, 3.2vw); font-weight: 700; transform-box: fill-box }
   .reach { stroke: var(--hypothetical); stroke-width: 1.5 }
   .reach-area { fill: var(--hypothetical); opacity: 0.12 }
   .actual { fill: var(--observed) }

@@ -4,8 +4,8 @@ import ../drawing/paths { Frame }
 import ../rules/record { Reading, highest }
 import ./chart_parts { Stretched, percent }
 
-// Where surges have their figures in the pane, the label goes above it, which none of them reaches.
-pub view HypotheticalLine(frame: Frame, readings: [Reading], label: Str, is_above: Bool = false) {
+// The label goes above the pane, where neither its title nor a surge's figure reaches.
+pub view HypotheticalLine(frame: Frame, readings: [Reading], label: Str) {
   peak = highest(readings) else return
   x = frame.viewport.x(peak.minute)
   y = percent(frame.scale.y(peak.level))
@@ -18,22 +18,6 @@ pub view HypotheticalLine(frame: Frame, readings: [Reading], label: Str, is_abov
   // The label follows the peak, and stays on the chart even when the peak has left it.
   along = x.clamp(0.0, 100.0).round_to(2)
 
-  if is_above {
-    // Moving it back by the same share of its own width keeps both of its ends on the chart.
-    <text class="hypothetical above" x={percent(along)} y="-9" style.translate="{-along}%">
-      {label}
-    </text>
-  } else {
-    is_on_left = x > 50.0
-    <text
-      class="hypothetical"
-      x={percent(along)}
-      y={y}
-      dx={if is_on_left { -20 } else { 20 }}
-      dy="-4"
-      text-anchor={if is_on_left { "end" } else { "start" }}
-    >
-      {label}
-    </text>
-  }
+  // Moving it back by the same share of its own width keeps both of its ends on the chart.
+  <text class="hypothetical" x={percent(along)} y="-9" style.translate="{-along}%">{label}</text>
 }

@@ -92,12 +92,7 @@ view LevelPane() {
       <path class="observed" d={@level_frame.line(@observed)}/>
     </Stretched>
     if slide.hypothetical is some(moved) {
-      <HypotheticalLine
-        frame={@level_frame}
-        readings={moved.levels}
-        label={moved.label()}
-        is_above={true}
-      />
+      <HypotheticalLine frame={@level_frame} readings={moved.levels} label={moved.label()}/>
     }
     if @in_view.length() <= longest_with_dots {
       for pair in desk.open.sea.pairs.filter(is_in_view) key pair.observed.minute {
