@@ -17,8 +17,10 @@ No rule can always tell a broken gauge from the sea, or one storm from two.
   one that's beside a gap or at an end of the record, or one within 100 cm of a neighbour. So does a
   stuck gauge, if it flickers, jumps or pauses more often than every 12 hours.
 - **Some real readings are dropped:** still water that holds one centimetre for 12 hours, a true
-  jump of over a metre and back, and a good reading between two spikes on the same side of it.
-- **A dropped reading can leave a gap,** and a crest within an hour of a gap gets no surge.
+  jump of over a metre and back, and a good reading between two spikes on the same side of it. A true
+  level of 999 cm is skipped as missing.
+- **A dropped reading can leave a gap,** and a crest within an hour of a gap gets no surge. Its storm
+  is then ranked by a lesser tide, or has no place, and is flagged "gap".
 - **A level over 30 metres from zero refuses the whole text,** even if it's stuck or a spike, unless
   it's a code for a missing reading.
 - **Three decimals can't be told from a thousands separator.** In centimetres or millimetres, 86.603
@@ -43,10 +45,21 @@ No rule can always tell a broken gauge from the sea, or one storm from two.
   that's as large as the threshold, the search takes calm water for a storm.
 - **A year's fit can't keep a period that's much longer than a year,** such as the 18.6-year one.
   Its mean takes that in, along with the year's weather, and so does the slope.
+- **A year that's only just full can get a wrong mean,** and so spoil the slope, as when it was only
+  read in working hours. That's only warned of if its fit lost the first period.
+- **The means and the slope depend on the marks,** so a lower search changes them, and can even
+  change the slope's sign.
+- **Each reading counts the same in the fit,** so a stretch of closer readings outweighs the rest.
+- **Periods are taken as they're written.** Rounded ones, such as 12.42, drift from the tide and make
+  false storms, and 8,766 is read as 8.766 hours. Neither is warned of.
+- **Summer time can go unnoticed,** and give wrong surges, unless it puts two levels at one time.
+- **Readings under a minute apart can be refused** if their levels differ, with a message that blames
+  summer time.
 - **A gauge that's dry for much of each tide can lose the main period.** The ranking only warns of
   the first in the list, so keep the main tide first. The downloads have no such warning.
 - **Storms have no place where readings are 3 hours apart,** since those are all gaps.
 - **Only one study is kept.** Undo brings back one that loading replaced, but not after a reload.
+- **Undo in a tab that couldn't save can erase what another tab has saved.**
 - **A saved study opens as it was saved.** To drop its stuck readings and spikes, load its text again.
 
 ## Using it
@@ -86,7 +99,7 @@ No rule can always tell a broken gauge from the sea, or one storm from two.
 - **The sea's rise** is a chart of each full year's mean, with a table of the figures. It gives their
   least squares slope in millimetres a year, from the means before they're rounded. A year whose fit
   left out the first period is still shown, but is named as untrustworthy and isn't in the slope. A
-  slope needs five other full years.
+  slope needs five full years besides any such.
 - **The table of periods** shows the tide that the chosen storm has, or else the latest full year's,
   and the counts above it are that year's. The warning about the first period names the full years
   whose fits leave it out, giving three or more in a row by their first and last.
@@ -149,8 +162,8 @@ No rule can always tell a broken gauge from the sea, or one storm from two.
   above the tide as the threshold. With nothing to find, it changes nothing.
 - Proved of each round: a storm's unmarked readings get 6½ hours of mark on each side. Nothing is
   newly marked that's over 24½ hours from a storm's readings, except an outage within the storm.
-- Proved: if loading or inventing a record leaves a storm unmarked, a message is shown. Its words are
-  only tested.
+- Proved: if loading or inventing a record leaves a storm of 90 cm unmarked, a message is shown. Its
+  words are only tested, and so is that other records don't get it.
 - Proved: there's a count to warn of exactly when over a quarter of the readings are in marks, and
   it's the number of those readings.
 - Only tested: that the search is refused only when it would leave too few readings to fit, and that
@@ -231,8 +244,7 @@ changes the ranking or its download.**
 - Proved: what's kept for Undo and for saving is enough to make the very same study again, with the
   same readings, periods, choice of fit, marks, tides and pairs.
 - Only tested: writing that to the browser's storage and reading it back, which study Undo and Redo
-  pick, and what happens when two tabs are open. There, Undo in a tab that couldn't save can erase
-  the other's work (see REVIEWS.md).
+  pick, and what happens when two tabs are open.
 - The storage holds about a million evenly spaced readings, but only some 250,000 if their times
   wander. The page says so if it can't save, and a reload then gives the last study that it could.
 
@@ -242,7 +254,7 @@ predicted level as the code works it out, which is only tested. The claims about
 rest on Stet's experimental model of a page, and don't count Undo or Redo as an edit. All that's
 drawn is only tested, mostly on a small record whose figures were worked out by hand
 (site/src/pier.tests), and year by year on six years of a rising sea (site/src/rising_sea.tests and
-storm_levels.tests).
+storm_levels.tests). Records and texts that invite a wrong answer are in misleading.tests.
 
 ## What the brief left open
 

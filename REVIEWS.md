@@ -1,5 +1,8 @@
 # Reviews
 
+Nothing below is still open. Bugs 1, 2, 4 and 7 are fixed, and 5 is warned of. The owner accepted
+bugs 3 and 6, and each of the questions, as limits, and README.md gives them.
+
 ## 9 January 2027, at 5f6675d
 
 I read all of the code, and drove the released page in Chromium.
