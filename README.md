@@ -61,6 +61,10 @@ No rule can always tell a broken gauge from the sea, or one storm from two.
 - **Only one study is kept.** Undo brings back one that loading replaced, but not after a reload.
 - **Undo in a tab that couldn't save can erase what another tab has saved.**
 - **A saved study opens as it was saved.** To drop its stuck readings and spikes, load its text again.
+- **A partner's time has no date** in the table of high waters, though it can be 13 hours away.
+- **The sea level switch can use an untrustworthy mean,** that of a year whose fit lost the first
+  period. The ranking's warning covers what-ifs too.
+- **Two surges' figures can overlap** in the upper chart on a phone, if their crests are hours apart.
 
 ## Using it
 
