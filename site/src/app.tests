@@ -1,8 +1,8 @@
 import test_tabs { BrowserTab, css, open_tab, wait }
-import ./pier { open_pier, open_record, pier_ranking, ranking_rows }
-import ./rules/clock { date, time_text }
-import ./rules/helpers { Weather, hourly, plain_readings }
+import ./rules/helpers { Weather, hourly, lines_of, plain_readings }
 import ./rules/invented
+import ./testing/page { downloaded_ranking, drop_and_separate, fit_to, ranking_rows }
+import ./testing/pier { open_pier, open_record, pier_ranking }
 
 with test_tabs
 
@@ -62,8 +62,7 @@ test "the table, the card and the download keep a storm's figures apart, and may
   expect tab.has_text(css("#account"), "reached 145 cm at 12:00, where 100 cm was predicted")
   expect tab.texts(css("#answer strong")) == ["Observed: 260 cm"]
 
-  tab.click("Download the ranking as CSV")
-  expect tab.downloads().map(file => file.text()).join("").lines()[1..] == [
+  expect downloaded_ranking(tab) == [
     "1,80,1970-01-06 00:00,180,100,180,2,80,1970-01-05 22:00,1970-01-06 02:00,no,,0",
     "2,45,1970-01-03 12:00,145,100,260,1,160,1970-01-02 21:00,1970-01-03 16:00,yes,,0",
     ",,,,,130,3,30,1970-01-10 22:00,1970-01-11 03:00,yes,,0",
@@ -103,9 +102,7 @@ test "no control covers another, at any size of window or of ranking" {
   warning_count = each(0..=2)
   tab = open_stormy_years(each(3, 30, 200), hours: if warning_count == 2 { 20 } else { 6 })
   if warning_count > 0 {
-    tab.click("Edit periods")
-    tab.type("List of periods", "Nodal 163161\nS2 12")
-    tab.click("Fit the tide")
+    fit_to(tab, "Nodal 163161\nS2 12")
     expect tab.count(css(".ranking .alert")) == warning_count
   }
 
@@ -125,13 +122,8 @@ test "six years of readings from a file give the same ranking, with one tide, as
   set_time_limit(5m)
   tab = open_tab("/")
   expected = ranking_rows(tab)
-  lines =
-    invented.record(29).readings.map(it => "{date(it.minute)} {time_text(it.minute)},{it.level}")
-  tab.add_file("years.csv", "text/csv", lines.join("\n").bytes)
   tab.click("Load readings")
-  tab.drop_files("Readings", ["years.csv"])
-  tab.click("Separate")
-  wait(1s)
+  drop_and_separate(tab, "years.csv", lines_of(invented.record(29).readings).join("\n"))
 
   // Loaded, they start year by year, and their storms were found with those tides.
   for label in ["One tide", "Unmark all", "Find storms"] { tab.click(label) }

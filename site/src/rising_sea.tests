@@ -1,77 +1,23 @@
 // Six years of a sea that rises and a tide that swells, loaded as a person would.
 import json
-import test_tabs { BrowserTab, css, open_blank_tab, wait }
-import ./pier { open_pier, ranking_rows, rows_in }
-import ./rules/clock { date, time_text }
+import test_tabs { BrowserTab, css, open_blank_tab }
 import ./rules/helpers { minute_at, raised, record_of, rising_readings, without }
 import ./rules/periods
 import ./rules/record { Reading }
 import ./rules/study { Source }
+import ./testing/page {
+  answer, chosen_method, downloaded_marks, downloaded_ranking, drop_readings, fit_to, means,
+  ranking_rows, ranking_warnings, rows_in, short_ranking,
+}
+import ./testing/six_years { by_year_lines, by_year_rows, is_lifted_to, switch, without_spring }
 
 with test_tabs
 
-// Loads the readings from a file, to be fitted with the North Sea list of periods.
-pub fn load(readings: [Reading]) -> BrowserTab {
-  lines = readings.map(it => "{date(it.minute)} {time_text(it.minute)},{it.level}")
-  tab = open_pier()
-  for label in ["Edit periods", "North Sea list", "Fit the tide", "Load readings"] {
-    tab.click(label)
-  }
-
-  tab.add_file("rising.csv", "text/csv", lines.join("\n").bytes)
-  tab.drop_files("Readings", ["rising.csv"])
-  tab.click("Separate")
-  wait(1s)
-  tab
-}
-
 fn cut_off_from(time: Str) -> List<Reading> { without(rising_readings(), time, "2016-06-30 23:00") }
-
-pub fn method(tab: BrowserTab) -> Text { tab.texts(css(".fit [aria-pressed=true]")).join("") }
-
-// Each ranked storm's place, its date with any flags, and its surge.
-fn surges(tab: BrowserTab) -> List<Text> {
-  ranking_rows(tab).map(row => row.split_text(" | ").list()[..3].join(" | "))
-}
-
-// The download's lines, without the heading.
-pub fn downloaded(tab: BrowserTab) -> List<Text> {
-  tab.click("Download the ranking as CSV")
-  text = tab.downloads().last()?.text() else panic("nothing was downloaded")
-  text.lines()[1..].map(line => "{line}")
-}
-
-fn downloaded_marks(tab: BrowserTab) -> List<Text> {
-  downloaded(tab).map(line => line.split(',').list()[8..10].join(" to ")).sorted()
-}
 
 fn tide_year(tab: BrowserTab) -> Text { tab.texts(css("#tide-year")).join("") }
 
-fn means(tab: BrowserTab) -> Text { tab.texts(css("#means .figure")).join(" ") }
-
-fn slope(tab: BrowserTab) -> Text { tab.texts(css("#slope strong")).join("") }
-
-pub const switch = "At the sea level of 2015/16"
-
-pub fn answer(tab: BrowserTab) -> Text { tab.texts(css("#answer strong")).join("") }
-
-// The answer and the chart both give this height, at the sea level of 2015/16.
-fn is_lifted_to(tab: BrowserTab, height: Int) -> Bool {
-  label = "Hypothetical at 2015/16 sea level: {height} cm"
-  answer(tab) == label and tab.texts(css("#levels text.hypothetical")) == [label]
-}
-
-pub const by_year_lines: List<Text> = [
-  "1,120,2011-01-20 12:00,220,100,220,3,120,2011-01-19 20:30,2011-01-21 09:31,no,2010,0",
-  "1,120,2013-01-20 12:00,232,112,232,2,120,2013-01-19 20:30,2013-01-21 09:31,no,2012,8",
-  "1,120,2016-01-20 12:00,250,130,250,1,120,2016-01-19 20:30,2016-01-21 09:31,no,2015,20",
-]
-
-const by_year: List<Text> = [
-  "1 | 20 Jan 2011 | +120 | 220 3rd | +120",
-  "1 | 20 Jan 2013 | +120 | 232 2nd | +120",
-  "1 | 20 Jan 2016 | +120 | 250 1st | +120",
-]
+fn shown_slope(tab: BrowserTab) -> Text { tab.texts(css("#slope strong")).join("") }
 
 const by_one_tide: List<Text> = [
   "1 | 20 Jan 2016 | +135",
@@ -81,30 +27,31 @@ const by_one_tide: List<Text> = [
 
 test "a long record loads year by year, and its like storms share first place" {
   set_time_limit(5m)
-  tab = load(rising_readings())
+  tab = drop_readings(rising_readings())
   expect tab.is_visible("Loaded 52,608 readings.")
-  expect method(tab) == "Year by year" and ranking_rows(tab) == by_year
-  expect tab.count(css(".alert")) == 0 and downloaded(tab) == by_year_lines
+  expect chosen_method(tab) == "Year by year" and ranking_rows(tab) == by_year_rows
+  expect tab.count(css(".alert")) == 0 and downloaded_ranking(tab) == by_year_lines
   tab.click("20 Jan 2013")
   expect tide_year(tab) == "It has the tide of 2012/13, whose mean is 8 cm."
   tab.reload()
-  expect method(tab) == "Year by year" and ranking_rows(tab) == by_year
+  expect chosen_method(tab) == "Year by year" and ranking_rows(tab) == by_year_rows
 }
 
 test "choosing one tide keeps the marks, can be undone and outlasts a reload" {
   set_time_limit(5m)
-  tab = load(rising_readings())
-  marks = downloaded_marks(tab)
+  tab = drop_readings(rising_readings())
+  marks = downloaded_marks(tab).sorted()
   tab.click("One tide")
-  expect method(tab) == "One tide" and surges(tab) == by_one_tide
-  expect downloaded_marks(tab) == marks and downloaded(tab).all(it => it.ends_with(",no,,10"))
+  expect chosen_method(tab) == "One tide" and short_ranking(tab) == by_one_tide
+  expect downloaded_marks(tab).sorted() == marks
+    and downloaded_ranking(tab).all(it => it.ends_with(",no,,10"))
   expect tide_year(tab) == "" and tab.count(css(".rise, [role=switch]")) == 0
   tab.click("Undo")
-  expect method(tab) == "Year by year" and ranking_rows(tab) == by_year
+  expect chosen_method(tab) == "Year by year" and ranking_rows(tab) == by_year_rows
   tab.click("Redo")
-  expect method(tab) == "One tide" and surges(tab) == by_one_tide
+  expect chosen_method(tab) == "One tide" and short_ranking(tab) == by_one_tide
   tab.reload()
-  expect method(tab) == "One tide" and surges(tab) == by_one_tide
+  expect chosen_method(tab) == "One tide" and short_ranking(tab) == by_one_tide
 }
 
 test "a study that was saved before there was a choice opens with one tide" {
@@ -118,52 +65,50 @@ test "a study that was saved before there was a choice opens with one tide" {
     "\{\"source\":{source},\"periods\":{json.encode(periods.standard)},\"marks\":{marks}}",
   )
   tab.visit("/")
-  expect method(tab) == "One tide" and surges(tab) == by_one_tide
+  expect chosen_method(tab) == "One tide" and short_ranking(tab) == by_one_tide
 }
 
 test "four full years load with one tide, and five year by year" {
   set_time_limit(5m)
-  tab = load(cut_off_from("2014-07-01 00:00"))
-  expect method(tab) == "One tide"
-  expect surges(tab) == ["1 | 20 Jan 2013 | +123", "2 | 20 Jan 2011 | +111"]
+  tab = drop_readings(cut_off_from("2014-07-01 00:00"))
+  expect chosen_method(tab) == "One tide"
+  expect short_ranking(tab) == ["1 | 20 Jan 2013 | +123", "2 | 20 Jan 2011 | +111"]
   tab.click("Year by year")
-  expect surges(tab) == ["1 | 20 Jan 2011 | +120", "1 | 20 Jan 2013 | +120"]
-  expect means(tab) == "0 4 8 12" and slope(tab) == ""
+  expect short_ranking(tab) == ["1 | 20 Jan 2011 | +120", "1 | 20 Jan 2013 | +120"]
+  expect means(tab) == "0 4 8 12" and shown_slope(tab) == ""
   expect not tab.is_checked("At the sea level of 2013/14")
 
-  expect method(load(cut_off_from("2015-07-01 00:00"))) == "Year by year"
+  expect chosen_method(drop_readings(cut_off_from("2015-07-01 00:00"))) == "Year by year"
 }
 
 test "with no full year the one tide is used, and the page says why" {
   set_time_limit(5m)
-  tab = load(without(cut_off_from("2011-03-01 00:00"), "2010-07-01 00:00", "2010-12-31 23:00"))
-  expect surges(tab) == ["1 | 20 Jan 2011 | +120"] and tab.count(css(".alert")) == 0
+  tab = drop_readings(
+    without(cut_off_from("2011-03-01 00:00"), "2010-07-01 00:00", "2010-12-31 23:00")
+  )
+  expect short_ranking(tab) == ["1 | 20 Jan 2011 | +120"] and tab.count(css(".alert")) == 0
   tab.click("Year by year")
-  expect method(tab) == "Year by year" and surges(tab) == ["1 | 20 Jan 2011 | +120"]
+  expect chosen_method(tab) == "Year by year" and short_ranking(tab) == ["1 | 20 Jan 2011 | +120"]
   expect tab.has_text(css(".fit .alert"), "No year is full, so the one tide is used.")
-  expect downloaded(tab)[0].ends_with(",no,,0") and tide_year(tab) == ""
+  expect downloaded_ranking(tab)[0].ends_with(",no,,0") and tide_year(tab) == ""
   expect tab.count(css(".rise, [role=switch]")) == 0
-}
-
-pub fn without_spring(last: Str) -> List<Reading> {
-  without(rising_readings(), "2013-03-01 00:00", last)
 }
 
 test "a year with just 300 days that count keeps its own tide" {
   set_time_limit(5m)
-  expect ranking_rows(load(without_spring("2013-05-03 23:00"))) == by_year
+  expect ranking_rows(drop_readings(without_spring("2013-05-03 23:00"))) == by_year_rows
 }
 
 test "a year with one day less borrows the earlier tide, until its storm is unmarked" {
   set_time_limit(5m)
-  tab = load(without_spring("2013-05-04 23:00"))
-  expect surges(tab)
+  tab = drop_readings(without_spring("2013-05-04 23:00"))
+  expect short_ranking(tab)
     == ["1 | 20 Jan 2013 borrowed | +126", "2 | 20 Jan 2011 | +120", "2 | 20 Jan 2016 | +120"]
-  expect downloaded(tab)[0].ends_with(",no,2011,4")
+  expect downloaded_ranking(tab)[0].ends_with(",no,2011,4")
   expect tide_year(tab)
     == "2012/13 isn’t a full year, so its tide is borrowed from 2011/12, whose mean is 4 cm."
   expect shown_tide(tab)[0] == "The fitted tide of 2011/12"
-  expect means(tab) == "0 4 12 16 20" and slope(tab) == "40.0 mm a year"
+  expect means(tab) == "0 4 12 16 20" and shown_slope(tab) == "40.0 mm a year"
   tab.click(switch)
   expect is_lifted_to(tab, 248)
   tab.click("Unmark")
@@ -172,16 +117,16 @@ test "a year with one day less borrows the earlier tide, until its storm is unma
 
 test "a year in which the sea stood a metre higher has no storm, and changes no other's" {
   set_time_limit(5m)
-  tab = load(raised(rising_readings(), 100, "2014-07-01 00:00", "2015-06-30 23:00"))
-  expect downloaded(tab) == by_year_lines and means(tab) == "0 4 8 12 116 20"
+  tab = drop_readings(raised(rising_readings(), 100, "2014-07-01 00:00", "2015-06-30 23:00"))
+  expect downloaded_ranking(tab) == by_year_lines and means(tab) == "0 4 8 12 116 20"
 }
 
 test "a storm across 1 July is one storm, of the year that it's listed in" {
   set_time_limit(5m)
-  tab = load(raised(rising_readings(), 120, "2014-06-30 03:00", "2014-07-01 15:00"))
-  expect surges(tab)
+  tab = drop_readings(raised(rising_readings(), 120, "2014-06-30 03:00", "2014-07-01 15:00"))
+  expect short_ranking(tab)
     == ["20 Jan 2011", "20 Jan 2013", "30 Jun 2014", "20 Jan 2016"].map(it => "1 | {it} | +120")
-  expect downloaded(tab)[2]
+  expect downloaded_ranking(tab)[2]
     == "1,120,2014-06-30 12:00,238,118,244,2,120,2014-06-29 20:30,2014-07-01 21:31,no,2013,12"
   tab.click("30 Jun 2014")
   tab.click(switch)
@@ -196,7 +141,7 @@ fn shown_tide(tab: BrowserTab) -> List<Text> {
 // The storm's mark has 37 of the year's 8,760 readings.
 test "the table of periods has the chosen storm's tide, or else the latest full year's" {
   set_time_limit(5m)
-  tab = load(cut_off_from("2016-03-01 00:00"))
+  tab = drop_readings(cut_off_from("2016-03-01 00:00"))
   tab.click("20 Jan 2013")
   expect shown_tide(tab) == ["The fitted tide of 2012/13", "S2 | 12.0000 | 104.0 cm"]
   expect tab.texts(css("#fit-summary")) == [
@@ -220,12 +165,12 @@ fn dry_first_year() -> List<Reading> {
 
 test "the ranking names the year whose fit lost M2, whichever storm is chosen" {
   set_time_limit(5m)
-  tab = load(dry_first_year())
-  expect tab.is_visible("Loaded 49,401 readings.") and method(tab) == "Year by year"
+  tab = drop_readings(dry_first_year())
+  expect tab.is_visible("Loaded 49,401 readings.") and chosen_method(tab) == "Year by year"
   for storm in ["20 Jan 2013", "20 Jan 2016"] {
     tab.click(storm)
-    expect surges(tab).any(row => row.ends_with("| {storm} | +120"))
-    expect tab.texts(css(".ranking .alert")) == [
+    expect short_ranking(tab).any(row => row.ends_with("| {storm} | +120"))
+    expect ranking_warnings(tab) == [
       "M2, the first period in the list, is left out of the fit for 2010/11, so the surges and what-ifs can’t be trusted.",
     ]
   }
@@ -238,31 +183,25 @@ const untrusted_mean = "The mean of 2010/11 is untrustworthy, and isn’t in the
 
 test "a year whose fit lost M2 has its mean shown, and named, but not in the slope" {
   set_time_limit(5m)
-  tab = load(dry_first_year())
+  tab = drop_readings(dry_first_year())
   expect tab.texts(css("#slope"))
     == ["The least squares slope of the other 5 means is 40.0 mm a year."]
   expect means(tab) == "57 4 8 12 16 20" and rows_in(tab, ".rise", 2)[0] == "2010/11 | 57 cm"
   expect tab.texts(css(".rise .alert")) == [untrusted_mean]
-  expect surges(tab)
+  expect short_ranking(tab)
     == ["1 | 20 Jan 2011 gap | +126", "2 | 20 Jan 2013 | +120", "2 | 20 Jan 2016 | +120"]
 }
 
 test "with just four years that kept M2 there's no slope, and the page says why" {
   set_time_limit(5m)
-  tab = load(without(dry_first_year(), "2015-07-01 00:00", "2016-06-30 23:00"))
+  tab = drop_readings(without(dry_first_year(), "2015-07-01 00:00", "2016-06-30 23:00"))
   expect tab.texts(css("#slope")) == ["A slope needs 5 other full years, and this has 4."]
   expect means(tab) == "57 4 8 12 16" and tab.texts(css(".rise .alert")) == [untrusted_mean]
 }
 
-fn fit_to(tab: BrowserTab, list: Str) {
-  tab.click("Edit periods")
-  tab.type("List of periods", list)
-  tab.click("Fit the tide")
-}
-
 test "the years that are named follow the first period, and may be all of them" {
   set_time_limit(5m)
-  tab = load(dry_first_year())
+  tab = drop_readings(dry_first_year())
   fit_to(tab, "S2 12\nM2 12.4206012")
   expect tab.count(css(".rise .alert")) == 0 and tab.has_text(css("#slope"), "these 6 means")
   fit_to(tab, "Nodal 163161\nM2 12.4206012")
@@ -275,8 +214,8 @@ test "the years that are named follow the first period, and may be all of them" 
 // The chart runs from -3 to 26 cm.
 test "each full year's mean is drawn and listed, with their slope" {
   set_time_limit(5m)
-  tab = load(rising_readings())
-  expect means(tab) == "0 4 8 12 16 20" and slope(tab) == "40.0 mm a year"
+  tab = drop_readings(rising_readings())
+  expect means(tab) == "0 4 8 12 16 20" and shown_slope(tab) == "40.0 mm a year"
   expect rows_in(tab, ".rise", 2) == List.filled_by(6, k => "{2010 + k}/{11 + k} | {4 * k} cm")
 
   dot = css("circle[data-tip='2012/13: 8 cm']")
@@ -286,11 +225,11 @@ test "each full year's mean is drawn and listed, with their slope" {
 
 test "a storm at the latest sea level is always hypothetical, and changes nothing else" {
   set_time_limit(5m)
-  tab = load(rising_readings())
+  tab = drop_readings(rising_readings())
   saved = tab.stored(:local, "study")
   tab.click("20 Jan 2011")
   tab.click(switch)
-  expect is_lifted_to(tab, 240) and downloaded(tab) == by_year_lines
+  expect is_lifted_to(tab, 240) and downloaded_ranking(tab) == by_year_lines
   expect tab.has_text(
     css("#answer"),
     "At the sea level of 2015/16 (+20 cm), the sea would have peaked 20 cm above the real 220 cm.",
@@ -306,18 +245,18 @@ test "a storm at the latest sea level is always hypothetical, and changes nothin
   tab.click("Worst timing")
   expect is_lifted_to(tab, 240) and tab.value("Shift the storm") == "0"
   tab.click("Mildest")
-  expect is_lifted_to(tab, 237) and ranking_rows(tab) == by_year
+  expect is_lifted_to(tab, 237) and ranking_rows(tab) == by_year_rows
 
   tab.click("20 Jan 2016")
   expect not tab.is_checked(switch) and answer(tab) == "Observed: 250 cm"
   tab.click(switch)
-  expect is_lifted_to(tab, 250) and ranking_rows(tab) == by_year
-  expect downloaded(tab) == by_year_lines and tab.stored(:local, "study") == saved
+  expect is_lifted_to(tab, 250) and ranking_rows(tab) == by_year_rows
+  expect downloaded_ranking(tab) == by_year_lines and tab.stored(:local, "study") == saved
 }
 
 test "the switch is turned off by Reset, by a reload and by a spell with one tide" {
   set_time_limit(5m)
-  tab = load(rising_readings())
+  tab = drop_readings(rising_readings())
   for way in ["itself", "Reset", "One tide", "reload"] {
     tab.click(switch)
     expect is_lifted_to(tab, 240)
@@ -335,7 +274,7 @@ test "the switch is turned off by Reset, by a reload and by a spell with one tid
 
 test "a sea that has fallen lowers the storm, and the chart makes room for it" {
   set_time_limit(5m)
-  tab = load(raised(rising_readings(), 400, "2010-07-01 00:00", "2011-06-30 23:00"))
+  tab = drop_readings(raised(rising_readings(), 400, "2010-07-01 00:00", "2011-06-30 23:00"))
   tab.click(switch)
   expect is_lifted_to(tab, 240) and tab.has_text(css("#answer"), "(-380 cm)")
   expect tab.count(css("#levels text.level", text: "-400")) == 1
@@ -343,7 +282,7 @@ test "a sea that has fallen lowers the storm, and the chart makes room for it" {
 
 test "nothing covers the hypothetical height on the chart, and none of it is cut off" {
   set_time_limit(5m)
-  tab = load(rising_readings())
+  tab = drop_readings(rising_readings())
   tab.click("20 Jan 2016")
   tab.click(switch)
   for (width, height) in [(360, 640), (1366, 650)] {
@@ -368,8 +307,10 @@ test "nothing covers the hypothetical height on the chart, and none of it is cut
 
 test "no table is cut off, even by a storm with two flags" {
   set_time_limit(5m)
-  tab = load(without(without_spring("2013-05-04 23:00"), "2013-01-21 05:00", "2013-01-21 06:00"))
-  expect surges(tab)[0] == "1 | 20 Jan 2013 gap borrowed | +126"
+  tab = drop_readings(
+    without(without_spring("2013-05-04 23:00"), "2013-01-21 05:00", "2013-01-21 06:00")
+  )
+  expect short_ranking(tab)[0] == "1 | 20 Jan 2013 gap borrowed | +126"
   for width in [390, 1100, 1366] {
     tab.resize(width, 700)
     for name in [".ranking", ".rise"] {

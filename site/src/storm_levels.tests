@@ -1,25 +1,21 @@
 // Downloading one storm's levels, mostly from the six years of a rising sea.
 import json
 import test_tabs { BrowserTab, TestFile, css }
-import ./pier { open_pier, open_record, pier_ranking, ranking_rows }
-import ./rising_sea { answer, by_year_lines, downloaded, load, method, switch, without_spring }
 import ./rules/helpers { at, minute_at, plain_readings, raised, rising_readings, without }
 import ./rules/record { Reading }
 import ./rules/study { Mark, Setup }
+import ./testing/page {
+  answer, below_heading, chosen_method, download_by, downloaded_ranking, drop_readings,
+  ranking_rows,
+}
+import ./testing/pier { open_pier, open_record, pier_ranking }
+import ./testing/six_years { by_year_lines, switch, without_spring }
 
 with test_tabs
 
 const button = "Download levels"
 
-fn download(tab: BrowserTab) -> TestFile {
-  count = tab.downloads().size
-  tab.click(button)
-  expect tab.downloads().size == count + 1
-  tab.downloads()[count]
-}
-
-// The file's lines, without the heading.
-fn lines_of(file: TestFile) -> List<Text> { file.text().lines()[1..].map(line => "{line}") }
+fn download_levels(tab: BrowserTab) -> TestFile { download_by(tab, button) }
 
 fn column(lines: [Text], position: Int) -> List<Text> {
   lines.map(line => "{line.split(',').list()[position]}")
@@ -30,7 +26,7 @@ fn figures(lines: [Text], position: Int) -> List<Int> {
 }
 
 fn open_storm(readings: [Reading], date: Str) -> BrowserTab {
-  tab = load(readings)
+  tab = drop_readings(readings)
   tab.click(date)
   tab
 }
@@ -39,10 +35,10 @@ test "a storm's file has each reading in its mark, wherever the chart is" {
   set_time_limit(5m)
   tab = open_storm(rising_readings(), "20 Jan 2013")
   saved = tab.stored(:local, "study")
-  expect downloaded(tab) == by_year_lines
+  expect downloaded_ranking(tab) == by_year_lines
 
-  file = download(tab)
-  lines = lines_of(file)
+  file = download_levels(tab)
+  lines = below_heading(file)
   expect file.name == "storm-2013-01-20.csv"
   expect file.text().lines()[0] == "time,level_cm,tide_cm,remainder_cm" and lines.size == 37
   expect lines[0] == "2013-01-19 21:00,8,8,0" and lines[36] == "2013-01-21 09:00,8,8,0"
@@ -52,29 +48,29 @@ test "a storm's file has each reading in its mark, wherever the chart is" {
   for _ in 0..3 { tab.click("Zoom out") }
   for _ in 0..3 { tab.click("Later") }
   expect tab.texts(css("#sea-title")) == ["17 Feb 2013 to 18 Mar 2013"]
-  expect download(tab) == file
-  expect downloaded(tab) == by_year_lines and tab.stored(:local, "study") == saved
+  expect download_levels(tab) == file
+  expect downloaded_ranking(tab) == by_year_lines and tab.stored(:local, "study") == saved
 }
 
 test "with one tide the file has that tide, and one Undo gives the year's own again" {
   set_time_limit(5m)
   tab = open_storm(rising_readings(), "20 Jan 2013")
-  by_year = download(tab)
+  by_year = download_levels(tab)
   tab.click("One tide")
-  lines = lines_of(download(tab))
+  lines = below_heading(download_levels(tab))
   for position in [0, 1] {
-    expect column(lines, position) == column(lines_of(by_year), position)
+    expect column(lines, position) == column(below_heading(by_year), position)
   }
 
   expect lines[0] == "2013-01-19 21:00,8,10,-2" and lines[15] == "2013-01-20 12:00,232,115,117"
   tab.click("Undo")
-  expect method(tab) == "Year by year" and download(tab) == by_year
+  expect chosen_method(tab) == "Year by year" and download_levels(tab) == by_year
 }
 
 test "a missing reading has no line" {
   set_time_limit(5m)
   readings = without(rising_readings(), "2013-01-20 05:00", "2013-01-20 07:00")
-  lines = lines_of(download(open_storm(readings, "20 Jan 2013")))
+  lines = below_heading(download_levels(open_storm(readings, "20 Jan 2013")))
   expect lines.size == 34
   expect lines[7..9] == ["2013-01-20 04:00,76,-44,120", "2013-01-20 08:00,76,-44,120"]
 }
@@ -82,13 +78,14 @@ test "a missing reading has no line" {
 test "a spike that was dropped has no line" {
   set_time_limit(5m)
   readings = raised(rising_readings(), 400, "2013-01-20 06:00", "2013-01-20 06:00")
-  times = column(lines_of(download(open_storm(readings, "20 Jan 2013"))), 0)
+  times = column(below_heading(download_levels(open_storm(readings, "20 Jan 2013"))), 0)
   expect times.size == 36 and times[8..10] == ["2013-01-20 05:00", "2013-01-20 07:00"]
 }
 
 test "a year that borrows its tide has that tide in the file" {
   set_time_limit(5m)
-  lines = lines_of(download(open_storm(without_spring("2013-05-04 23:00"), "20 Jan 2013")))
+  lines =
+    below_heading(download_levels(open_storm(without_spring("2013-05-04 23:00"), "20 Jan 2013")))
   expect lines.size == 37
   expect lines[0] == "2013-01-19 21:00,8,4,4" and lines[15] == "2013-01-20 12:00,232,106,126"
 }
@@ -96,8 +93,8 @@ test "a year that borrows its tide has that tide in the file" {
 test "each line of a storm across 1 July has the tide of its own year" {
   set_time_limit(5m)
   readings = raised(rising_readings(), 120, "2014-06-30 03:00", "2014-07-01 15:00")
-  file = download(open_storm(readings, "30 Jun 2014"))
-  lines = lines_of(file)
+  file = download_levels(open_storm(readings, "30 Jun 2014"))
+  lines = below_heading(file)
   expect file.name == "storm-2014-06-30.csv" and lines.size == 49
   expect lines[26..28] == ["2014-06-30 23:00,224,104,120", "2014-07-01 00:00,244,124,120"]
 }
@@ -107,17 +104,17 @@ test "a storm that's too long to slide can be downloaded" {
   readings = raised(rising_readings(), 120, "2015-01-10 03:00", "2015-01-21 03:00")
   tab = open_storm(readings, "10 Jan 2015")
   expect tab.is_visible("Only a storm of up to 10 days can be slid along the tide.")
-  file = download(tab)
-  lines = lines_of(file)
+  file = download_levels(tab)
+  lines = below_heading(file)
   expect file.name == "storm-2015-01-10.csv" and lines.size == 277
   expect lines[0] == "2015-01-09 21:00,16,16,0" and lines[276] == "2015-01-21 09:00,16,16,0"
 }
 
 test "a mark with all but two days of seventy years' readings can be downloaded" {
   set_time_limit(5m)
-  (one_tide, count) = (plain_readings([])[..12], 613_608)
-  tab = open_record(List.filled_by(count, h => at(h, one_tide[h % 12].level)), [(48, count)])
-  lines = lines_of(download(tab))
+  (half_day, count) = (plain_readings([])[..12], 613_608)
+  tab = open_record(List.filled_by(count, h => at(h, half_day[h % 12].level)), [(48, count)])
+  lines = below_heading(download_levels(tab))
   expect lines.size == count - 48 and lines.last() == "2039-12-31 23:00,87,87,0"
 }
 
@@ -131,7 +128,7 @@ fn mark(tab: BrowserTab, from: Str, to: Str) {
 
 test "a mark with no readings has no button, and one with no place has" {
   set_time_limit(5m)
-  tab = load(without(rising_readings(), "2013-02-10 00:00", "2013-02-12 23:00"))
+  tab = drop_readings(without(rising_readings(), "2013-02-10 00:00", "2013-02-12 23:00"))
   mark(tab, "2013-02-11 06:00", "2013-02-11 18:00")
   tab.click("11 Feb 2013")
   expect tab.texts(css(".storm-card button")) == ["Unmark"]
@@ -139,16 +136,16 @@ test "a mark with no readings has no button, and one with no place has" {
   mark(tab, "2013-03-01 04:30", "2013-03-01 07:30")
   tab.click("1 Mar 2013")
   expect tab.texts(css("#storm-title")) == ["Storm of 1 Mar 2013"]
-  file = download(tab)
+  file = download_levels(tab)
   expect file.name == "storm-2013-03-01.csv"
-  expect lines_of(file)
+  expect below_heading(file)
     == ["2013-03-01 05:00,-82,-82,0", "2013-03-01 06:00,-96,-96,0", "2013-03-01 07:00,-82,-82,0"]
 }
 
 // Downloads a slid or lifted storm, and checks what has to hold of every such file.
 fn hypothetical_lines(tab: BrowserTab, date: Str, note: Str) -> List<Text> {
-  file = download(tab)
-  lines = lines_of(file)
+  file = download_levels(tab)
+  lines = below_heading(file)
   expect file.name == "storm-{date}-hypothetical.csv"
   expect file.text().lines()[0] == "time,level_cm,tide_cm,remainder_cm,note"
   expect column(lines, 4) == List.filled(lines.size, "{note}")
@@ -162,7 +159,7 @@ fn hypothetical_lines(tab: BrowserTab, date: Str, note: Str) -> List<Text> {
 test "a slid or lifted storm's file is as its card has it, and is labeled until it's reset" {
   set_time_limit(5m)
   tab = open_storm(rising_readings(), "20 Jan 2013")
-  real = download(tab)
+  real = download_levels(tab)
 
   tab.type("Shift the storm", "360")
   slid = hypothetical_lines(tab, "2013-01-20", "Hypothetical: 6 h later")
@@ -178,7 +175,7 @@ test "a slid or lifted storm's file is as its card has it, and is labeled until 
   expect lifted[9] == "2013-01-20 06:00,36,-84,120"
 
   tab.click("Reset")
-  expect download(tab) == real
+  expect download_levels(tab) == real
 
   // The switch adds nothing to a storm of the latest year, but its card still says "Hypothetical".
   tab.click("20 Jan 2016")
@@ -199,8 +196,9 @@ test "a storm that's slid into another year meets its tide, and the next storm i
 
   tab.click(switch)
   tab.click("10 Jan 2015")
-  file = download(tab)
-  expect file.name == "storm-2015-01-10.csv" and lines_of(file)[0] == "2015-01-09 21:00,16,16,0"
+  file = download_levels(tab)
+  expect file.name == "storm-2015-01-10.csv"
+    and below_heading(file)[0] == "2015-01-09 21:00,16,16,0"
 }
 
 test "downloading leaves the chosen storm, the what-if, the study, Undo and Redo as they were" {
@@ -215,7 +213,9 @@ test "downloading leaves the chosen storm, the what-if, the study, Undo and Redo
   expect tab.screen() == screen and tab.stored(:local, "study") == saved
   expect tab.value("Shift the storm") == "-350" and not tab.is_disabled("Redo")
   tab.click("Undo")
-  expect method(tab) == "One tide" and ranking_rows(tab) == pier_ranking and tab.is_disabled("Undo")
+  expect chosen_method(tab) == "One tide"
+    and ranking_rows(tab) == pier_ranking
+    and tab.is_disabled("Undo")
 }
 
 test "the button works from the keyboard, and keeps the focus" {
@@ -242,6 +242,6 @@ test "the button fits on a phone, and leaves the storm's title on one line" {
       expect tab.bounding_box(css("#storm-title")).height == title_height
     }
 
-    expect download(tab).name == "storm-1970-01-10.csv"
+    expect download_levels(tab).name == "storm-1970-01-10.csv"
   }
 }

@@ -1,5 +1,6 @@
+// Ways to build readings and to write them as text, for tests of the rules and of the page.
 import math { tau }
-import ./clock { Span, hour }
+import ./clock { Span, date, hour, time_text }
 import ./marks { Marks }
 import ./periods { Period }
 import ./record { Reading, Record }
@@ -30,6 +31,8 @@ pub fn marked(spans: [Span]) -> Marks {
   marks
 }
 
+pub const sun = Period { name: "S2", hours: 12.0 }
+
 // A tide of 100 cm that repeats every 12 hours, with high water at hours 0, 12, 24 and so on.
 const plain_tide = [100, 87, 50, 0, -50, -87, -100, -87, -50, 0, 50, 87]
 
@@ -49,12 +52,7 @@ pub fn plain_readings(weather: [Weather]) -> List<Reading> {
 }
 
 pub fn plain_sea(weather: [Weather], marks: [Span]) -> Separation {
-  Separation(
-    record_of(plain_readings(weather)),
-    [Period { name: "S2", hours: 12.0 }],
-    :one_tide,
-    marked(marks),
-  )
+  Separation(record_of(plain_readings(weather)), [sun], :one_tide, marked(marks))
 }
 
 // A time such as "2013-01-20 03:00".
@@ -70,9 +68,15 @@ pub fn raised(readings: [Reading], centimetres: Int, from: Str, to: Str) -> List
   })
 }
 
+// Leaves out the readings at both of these times, and all between.
 pub fn without(readings: [Reading], from: Str, to: Str) -> List<Reading> {
   span = Span { from: minute_at(from), to: minute_at(to) + 1 }
   readings.filter(it => not span.has(it.minute))
+}
+
+// The level at an hour of waves that are all high at hour 0. Each is an amplitude and a period.
+pub fn wave_level(h: Int, waves: [(F64, F64)]) -> Int {
+  math.sum_of(waves, wave => wave.0 * (tau * F64(h) / wave.1).cos()).round().to_int_clamped()
 }
 
 // Each hour from July 2010 to June 2016. The tide starts at 100 cm on a mean of 0, and each year
@@ -83,8 +87,7 @@ pub fn rising_calm(period: F64 = 12.0) -> List<Reading> {
   List.filled_by(52_608, h => {
     minute = start + h * hour
     k = julys.count(july => july <= minute)
-    wave = F64(100 + 2 * k) * (tau * F64(h) / period).cos()
-    Reading { minute, level: wave.round().to_int_clamped(-999, 999) + 4 * k }
+    Reading { minute, level: wave_level(h, [(F64(100 + 2 * k), period)]) + 4 * k }
   })
 }
 
@@ -99,8 +102,16 @@ pub fn rising_readings(period: F64 = 12.0) -> List<Reading> {
 }
 
 pub fn yearly_sea(readings: [Reading], marks: [Span] = []) -> Separation {
-  Separation(record_of(readings), [Period { name: "S2", hours: 12.0 }], :by_year, marked(marks))
+  Separation(record_of(readings), [sun], :by_year, marked(marks))
 }
 
 // From one time up to another.
 pub fn between(from: Str, to: Str) -> Span { Span { from: minute_at(from), to: minute_at(to) } }
+
+// Each line is a reading's time, and then what `rest` gives for it.
+pub fn lines_with(readings: [Reading], rest: fn(Reading) -> Text) -> List<Text> {
+  readings.map(it => "{date(it.minute)} {time_text(it.minute)}{rest(it)}")
+}
+
+// Each line is like "2013-01-20 03:00,120".
+pub fn lines_of(readings: [Reading]) -> List<Text> { lines_with(readings, it => ",{it.level}") }

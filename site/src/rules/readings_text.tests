@@ -1,14 +1,12 @@
 import ./clock { date, time_text }
-import ./helpers { at, plain_readings }
+import ./helpers { at, lines_of, plain_readings }
 
-fn lines_of(readings: [Reading]) -> Text {
-  readings.map(it => "{date(it.minute)} {time_text(it.minute)},{it.level}\n").join("")
-}
+fn as_text(readings: [Reading]) -> Text { lines_of(readings).map(line => "{line}\n").join("") }
 
 // What's read for 1 January 1971, after enough other lines to make a record.
 fn level_in(field: Str, unit: Unit) -> Int? {
   others = List.filled_by(48, i => at(i, if unit == :metres { i % 2 } else { i * 10 }))
-  parsed = parse(lines_of(others) + "1971-01-01 00:00{field}", unit)
+  parsed = parse(as_text(others) + "1971-01-01 00:00{field}", unit)
   expect parsed.record.readings.size + parsed.missing_count == 49
   parsed.record.readings.get(48)?.level
 }
@@ -16,14 +14,14 @@ fn level_in(field: Str, unit: Unit) -> Int? {
 test "lines are read after a heading, in any order, and a repeat counts once" {
   readings = plain_readings([])
   text = "\u{FEFF}Datum;Tijd;Waterstand\r\n\n"
-    + lines_of(readings.reversed())
+    + as_text(readings.reversed())
     + "# again\n"
-    + lines_of(readings[..5])
+    + as_text(readings[..5])
   expect parse(text, :centimetres).record.readings == readings
 }
 
 test "a heading that's too long is named by its own first line, even if no reading follows" {
-  text = "# HvH\n\n" + "Station\n\n# HvH\n".repeat(101) + each("", lines_of(plain_readings([])))
+  text = "# HvH\n\n" + "Station\n\n# HvH\n".repeat(101) + each("", as_text(plain_readings([])))
   expect parse(text, :centimetres) fails Problem.long_heading(3)
 }
 
@@ -42,10 +40,10 @@ test "the message counts every line that's not blank, a comment or a repeat" (
     :stationed => "HvH,1969-12-31 23:00,87\n"
     :missing => "1969-12-31 22:00,-999\n"
     :spike => "1970-01-01 10:30,900\n"
-    :repeat => lines_of(readings[..1])
+    :repeat => as_text(readings[..1])
   })
 
-  text = lines[..top.size].join("") + lines_of(readings) + lines[top.size..].join("")
+  text = lines[..top.size].join("") + as_text(readings) + lines[top.size..].join("")
   parsed = parse(text, :centimetres) catch problem {
     wordy_count = extras.count(it => it is :words | :stationed)
     expect (problem is :unreadable_time(_) and wordy_count > 0)
@@ -246,7 +244,7 @@ test "a level that's held for 12 hours is dropped whole, wherever it is and howe
   sea = List.filled_by(300, i => Reading { minute: i * step, level: 2 + i % 50 })
   (before, after) = (sea[..first], sea[first + count..])
   readings = before + sea[first..first + count].map(it => Reading { ..it, level }) + after
-  loaded = parse(lines_of(readings.sorted_by(it => it.minute % 7)), :centimetres).record.readings
+  loaded = parse(as_text(readings.sorted_by(it => it.minute % 7)), :centimetres).record.readings
   expect loaded == if length < 720 { readings } else { before + after }
 }
 
@@ -256,31 +254,31 @@ test "a wild reading is just like a missing one, unless it's at an end or beside
   position = each(0..60)
   (before, after) = (sea[..position], sea[position + 1..])
   readings = before + [Reading { ..sea[position], level }] + after
-  loaded = parse(lines_of(readings.sorted_by(it => it.minute % 7)), :centimetres).record.readings
+  loaded = parse(as_text(readings.sorted_by(it => it.minute % 7)), :centimetres).record.readings
   expect loaded == if position is 0 | 29 | 30 | 59 { readings } else { before + after }
 }
 
 test "a record that can't be separated is refused" {
   readings = plain_readings([])
   expect parse("", :metres) fails Problem.too_few(0, Dropped { stuck: 0, spikes: 0 })
-  expect parse(lines_of(readings[..47]), :centimetres) fails Problem.too_few(47, Dropped {
+  expect parse(as_text(readings[..47]), :centimetres) fails Problem.too_few(47, Dropped {
     stuck: 0,
     spikes: 0,
   })
 
-  expect parse(lines_of(readings + [at(3, 7)]), :centimetres) fails Problem.conflict(180)
+  expect parse(as_text(readings + [at(3, 7)]), :centimetres) fails Problem.conflict(180)
   expect parse(
-    lines_of(readings.filter(it => it.minute % 180 == 0)),
+    as_text(readings.filter(it => it.minute % 180 == 0)),
     :centimetres,
   ) fails Problem.too_sparse(180, Dropped { stuck: 0, spikes: 0 })
   expect parse(
-    lines_of(readings.map(it => Reading { ..it, level: it.level / 50 })),
+    as_text(readings.map(it => Reading { ..it, level: it.level / 50 })),
     :centimetres,
   ) fails Problem.too_flat(Dropped { stuck: 0, spikes: 0 })
 }
 
 fn refusal(readings: [Reading]) -> Text? {
-  _ = parse(lines_of(readings), :centimetres) catch problem { return problem.explanation() }
+  _ = parse(as_text(readings), :centimetres) catch problem { return problem.explanation() }
   none
 }
 
@@ -304,7 +302,7 @@ test "a record is refused for what's left of it, with a count of what was droppe
 
 test "a stuck gauge is judged in whole centimetres, and a repeated line counts once" {
   jitter = List.filled_by(13, i => at(i - 13, 496 + i % 9))
-  parsed = parse(lines_of(jitter + plain_readings([]) + jitter), :millimetres)
+  parsed = parse(as_text(jitter + plain_readings([]) + jitter), :millimetres)
   expect parsed.dropped == Dropped { stuck: 13 } and parsed.record.readings.size == 480
 }
 

@@ -1,7 +1,6 @@
-import math { tau }
 import ./helpers {
   Weather, at, between, hours, marked, minute_at, plain_sea, raised, record_of, rising_calm,
-  without, yearly_sea,
+  wave_level, without, yearly_sea,
 }
 
 test "a sea with no weather has no remainder and no surge" {
@@ -46,7 +45,7 @@ test "a storm's crest has the nearest tide, whenever it comes and whatever the g
   period = each(12, 14, 24, 26)
   for crest in 240..240 + period {
     readings = List.filled_by(480, h => {
-      tide = (100.0 * (tau * F64(h) / F64(period)).cos()).round().to_int_clamped()
+      tide = wave_level(h, [(100.0, F64(period))])
       at(h, tide + max(0, 400 - 100 * (h - crest).abs()))
     })
 

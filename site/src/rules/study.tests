@@ -1,6 +1,4 @@
-import ./helpers { Weather, at, plain_readings, raised, record_of, rising_calm, without }
-
-const sun = Period { name: "S2", hours: 12.0 }
+import ./helpers { Weather, at, plain_readings, raised, record_of, rising_calm, sun, without }
 
 test "any record is the same after it's packed into runs" (points: List<(u8, i16)>) {
   var readings = [at(0, 0)] + List<Reading>()

@@ -1,9 +1,8 @@
 import ./clock { day, hour }
-import ./helpers { at }
+import ./helpers { at, sun }
 import ./periods { standard }
 
 const moon = Period { name: "M2", hours: 12.4206012 }
-const sun = Period { name: "S2", hours: 12.0 }
 
 // A mean of 20 cm, with waves of 100 and 30 cm, written without the code under test.
 fn known_level(minute: Int) -> Int {

@@ -1,6 +1,4 @@
-import ./helpers { minute_at, raised, rising_calm, without }
-
-const sun = Period { name: "S2", hours: 12.0 }
+import ./helpers { minute_at, raised, rising_calm, sun, without }
 
 fn mean_in(tides: Tides, year: Int) -> Int {
   tides.at(minute_at("{year + 1}-01-01 00:00")).mean.round().to_int_clamped()

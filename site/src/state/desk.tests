@@ -1,7 +1,8 @@
 import random { Rng }
 import test_tabs { BrowserTab, css, open_blank_tab, open_tab }
-import ../pier { drag_hours, open_pier, open_record, pier_ranking, point_at_hour, ranking_rows }
 import ../rules/helpers { Weather, plain_readings }
+import ../testing/page { fit_to, ranking_rows, search_at }
+import ../testing/pier { drag_hours, open_pier, open_record, pier_ranking, point_at_hour }
 
 with test_tabs
 
@@ -98,11 +99,9 @@ test "a search finds the storms over its threshold, and a second one changes not
   tab = open_pier()
   tab.click("Unmark all")
   expect tab.is_visible("No storms are marked.")
-  tab.type("Threshold in cm", "170")
-  tab.click("Find storms")
+  search_at(tab, 170)
   expect storm_count(tab) == 1
-  tab.type("Threshold in cm", "90")
-  tab.click("Find storms")
+  search_at(tab, 90)
   expect ranking_rows(tab) == pier_ranking
   tab.click("Find storms")
   expect tab.is_visible("Nothing outside the marks rises 90 cm above the tide.")
@@ -198,20 +197,14 @@ fn take_step(tab: BrowserTab, step: Step) {
   match step {
     :unmark => if not tab.is_visible("No storm is chosen") { tab.click("Unmark") }
     :unmark_all => if storm_count(tab) > 0 { tab.click("Unmark all") }
-    :search_low | :search_high => {
-      tab.type("Threshold in cm", if step == :search_low { "30" } else { "170" })
-      tab.click("Find storms")
-    }
+    :search_low => search_at(tab, 30)
+    :search_high => search_at(tab, 170)
     :mark_view => {
       tab.click("Earlier")
       tab.click("Mark a storm")
       tab.click("Mark all that’s in view")
     }
-    :add_period => {
-      tab.click("Edit periods")
-      tab.type("List of periods", "S2 12\nK1 23.93446961")
-      tab.click("Fit the tide")
-    }
+    :add_period => fit_to(tab, "S2 12\nK1 23.93446961")
     :choose_fit => tab.click(css(".fit [aria-pressed=false]"))
     :slide => if tab.count(css("input[type=range]")) == 1 { tab.type("Shift the storm", "200") }
     :undo => tab.press("ctrl+z")

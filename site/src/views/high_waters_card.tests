@@ -1,5 +1,6 @@
 import test_tabs
-import ../pier { open_pier, rows_in }
+import ../testing/page { rows_in }
+import ../testing/pier { open_pier }
 
 with test_tabs
 

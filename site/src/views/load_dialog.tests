@@ -1,7 +1,8 @@
-import test_tabs { css, role, wait }
-import ../pier { open_pier, pier_ranking, ranking_rows }
-import ../rules/helpers { Weather, plain_readings }
+import test_tabs { css, role }
 import ../rules/clock { date, time_text }
+import ../rules/helpers { Weather, plain_readings }
+import ../testing/page { ranking_rows, separate }
+import ../testing/pier { open_pier, pier_ranking }
 
 with test_tabs
 
@@ -25,16 +26,14 @@ test "pasted readings are separated, once the unit is put right, and Undo brings
   tab.click("Load readings")
   expect tab.is_disabled("Separate")
   tab.paste("Readings", harbour_text())
-  tab.click("Separate")
-  wait(1s)
+  separate(tab)
   expect tab.texts(css("dialog .alert"))
     == ["These levels vary by less than 15 cm. Is the unit right?"]
 
   tab.type("Unit", "Metres")
   expect tab.count(css("dialog .alert")) == 0
   tab.type("Name", " Harbour ")
-  tab.click("Separate")
-  wait(1s)
+  separate(tab)
   expect tab.is_visible("Loaded 480 readings, and skipped 1 missing. Skipped 1 line of heading.")
   expect tab.texts(css("#record"))
     == ["Harbour · 1 Jan 1980 to 20 Jan 1980 · 480 readings · 0 gaps"]
@@ -56,8 +55,7 @@ test "a dropped file is loaded under its own name, and outlasts a reload" {
   expect tab.is_visible("That file isn’t UTF-8 text.")
   tab.drop_files("Readings", ["harbour.csv"])
   tab.type("Unit", "Metres")
-  tab.click("Separate")
-  wait(1s)
+  separate(tab)
   tab.reload()
   expect tab.has_text(css("#record"), "harbour.csv") and ranking_rows(tab) == harbour_ranking
 }
@@ -79,8 +77,7 @@ test "the dialog names the study that loading would replace, and Cancel changes 
   tab.paste("Readings", harbour_text())
   tab.type("Unit", "Metres")
   tab.type("Name", "Vlissingen")
-  tab.click("Separate")
-  wait(1s)
+  separate(tab)
   tab.reload()
 
   saved = tab.stored(:local, "study")

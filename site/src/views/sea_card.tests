@@ -1,6 +1,6 @@
 import test_tabs { BrowserTab, css }
-import ../pier { drag_hours, open_pier, pier_readings, point_at_hour }
 import ../rules/clock { moment_text }
+import ../testing/pier { drag_hours, open_pier, pier_readings, point_at_hour }
 
 with test_tabs
 

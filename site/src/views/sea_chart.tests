@@ -1,5 +1,5 @@
 import test_tabs { BrowserTab, css }
-import ../pier { open_pier }
+import ../testing/pier { open_pier }
 
 with test_tabs
 

@@ -1,13 +1,8 @@
 import test_tabs { BrowserTab, css }
-import ../pier { open_pier, open_record, pier_ranking, pier_readings, ranking_rows, rows_in }
+import ../testing/page { fit_to, ranking_rows, ranking_warnings, rows_in }
+import ../testing/pier { open_pier, open_record, pier_ranking, pier_readings }
 
 with test_tabs
-
-fn fit_with(tab: BrowserTab, list: Str) {
-  tab.click("Edit periods")
-  tab.type("List of periods", list)
-  tab.click("Fit the tide")
-}
 
 // The plain tide is rounded, which makes its amplitude 100.2 cm. Its marks hold 18, 36 and 10
 // readings.
@@ -21,7 +16,7 @@ test "the card says what the tide was fitted to, and what was found" {
 
 test "a period that twenty days can't resolve is left out, and the page says so" {
   tab = open_pier()
-  fit_with(tab, "S2 12\nK2 11.9672\nS4 6")
+  fit_to(tab, "S2 12\nK2 11.9672\nS4 6")
   expect rows_in(tab, ".fit", 3)
     == ["S2 | 12.0000 | 100.2 cm", "K2 | 11.9672 | left out", "S4 | 6.0000 | 0.0 cm"]
   expect tab.has_text(css("#fit-summary"), "Left out: 1 period that")
@@ -31,7 +26,7 @@ test "a period that twenty days can't resolve is left out, and the page says so"
 // With no wave, all of the tide remains, and the root mean square of that is 100.2 / √2.
 test "with no tide to pair with, no storm has a place" {
   tab = open_pier()
-  fit_with(tab, "SA 8766")
+  fit_to(tab, "SA 8766")
   expect ranking_rows(tab) == [
     "– | 5 Jan 1970 | – | 140 3rd | +140",
     "– | 10 Jan 1970 | – | 210 1st | +210",
@@ -45,7 +40,7 @@ test "with no tide to pair with, no storm has a place" {
 
 // Each of the ranking's warnings up to its first comma, which for a lost period is its name.
 fn warned_of(tab: BrowserTab) -> List<Text> {
-  tab.texts(css(".ranking .alert")).map(warning => "{warning.cut(',').0}")
+  ranking_warnings(tab).map(warning => "{warning.cut(',').0}")
 }
 
 // Twenty days can't tell SA from the mean, or the later of T2 and K2 from the earlier.
@@ -56,7 +51,7 @@ test "in any list, the ranking warns just if the first period is left out, and o
   expected: List<Text> = if list[0] == "SA 8766" { ["SA"] } else { [] }
 
   tab = open_pier()
-  fit_with(tab, list.join("\n"))
+  fit_to(tab, list.join("\n"))
   expect warned_of(tab) == expected
   tab.click("Undo")
   expect warned_of(tab).is_empty()
@@ -67,7 +62,7 @@ test "in any list, the ranking warns just if the first period is left out, and o
 
 test "the warning comes and goes with marks that leave too little to fit the first period to" {
   tab = open_record(pier_readings(), [(60, 480)])
-  fit_with(tab, "MF 327.86\nS2 12")
+  fit_to(tab, "MF 327.86\nS2 12")
   both: List<Text> = ["MF", "418 of 478 readings are in marks. That’s over a quarter"]
   expect warned_of(tab) == both
   tab.click("Unmark all")
@@ -78,7 +73,7 @@ test "the warning comes and goes with marks that leave too little to fit the fir
 
 test "a list with a mistake, or one that's canceled, changes nothing" {
   tab = open_pier()
-  fit_with(tab, "S2 12\nM2 0")
+  fit_to(tab, "S2 12\nM2 0")
   expect tab.is_visible("The period on line 2 has to be from 2 to 200,000 hours.")
   tab.click("North Sea list")
   expect tab.value("List of periods").starts_with("M2 12.4206012\nS2 12\n")

@@ -1,11 +1,8 @@
-import test_tabs { BrowserTab, css }
-import ../pier { open_pier, pier_ranking, ranking_rows }
+import test_tabs { css }
+import ../testing/page { answer, drawn_label, ranking_rows }
+import ../testing/pier { open_pier, pier_ranking }
 
 with test_tabs
-
-fn answer(tab: BrowserTab) -> Text { tab.texts(css("#answer strong")).join("") }
-
-fn drawn_label(tab: BrowserTab) -> List<Text> { tab.texts(css("#levels text.hypothetical")) }
 
 // On 5 January the remainder peaked at 190 cm, six hours before a high water of 100.
 test "sliding the lucky storm onto high water is labeled, and changes no ranking" {

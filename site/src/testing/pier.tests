@@ -1,10 +1,9 @@
 // A small record for the page tests, whose every figure can be worked out by hand.
 import json
 import test_tabs { BrowserTab, css, open_blank_tab }
-import ./rules/helpers { Weather, plain_readings, record_of }
-import ./rules/periods { Period }
-import ./rules/record { Reading }
-import ./rules/study { Mark, Setup, Source }
+import ../rules/helpers { Weather, plain_readings, record_of, sun }
+import ../rules/record { Reading }
+import ../rules/study { Mark, Setup, Source }
 
 // The tide is 100 cm, and is high at midnight and noon, from 1 to 20 January 1970.
 pub fn pier_readings() -> List<Reading> {
@@ -36,7 +35,7 @@ pub fn open_record(
 ) -> BrowserTab {
   setup = Setup {
     source: Source.of("Pier", record_of(readings)),
-    periods: [Period { name: "S2", hours: 12.0 }],
+    periods: [sun],
     marks: marked.map(it => Mark { from: it.0 * 60, to: it.1 * 60 }),
   }
 
@@ -50,15 +49,6 @@ pub fn open_record(
 pub fn open_pier(has_touch: Bool = false) -> BrowserTab {
   open_record(pier_readings(), [(96, 114), (198, 234), (318, 330)], has_touch: has_touch)
 }
-
-// Each row of the table in a card, with a bar between its cells.
-pub fn rows_in(tab: BrowserTab, card: Str, column_count: Int) -> List<Text> {
-  tab.texts(css("{card} tbody tr[aria-rowindex] td"))
-    .chunks(column_count)
-    .map(row => row.join(" | "))
-}
-
-pub fn ranking_rows(tab: BrowserTab) -> List<Text> { rows_in(tab, ".ranking", 5) }
 
 pub const pier_ranking: List<Text> = [
   "1 | 10 Jan 1970 | +110 | 210 1st | +110",
