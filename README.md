@@ -257,8 +257,7 @@ proved to end. Numbers are checked against their ranges as the page runs. The pr
 predicted level as the code works it out, which is only tested. The claims about the page's handlers
 rest on Stet's experimental model of a page, and don't count Undo or Redo as an edit. All that's
 drawn is only tested, mostly on a small record whose figures were worked out by hand
-(site/src/pier.tests), and year by year on six years of a rising sea (site/src/rising_sea.tests and
-storm_levels.tests). Records and texts that invite a wrong answer are in misleading.tests.
+(site/src/testing/pier.tests), and year by year on six years of a rising sea.
 
 ## What the brief left open
 

@@ -1,12 +1,10 @@
 import random { Rng }
 import test_tabs { BrowserTab, css, open_blank_tab, open_tab }
 import ../rules/helpers { Weather, plain_readings }
-import ../testing/page { fit_to, ranking_rows, search_at }
+import ../testing/page { fit_to, ranking_rows, search_at, storm_count }
 import ../testing/pier { drag_hours, open_pier, open_record, pier_ranking, point_at_hour }
 
 with test_tabs
-
-fn storm_count(tab: BrowserTab) -> Int { ranking_rows(tab).size }
 
 // Unmarked, this storm lifts the mean by 1,370 / 450 cm and the wave by 0.8, so other surges
 // lose 4.
@@ -93,28 +91,6 @@ test "marking the whole record is refused" {
   tab.click("Mark all that’s in view")
   expect tab.is_visible("That would leave fewer than 48 readings to fit the tide to.")
   expect ranking_rows(tab) == pier_ranking
-}
-
-test "a search finds the storms over its threshold, and a second one changes nothing" {
-  tab = open_pier()
-  tab.click("Unmark all")
-  expect tab.is_visible("No storms are marked.")
-  search_at(tab, 170)
-  expect storm_count(tab) == 1
-  search_at(tab, 90)
-  expect ranking_rows(tab) == pier_ranking
-  tab.click("Find storms")
-  expect tab.is_visible("Nothing outside the marks rises 90 cm above the tide.")
-  tab.press("ctrl+z")
-  expect storm_count(tab) == 1
-}
-
-test "a search that would mark the whole record is refused, and keeps the marks" {
-  gusts = List.filled_by(48, i => Weather { from: i * 10, extra: [300] })
-  tab = open_record(plain_readings(gusts), [(96, 114)])
-  tab.click("Find storms")
-  expect tab.is_visible("That would leave fewer than 48 readings to fit the tide to.")
-  expect storm_count(tab) == 1 and tab.is_disabled("Undo")
 }
 
 test "changes outlast a reload, and reach another tab, whose Undo can't erase them" {

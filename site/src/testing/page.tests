@@ -64,6 +64,8 @@ pub fn rows_in(tab: BrowserTab, card: Str, column_count: Int) -> List<Text> {
 
 pub fn ranking_rows(tab: BrowserTab) -> List<Text> { rows_in(tab, ".ranking", 5) }
 
+pub fn storm_count(tab: BrowserTab) -> Int { ranking_rows(tab).size }
+
 // Each ranked storm's place, its date with any flags, and its surge.
 pub fn short_ranking(tab: BrowserTab) -> List<Text> {
   ranking_rows(tab).map(row => row.split_text(" | ").list()[..3].join(" | "))

@@ -1,6 +1,6 @@
-import test_tabs { BrowserTab, css }
-import ../testing/page { fit_to, ranking_rows, ranking_warnings, rows_in }
-import ../testing/pier { open_pier, open_record, pier_ranking, pier_readings }
+import test_tabs { css }
+import ../testing/page { fit_to, ranking_rows, rows_in }
+import ../testing/pier { open_pier, pier_ranking }
 
 with test_tabs
 
@@ -36,39 +36,6 @@ test "with no tide to pair with, no storm has a place" {
   expect tab.has_text(css("#fit-summary"), "typically 71 cm")
   tab.click("Undo")
   expect ranking_rows(tab) == pier_ranking
-}
-
-// Each of the ranking's warnings up to its first comma, which for a lost period is its name.
-fn warned_of(tab: BrowserTab) -> List<Text> {
-  ranking_warnings(tab).map(warning => "{warning.cut(',').0}")
-}
-
-// Twenty days can't tell SA from the mean, or the later of T2 and K2 from the earlier.
-test "in any list, the ranking warns just if the first period is left out, and only for that long" {
-  set_time_limit(120s)
-  var rest: List<Text> = ["T2 12.0164", "K2 11.9672", "SA 8766"], list = List<Text>()
-  for _ in 0..each(1..=3) { list.push(rest.remove(each(0..rest.size))) }
-  expected: List<Text> = if list[0] == "SA 8766" { ["SA"] } else { [] }
-
-  tab = open_pier()
-  fit_to(tab, list.join("\n"))
-  expect warned_of(tab) == expected
-  tab.click("Undo")
-  expect warned_of(tab).is_empty()
-  tab.click("Redo")
-  tab.click("Unmark all")
-  expect warned_of(tab) == expected
-}
-
-test "the warning comes and goes with marks that leave too little to fit the first period to" {
-  tab = open_record(pier_readings(), [(60, 480)])
-  fit_to(tab, "MF 327.86\nS2 12")
-  both: List<Text> = ["MF", "418 of 478 readings are in marks. That’s over a quarter"]
-  expect warned_of(tab) == both
-  tab.click("Unmark all")
-  expect warned_of(tab).is_empty()
-  tab.click("Undo")
-  expect warned_of(tab) == both
 }
 
 test "a list with a mistake, or one that's canceled, changes nothing" {

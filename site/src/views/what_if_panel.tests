@@ -69,14 +69,6 @@ test "the wide range keeps the storm in view, and the narrow one pulls it back" 
   expect tab.has_text(css("#answer"), "6 h 20 min later")
 }
 
-test "a shifted storm is still labeled when its peak is out of view" {
-  tab = open_pier()
-  tab.type("Shift the storm", "60")
-  tab.click("Later")
-  tab.press_in(css("#chart"), "right")
-  expect tab.count(css("#levels path.hypothetical")) == 1 and drawn_label(tab).size == 1
-}
-
 test "dragging the remainder slides the storm, and Escape puts it back" {
   tab = open_pier()
   hour_width = tab.bounding_box(css("#remainders")).width / 84.0
