@@ -1,7 +1,7 @@
 import test_tabs { css, open_tab }
 import ./rules/helpers { Weather, lines_of, plain_readings }
 import ./rules/invented
-import ./testing/page { downloaded_ranking, drop_and_separate, ranking_rows }
+import ./testing/page { answer, downloaded_ranking, drop_and_separate, ranking_rows, storm_count }
 import ./testing/pier { open_pier, open_record, pier_ranking }
 
 with test_tabs
@@ -10,7 +10,11 @@ test "the first visit shows an invented coast with its storms ranked" {
   set_time_limit(120s)
   tab = open_tab("/")
   expect tab.has_text(css("#record"), "Invented coast no. 29 · 1 Jan 2015 to 31 Dec 2020")
-  expect ranking_rows(tab).size > 10
+  expect storm_count(tab) == 14
+  expect ranking_rows(tab)[0].starts_with("1 | 5 Jan 2020 | +170 | 295 6th |")
+  tab.click("Worst timing")
+  expect answer(tab) == "Hypothetical: 394 cm"
+  expect tab.has_text(css("#answer"), "Had it come 4 h 50 min earlier,")
 }
 
 test "each storm is ranked once, by its surge" {

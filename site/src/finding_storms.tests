@@ -1,5 +1,5 @@
 // The search for storms: what it marks, what it makes of an outage, and when it's refused.
-import test_tabs { css }
+import test_tabs { css, wait }
 import ./rules/clock { hour }
 import ./rules/helpers { Weather, plain_readings, raised, without }
 import ./rules/record { Reading }
@@ -85,12 +85,30 @@ test "a search that would mark the whole record is refused, and keeps the marks"
   expect storm_count(tab) == 1 and tab.is_disabled("Undo")
 }
 
+fn short_record() -> List<Reading> { sea_of(60, [(100.0, 12.0)], h => plateau(h, 200, 27, 33)) }
+
 const unmarked_storms = "Storms were found, but none is marked. Marking them would leave fewer than 48 readings to fit the tide to."
 
 test "a short record says why its storms aren't marked, and a calm one says nothing" {
-  tab = paste_readings(sea_of(60, [(100.0, 12.0)], h => plateau(h, 200, 27, 33)))
+  tab = paste_readings(short_record())
   expect tab.is_visible("No storms are marked.") and tab.is_visible("Loaded 60 readings.")
   expect tab.is_visible(unmarked_storms)
   expect paste_readings(calm_record()).texts(css(".toast")).all(it => not it.contains("Storms"))
   expect not paste_readings(storm_record()).is_visible(unmarked_storms)
+}
+
+test "a short record's search is refused again, and Redo and a reload bring it back in silence" {
+  tab = paste_readings(short_record())
+  wait(11s)
+  expect tab.count(css(".toast")) == 0
+  tab.click("Find storms")
+  expect tab.is_visible("That would leave fewer than 48 readings to fit the tide to.")
+  wait(11s)
+  tab.click("Undo")
+  expect ranking_rows(tab) == pier_ranking
+  for is_reloaded in [false, true] {
+    if is_reloaded { tab.reload() } else { tab.click("Redo") }
+    expect tab.has_text(css("#record"), "· 60 readings") and tab.is_visible("No storms are marked.")
+    expect tab.count(css(".toast")) == 0
+  }
 }

@@ -1,8 +1,11 @@
 // How a text's heading, its numbers and its columns are read, or why it's refused.
 import test_tabs { BrowserTab, css }
 import ./rules/helpers { lines_of, lines_with }
-import ./testing/page { paste_lines, surges }
-import ./testing/winter { jan, plateau, sea_of, storm_record }
+import ./testing/page {
+  download_by, downloaded_ranking, drop_and_separate, paste_lines, paste_readings, surges,
+}
+import ./testing/winter { feb, held_at, jan, plateau, sea_of, storm_record }
+import ./rules/record { Reading }
 
 with test_tabs
 
@@ -33,12 +36,45 @@ test "comments and blank lines are no part of a heading" {
   expect tab.is_visible("Loaded 1,440 readings. Skipped 1 line of heading.")
 }
 
+test "the message counts a heading, a missing reading, stuck ones and a spike, all at once" {
+  var readings = held_at(-99, feb(1, 0), feb(1, 12))
+  readings[100].level = 500
+  readings[300].level = -999
+  heading: List<Text> = ["Station HvH", "time,level"]
+  tab = paste_lines(heading + lines_of(readings))
+  expect tab.is_visible(
+    "Loaded 1,425 readings, and skipped 1 missing. Skipped 2 lines of heading. Dropped 13 stuck readings and 1 spike."
+  )
+  expect tab.has_text(css("#record"), "· 3 gaps") and surges(tab) == ["+120"]
+}
+
+test "times with an offset are turned into UTC" {
+  tab = paste_lines(lines_with(storm_record(), it => "+01:00,{it.level}"))
+  expect tab.has_text(css("#record"), "· 31 Dec 2023 to ")
+  expect downloaded_ranking(tab)
+    == ["1,120,2024-01-20 11:00,220,100,220,1,120,2024-01-19 19:30,2024-01-21 08:31,no,,0"]
+}
+
+test "a storm's own file is refused, and the open study stays" {
+  tab = paste_readings(storm_record())
+  saved = tab.stored(:local, "study")
+  file = download_by(tab, "Download levels")
+  tab.click("Load readings")
+  drop_and_separate(tab, file.name, file.text())
+  expect tab.texts(css("dialog .alert")) == ["Line 2 should have just one level after its time."]
+  expect surges(tab) == ["+120"] and tab.stored(:local, "study") == saved
+}
+
+fn in_millimetres(reading: Reading, thousands_mark: Str) -> Text {
+  (10 * Int(reading.level)).with_commas().replace(",", thousands_mark)
+}
+
 // The storm record in millimetres, in which just the fourth level has a decimal.
 fn millimetre_lines(thousands_mark: Str, decimal_mark: Str) -> List<Text> {
   lines_with(storm_record(), it => if it.minute == jan(1, 3) {
     ";0{decimal_mark}5"
   } else {
-    ";" + (10 * Int(it.level)).with_commas().replace(",", thousands_mark)
+    ";{in_millimetres(it, thousands_mark)}"
   })
 }
 
@@ -51,6 +87,23 @@ test "thousands separators are refused, though one level has a decimal" {
 test "one level with a decimal still loads, and so do three decimals on every level" {
   expect surges(paste_lines(millimetre_lines("", ","), unit: "Millimetres")) == ["+120"]
   expect surges(paste_lines(lines_with(storm_record(), it => ";{it.level}.000"))) == ["+120"]
+}
+
+test "a bad line is refused before a thousands separator, and that before two levels at one time" {
+  grouped = lines_with(storm_record(), it => ";{in_millimetres(it, ".")}")
+  plain = lines_with(storm_record(), it => ";{in_millimetres(it, "")}")
+  var worded = copy grouped
+  worded[899] = "2024-02-07 11:00;high"
+  second_level: List<Text> = ["2024-01-01 01:00;500"]
+  refusals = [worded, grouped + second_level, plain + second_level].map(
+    lines => dialog_refusal(paste_lines(lines, unit: "Millimetres"))
+  )
+
+  expect refusals == [
+    "Line 900 should have just one level after its time.",
+    "The level on line 1 seems to have a thousands separator. Write 2950, and not 2.950 or 2,950. If those are decimals, give every level three.",
+    "There are two different levels for 1 Jan 2024, 01:00. Use a clock that has no summer time.",
+  ]
 }
 
 // Spaces line the levels up. For five hours of a storm there's none, and `blank` follows the time.
@@ -73,4 +126,20 @@ test "levels after spaces still load, and a blank among them is a gap" {
   expect tab.is_visible("Loaded 1,435 readings, and skipped 5 missing.")
   expect surges(tab) is [only] and only.ends_with(" gap")
   expect surges(paste_lines(lines_with(storm_record(), it => " {it.level}"))) == ["+120"]
+}
+
+test "a code for a missing reading has no say in the decimals or the column" {
+  (readings, missing) = (storm_record(), jan(1, 300))
+  tab = paste_lines(
+    each(
+      lines_with(readings, it => if it.minute == missing { ",-999" } else { ",{it.level}.000" }),
+      lines_with(readings, it => if it.minute == missing {
+        " ".repeat(10) + "-999"
+      } else {
+        " " + "{it.level}".pad_start(5)
+      }),
+    )
+  )
+
+  expect tab.is_visible("Loaded 1,439 readings, and skipped 1 missing.") and surges(tab) == ["+120"]
 }

@@ -1,6 +1,6 @@
 // What the ranking and the sea's rise say when a fit leaves out the first period in the list.
 import test_tabs { BrowserTab, css }
-import ./rules/helpers { minute_at, rising_readings, without }
+import ./rules/helpers { between, minute_at, rising_readings, without }
 import ./rules/record { Reading }
 import ./testing/page {
   chosen_method, drop_readings, fit_to, means, paste_readings, ranking_warnings, rows_in,
@@ -48,13 +48,21 @@ fn dry_under(lowest: Int) -> List<Reading> {
   storm_record(period: 12.4206012).filter(it => it.level >= lowest)
 }
 
+const lost_m2 = "M2, the first period in the list, is left out of the fit, so the surges and what-ifs can’t be trusted."
+
 test "a gauge that runs dry loses M2, and the ranking says so, after a reload too" {
-  warning = "M2, the first period in the list, is left out of the fit, so the surges and what-ifs can’t be trusted."
   tab = paste_readings(dry_under(-40))
   expect tab.is_visible("Loaded 921 readings.")
-  expect ranking_warnings(tab) == [warning]
+  expect ranking_warnings(tab) == [lost_m2]
   tab.reload()
-  expect ranking_warnings(tab) == [warning]
+  expect ranking_warnings(tab) == [lost_m2]
+}
+
+test "with no full year, the warning names no year, and the sea's rise isn't shown" {
+  tab = paste_readings(dry_under(-40))
+  tab.click("Year by year")
+  expect tab.has_text(css(".fit .alert"), "No year is full") and tab.count(css(".rise")) == 0
+  expect ranking_warnings(tab) == [lost_m2]
 }
 
 test "a gauge that's dry for less of each tide keeps M2, and gets no warning" {
@@ -103,6 +111,23 @@ test "with just four years that kept M2 there's no slope, and the page says why"
   tab = drop_readings(without(dry_first_year(), "2015-07-01 00:00", "2016-06-30 23:00"))
   expect tab.texts(css("#slope")) == ["A slope needs 5 other full years, and this has 4."]
   expect means(tab) == "57 4 8 12 16" and tab.texts(css(".rise .alert")) == [untrusted_mean]
+}
+
+test "two years that lost M2 are named in both places, and leave too few for a slope" {
+  set_time_limit(5m)
+  third_year = between("2012-07-01 00:00", "2013-07-01 00:00")
+  tab = drop_readings(
+    dry_first_year().filter(it => not third_year.has(it.minute) or it.level >= -40)
+  )
+  expect tab.is_visible("Loaded 46,381 readings.") and means(tab) == "57 4 66 12 16 20"
+  expect ranking_warnings(tab) == [
+    "M2, the first period in the list, is left out of the fit for 2010/11 and 2012/13, so the surges and what-ifs can’t be trusted.",
+  ]
+
+  expect tab.texts(css(".rise p")) == [
+    "The means of 2010/11 and 2012/13 are untrustworthy, and aren’t in the slope. Those years’ fits left out M2, the first period in the list.",
+    "A slope needs 5 other full years, and this has 4.",
+  ]
 }
 
 test "the years that are named follow the first period, and may be all of them" {
