@@ -2,7 +2,7 @@ import site
 import widgets/shortcuts { Command }
 import widgets/toasts
 import widgets/tooltips
-import ./rules/screening
+import ./rules/loading/screening
 import ./rules/study { Study }
 import ./state/desk
 import ./state/pointer

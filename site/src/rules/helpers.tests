@@ -5,7 +5,7 @@ import ./marks { Marks }
 import ./periods { Period }
 import ./record { Reading, Record }
 import ./separation { Separation }
-import ./timestamp
+import ./loading/timestamp
 
 pub fn at(hours: Int, level: Int) -> Reading { Reading { minute: hours * hour, level } }
 

@@ -3,7 +3,9 @@ import icons { Icon }
 import uploads
 import widgets/dialog
 import widgets/toasts
-import ../rules/readings_text { Unit }
+import ../rules/loading/levels { Unit }
+import ../rules/loading/messages
+import ../rules/loading/readings_text
 import ../rules/study { Source }
 import ../state/desk
 
@@ -30,7 +32,7 @@ fn load_readings() {
   title = if @name.is_blank() { @file?.name else "Pasted readings" } else { @name.trim() }
   desk.load(Source.of(title, parsed.record))
   (@name, @pasted, @file) = ("", "", none)
-  toasts.show(parsed.summary(), kind: :success)
+  toasts.show(messages.summary(parsed), kind: :success)
 }
 
 pub view LoadDialog(on.close) {
@@ -54,7 +56,7 @@ pub view LoadDialog(on.close) {
     // The button has to be drawn as busy before the long work begins.
     await sleep(30ms)
     load_readings() catch e {
-      @problem = e.explanation()
+      @problem = messages.refusal(e)
       return
     }
 

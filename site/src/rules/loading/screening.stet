@@ -1,6 +1,6 @@
 // Tells the readings of a failing gauge from those of the sea.
-import ./clock { hour }
-import ./record { Reading, is_gap, is_in_order }
+import ../clock { hour }
+import ../record { Reading, is_gap, is_in_order }
 
 // This is about one tide, in which a working gauge would have seen the sea rise and fall.
 const least_stuck_time = 12 * hour

@@ -1,6 +1,6 @@
 // Reads the date and time at the start of a line, in the ISO order or the Dutch one.
 import time
-import ./clock { Minute, day, hour, midnight }
+import ../clock { Minute, day, hour, midnight }
 
 const digits = ascii_set("0123456789")
 const date_marks = ascii_set("-/.")

@@ -1,5 +1,6 @@
-import ./clock { date, time_text }
-import ./helpers { at, lines_of, plain_readings }
+import ../clock { date, time_text }
+import ../helpers { at, lines_of, plain_readings }
+import ./messages
 
 fn as_text(readings: [Reading]) -> Text { lines_of(readings).map(line => "{line}\n").join("") }
 
@@ -51,7 +52,8 @@ test "the message counts every line that's not blank, a comment or a repeat" (
     return
   }
 
-  counted = parsed.summary().words().filter_map(word => word.replace(",", "").to_int()).sum()
+  counted =
+    messages.summary(parsed).words().filter_map(word => word.replace(",", "").to_int()).sum()
   spike_count = if extras.has(:spike) { 1 } else { 0 }
   expect counted == 60 + spike_count + extras.count(it => it is :words | :stationed | :missing)
 }
@@ -277,24 +279,24 @@ test "a record that can't be separated is refused" {
   ) fails Problem.too_flat(Dropped { stuck: 0, spikes: 0 })
 }
 
-fn refusal(readings: [Reading]) -> Text? {
-  _ = parse(as_text(readings), :centimetres) catch problem { return problem.explanation() }
+fn refusal_of(readings: [Reading]) -> Text? {
+  _ = parse(as_text(readings), :centimetres) catch problem { return messages.refusal(problem) }
   none
 }
 
 test "a record is refused for what's left of it, with a count of what was dropped" {
   (stuck, sea) = (List.filled_by(13, i => at(i - 13, -888)), plain_readings([]))
-  expect refusal(stuck + sea[..48]) is none
-  expect refusal(stuck + sea[..47])
+  expect refusal_of(stuck + sea[..48]) is none
+  expect refusal_of(stuck + sea[..47])
     == "The fit needs at least 48 readings, and this has 47. Dropped 13 stuck readings."
-  expect refusal(sea[..20] + [at(20, 500)] + sea[21..48])
+  expect refusal_of(sea[..20] + [at(20, 500)] + sea[21..48])
     == "The fit needs at least 48 readings, and this has 47. Dropped 1 spike."
-  expect refusal(stuck)
+  expect refusal_of(stuck)
     == "The fit needs at least 48 readings, and this has 0. Is the unit right? Dropped 13 stuck readings."
-  expect refusal([]) == "No readings were found. Each line should be like 2024-01-31 18:00, 112."
-  expect refusal(stuck + sea.map(it => Reading { ..it, level: it.level / 50 }))
+  expect refusal_of([]) == "No readings were found. Each line should be like 2024-01-31 18:00, 112."
+  expect refusal_of(stuck + sea.map(it => Reading { ..it, level: it.level / 50 }))
     == "These levels vary by less than 15 cm. Is the unit right? Dropped 13 stuck readings."
-  expect refusal(
+  expect refusal_of(
     List.filled_by(1000, i => at(i - 1000, 7)) + sea.filter(it => it.minute % 180 == 0)
   )
     == "Most readings are 3 h apart, so a high water could pass unseen. They have to be hourly or closer. Dropped 1,000 stuck readings."

@@ -1,4 +1,4 @@
-import ./clock { moment_text }
+import ../clock { moment_text }
 
 fn shown(line: Str) -> Text {
   (minute, rest) = read(line) else return "refused"

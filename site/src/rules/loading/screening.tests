@@ -1,4 +1,4 @@
-import ./helpers { hourly }
+import ../helpers { hourly }
 
 test "a gap or a centimetre's change parts a held level into two runs" {
   half: List<Int?> = List.filled(12, some(7))
