@@ -1,5 +1,5 @@
 import ../clock { date, time_text }
-import ../helpers { at, lines_of, plain_readings }
+import ../helpers { at, lines_of, lines_with, plain_readings }
 import ./messages
 
 fn as_text(readings: [Reading]) -> Text { lines_of(readings).map(line => "{line}\n").join("") }
@@ -140,6 +140,24 @@ test "levels are read from any one column, and never from two" {
     expect parse(lines.join("\n"), :centimetres).record.readings == readings
   } else {
     expect parse(lines.join("\n"), :centimetres) fails Problem.other_column(_)
+  }
+}
+
+test "a level after spaces is in the first column, and those after spaces still have to line up" {
+  readings = plain_readings([])[..60]
+  (separators, refused_line) = each(
+    ([" ", ",", " "], none),
+    ([";", " ", "\t"], none),
+    ([" ", ",,", " "], some(2)),
+    ([";;", " ", ";;"], some(2)),
+    ([" ", ",", "    "], some(3)),
+  )
+
+  text = lines_with(readings, it => "{separators[it.minute / 60 % 3]}{it.level}").join("\n")
+  if refused_line is some(line) {
+    expect parse(text, :centimetres) fails Problem.other_column(line)
+  } else {
+    expect parse(text, :centimetres).record.readings == readings
   }
 }
 
