@@ -1,11 +1,13 @@
 // Ways to build readings and to write them as text, for tests of the rules and of the page.
 import math { tau }
 import ./clock { Span, date, hour, time_text }
+import ./loading/levels { Unit }
+import ./loading/readings_text { parse }
+import ./loading/timestamp
 import ./marks { Marks }
 import ./periods { Period }
 import ./record { Reading, Record }
 import ./separation { Separation }
-import ./loading/timestamp
 
 pub fn at(hours: Int, level: Int) -> Reading { Reading { minute: hours * hour, level } }
 
@@ -115,3 +117,14 @@ pub fn lines_with(readings: [Reading], rest: fn(Reading) -> Text) -> List<Text> 
 
 // Each line is like "2013-01-20 03:00,120".
 pub fn lines_of(readings: [Reading]) -> List<Text> { lines_with(readings, it => ",{it.level}") }
+
+// Each line ends with a newline, so that texts can be joined.
+pub fn as_text(readings: [Reading]) -> Text { lines_of(readings).map(line => "{line}\n").join("") }
+
+// What's read for 1 January 1971, after enough other lines to make a record.
+pub fn level_in(field: Str, unit: Unit) -> Int? {
+  others = List.filled_by(48, i => at(i, if unit == :metres { i % 2 } else { i * 10 }))
+  parsed = parse(as_text(others) + "1971-01-01 00:00{field}", unit)
+  expect parsed.record.readings.size + parsed.missing_count == 49
+  parsed.record.readings.get(48)?.level
+}

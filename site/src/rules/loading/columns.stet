@@ -82,4 +82,6 @@ fn Edges.shared_with(self, other: Edges) -> Edges? {
   if edges.any(it => it is not none) { shared } else { none }
 }
 
-fn if_same(one: Int?, other: Int?) -> Int? { if one == other { one } else { none } }
+fn if_same(one: Int?, other: Int?) -> Int? {
+  if one == other { one } else { none }
+}

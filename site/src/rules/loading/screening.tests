@@ -1,4 +1,5 @@
-import ../helpers { hourly }
+import ../helpers { as_text, at, hourly, plain_readings }
+import ./readings_text { parse }
 
 test "a gap or a centimetre's change parts a held level into two runs" {
   half: List<Int?> = List.filled(12, some(7))
@@ -27,4 +28,31 @@ test "readings are judged once, before any is dropped" {
   expect screen(hourly(List.filled(13, some(7)) + [500, 0])).dropped
     == Dropped { stuck: 13, spikes: 1 }
   expect screen(hourly([0, 500, 0, 500, 0])).dropped == Dropped { spikes: 3 }
+}
+
+test "a level that's held for 12 hours is dropped whole, wherever it is and however often it's read" {
+  (step, level, length) = (each(10, 60, 90), each(-888, -99, 1, 500), each(630, 710, 720, 1440))
+  count = length / step + 1
+  first = each(0, 1, 100, 300 - count)
+  sea = List.filled_by(300, i => Reading { minute: i * step, level: 2 + i % 50 })
+  (before, after) = (sea[..first], sea[first + count..])
+  readings = before + sea[first..first + count].map(it => Reading { ..it, level }) + after
+  loaded = parse(as_text(readings.sorted_by(it => it.minute % 7)), :centimetres).record.readings
+  expect loaded == if length < 720 { readings } else { before + after }
+}
+
+test "a wild reading is just like a missing one, unless it's at an end or beside a gap" {
+  (step, level) = (each(10, 90), each(-3000, -150, 150, 3000))
+  sea = List.filled_by(60, i => Reading { minute: i * step + i / 30 * (91 - step), level: i % 20 })
+  position = each(0..60)
+  (before, after) = (sea[..position], sea[position + 1..])
+  readings = before + [Reading { ..sea[position], level }] + after
+  loaded = parse(as_text(readings.sorted_by(it => it.minute % 7)), :centimetres).record.readings
+  expect loaded == if position is 0 | 29 | 30 | 59 { readings } else { before + after }
+}
+
+test "a stuck gauge is judged in whole centimetres, and a repeated line counts once" {
+  jitter = List.filled_by(13, i => at(i - 13, 496 + i % 9))
+  parsed = parse(as_text(jitter + plain_readings([]) + jitter), :millimetres)
+  expect parsed.dropped == Dropped { stuck: 13 } and parsed.record.readings.size == 480
 }
