@@ -4,9 +4,13 @@ import ./ranking { rank }
 // From 04:00 on 5 January the tide is -50, -87, -100, -87 and -50 cm.
 const weather = Weather { from: 100, extra: [90, none, 180, -20] }
 
+fn file_of(sea: Separation, shift: Int, lift: Lift?) -> CsvFile {
+  storm = rank(sea)[0].storm
+  write(sea, storm, suppose(sea, storm.span, shift, lift))
+}
+
 fn written(shift: Int, lift: Lift?) -> CsvFile {
-  sea = plain_sea([weather], [hours(100, 105)])
-  write(sea, rank(sea)[0].storm, shift, lift)
+  file_of(plain_sea([weather], [hours(100, 105)]), shift, lift)
 }
 
 test "each reading in the mark has a line, and a missing one has none" {
@@ -23,8 +27,8 @@ test "each reading in the mark has a line, and a missing one has none" {
 // The mark begins on 5 January, and its middle is on the 6th.
 test "the file is named for the day of the storm's worst high water, wherever it's slid" {
   sea = plain_sea([Weather { from: 144, extra: [100] }], [hours(100, 150)])
-  expect write(sea, rank(sea)[0].storm, 0, none).name == "storm-1970-01-07.csv"
-  expect write(sea, rank(sea)[0].storm, -60, none).name == "storm-1970-01-07-hypothetical.csv"
+  expect file_of(sea, 0, none).name == "storm-1970-01-07.csv"
+  expect file_of(sea, -60, none).name == "storm-1970-01-07-hypothetical.csv"
 }
 
 test "a slid and lifted storm has the tide of its new times, with the lift in it" {

@@ -49,7 +49,8 @@ pub fn added_by(lift: Lift?) -> Int {
   lift?.centimetres else 0
 }
 
-// A storm that never happened. The ranking has no way to take one.
+// A storm that never happened. Other files only get one from `suppose`, and label whatever they
+// get. The ranking has no way to take one.
 pub type Hypothetical {
   pub readonly shift: Int,
   pub readonly lift: Lift?,
@@ -59,8 +60,18 @@ pub type Hypothetical {
 }
   claim @levels.has(@peak) and @levels.all(it => it.level <= @peak.level)
 
+// The one place that decides whether a storm is hypothetical. Any shift or lift makes it so, even a
+// lift of 0 cm. Returns none for a storm as it happened, and for one with no readings to move.
+pub fn suppose(sea: Separation, storm: Span, shift: Int, lift: Lift?) -> Hypothetical? {
+  claim (result is none) == ((shift == 0 and lift is none) or sea.remainders(storm).is_empty())
+  claim if result is not none { identical(result, slide(sea, storm, shift, lift: lift)) }
+
+  if shift == 0 and lift is none { return none }
+  slide(sea, storm, shift, lift: lift)
+}
+
 // Moves the storm `shift` minutes later, and lifts it. Returns none if it has no readings.
-pub fn slide(sea: Separation, storm: Span, shift: Int, lift: Lift? = none) -> Hypothetical? {
+fn slide(sea: Separation, storm: Span, shift: Int, lift: Lift? = none) -> Hypothetical? {
   claim (result is none) == sea.remainders(storm).is_empty()
   claim if result is some(moved) {
     moved.shift == shift and moved.lift == lift and moved.levels.size == sea.remainders(storm).size
@@ -110,6 +121,16 @@ pub fn Hypothetical.label(self) -> Text {
 
   lift = @lift else return "Hypothetical: {@peak.level} cm"
   "Hypothetical at {year_text(lift.year)} sea level: {@peak.level} cm"
+}
+
+// What was supposed, for each line of the storm's file.
+pub fn Hypothetical.note(self) -> Text {
+  claim result.starts_with("Hypothetical")
+  claim if @lift is some(it) { result.contains(year_text(it.year)) }
+
+  timing = if @shift == 0 { "" } else { " {shift_text(@shift)}" }
+  sea_level = @lift.map(it => " at {year_text(it.year)} sea level") else ""
+  "Hypothetical:{timing}{sea_level}"
 }
 
 pub fn shift_text(shift: Int) -> Text {

@@ -10,6 +10,14 @@ test "a storm that isn't shifted is what the gauge saw" {
   expect slide(sea, storm, 0)?.levels == during(sea.record.readings, storm).map(it => it)
 }
 
+test "any shift or lift makes a storm hypothetical, even a lift of nothing" {
+  sea = plain_sea([at_low_water], [storm])
+  expect suppose(sea, storm, 0, none) is none
+  expect suppose(sea, storm, -10, none)?.note() == "Hypothetical: 10 min earlier"
+  expect suppose(sea, storm, 0, Lift { year: 2015, centimetres: 0 })?.note()
+    == "Hypothetical: at 2015/16 sea level"
+}
+
 test "a storm at low water would have been two metres higher at high water" {
   sea = plain_sea([at_low_water], [storm])
   expect slide(sea, storm, 6 * hour)?.peak == at(108, 280)

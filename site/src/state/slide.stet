@@ -31,9 +31,8 @@ pub live timings: List<Timing> = if @storm is some(span) {
 
 // It's none until the storm has been moved or lifted.
 pub live hypothetical: Hypothetical? = match @storm {
-  some(span) if @shift != 0 or @lift is not none =>
-    what_if.slide(desk.open.sea, span, @shift, lift: @lift)
-  else => none
+  some(span) => what_if.suppose(desk.open.sea, span, @shift, @lift)
+  none => none
 }
 
 task start_each_storm_as_it_happened {

@@ -54,13 +54,12 @@ view Heading(ranked: Ranked) {
   </header>
 }
 
-// The shift and the lift are those of the very storm whose height the card gives.
+// The file is of the very storm whose height the card gives.
 fn download_levels() {
   claim never uses desk.change_to
 
   storm = focus.chosen?.storm else return
-  moved = slide.hypothetical
-  file = storm_csv.write(desk.open.sea, storm, moved?.shift else 0, moved?.lift)
+  file = storm_csv.write(desk.open.sea, storm, slide.hypothetical)
   Files.download(Files.from_bytes(file.name, "text/csv", file.text.bytes))
 }
 
