@@ -76,6 +76,7 @@ test "four full years load with one tide, and five year by year" {
   tab.click("Year by year")
   expect short_ranking(tab) == ["1 | 20 Jan 2011 | +120", "1 | 20 Jan 2013 | +120"]
   expect means(tab) == "0 4 8 12" and shown_slope(tab) == ""
+  expect tab.texts(css("#slope")) == ["A slope needs 5 full years, and this has 4."]
   expect not tab.is_checked("At the sea level of 2013/14")
 
   expect chosen_method(drop_readings(cut_off_from("2015-07-01 00:00"))) == "Year by year"
@@ -162,6 +163,7 @@ test "each full year's mean is drawn and listed, with their slope" {
   set_time_limit(5m)
   tab = drop_readings(rising_readings())
   expect means(tab) == "0 4 8 12 16 20" and shown_slope(tab) == "40.0 mm a year"
+  expect tab.texts(css("#slope")) == ["The least squares slope of these 6 means is 40.0 mm a year."]
   expect rows_in(tab, ".rise", 2) == List.filled_by(6, k => "{2010 + k}/{11 + k} | {4 * k} cm")
 
   dot = css("circle[data-tip='2012/13: 8 cm']")

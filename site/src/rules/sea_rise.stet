@@ -1,6 +1,7 @@
 // How fast the sea rose, from one full year's mean to the next.
 import math
-import ./separation { Separation }
+import time { Year }
+import ./separation { LostByYears, Separation }
 import ./tides { YearTide }
 
 // With fewer years than this, the slope would be mostly weather.
@@ -15,14 +16,31 @@ spec fn sound_years(sea: Separation) -> [YearTide] {
   })
 }
 
-// How fast the sea rose, in millimetres a year. A fit that lost the main tide can have any mean.
-pub fn slope(sea: Separation) -> F64? {
-  // It rests on every sound year, and on no other.
-  claim (result is none) == (sound_years(sea).size < 5)
-  claim identical(result, least_squares_slope(sound_years(sea)))
+pub data Rise {
+  // In millimetres a year. It's none if there are too few years.
+  slope: F64?,
 
-  lost = sea.lost_main_period()?.years else []
-  least_squares_slope(sea.tides.yearly.filter(it => not lost.has(it.year)))
+  // The full years that the slope rests on.
+  years: List<Year>,
+
+  // The other full years, if there are any. A fit that lost the main tide can have any mean.
+  untrusted: LostByYears?,
+}
+
+pub fn rise(sea: Separation) -> Rise {
+  // It rests on every sound year, and on no other.
+  claim result.years == sound_years(sea).map(it => it.year)
+  claim (result.slope is none) == (sound_years(sea).size < 5)
+  claim identical(result.slope, least_squares_slope(sound_years(sea)))
+
+  // No full year drops out of the slope without being named.
+  claim every own in sea.tides.yearly {
+    result.years.has(own.year) != (result.untrusted is some(lost) and lost.years.has(own.year))
+  }
+
+  untrusted = if sea.lost_main_period() is some(:by_years(lost)) { some(lost) } else { none }
+  trusted = sea.tides.yearly.filter(own => not (untrusted is some(it) and it.years.has(own.year)))
+  Rise { slope: least_squares_slope(trusted), years: trusted.map(it => it.year), untrusted }
 }
 
 fn least_squares_slope(yearly: [YearTide]) -> F64? {

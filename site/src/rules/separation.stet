@@ -101,22 +101,27 @@ pub fn Separation.pair_of(self, crest: Reading) -> Pair? {
   if pair.observed == crest { pair } else { none }
 }
 
-// `years` has the full years whose fits left the period out, and is empty with one tide.
-pub data Lost { period: Period, years: List<Year> }
+// Which fit left a period out: the one tide's, or those of some full years.
+pub type Lost = by_one_tide(Period) | by_years(LostByYears)
+
+pub data LostByYears { period: Period, years: List<Year> } where years.size > 0
 
 // The first period in the list, if any fit left it out.
 pub fn Separation.lost_main_period(self) -> Lost? {
   claim if @periods.first() is some(main) {
     every own in @tides.yearly {
-      (result is some(lost) and lost.years.has(own.year))
+      (result is some(:by_years(lost)) and lost.years.has(own.year))
         == own.tide.waves.all(it => it.period != main)
     }
   }
 
   period = try @periods.first()
+  if @tides.one is some(whole) {
+    return if whole.wave(period) is none { Lost.by_one_tide(period) } else { none }
+  }
+
   years = @tides.yearly.filter(it => it.tide.wave(period) is none).map(it => it.year)
-  is_lost = if @tides.one is some(whole) { whole.wave(period) is none } else { years.size > 0 }
-  if is_lost { Lost { period, years } } else { none }
+  if years.is_empty() { none } else { Lost.by_years(LostByYears { period, years }) }
 }
 
 // How many readings are in marks, if that's over a quarter of them. The fit has then lost so much

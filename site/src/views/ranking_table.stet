@@ -94,9 +94,13 @@ view Warnings() {
   live sea = desk.open.sea
 
   if @sea.lost_main_period() is some(lost) {
-    which = if lost.years.is_empty() { "" } else { " for {years_text(lost.years)}" }
+    (period, fit) = match lost {
+      :by_one_tide(main) => (main, "the fit")
+      :by_years(it) => (it.period, "the fit for {years_text(it.years)}")
+    }
+
     <p class="alert warning" role="alert">
-      "{lost.period.name}, the first period in the list, is left out of the fit{which}, so the surges and what-ifs can’t be trusted."
+      "{period.name}, the first period in the list, is left out of {fit}, so the surges and what-ifs can’t be trusted."
     </p>
   }
   if @sea.overmarked_count() is some(count) {

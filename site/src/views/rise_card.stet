@@ -2,7 +2,8 @@
 import fields
 import extra/data_table
 import ../drawing/axes { Scale, year_ticks }
-import ../rules/sea_rise { least_years_for_a_slope, slope }
+import ../rules/sea_rise { least_years_for_a_slope }
+import ../rules/separation { LostByYears }
 import ../rules/years { year_text }
 import ../state/desk
 import ./chart_parts { LevelGrid, percent }
@@ -29,26 +30,35 @@ pub view RiseCard() {
 }
 
 view Slope() {
-  live lost = desk.open.sea.lost_main_period()
-  live count = @rows.size - (@lost?.years.size else 0)
+  live rise = sea_rise.rise(desk.open.sea)
+  live count = @rise.years.size
 
-  if @lost is some(it) {
-    (years, period) = (years_text(it.years), "{it.period.name}, the first period in the list")
-    <p class="alert warning">
-      if it.years.size == 1 {
-        "The mean of {years} is untrustworthy, and isn’t in the slope. That year’s fit left out {period}."
-      } else {
-        "The means of {years} are untrustworthy, and aren’t in the slope. Those years’ fits left out {period}."
-      }
-    </p>
-  }
+  if @rise.untrusted is some(lost) { <Untrusted lost={lost}/> }
   <p id="slope" class="muted">
-    if slope(desk.open.sea) is some(rate) {
-      "The least squares slope of {if @lost is none { "these" } else { "the other" }} {@count} means is "
-      <strong>"{to_one_decimal(rate)} mm a year"</strong>
-      "."
+    match (@rise.slope, @rise.untrusted) {
+      (some(rate), none) => {
+        "The least squares slope of these {@count} means is " <Rate rate={rate}/> "."
+      }
+      (some(rate), some(_)) => {
+        "The least squares slope of the other {@count} means is " <Rate rate={rate}/> "."
+      }
+      (none, none) => "A slope needs {least_years_for_a_slope} full years, and this has {@count}."
+      (none, some(_)) =>
+        "A slope needs {least_years_for_a_slope} other full years, and this has {@count}."
+    }
+  </p>
+}
+
+view Rate(rate: F64) { <strong>"{to_one_decimal(rate)} mm a year"</strong> }
+
+view Untrusted(lost: LostByYears) {
+  (years, period) = (years_text(lost.years), "{lost.period.name}, the first period in the list")
+
+  <p class="alert warning">
+    if lost.years.size == 1 {
+      "The mean of {years} is untrustworthy, and isn’t in the slope. That year’s fit left out {period}."
     } else {
-      "A slope needs {least_years_for_a_slope} {if @lost is none { "" } else { "other " }}full years, and this has {@count}."
+      "The means of {years} are untrustworthy, and aren’t in the slope. Those years’ fits left out {period}."
     }
   </p>
 }
