@@ -15,6 +15,11 @@ pub const least_calm_readings = 48
 
 pub data TooLittleCalm {}
 
+// `attempt` is what was refused, as the sentence's subject.
+pub fn TooLittleCalm.explanation(self, attempt: Str) -> Text {
+  "{attempt} would leave fewer than {least_calm_readings} readings to fit the tide to."
+}
+
 // Other files can't write these fields, so the fit can never fall out of step with the marks.
 pub type Separation {
   pub readonly record: Record,

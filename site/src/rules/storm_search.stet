@@ -101,13 +101,6 @@ pub fn mark_storms(start: Separation, threshold: Threshold) -> Separation {
   }
 }
 
-// Whether a search would find anything to mark.
-pub fn has_unmarked_storms(sea: Separation, threshold: Threshold) -> Bool {
-  claim result == not has_every_storm(sea.marks, sea, threshold)
-
-  with_storms(sea, threshold) != sea.marks
-}
-
 // After a search, two storm peaks only get two rows of the ranking if the sea was seen to fall
 // between them, or the gauge was out for over three days.
 pub proof fn only_a_lull_or_a_long_outage_parts_two_peaks(

@@ -5,8 +5,8 @@ import ./invented
 import ./marks { Marks, are_apart }
 import ./periods { Period }
 import ./record { Level, Reading, Record }
-import ./separation { Separation }
-import ./storm_search { Threshold, mark_storms, usual_threshold }
+import ./separation { Separation, TooLittleCalm }
+import ./storm_search { Threshold, has_every_storm, mark_storms, usual_threshold }
 import ./tides { Method }
 import ./years { full_years }
 
@@ -170,15 +170,21 @@ pub proof fn a_study_is_restored_exactly(study: Study) {
   }
 }
 
-// Starts on a new record, with its storms already marked. If they'd leave too little to fit the
-// tide to, none is marked.
-pub fn Study.begin(source: Source, periods: [Period]) -> Study {
-  claim result.source == source and identical(result.sea.periods[..], periods)
-  claim (result.sea.method == :by_year)
-    == (source is :pasted(_) and full_years(result.sea.record.readings).size >= 5)
-  claim if Separation(result.sea.record, periods, result.sea.method, Marks()) returns fresh {
-    if mark_storms(fresh, 90) returns searched { identical(result.sea, searched) }
+// If the search for a new study's storms was refused, none is marked, and `refusal` says why.
+pub data Begun { study: Study, refusal: TooLittleCalm? }
+
+// Starts on a new record, and marks its storms.
+pub fn Study.begin(source: Source, periods: [Period]) -> Begun {
+  spec begun = result.study.sea
+  claim result.study.source == source and identical(begun.periods[..], periods)
+  claim (begun.method == :by_year)
+    == (source is :pasted(_) and full_years(begun.record.readings).size >= 5)
+  claim if Separation(begun.record, periods, begun.method, Marks()) returns fresh {
+    if mark_storms(fresh, 90) returns searched { identical(begun, searched) }
   }
+
+  // There's a refusal to report exactly when a storm is left unmarked.
+  claim (result.refusal is none) == has_every_storm(begun.marks, begun, 90)
 
   record = source.record() else panic("a new source is never damaged")
   is_long = source is :pasted(_) and full_years(record.readings).size >= least_years
@@ -187,7 +193,11 @@ pub fn Study.begin(source: Source, periods: [Period]) -> Study {
     panic("a new source is long enough")
   }
 
-  Study { source, sea: mark_storms(unmarked, usual_threshold) catch _ { unmarked } }
+  sea = mark_storms(unmarked, usual_threshold) catch refusal {
+    return Begun { study: Study { source, sea: unmarked }, refusal }
+  }
+
+  Begun { study: Study { source, sea }, refusal: none }
 }
 
 pub fn Study.with_periods(self, periods: [Period]) -> Study {

@@ -11,15 +11,15 @@ test "any record is the same after it's packed into runs" (points: List<(u8, i16
 
 test "a study is the same after it's saved and restored" {
   readings = plain_readings([Weather { from: 100, extra: [150, none, 120] }])
-  study = Study.begin(Source.of("Pier", record_of(readings)), [sun])
+  study = Study.begin(Source.of("Pier", record_of(readings)), [sun]).study
   expect study.sea.marks.spans.size == 1
   expect Study.restore(json.decode<Setup>(json.encode(study.setup()))) == study
 }
 
-test "a record that's all storm opens with no marks" {
+test "a record that's all storm opens with no marks, and with the search's refusal" {
   gusts = List.filled_by(48, i => Weather { from: i * 10, extra: [300] })
-  study = Study.begin(Source.of("Pier", record_of(plain_readings(gusts))), [sun])
-  expect study.sea.marks.spans.is_empty()
+  begun = Study.begin(Source.of("Pier", record_of(plain_readings(gusts))), [sun])
+  expect begun.study.sea.marks.spans.is_empty() and begun.refusal == TooLittleCalm {}
 }
 
 test "a damaged setup isn't restored" {
@@ -46,7 +46,7 @@ test "a setup whose marks leave too little to fit the tide to isn't restored" {
 
 test "an invented record starts with one tide, though it has five full years" {
   set_time_limit(120s)
-  study = Study.begin(:invented(1), [sun])
+  study = Study.begin(:invented(1), [sun]).study
   expect study.sea.method == :one_tide and study.with_method(:by_year).sea.tides.yearly.size == 5
 }
 
@@ -56,13 +56,13 @@ test "the full years that a loaded record needs are counted before anything is m
   stormy = raised(rising_calm(), 120, "2015-01-20 03:00", "2015-01-21 03:00")
   (end, method) = each(("2015-04-27 00:00", Method.by_year), ("2015-04-26 00:00", Method.one_tide))
   source = Source.of("", record_of(without(stormy, end, "2016-06-30 23:00")))
-  study = Study.begin(source, [sun])
+  study = Study.begin(source, [sun]).study
   expect study.sea.method == method and study.with_method(:by_year).sea.tides.yearly.size == 4
 }
 
 test "the choice of fit outlasts every other change" {
   readings = plain_readings([Weather { from: 100, extra: [150, 120] }])
-  study = Study.begin(Source.of("Pier", record_of(readings)), [sun]).with_method(:by_year)
+  study = Study.begin(Source.of("Pier", record_of(readings)), [sun]).study.with_method(:by_year)
   changed = study.with_marks(Marks()).with_periods(periods.standard).with_storms_marked(90)
   expect changed.sea.method == :by_year and Study.restore(changed.setup()) == changed
 }

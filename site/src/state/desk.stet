@@ -6,9 +6,9 @@ import ../rules/clock { Span }
 import ../rules/marks { Marks }
 import ../rules/periods { Period }
 import ../rules/ranking
-import ../rules/separation { least_calm_readings }
-import ../rules/storm_search { Threshold, has_every_storm, has_unmarked_storms, usual_threshold }
-import ../rules/study { Setup, Source, Study }
+import ../rules/separation { TooLittleCalm }
+import ../rules/storm_search { Threshold, has_every_storm }
+import ../rules/study { Begun, Setup, Source, Study }
 import ../rules/tides { Method }
 
 // This record's worst storm struck near low water, so it shows what the page is for.
@@ -32,7 +32,7 @@ pub live is_saved_unreadable =
 
 fn restored(setup: Setup?) -> Study {
   if setup is some(found) and Study.restore(found) is some(study) { return study }
-  Study.begin(first_setup.source, first_setup.periods)
+  Study.begin(first_setup.source, first_setup.periods).study
 }
 
 // Another tab has changed the study, and an Undo here would erase its work.
@@ -67,13 +67,13 @@ fn return_to(setup: Setup) {
 pub fn load(next: Source) {
   // No new study leaves a storm unmarked without a word.
   claim after Study.begin(_, _) returned begun {
-    has_every_storm(begun.sea.marks, begun.sea, 90) or toasts.show called
+    has_every_storm(begun.study.sea.marks, begun.study.sea, 90) or toasts.show called
   }
 
-  study = Study.begin(next, @open.sea.periods)
-  if has_unmarked_storms(study.sea, usual_threshold) {
+  Begun { study, refusal } = Study.begin(next, @open.sea.periods)
+  if refusal is some(cause) {
     toasts.show(
-      "Storms were found, but none is marked. Marking them would leave fewer than {least_calm_readings} readings to fit the tide to.",
+      "Storms were found, but none is marked. {cause.explanation("Marking them")}",
       kind: :warning,
       duration: 10s,
     )
@@ -94,17 +94,12 @@ pub fn set_method(wanted: Method) {
   if wanted != @open.sea.method { change_to(@open.with_method(wanted)) }
 }
 
-fn refuse_marks() {
-  toasts.show(
-    "That would leave fewer than {least_calm_readings} readings to fit the tide to.",
-    kind: :error,
-  )
-}
+fn refuse_marks(cause: TooLittleCalm) { toasts.show(cause.explanation("That"), kind: :error) }
 
 // Returns false if the marks were refused.
 fn set_marks(marks: Marks) -> ignorable Bool {
-  next = @open.with_marks(marks) catch _ {
-    refuse_marks()
+  next = @open.with_marks(marks) catch cause {
+    refuse_marks(cause)
     return false
   }
 
@@ -133,7 +128,7 @@ pub fn unmark(span: Span) {
 pub fn unmark_all() { set_marks(Marks()) }
 
 pub fn find_storms(threshold: Threshold) {
-  next = @open.with_storms_marked(threshold) catch _ { return refuse_marks() }
+  next = @open.with_storms_marked(threshold) catch cause { return refuse_marks(cause) }
   if next.sea.marks == @open.sea.marks {
     return toasts.show("Nothing outside the marks rises {threshold} cm above the tide.")
   }

@@ -43,8 +43,10 @@ view Slope() {
         "The least squares slope of the other {@count} means is " <Rate rate={rate}/> "."
       }
       (none, none) => "A slope needs {least_years_for_a_slope} full years, and this has {@count}."
-      (none, some(_)) =>
-        "A slope needs {least_years_for_a_slope} other full years, and this has {@count}."
+      (
+        none,
+        some(_),
+      ) => "A slope needs {least_years_for_a_slope} other full years, and this has {@count}."
     }
   </p>
 }
