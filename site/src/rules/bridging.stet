@@ -5,11 +5,15 @@ import ./high_waters { crest_width, reach }
 import ./record { Reading, is_in_order, is_unbroken, longest_step }
 import ./tides { Tides }
 
-// This takes in any high water that's in reach of a reading, and all that it has to top.
-const margin = reach + crest_width
+// How far the tide runs on from a reading. This takes in any high water that's in reach of it, and
+// all that this has to top.
+const overrun = reach + crest_width
 
 // Levels that are this close miss a crest by less than 1% of the tide's amplitude.
 const step = hour / 2
+
+// The specs below spell their figures out, so that a slip in a constant breaks a proof. In minutes,
+// 16 * 60 is the `overrun`, 30 is the `step`, and 90 is the longest pause that isn't a gap.
 
 pub spec fn are_on(tides: Tides, levels: [Reading]) -> Bool {
   levels.all(it => it.level == tides.level(it.minute))
@@ -17,7 +21,7 @@ pub spec fn are_on(tides: Tides, levels: [Reading]) -> Bool {
 
 spec fn has_no_hole_near(minute: Int, line: [Reading]) -> Bool {
   every i in 1..line.size {
-    if minute - 960 < line[i].minute and line[i - 1].minute < minute + 960 {
+    if minute - 16 * 60 < line[i].minute and line[i - 1].minute < minute + 16 * 60 {
       line[i].minute - line[i - 1].minute <= 90
     }
   }
@@ -30,9 +34,11 @@ pub fn bridged(tides: Tides, predicted: [Reading]) -> List<Reading> {
   claim every known in predicted { result.has(known) }
 
   // Nothing within 16 hours of a reading is missing, so no gap can hide a crest's partner.
-  claim every known in predicted { is_unbroken(result, known.minute - 960, known.minute + 960) }
+  claim every known in predicted {
+    is_unbroken(result, known.minute - 16 * 60, known.minute + 16 * 60)
+  }
 
-  var line: List<Reading> = [tide_at(tides, predicted[0].minute - margin)]
+  var line: List<Reading> = [tide_at(tides, predicted[0].minute - overrun)]
   for at, known in predicted {
     invariant line[line.size - 1].minute
       == if at == 0 { line[0].minute } else { predicted[at - 1].minute }
@@ -42,7 +48,7 @@ pub fn bridged(tides: Tides, predicted: [Reading]) -> List<Reading> {
     run_on(edit line, tides, known)
   }
 
-  run_on(edit line, tides, tide_at(tides, predicted[predicted.size - 1].minute + margin))
+  run_on(edit line, tides, tide_at(tides, predicted[predicted.size - 1].minute + overrun))
   line
 }
 
@@ -67,17 +73,17 @@ fn run_on(edit line: List<Reading>, tides: Tides, next: Reading) {
       invariant last <= line[line.size - 1].minute < min(minute, next.minute)
 
       // Each level is one step after the last, except where the middle is skipped.
-      invariant (minute - last) % 30 == 0 or minute > last + 960
+      invariant (minute - last) % 30 == 0 or minute > last + 16 * 60
       invariant minute == line[line.size - 1].minute + 30
-        or (last + 960 <= line[line.size - 1].minute and minute <= next.minute - 960)
+        or (last + 16 * 60 <= line[line.size - 1].minute and minute <= next.minute - 16 * 60)
       invariant every i in before.size..line.size {
         line[i].minute - line[i - 1].minute <= 90
-          or (last + 960 <= line[i - 1].minute and line[i].minute <= next.minute - 960)
+          or (last + 16 * 60 <= line[i - 1].minute and line[i].minute <= next.minute - 16 * 60)
       }
 
       line.push(tide_at(tides, minute))
       minute += step
-      if minute > last + margin { minute = max(minute, next.minute - margin) }
+      if minute > last + overrun { minute = max(minute, next.minute - overrun) }
     }
   }
 

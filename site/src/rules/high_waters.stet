@@ -13,8 +13,10 @@ const least_cover = hour
 // just one tide a day.
 pub const reach = 13 * hour
 
-// No reading within three hours is higher, and none that's as high comes earlier. The specs spell
-// out README.md's figures, so that a slip in a constant breaks a proof.
+// The specs below spell their figures out, so that a slip in a constant breaks a proof. In minutes,
+// 180 is the `crest_width`, 60 is the `least_cover`, and 780 is the `reach`.
+
+// No reading within three hours is higher, and none that's as high comes earlier.
 pub spec fn tops_its_neighbors(crest: Reading, readings: [Reading]) -> Bool {
   tops_earlier(crest, readings) and tops_later(crest, readings)
 }

@@ -16,6 +16,7 @@ pub spec fn is_in_order(readings: [Reading]) -> Bool {
 }
 
 // The readings reach from one minute to another, and never pause for over 90 minutes on the way.
+// The specs spell out `longest_step`, so that a slip in that constant breaks a proof.
 pub spec fn is_unbroken(readings: [Reading], from: Int, to: Int) -> Bool {
   readings.size > 0
     and readings[0].minute <= from

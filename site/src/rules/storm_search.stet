@@ -18,6 +18,10 @@ const longest_outage = 72 * hour
 // Half a tide is added at each end, so that a short storm at low water takes in a high water.
 const margin = 6 * hour + 30
 
+// The specs below spell their figures out, so that a slip in a constant breaks a proof. In minutes,
+// 72 * 60 is the `longest_outage`, 390 is the `margin`, and 18 * 60 is the least lull between
+// marks.
+
 // The readings from `first` to `last` each stand at least `floor` above the tide, and the gauge was
 // never out between them for over 72 hours.
 pub spec fn is_spell(sea: Separation, first: Int, last: Int, floor: Int) -> Bool {

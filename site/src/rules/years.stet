@@ -38,6 +38,8 @@ pub fn span_of(year: Year) -> Span {
 // As in "1952/53".
 pub fn year_text(year: Int) -> Text { "{year}/{((year + 1) % 100).zero_pad(2)}" }
 
+// The specs spell out `least_days`, `least_in_a_day` and the 1440 minutes of a day, so that a slip
+// in a constant breaks a proof.
 pub spec fn is_full(year: Year, readings: [Reading]) -> Bool {
   own = readings_in(span_of(year), readings)
   range_list(first_day(year), first_day(year + 1)).count(it => has_eight(it, own)) >= 300

@@ -1,7 +1,8 @@
 // Each observed high water that's in the chart, beside its predicted one.
 import fields
 import extra/data_table
-import ../rules/clock { day_text, time_text }
+import ../rules/clock { day_text, hour, time_text }
+import ../rules/high_waters { reach }
 import ../rules/record { Reading, during }
 import ../state/desk
 import ../state/focus
@@ -39,7 +40,7 @@ pub view HighWatersCard() {
   <section class="card high-waters" aria-labelledby="high-waters-title">
     <h2 id="high-waters-title">"High waters in the chart"</h2>
     <p class="muted">
-      "Each observed high water pairs with the nearest predicted one, within 13 hours. If two would share one, the higher gets it."
+      "Each observed high water pairs with the nearest predicted one, within {reach / hour} hours. If two would share one, the higher gets it."
     </p>
     <data_table.Table
       table={@table}

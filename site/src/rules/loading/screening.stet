@@ -19,6 +19,9 @@ pub fn Dropped.after(self, message: Str) -> Text {
   "{message} Dropped {counts.join(" and ")}."
 }
 
+// The specs below spell their figures out, so that a slip in a constant breaks a proof. 12 * 60 is
+// the `least_stuck_time`, 100 is the `largest_jump`, and 90 is the longest pause that isn't a gap.
+
 // The readings from `first` to `last` have one level, and no gap.
 spec fn is_held(readings: [Reading], first: Int, last: Int) -> Bool {
   0 <= first <= last < readings.size

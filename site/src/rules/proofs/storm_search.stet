@@ -1,4 +1,5 @@
-// The lemmas that the storm search's claims rest on.
+// The lemmas that the storm search's claims rest on. Their figures are spelled out as its specs'
+// are: 390 minutes is a margin, and 1470 is a margin and a lull.
 part of storm_search
 
 proof fn all_of_a_high_spell_is_stormy(spell: Spell, sea: Separation, threshold: Threshold) {
