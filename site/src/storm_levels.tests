@@ -112,8 +112,8 @@ test "a storm that's too long to slide can be downloaded" {
 
 test "a mark with all but two days of seventy years' readings can be downloaded" {
   set_time_limit(5m)
-  (half_day, count) = (plain_readings([])[..12], 613_608)
-  tab = open_record(List.filled_by(count, h => at(h, half_day[h % 12].level)), [(48, count)])
+  (twelve_hours, count) = (plain_readings([])[..12], 613_608)
+  tab = open_record(List.filled_by(count, h => at(h, twelve_hours[h % 12].level)), [(48, count)])
   lines = below_heading(download_levels(tab))
   expect lines.size == count - 48 and lines.last() == "2039-12-31 23:00,87,87,0"
 }

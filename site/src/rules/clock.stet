@@ -68,6 +68,9 @@ pub fn time_text(minute: Int) -> Text {
 // As in "1 Feb 1953, 03:24".
 pub fn moment_text(minute: Int) -> Text { "{date_text(minute)}, {time_text(minute)}" }
 
+// As in "1953-02-01 03:24".
+pub fn iso_text(minute: Int) -> Text { "{date(minute)} {time_text(minute)}" }
+
 // As in "2 d 3 h 10 min", without the parts that are zero.
 pub fn length_text(minutes: Int) -> Text {
   parts = [(minutes / day, "d"), (minutes % day / hour, "h"), (minutes % hour, "min")]

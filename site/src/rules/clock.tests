@@ -2,7 +2,7 @@ import time
 
 test "a time before 1970 is written like any other" {
   flood = midnight(time.Date { year: 1953, month: 2, day: 1 }) + 3 * hour + 24
-  expect moment_text(flood) == "1 Feb 1953, 03:24"
+  expect moment_text(flood) == "1 Feb 1953, 03:24" and iso_text(flood) == "1953-02-01 03:24"
   expect moment_text(-1) == "31 Dec 1969, 23:59"
 }
 

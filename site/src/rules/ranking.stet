@@ -11,7 +11,7 @@ pub data Storm {
 
   // Of the storm's high waters, the one with the largest surge. It's none if none was paired.
   worst: Pair?,
-  tide_count: Int,
+  pair_count: Int,
 
   // These are none if the mark has no readings at all.
   highest: Reading?,
@@ -106,13 +106,13 @@ fn exceeds(one: Int?, other: Int?) -> Bool {
   figure > (other else return true)
 }
 
-// The storm's surge is the largest of its own tides', and its height is its own highest reading.
+// The storm's surge is the largest of its own pairs', and its height is its own highest reading.
 pub spec fn is_measured(storm: Storm, sea: Separation) -> Bool {
-  tides = sea.pairs.filter(pair => storm.span.has(pair.observed.minute))
+  pairs = sea.pairs.filter(pair => storm.span.has(pair.observed.minute))
   readings = sea.record.readings.filter(reading => storm.span.has(reading.minute))
   has_its_surge = match storm.worst {
-    some(worst) => tides.has(worst) and tides.all(pair => pair.surge() <= worst.surge())
-    none => tides.is_empty()
+    some(worst) => pairs.has(worst) and pairs.all(pair => pair.surge() <= worst.surge())
+    none => pairs.is_empty()
   }
 
   has_its_height = match storm.highest {
@@ -120,7 +120,7 @@ pub spec fn is_measured(storm: Storm, sea: Separation) -> Bool {
     none => readings.is_empty()
   }
 
-  has_its_surge and has_its_height and storm.tide_count == tides.size
+  has_its_surge and has_its_height and storm.pair_count == pairs.size
 }
 
 // It's the furthest that any of the storm's own readings stood above the tide.
@@ -143,8 +143,8 @@ fn measure(sea: Separation, span: Span, gaps: [Span]) -> Storm {
   claim has_its_peak_remainder(result, sea) and has_its_gap_flag(result, sea.record.readings)
   claim result.basis == sea.tides.basis(result.minute())
 
-  tides = sea.pairs.filter(pair => span.has(pair.observed.minute))
-  worst = tides.min_by(pair => -pair.surge())
+  pairs = sea.pairs.filter(pair => span.has(pair.observed.minute))
+  worst = pairs.min_by(pair => -pair.surge())
 
   // A mark that stops just where the readings do is cut off too.
   around = span.widened(1)
@@ -152,7 +152,7 @@ fn measure(sea: Separation, span: Span, gaps: [Span]) -> Storm {
   Storm {
     span,
     worst,
-    tide_count: tides.size,
+    pair_count: pairs.size,
     highest: highest(during(sea.record.readings, span)),
     peak_remainder: highest(sea.remainders(span)),
     has_gap: is_cut_off or gaps.any(gap => gap.overlaps(around)),

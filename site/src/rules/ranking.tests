@@ -24,7 +24,7 @@ test "a storm over three tides is ranked once, by the worst of them" {
   }
 
   expect only.storm.worst == Pair { observed: at(216, 210), predicted: at(216, 100) }
-  expect only.storm.tide_count == 3 and only.by_surge == 1 and not only.storm.has_gap
+  expect only.storm.pair_count == 3 and only.by_surge == 1 and not only.storm.has_gap
 }
 
 test "the surge is that of a high water, and not the largest remainder" {

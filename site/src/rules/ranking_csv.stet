@@ -1,5 +1,5 @@
 // The ranking as a table for a spreadsheet.
-import ./clock { date, time_text }
+import ./clock { iso_text }
 import ./ranking { Ranked }
 
 const headings = [
@@ -17,14 +17,14 @@ fn line(ranked: Ranked) -> Text {
   cells: List<Text> = [
     figure(ranked.by_surge),
     figure(storm.surge()),
-    storm.worst.map(pair => moment(pair.observed.minute)) else "",
+    storm.worst.map(pair => iso_text(pair.observed.minute)) else "",
     figure(storm.worst?.observed.level),
     figure(storm.worst?.predicted.level),
     figure(storm.height()),
     figure(ranked.by_height),
     figure(storm.peak_remainder?.level),
-    moment(storm.span.from),
-    moment(storm.span.to),
+    iso_text(storm.span.from),
+    iso_text(storm.span.to),
     if storm.has_gap { "yes" } else { "no" },
     figure(storm.basis.year),
     figure(storm.basis.mean),
@@ -34,6 +34,3 @@ fn line(ranked: Ranked) -> Text {
 }
 
 fn figure(number: Int?) -> Text { "{number else return ""}" }
-
-// As in "1953-02-01 03:24".
-pub fn moment(minute: Int) -> Text { "{date(minute)} {time_text(minute)}" }

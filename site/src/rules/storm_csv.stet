@@ -1,7 +1,6 @@
 // One storm's levels, as a table for a report or a dike model.
-import ./clock { Span, date }
+import ./clock { Span, date, iso_text }
 import ./ranking { Storm, is_measured, rank }
-import ./ranking_csv { moment }
 import ./record { Reading, during }
 import ./separation { Separation }
 import ./what_if { Hypothetical, Lift, added_by, suppose }
@@ -30,12 +29,12 @@ pub fn write(sea: Separation, storm: Storm, supposed: Hypothetical?) -> CsvFile 
 // The heading, and then a line for each row with its figures under their own headings.
 spec fn plain_sheet(listed: [Row]) -> [u8] {
   "time,level_cm,tide_cm,remainder_cm\n".bytes
-    + listed.flat_map(it => "{moment(it.minute)},{it.level},{it.tide},{it.remainder}\n".bytes)
+    + listed.flat_map(it => "{iso_text(it.minute)},{it.level},{it.tide},{it.remainder}\n".bytes)
 }
 
 spec fn noted_sheet(listed: [Row], note: Str) -> [u8] {
   "time,level_cm,tide_cm,remainder_cm,note\n".bytes + listed.flat_map(
-    it => "{moment(it.minute)},{it.level},{it.tide},{it.remainder},{note}\n".bytes
+    it => "{iso_text(it.minute)},{it.level},{it.tide},{it.remainder},{note}\n".bytes
   )
 }
 
@@ -46,7 +45,7 @@ fn text_of(listed: [Row], note: Text?) -> Text {
 
   var text = csv_line("time,level_cm,tide_cm,remainder_cm", note.map(_ => "note"))
   for row in listed {
-    text.add(csv_line("{moment(row.minute)},{row.level},{row.tide},{row.remainder}", note))
+    text.add(csv_line("{iso_text(row.minute)},{row.level},{row.tide},{row.remainder}", note))
   }
 
   text

@@ -14,7 +14,7 @@ pub const longest_storm = 10 * day
 
 // How far a storm may slide each way. The second is half the time from one spring tide to the next.
 pub table Range | label: Str            | minutes: Int {
-  one_tide      | "Within one tide"     | 6 * hour + 20
+  half_day      | "Within one tide"     | 6 * hour + 20
   fortnight     | "Neap to spring tide" | 7 * day + 12 * hour
 }
 

@@ -24,7 +24,7 @@ test "a storm at low water would have been two metres higher at high water" {
   expect slide(sea, storm, -4 * hour)?.label() == "Hypothetical: 230 cm"
 
   // The tide rounds to 100 cm for ten minutes each side of high water.
-  tried = timings(sea, storm, :one_tide)
+  tried = timings(sea, storm, :half_day)
   expect worst(tried) == Timing { shift: -350, peak: 280 }
 
   // Half an hour either way, the hourly readings straddle high water, and see 100 cos 15°.
@@ -33,7 +33,7 @@ test "a storm at low water would have been two metres higher at high water" {
 
 test "the timings agree with sliding the storm to each one" (extra: [i8?; 6]) {
   sea = plain_sea([Weather { from: 100, extra: extra.map(it => it.map(cm => Int(cm))) }], [storm])
-  tried = timings(sea, storm, :one_tide)
+  tried = timings(sea, storm, :half_day)
   expect tried.map(it => it.shift) == List.filled_by(77, i => i * 10 - 380)
   for timing in tried {
     expect slide(sea, storm, timing.shift)?.peak.level == timing.peak
@@ -48,10 +48,10 @@ test "the wide range has every ten minutes of seven and a half days each way" {
 
 test "a mark with no readings can't be slid" {
   sea = plain_sea([Weather { from: 50, extra: [none, none] }], [hours(50, 52)])
-  expect slide(sea, hours(50, 52), 60) is none and timings(sea, hours(50, 52), :one_tide).is_empty()
+  expect slide(sea, hours(50, 52), 60) is none and timings(sea, hours(50, 52), :half_day).is_empty()
 }
 
-expect [-999, -16, 4, 5, 999].map(it => Range.one_tide.nearest(it)) == [-380, -20, 0, 10, 380]
+expect [-999, -16, 4, 5, 999].map(it => Range.half_day.nearest(it)) == [-380, -20, 0, 10, 380]
 expect [-70, 0, 1500].map(shift_text) == ["1 h 10 min earlier", "as it happened", "1 d 1 h later"]
 
 test "a lift moves every level and every timing by just that much" (centimetres: i8) {
@@ -62,8 +62,8 @@ test "a lift moves every level and every timing by just that much" (centimetres:
     expect slide(sea, storm, shift, lift: lift)?.levels == lifted
   }
 
-  expect timings(sea, storm, :one_tide, lift: lift)
-    == timings(sea, storm, :one_tide).map(it => Timing { ..it, peak: it.peak + centimetres })
+  expect timings(sea, storm, :half_day, lift: lift)
+    == timings(sea, storm, :half_day).map(it => Timing { ..it, peak: it.peak + centimetres })
 }
 
 // These means are 0.6 and 19.4 cm, which differ by 19 when that's rounded last.

@@ -5,7 +5,7 @@ import ../rules/what_if { Hypothetical, Lift, Range, Timing, longest_storm }
 import ./desk
 import ./focus
 
-pub var range = Range.one_tide
+pub var range = Range.half_day
 pub var shift = 0
 var is_lifted = false
 
@@ -85,5 +85,5 @@ pub fn set_range(wanted: Range) {
 
 fn show_range() {
   span = @storm else return
-  focus.look_at(focus.framing(span.widened(@range.minutes - Range.one_tide.minutes)))
+  focus.look_at(focus.framing(span.widened(@range.minutes - Range.half_day.minutes)))
 }

@@ -86,10 +86,10 @@ fn account(storm: Storm) -> Text {
   worst = storm.worst
     else return "No high water in this mark could be paired with a predicted one, so it isn’t ranked.{warning}"
 
-  which = if storm.tide_count == 1 {
+  which = if storm.pair_count == 1 {
     "Its one high water"
   } else {
-    "The worst of its {storm.tide_count} high waters"
+    "The worst of its {storm.pair_count} high waters"
   }
 
   what = "reached {worst.observed.level} cm at {time_text(worst.observed.minute)}"
