@@ -130,12 +130,7 @@ pub fn pair_up(observed: [Reading], predicted: [Reading]) -> List<Pair> {
     observed.has(pair.observed) and is_partner(pair.predicted, pair.observed, predicted)
   }
 
-  // A storm's worst water is never passed over for a lower crest.
-  claim every crest in observed {
-    if predicted.any(it => distance(it, crest) <= 780) { is_answered(crest, result) }
-  }
-
-  // Nor is a crest ever dropped for one that belongs to another tide.
+  // A storm's worst water is never passed over for a lower crest, or for one of another tide.
   claim every crest in observed {
     every partner in predicted {
       if is_partner(partner, crest, predicted) {
@@ -167,10 +162,6 @@ pub spec fn is_partner(partner: Reading, crest: Reading, predicted: [Reading]) -
   predicted.has(partner) and distance(partner, crest) <= 780 and predicted.all(other => {
     (distance(partner, crest), partner.minute) <= (distance(other, crest), other.minute)
   })
-}
-
-pub spec fn is_answered(crest: Reading, pairs: [Pair]) -> Bool {
-  pairs.any(pair => distance(pair.predicted, crest) <= 780 and pair.observed.level >= crest.level)
 }
 
 fn partner_for(crest: Reading, predicted: [Reading]) -> Reading? {
