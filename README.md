@@ -203,8 +203,8 @@ finds no more. A new record is searched at 90 cm.
 - The search ends. Unless it's refused, it keeps the earlier marks, and each storm lies in one mark,
   whether it's judged by the first tide or the last. No reading that's left in the fit is as far
   above the tide as the threshold. With nothing to find, it changes nothing.
-- In each round, a storm's unmarked readings get a margin of 6½ hours on each side. Nothing is newly
-  marked that's over 24½ hours from a storm's readings, except an outage within the storm.
+- In each round, a storm's unmarked readings get a margin of 6½ hours on each side. Nothing is
+  newly marked that's over 24½ hours from a storm's readings, except an outage within the storm.
 - After a search, two storm peaks only get two rows if the remainder was seen under half the
   threshold between them, or the gauge was out for over 72 hours.
 - If loading or inventing a record leaves a storm unmarked, a message is shown.
