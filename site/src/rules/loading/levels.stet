@@ -27,16 +27,16 @@ pub fn read_level(field: Str, unit: Unit, line: Int) -> Int? {
 // Gauges write a row of nines, such as -999 or 9.99 m, where they have no reading. But 99 cm and
 // 999 mm are ordinary levels. So is -999 mm, but it's too common a code to let into the fit.
 fn is_missing_code(number: F64, unit: Unit) -> Bool {
-  whole = number.to_int() else return false
-  if whole == -999 { return true }
+  whole = number.abs().to_int() else return false
+  if number < 0.0 and whole == 999 { return true }
   if (number.abs() * unit.in_centimetres).round() < 999.0 { return false }
-  match whole.abs() {
+  match whole {
     32_767 | 32_768 => true
 
     // Only a level in metres gets here with one digit, so the rest of its row is after the point.
     // 9.99 is a code, but 9.995 is a real level of 1,000 cm.
     9 => is_all_nines("{number.abs()}")
-    else => is_all_nines("{whole.abs()}")
+    else => is_all_nines("{whole}")
   }
 }
 

@@ -41,3 +41,8 @@ test "no other level is taken for a code" {
     expect read_level((F64(level) / 100.0).to_fixed(2), :metres, 1) == level
   }
 }
+
+test "the lowest whole number is refused as too far from zero, like any other that far" {
+  field = each(",-9223372036854775808", ",9223372036854775808", ",-1e300")
+  expect level_in(field, each(Unit.centimetres, :metres, :millimetres)) fails Problem.too_far(49)
+}
